@@ -1,0 +1,118 @@
+// The physics of seven bodies on one rope. It knows nothing of costumes but the loads they cause.
+import ./bridge { Bridge, water_level }
+import ./rope { Rope, link_length }
+import ./ticks { in_seconds, ticks_per_second }
+import ./vector { Vector }
+import ./wardrobe { Outfit, Runner, body_weight, team_size }
+
+// From the waist to the soles.
+pub const leg_length = 55.0
+
+const gravity = 700.0
+const tick_seconds = in_seconds(1)
+const air_drag = 1.3
+const tightening_passes = 12
+
+// The end runners' arms are springs, which is how the rest of the rope feels their weight too.
+const arm_length = 44.0
+const arm_stiffness = 22.0
+
+// The force is in kilograms, like a weight, and the drag is the share of speed lost in a second.
+pub data Load { mass: F64, force: Vector, drag: F64 }
+
+pub fn Load.new(outfit: Outfit) -> Load {
+  Load {
+    mass: F64(body_weight + (outfit.suit?.weight else 0) + max(outfit.prop?.weight else 0, 0)),
+    force: Vector(0, F64(outfit.weight())),
+    drag: if outfit.has(:umbrella) or outfit.has(:balloons) { 3.0 * air_drag } else { air_drag },
+  }
+}
+
+pub type Garland { pub readonly rope: Rope, pub readonly velocities: List<Vector> }
+
+// The team on the closed bridge, once anyone who has balloons has bobbed up off it.
+pub fn Garland.new(outfits: [Outfit]) -> Garland {
+  closed = Bridge(0)
+  waists = List.filled_by(team_size, runner => {
+    standing_waist(closed, runner) else panic("the closed bridge has a gap")
+  })
+
+  var garland = Garland { rope: Rope(waists), velocities: List.filled(team_size, Vector {}) }
+  loads = outfits.map(outfit => Load(outfit))
+  for _ in 0..ticks_per_second { garland.step(closed, loads) }
+
+  garland
+}
+
+pub fn Garland.shove(edit self, runner: Runner, velocity: Vector) {
+  @velocities[runner] += velocity
+}
+
+// Moves everyone on by a tick, as if they were free, and then lets the rope pull them back.
+pub fn Garland.step(edit self, bridge: Bridge, loads: [Load], is_holding_on: Bool = true) {
+  before = @rope.waists()
+  var waists = List.filled_by(team_size, runner => {
+    var load = loads[runner]
+    if is_holding_on and is_at_end(runner) {
+      load.force += arm_pull(before[runner], bridge.handhold(runner))
+    }
+
+    before[runner] + accelerated(@velocities[runner], buoyed(load, before[runner])) * tick_seconds
+  })
+
+  floors = List.filled_by(team_size, runner => standing_waist(bridge, runner))
+  for _ in 0..tightening_passes {
+    tighten(edit waists, loads)
+    keep_on_road(edit waists, floors)
+  }
+
+  @rope = Rope(waists)
+  for runner in 0..team_size {
+    @velocities[runner] = (@rope.waist(runner) - before[runner]) / tick_seconds
+  }
+}
+
+pub fn is_at_end(runner: Runner) -> Bool { runner == 0 or runner == team_size - 1 }
+
+fn standing_waist(bridge: Bridge, runner: Runner) -> Vector? {
+  bridge.footing(runner).map(feet => feet - Vector(0, leg_length))
+}
+
+fn arm_pull(waist: Vector, handhold: Vector) -> Vector {
+  reach = handhold - waist
+  reach.with_length(max(reach.length() - arm_length, 0.0) * arm_stiffness)
+}
+
+// The river is thick enough to float anyone, at about the chin.
+fn buoyed(load: Load, waist: Vector) -> Load {
+  depth = waist.y + leg_length - water_level
+  if depth <= 0.0 { return load }
+  Load { mass: load.mass, force: load.force - Vector(0, load.mass * depth / 82.0), drag: 5.0 }
+}
+
+fn accelerated(velocity: Vector, load: Load) -> Vector {
+  (velocity + load.force * (gravity * tick_seconds / load.mass)) * (1.0 - load.drag * tick_seconds)
+}
+
+// Draws the two ends of each stretched link together. The lighter runner moves the further.
+fn tighten(edit waists: List<Vector>, loads: [Load]) {
+  for front in 1..team_size {
+    back = front - 1
+    link = waists[front] - waists[back]
+    length = link.length()
+    if length <= F64(link_length) { continue }
+    excess = link * (1.0 - F64(link_length) / length)
+    back_share = loads[front].mass / (loads[back].mass + loads[front].mass)
+    waists[back] += excess * back_share
+    waists[front] -= excess * (1.0 - back_share)
+  }
+}
+
+// Whoever still has road under them keeps their place on it, though they may float above it.
+fn keep_on_road(edit waists: List<Vector>, floors: [Vector?]) {
+  for runner, floor in floors {
+    if floor is some(lowest) {
+      waists[runner] = Vector(lowest.x, min(waists[runner].y, lowest.y))
+    }
+  }
+}
