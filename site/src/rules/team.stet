@@ -1,0 +1,189 @@
+// The team in midair, where the costumes meet. Each tick, cues arrive and set off reactions, which
+// push on the rope and send more cues.
+import math { pi }
+
+import ./bridge { Bridge, raising_ticks }
+import ./garland { Garland, Load }
+import ./kit { Kit }
+import ./reactions { Cue, Reaction, is_dressed_for, reacts }
+import ./story { Event, Signal, Story }
+import ./ticks { share_of }
+import ./vector { Vector }
+import ./wardrobe { Runner, team_size }
+
+// Tubas and magnets keep time, starting just after the bridge is up.
+pub const first_beat = raising_ticks + 60
+pub const beat_ticks = 300
+
+const swing_speed = 900.0
+const swing_ticks = 100
+const bumping_distance = 92.0
+const popping_distance = 78.0
+
+// These are in kilograms.
+const cape_lift = 235.0
+const chicken_lift = 270.0
+const steam_lift = 260.0
+
+pub data Team {
+  kit: Kit,
+  garland: Garland,
+  story: Story,
+  in_flight: List<Signal> = [],
+  tick: Int = 0,
+}
+
+pub fn Team.new(take kit: Kit) -> Team {
+  Team { garland: Garland(kit.outfits), kit, story: Story() }
+}
+
+pub fn Team.waist(self, runner: Runner) -> Vector { @garland.rope.waist(runner) }
+
+// How far through a reaction a runner is, from 0 to 1. Taking the piece off ends it.
+pub fn Team.doing(self, runner: Runner, reaction: Reaction) -> F64? {
+  if not is_dressed_for(@kit.outfits[runner], reaction) { return none }
+  event = try @story.ongoing(runner, reaction, @tick)
+  share_of(@tick - event.tick, reaction.lasts)
+}
+
+// Where the middle of a runner's balloons is, measured from their waist.
+pub fn Team.bunch_offset(self, runner: Runner) -> Vector {
+  upright = Vector(20, -138)
+  event = @story.ongoing(runner, :sway, @tick) else return upright
+  lean = (pi * share_of(@tick - event.tick, event.reaction.lasts)).sin()
+  upright.toward(Vector(105.0 * F64(event.heading()), -75), lean)
+}
+
+// `in_steam` lists the runners who are over a smoking funnel.
+pub fn Team.step(edit self, in_steam: [Runner], is_holding_on: Bool) {
+  @tick += 1
+  if is_holding_on and @tick >= first_beat {
+    for runner in 0..team_size { @find_cues(runner) }
+
+    for runner in in_steam {
+      // An umbrella that's inside out holds no steam.
+      if @doing(runner, :flip) is none { @send(:steam, runner, 0) }
+    }
+  }
+
+  for signal in replace(edit @in_flight, []) {
+    if signal.sent + signal.cue.travel <= @tick {
+      @receive(signal, @tick)
+    } else {
+      @in_flight.push(signal)
+    }
+  }
+
+  loads = List.filled_by(team_size, runner => @load(runner))
+  @garland.step(Bridge(@tick), loads, is_holding_on: is_holding_on)
+}
+
+// Sends the cues that come from the beat, or from things that touch.
+fn Team.find_cues(edit self, runner: Runner) {
+  if (@tick - first_beat) % beat_ticks == 0 {
+    @send(:breath, runner, 0)
+    if @knight_in_range(runner) is some(knight) { @send(:iron, knight, runner - knight) }
+  }
+
+  for heading in [-1, 1] {
+    neighbor = Runner.of(runner + heading) else continue
+    if @has_spines_on(runner, neighbor) { @send(:spines, runner, heading) }
+    if @swing_into(runner, neighbor) is some(swing) {
+      @send(:swing, neighbor, -heading, cause: swing)
+    }
+  }
+}
+
+// The nearest knight that a runner's magnet can reach, if they have one.
+fn Team.knight_in_range(self, runner: Runner) -> Runner? {
+  if not @kit.outfits[runner].has(:magnet) { return none }
+  [1, -1, 2, -2]
+    .filter_map(places => Runner.of(runner + places))
+    .first_where(other => @kit.outfits[other].has(:armor))
+}
+
+fn Team.has_spines_on(self, runner: Runner, neighbor: Runner) -> Bool {
+  @kit.outfits[runner].has(:hedgehog)
+    and (@waist(neighbor) + @bunch_offset(neighbor) - @waist(runner)).length() < popping_distance
+}
+
+// The place in the story of the swing that's carrying a runner into their neighbor, if one is.
+fn Team.swing_into(self, runner: Runner, neighbor: Runner) -> Size? {
+  if (@waist(neighbor) - @waist(runner)).length() > bumping_distance { return none }
+  for place, event in reverse @story.events {
+    if @tick - event.tick > swing_ticks { break }
+    is_swing = event.reaction is :billow | :lunge
+    if is_swing and event.runner() == runner and event.heading() == neighbor - runner {
+      return place
+    }
+  }
+
+  none
+}
+
+// Sends a cue some places along the rope. One that goes off the end is lost.
+fn Team.send(edit self, cue: Cue, from: Runner, places: Int, cause: Size? = none) {
+  to = Runner.of(from + places) else return
+  @in_flight.push(Signal { cue, from, to, sent: @tick, cause })
+}
+
+fn Team.receive(edit self, signal: Signal, tick: Int) {
+  proved require signal.sent + signal.cue.travel <= tick
+
+  for reaction in Reaction.all {
+    if not reacts(@kit.outfits[signal.to], signal.cue, reaction) { continue }
+
+    // A fresh bunch of balloons can burst while the last bang is still ringing.
+    if reaction != :pop and @story.ongoing(signal.to, reaction, tick) is not none { continue }
+    event = Event { tick, reaction, signal }
+    cause = @story.record(event)
+    @act_out(event)
+    for (cue, places) in cues_from(event) { @send(cue, signal.to, places, cause: cause) }
+  }
+}
+
+// What an event sends, and how many places along the rope.
+fn cues_from(event: Event) -> List<(Cue, Int)> {
+  match event.reaction {
+    :oompah | :sneeze => [(:gust, 1)]
+    :ring => [(:gust, event.heading())]
+    :spill => [(:dust, event.heading())]
+    :bristle => [(:quill, -1), (:quill, 0), (:quill, 1)]
+    :pop => [(:din, -1), (:din, 0), (:din, 1)]
+    :clang => [(:din, -1), (:din, 1)]
+    :collide => [(:bump, event.heading())]
+    :billow | :lunge | :sway | :flip | :soar | :flap => []
+  }
+}
+
+// What an event does at once. Its lasting lift is in `load`.
+fn Team.act_out(edit self, event: Event) {
+  runner = event.runner()
+  heading = event.heading()
+  match event.reaction {
+    :oompah => @garland.shove(runner, Vector(-260, 0))
+    :sneeze => @garland.shove(runner, Vector(-200, -700))
+    :billow => @swing(runner, heading, swing_speed)
+    :lunge => {
+      @swing(runner, heading, swing_speed)
+      @swing(event.signal.from, -heading, swing_speed / 3.0)
+    }
+    :collide => @garland.shove(event.signal.from, Vector(120.0 * F64(heading), -200))
+    :pop => @kit.burst_balloons(runner)
+    :bristle | :sway | :ring | :clang | :flip | :soar | :spill | :flap => return
+  }
+}
+
+// Throws a runner at their neighbor.
+fn Team.swing(edit self, runner: Runner, heading: Int, speed: F64) {
+  neighbor = Runner.of(runner + heading) else return
+  @garland.shove(runner, (@waist(neighbor) - @waist(runner)).with_length(speed))
+}
+
+fn Team.load(self, runner: Runner) -> Load {
+  var load = Load(@kit.outfits[runner])
+  if @doing(runner, :billow) is not none { load.force.y -= cape_lift }
+  if @doing(runner, :flap) is not none { load.force.y -= chicken_lift }
+  if @doing(runner, :soar) is not none { load.force.y -= steam_lift }
+  load
+}

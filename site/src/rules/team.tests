@@ -1,0 +1,61 @@
+import ./helpers { dressed }
+
+fn after_ticks(outfits: Str, ticks: Int, in_steam: [Runner] = []) -> Team {
+  var team = Team(dressed(outfits))
+  for _ in 0..ticks { team.step(in_steam, true) }
+
+  team
+}
+
+// What happens on the first beat, by race number.
+fn first_round(outfits: Str) -> Text {
+  story = after_ticks(outfits, first_beat + beat_ticks - 1).story
+  story.events.map(event => "{event.runner() + 1} {event.reaction.name}").join(", ")
+}
+
+test "a tuba fills a cape, which swings into a hedgehog, who pops the knight's balloons" {
+  behind = each(0..=3)
+  team = after_ticks("- ".repeat(behind) + "tuba cape hedgehog armor+balloons", first_beat + 250)
+  chain = team.story.longest_chain()
+  expect chain.map(event => event.reaction) == [:oompah, :billow, :collide, :bristle, :pop]
+  expect chain.map(event => event.runner() - behind) == [0, 1, 1, 2, 3]
+}
+
+test "the knight drops once the balloons have burst" {
+  outfits = "tuba cape hedgehog armor+balloons"
+  before = after_ticks(outfits, first_beat)
+  after = after_ticks(outfits, first_beat + beat_ticks)
+  expect not after.kit.outfits[3].has(:balloons)
+  expect after.waist(3).y > before.waist(3).y + 40.0
+}
+
+// The chain stops wherever a link is missing.
+expect first_round("- - cape hedgehog armor+balloons") == ""
+expect first_round("- tuba - hedgehog armor+balloons") == "2 oompah"
+expect first_round("- tuba cape - armor+balloons") == "2 oompah, 3 billow, 3 collide"
+
+// A tuba only blows forward, and only at the next runner.
+expect first_round("- cape tuba - cape") == "3 oompah"
+expect first_round("- - - - - cape tuba") == "7 oompah"
+
+// Armor sends a gust back, but two knights don't play tennis with it for ever.
+expect first_round("- - tuba+cape armor") == "3 oompah, 4 ring, 3 billow, 3 collide"
+expect first_round("- - tuba+armor armor") == "3 oompah, 4 ring, 3 ring"
+
+expect first_round("tuba pepper - umbrella") == "1 oompah, 2 spill, 3 sneeze, 4 flip"
+expect first_round("- chicken armor magnet") == "4 lunge, 4 collide, 3 clang, 2 flap"
+expect first_round("- magnet hedgehog+balloons armor") == "2 lunge, 2 collide, 3 bristle, 3 pop"
+expect first_round("magnet - - armor") == ""
+expect first_round("tuba balloons") == "1 oompah, 2 sway"
+
+test "a full cape, a flapping chicken and an umbrella in steam each lift their runner" {
+  (idle, busy) = each(
+    ("- - - cape", "- - tuba cape"),
+    ("- - armor chicken", "- magnet armor chicken"),
+    ("- - tuba umbrella", "- - - umbrella"),
+  )
+
+  ticks = first_beat + beat_ticks + 240
+  expect after_ticks(busy, ticks, in_steam: [3]).waist(3).y
+    < after_ticks(idle, ticks, in_steam: [3]).waist(3).y - 40.0
+}
