@@ -15,7 +15,7 @@ const tightening_passes = 12
 
 // The end runners' arms are springs, which is how the rest of the rope feels their weight too.
 const arm_length = 44.0
-const arm_stiffness = 22.0
+const arm_stiffness = 10.0
 
 // The force is in kilograms, like a weight, and the drag is the share of speed lost in a second.
 pub data Load { mass: F64, force: Vector, drag: F64 }
@@ -78,9 +78,11 @@ fn standing_waist(bridge: Bridge, runner: Runner) -> Vector? {
   bridge.footing(runner).map(feet => feet - Vector(0, leg_length))
 }
 
+// An arm stiffens as it stretches, so that even a team of knights leaves it looking like an arm.
 fn arm_pull(waist: Vector, handhold: Vector) -> Vector {
   reach = handhold - waist
-  reach.with_length(max(reach.length() - arm_length, 0.0) * arm_stiffness)
+  stretch = max(reach.length() - arm_length, 0.0)
+  reach.with_length(arm_stiffness * stretch * (1.0 + stretch / 12.0))
 }
 
 // The river is thick enough to float anyone, at about the chin.

@@ -1,3 +1,5 @@
+import ./boats { Boat }
+import ./crossing { Crossing }
 import ./kit { Kit }
 import ./wardrobe { Piece }
 
@@ -25,3 +27,10 @@ pub fn dressed_from(take stock: List<Piece>, team: Str) -> Kit {
 pub fn dressed(team: Str) -> Kit { dressed_from(plenty(), team) }
 
 pub fn plenty() -> List<Piece> { Piece.all.flat_map(piece => List.filled(7, piece)) }
+
+pub fn played(boat: Boat, take kit: Kit) -> Crossing {
+  var crossing = Crossing(boat, kit)
+  while not crossing.is_over() { crossing.step() }
+
+  crossing
+}

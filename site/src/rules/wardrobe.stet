@@ -5,6 +5,8 @@ pub const team_size = 7
 // A place on the rope, counted from the back of the team, which is on the left.
 pub type Runner = Int where 0 <= it < team_size
 
+pub const everyone: List<Runner> = [0, 1, 2, 3, 4, 5, 6]
+
 // Everyone has room for one suit on their back, and one prop in their hand.
 pub type Slot = prop | suit
 

@@ -1,0 +1,64 @@
+// The boats, seen head on. The same parts are drawn and are tested for snags.
+import ./team { beat_ticks, first_beat }
+import ./ticks { share_of, ticks_per_second }
+import ./vector { Vector }
+
+// A boat is under the rope late in a beat, when capes are full and chickens are aloft.
+pub const arrival = first_beat + 6 * beat_ticks + 215
+pub const passing_ticks = 70
+pub const steam_starts = arrival - 4 * ticks_per_second
+
+pub table Boat | title: Str    | description: Str                           | beam: F64 {
+  puffin       | "Puffin"      | "a stout little tug"                       | 360.0
+  duchess      | "Duchess"     | "a paddle steamer with a very tall funnel" | 300.0
+  belle        | "Two Sisters" | "a riverboat with a stack on each side"    | 470.0
+  mudlark      | "Mudlark"     | "a lopsided dredger"                       | 480.0
+  colossus     | "Colossus"    | "an ocean liner that has lost its way"     | 520.0
+}
+
+pub type PartKind = cabin | funnel
+
+// `x` is the middle of the part, and `top` is its height when the boat is at the bridge.
+pub data Part { kind: PartKind, x: F64, width: F64, top: F64 }
+
+fn funnel(x: F64, width: F64, top: F64) -> Part { Part { kind: :funnel, x, width, top } }
+fn cabin(x: F64, width: F64, top: F64) -> Part { Part { kind: :cabin, x, width, top } }
+
+// These go from the stern to the bow.
+pub fn Boat.parts(self) -> List<Part> {
+  match self {
+    :puffin => [funnel(0, 100, -335), cabin(0, 190, -120)]
+    :duchess => [funnel(0, 84, -445), cabin(0, 150, -170), cabin(0, 230, -85)]
+    :belle => [
+      funnel(-150, 62, -400), funnel(150, 62, -400), cabin(0, 130, -200), cabin(0, 400, -105),
+    ]
+    :mudlark => [funnel(-130, 90, -400), cabin(120, 150, -190), cabin(-30, 360, -85)]
+    :colossus => [
+      funnel(-160, 92, -410), funnel(160, 92, -410), funnel(0, 104, -465), cabin(0, 430, -190),
+      cabin(0, 470, -100),
+    ]
+  }
+}
+
+pub fn Part.covers(self, point: Vector, margin: F64 = 0.0) -> Bool {
+  (point.x - @x).abs() < @width / 2.0 + margin and point.y > @top
+}
+
+// How large a boat looks as it comes down the river, which is 1 at the bridge.
+pub fn apparent_size(tick: Int) -> F64 {
+  progress = F64(tick) / F64(arrival)
+  0.13 + 0.87 * progress * progress
+}
+
+// Whether a point is in the plume over one of the boat's funnels, as they look at this tick.
+pub fn Boat.is_steaming_at(self, point: Vector, tick: Int) -> Bool {
+  if not is_steam_up(tick) { return false }
+  @parts().any(part => {
+    part.kind == :funnel
+      and (point.x - part.x * apparent_size(tick)).abs() < part.plume_width() / 2.0
+  })
+}
+
+pub fn Part.plume_width(self) -> F64 { @width + 150.0 }
+
+pub fn is_steam_up(tick: Int) -> Bool { steam_starts <= tick <= arrival + passing_ticks }

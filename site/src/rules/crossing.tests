@@ -1,0 +1,110 @@
+import ./bridge { Bridge }
+import ./helpers { dressed, played, plenty }
+import ./story { Event }
+
+test "a plain team is snagged in the middle, and everyone goes in" {
+  crossing = played(:puffin, dressed("-"))
+  expect crossing.outcome is :snagged(_, 3, _) and crossing.dunked() == everyone
+}
+
+test "a plain team clears no boat" (boat: Boat) {
+  expect played(boat, dressed("-")).outcome is :snagged(..)
+}
+
+test "an arch of balloons clears the tug, and stays dry" {
+  crossing = played(:puffin, dressed("- - balloons balloons balloons"))
+  expect crossing.outcome is :cleared(_) and crossing.dunked().is_empty()
+}
+
+test "a snagged runner who has balloons stays out of the river" {
+  crossing = played(:duchess, dressed("balloons balloons"))
+  expect not crossing.dunked().has(0) and crossing.dunked().has(6)
+}
+
+test "balloons that are handed out in midair save the day, but not after the bump" {
+  (tick, is_saved) = each((arrival - 400, true), (arrival + 1, false))
+  var crossing = Crossing(:puffin, dressed("-"))
+  for _ in 0..tick { crossing.step() }
+
+  for runner in 2..=4 { crossing.change(:put_on(runner, :balloons)) }
+
+  while not crossing.is_over() { crossing.step() }
+
+  expect (crossing.outcome is :cleared(_)) == is_saved
+  expect crossing.swaps == if is_saved { 3 } else { 0 }
+}
+
+test "only an umbrella that's over a funnel catches the steam" {
+  events = played(:duchess, dressed("- umbrella - umbrella")).team.story.events
+  expect not events.is_empty()
+    and events.all(event => event.reaction == :soar and event.runner() == 3)
+}
+
+test "four knights who lunge at once don't pull an end runner's arm out of shape" {
+  var crossing =
+    Crossing(:duchess, dressed("armor+magnet ".repeat(4) + "balloons balloons balloons"))
+  while crossing.outcome == :undecided {
+    crossing.step()
+    expect (crossing.team.waist(0) - Bridge(crossing.team.tick).handhold(0)).length() < 130.0
+  }
+}
+
+// A generated list is often short, so every runner is given two pieces of their own.
+fn dressed_in(pieces: [(Piece, Piece); 7]) -> Kit {
+  var kit = Kit(plenty())
+  for runner, (first, second) in pieces {
+    kit.put_on(runner, first)
+    kit.put_on(runner, second)
+  }
+
+  kit
+}
+
+// Makes one of the changes every 97 ticks, so that they land at all points of the beat.
+fn step_with(edit crossing: Crossing, changes: [Change]) {
+  if crossing.team.tick % 97 == 0 and changes.get(crossing.team.tick / 97) is some(change) {
+    crossing.change(change)
+  }
+
+  crossing.step()
+}
+
+test "whatever is worn or swapped, the ends keep hold, nobody jumps, and it ends" (
+  boat: Boat,
+  pieces: [(Piece, Piece); 7],
+  changes: List<Change>,
+) {
+  var crossing = Crossing(boat, dressed_in(pieces))
+  while not crossing.is_over() {
+    before = crossing.team.garland.rope.waists()
+    step_with(edit crossing, changes)
+    team = crossing.team
+    expect team.tick <= arrival + passing_ticks + aftermath_ticks
+    for runner in everyone { expect (team.waist(runner) - before[runner]).length() < 25.0 }
+
+    if not crossing.is_holding_on() { continue }
+    expect crossing.dunked().is_empty()
+    for end in [0, 6] {
+      expect (team.waist(end) - Bridge(team.tick).handhold(end)).length() < 130.0
+    }
+  }
+}
+
+test "every reaction leads back to a tuba, a magnet, steam or spines" (
+  boat: Boat,
+  pieces: [(Piece, Piece); 7],
+  changes: List<Change>,
+) {
+  var crossing = Crossing(boat, dressed_in(pieces))
+  while not crossing.is_over() { step_with(edit crossing, changes) }
+
+  events = crossing.team.story.events
+  for place, event in events {
+    if event.signal.cause is some(cause) {
+      expect cause < place and events[cause].tick <= event.signal.sent
+      expect (events[cause].runner() - event.runner()).abs() <= 1
+    } else {
+      expect event.signal.cue is :breath | :iron | :steam | :spines
+    }
+  }
+}
