@@ -27,14 +27,14 @@ fn cabin(x: F64, width: F64, top: F64) -> Part { Part { kind: :cabin, x, width, 
 // These go from the stern to the bow.
 pub fn Boat.parts(self) -> List<Part> {
   match self {
-    :puffin => [funnel(0, 100, -335), cabin(0, 190, -120)]
+    :puffin => [funnel(0, 100, -355), cabin(0, 190, -120)]
     :duchess => [funnel(0, 84, -445), cabin(0, 150, -170), cabin(0, 230, -85)]
     :belle => [
       funnel(-150, 62, -400), funnel(150, 62, -400), cabin(0, 130, -200), cabin(0, 400, -105),
     ]
-    :mudlark => [funnel(-130, 90, -400), cabin(120, 150, -190), cabin(-30, 360, -85)]
+    :mudlark => [funnel(-130, 90, -385), cabin(120, 150, -190), cabin(-30, 360, -85)]
     :colossus => [
-      funnel(-160, 92, -410), funnel(160, 92, -410), funnel(0, 104, -465), cabin(0, 430, -190),
+      funnel(-160, 92, -410), funnel(160, 92, -410), funnel(0, 104, -480), cabin(0, 430, -190),
       cabin(0, 470, -100),
     ]
   }

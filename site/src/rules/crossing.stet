@@ -26,11 +26,14 @@ pub type Crossing {
   // The tick at which each runner went into the river, if they did.
   pub readonly dunked_at: List<Int?>,
   pub readonly swaps: Int,
+  // This is true for as long as nothing has lain in the heap since the lever was pulled.
+  pub readonly has_carried_all: Bool,
 }
 
 pub fn Crossing.new(boat: Boat, take kit: Kit) -> Crossing {
   Crossing {
     boat,
+    has_carried_all: kit.is_heap_empty(),
     team: Team(kit),
     outcome: :undecided,
     dunked_at: List.filled(team_size, none),
@@ -44,6 +47,7 @@ pub fn Crossing.change(edit self, change: Change) {
   before = @team.kit
   @team.kit.apply(change)
   if @team.kit != before { @swaps += 1 }
+  if not @team.kit.is_heap_empty() { @has_carried_all = false }
 }
 
 pub fn Crossing.is_holding_on(self) -> Bool { @outcome is not :snagged(..) }

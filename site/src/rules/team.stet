@@ -163,21 +163,20 @@ fn Team.act_out(edit self, event: Event) {
   match event.reaction {
     :oompah => @garland.shove(runner, Vector(-260, 0))
     :sneeze => @garland.shove(runner, Vector(-200, -700))
-    :billow => @swing(runner, heading, swing_speed)
-    :lunge => {
-      @swing(runner, heading, swing_speed)
-      @swing(event.signal.from, -heading, swing_speed / 3.0)
-    }
+    :billow | :lunge => @swing(runner, heading)
     :collide => @garland.shove(event.signal.from, Vector(120.0 * F64(heading), -200))
     :pop => @kit.burst_balloons(runner)
     :bristle | :sway | :ring | :clang | :flip | :soar | :spill | :flap => return
   }
 }
 
-// Throws a runner at their neighbor.
-fn Team.swing(edit self, runner: Runner, heading: Int, speed: F64) {
+// Throws a runner at their neighbor. They haul on the rope as they go, so that the two meet even
+// when there's no slack behind.
+fn Team.swing(edit self, runner: Runner, heading: Int) {
   neighbor = Runner.of(runner + heading) else return
-  @garland.shove(runner, (@waist(neighbor) - @waist(runner)).with_length(speed))
+  velocity = (@waist(neighbor) - @waist(runner)).with_length(swing_speed)
+  @garland.shove(runner, velocity)
+  @garland.shove(neighbor, velocity * -0.4)
 }
 
 fn Team.load(self, runner: Runner) -> Load {

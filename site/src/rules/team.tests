@@ -39,7 +39,7 @@ expect first_round("- cape tuba - cape") == "3 oompah"
 expect first_round("- - - - - cape tuba") == "7 oompah"
 
 // Armor sends a gust back, but two knights don't play tennis with it for ever.
-expect first_round("- - tuba+cape armor") == "3 oompah, 4 ring, 3 billow"
+expect first_round("- - tuba+cape armor") == "3 oompah, 4 ring, 3 billow, 3 collide"
 expect first_round("- - tuba+armor armor") == "3 oompah, 4 ring, 3 ring"
 
 expect first_round("tuba pepper - umbrella") == "1 oompah, 2 spill, 3 sneeze, 4 flip"

@@ -1,0 +1,91 @@
+// The puzzles. Each heat has a boat, a heap to dress from, and three pennants to win.
+import ./boats { Boat }
+import ./crossing { Crossing }
+import ./kit { Kit }
+import ./reactions { Reaction }
+import ./wardrobe { Piece, team_size }
+
+pub table Heat | title: Str        | boat: Boat | dare: Str {
+  tug          | "The Puffin"      | :puffin    | "Pop some balloons, and still clear it"
+  paddler      | "The Duchess"     | :duchess   | "Blow an umbrella inside out, and clear it"
+  riverboat    | "The Two Sisters" | :belle     | "Clear it with both chickens flying"
+  dredger      | "The Mudlark"     | :mudlark   | "Fill a cape with a sneeze, and clear it"
+  liner        | "The Colossus"    | :colossus  | "Clear it after a chain of 7 reactions"
+  jumble       | "The Jumble Sale" | :colossus  | "Clear it after a chain of 10 reactions"
+}
+
+table heap_of(heat: Heat) -> List<(Piece, Size)> {
+  :tug       => [(:balloons, 3), (:umbrella, 1), (:tuba, 1), (:cape, 1), (:hedgehog, 1), (:armor, 1)]
+  :paddler   => [(:balloons, 1), (:umbrella, 3), (:tuba, 2), (:cape, 2), (:armor, 1)]
+  :riverboat => [(:balloons, 2), (:umbrella, 1), (:magnet, 1), (:hedgehog, 1), (:armor, 2), (:chicken, 2)]
+  :dredger   => [(:umbrella, 1), (:tuba, 1), (:pepper, 2), (:cape, 3), (:hedgehog, 1), (:chicken, 1)]
+  :liner     => [(:balloons, 2), (:umbrella, 1), (:tuba, 1), (:magnet, 1), (:pepper, 1), (:cape, 2), (:hedgehog, 2), (:armor, 1), (:chicken, 2)]
+  :jumble    => Piece.all.map(piece => (piece, team_size))
+}
+
+pub fn Heat.stock(self) -> List<Piece> {
+  heap_of(self).flat_map(((piece, count)) => List.filled(count, piece))
+}
+
+// The first team is already dressed for an accident, so that the first pull of the lever shows
+// what costumes can do to each other.
+pub fn Heat.opening_kit(self) -> Kit {
+  var kit = Kit(@stock())
+  if self == :tug {
+    kit.put_on(1, :tuba)
+    kit.put_on(2, :cape)
+    kit.put_on(3, :hedgehog)
+    kit.put_on(4, :armor)
+    kit.put_on(4, :balloons)
+  }
+
+  kit
+}
+
+pub fn Heat.next(self) -> Heat? { Heat.all.get(Int(self) + 1) }
+
+pub type Goal = clear | laden | dare
+
+pub fn Heat.wording(self, goal: Goal) -> Text {
+  match goal {
+    :clear => "Clear the boat"
+    :laden if self == :jumble => "Clear it with seven knights, no balloons and no swaps"
+    :laden => "Carry the whole heap all the way over"
+    :dare => @dare
+  }
+}
+
+pub fn Heat.is_won(self, goal: Goal, crossing: Crossing) -> Bool {
+  // A team that's snagged wins nothing, and one that clears the boat always wins something.
+  claim if result { crossing.outcome is :cleared(_) }
+  claim if goal == :clear { result == (crossing.outcome is :cleared(_)) }
+
+  if crossing.outcome is not :cleared(_) { return false }
+  match goal {
+    :clear => true
+    :laden if self == :jumble => crossing.swaps == 0
+      and crossing.team.kit.outfits.all(outfit => outfit.has(:armor) and not outfit.has(:balloons))
+    :laden => crossing.has_carried_all
+    :dare => @is_dare_done(crossing)
+  }
+}
+
+// Only what happened before the boat had gone by counts.
+fn Heat.is_dare_done(self, crossing: Crossing) -> Bool {
+  :cleared(passed) = crossing.outcome else return false
+  story = crossing.team.story
+  events = story.events.filter(event => event.tick <= passed)
+  match self {
+    :tug => events.any(event => event.reaction == :pop)
+    :paddler => events.any(event => event.reaction == :flip)
+    :riverboat => events.count(
+      event => event.reaction == :flap and passed - event.tick < Reaction.flap.lasts
+    ) >= 2
+    :dredger => events.any(event => {
+      event.reaction == :billow
+        and event.signal.cause.map(cause => story.events[cause].reaction) == :sneeze
+    })
+    :liner => events.any(event => story.chain_to(event).size >= 7)
+    :jumble => events.any(event => story.chain_to(event).size >= 10)
+  }
+}
