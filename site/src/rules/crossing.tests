@@ -1,6 +1,5 @@
 import ./bridge { Bridge }
 import ./helpers { dressed, played, plenty }
-import ./story { Event }
 
 test "a plain team is snagged in the middle, and everyone goes in" {
   crossing = played(:puffin, dressed("-"))

@@ -1,0 +1,21 @@
+import test_tabs { BrowserTab, css, open_tab }
+
+import ./rules/vector { Vector }
+
+// Opens the page with few frames a second, since a test has to run every one.
+pub fn open_game(address: Str = "/") -> BrowserTab {
+  tab = open_tab(address)
+  tab.set_frame_rate(10)
+  tab
+}
+
+// Where a drawing is, from a transform that begins "translate(X Y)".
+pub fn place_of(tab: BrowserTab, selector: Str) -> Vector {
+  transform = tab.attribute(css(selector), "transform") else panic("it has no transform")
+  numbers = transform.replace("translate(", "").replace(")", "").split(' ').list()
+  Vector(numbers[0].to_float() else panic("no x"), numbers[1].to_float() else panic("no y"))
+}
+
+pub fn waist_of(tab: BrowserTab, runner: Int) -> Vector {
+  place_of(tab, ".runner[data-runner='{runner}']")
+}

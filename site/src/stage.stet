@@ -1,0 +1,31 @@
+// The picture of the bridge.
+import ./art/figures { RopedTeam }
+import ./art/pose { poses_in }
+import ./art/scenery
+import ./game
+import ./rules/bridge { Bridge, raising_ticks }
+import ./rules/ticks { eased, share_of }
+
+// The view starts close to the team, and draws back as the bridge rises.
+fn view_box(tick: Int) -> Text {
+  width = 880.0 + 240.0 * eased(share_of(tick, raising_ticks * 2 / 3))
+  height = width * 0.85
+  "{-width / 2.0} {205.0 - height} {width} {height}"
+}
+
+pub view Stage() {
+  live tick = game.crossing.team.tick
+
+  <svg
+    class="scene"
+    viewBox={view_box(@tick)}
+    preserveAspectRatio="xMidYMax meet"
+    role="img"
+    aria-label="Seven runners, roped together on a drawbridge"
+  >
+    <scenery.Backdrop/>
+    <scenery.Drawbridge degrees={Bridge(@tick).degrees}/>
+    <RopedTeam poses={poses_in(game.crossing, game.clock)}/>
+    <scenery.River/>
+  </svg>
+}

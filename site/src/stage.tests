@@ -1,0 +1,33 @@
+import test_tabs { css, wait }
+
+import ./helpers { open_game, waist_of }
+
+with test_tabs
+
+test "the team jogs on the spot until the lever is pulled, and then dangles with its legs going" {
+  tab = open_game()
+  wait(3s)
+  expect tab.count(css(".runner")) == 7 and waist_of(tab, 2).y == -55.0
+  expect tab.count(css(".grip")) == 0
+  tab.click("Pull the lever")
+  wait(4200ms)
+  expect waist_of(tab, 0).y < -300.0 and waist_of(tab, 2).y > waist_of(tab, 0).y
+  expect tab.count(css(".grip")) == 2
+
+  legs = css("[data-runner='2'] .legs path")
+  before = tab.attribute(legs, "d")
+  wait(200ms)
+  expect tab.attribute(legs, "d") != before
+}
+
+test "the rope is drawn as one line through every waist" {
+  tab = open_game()
+  tab.click("Pull the lever")
+  wait(6s)
+  rope = tab.attribute(css(".rope"), "d") else ""
+  expect rope.split('M').list().size == 2
+  for runner in 0..7 {
+    waist = waist_of(tab, runner)
+    expect rope.contains("{waist.x.to_fixed(1)},{waist.y.to_fixed(1)}")
+  }
+}
