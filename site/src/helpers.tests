@@ -1,6 +1,7 @@
 import test_tabs { BrowserTab, css, open_tab }
 
 import ./rules/vector { Vector }
+import ./rules/wardrobe { Piece }
 
 // Opens the page with few frames a second, since a test has to run every one.
 pub fn open_game(address: Str = "/") -> BrowserTab {
@@ -18,4 +19,12 @@ pub fn place_of(tab: BrowserTab, selector: Str) -> Vector {
 
 pub fn waist_of(tab: BrowserTab, runner: Int) -> Vector {
   place_of(tab, ".runner[data-runner='{runner}']")
+}
+
+// The pieces that are drawn on a runner in the picture.
+pub fn drawn_on(tab: BrowserTab, runner: Int) -> Text {
+  Piece.all
+    .filter(piece => tab.count(css("[data-runner='{runner}'] [data-piece={piece.name}]")) > 0)
+    .map(piece => piece.name)
+    .join(" ")
 }

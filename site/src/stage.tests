@@ -1,6 +1,6 @@
 import test_tabs { css, wait }
 
-import ./helpers { open_game, waist_of }
+import ./helpers { drawn_on, open_game, waist_of }
 
 with test_tabs
 
@@ -30,4 +30,10 @@ test "the rope is drawn as one line through every waist" {
     waist = waist_of(tab, runner)
     expect rope.contains("{waist.x.to_fixed(1)},{waist.y.to_fixed(1)}")
   }
+}
+
+test "the first team is drawn in what it's wearing" {
+  tab = open_game()
+  expect List.filled_by(7, runner => drawn_on(tab, runner))
+    == ["", "tuba", "cape", "hedgehog", "balloons armor", "", ""]
 }

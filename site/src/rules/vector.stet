@@ -14,3 +14,9 @@ pub fn Vector.with_length(self, length: F64) -> Vector {
 
 // The point that's `share` of the way from here to `other`.
 pub fn Vector.toward(self, other: Vector, share: F64) -> Vector { self + (other - self) * share }
+
+// Turns clockwise on the screen, as SVG's `rotate` does.
+pub fn Vector.turned(self, degrees: F64) -> Vector {
+  (sine, cosine) = (degrees.to_radians().sin(), degrees.to_radians().cos())
+  Vector(@x * cosine - @y * sine, @x * sine + @y * cosine)
+}
