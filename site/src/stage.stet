@@ -2,7 +2,9 @@
 import ./art/figures { RopedTeam }
 import ./art/pose { poses_in }
 import ./art/scenery
+import ./art/steamers { Clearance, Steam, Steamer }
 import ./game
+import ./rules/boats { is_steam_up }
 import ./rules/bridge { Bridge, raising_ticks }
 import ./rules/ticks { eased, share_of }
 
@@ -15,6 +17,7 @@ fn view_box(tick: Int) -> Text {
 
 pub view Stage() {
   live tick = game.crossing.team.tick
+  live is_through = game.crossing.outcome is :cleared(_)
 
   <svg
     class="scene"
@@ -24,8 +27,14 @@ pub view Stage() {
     aria-label="Seven runners, roped together on a drawbridge"
   >
     <scenery.Backdrop/>
+    if game.crossing.outcome == :undecided {
+      <Clearance boat={game.crossing.boat}/>
+      if is_steam_up(@tick) { <Steam boat={game.crossing.boat} tick={@tick}/> }
+    }
+    if not @is_through { <Steamer crossing={game.crossing} clock={game.clock}/> }
     <scenery.Drawbridge degrees={Bridge(@tick).degrees}/>
     <RopedTeam poses={poses_in(game.crossing, game.clock)}/>
     <scenery.River/>
+    if @is_through { <Steamer crossing={game.crossing} clock={game.clock}/> }
   </svg>
 }

@@ -1,6 +1,6 @@
 import test_tabs { css, wait }
 
-import ./helpers { drawn_on, open_game, waist_of }
+import ./helpers { drawn_on, open_game, place_of, waist_of }
 
 with test_tabs
 
@@ -36,4 +36,17 @@ test "the first team is drawn in what it's wearing" {
   tab = open_game()
   expect List.filled_by(7, runner => drawn_on(tab, runner))
     == ["", "tuba", "cape", "hedgehog", "balloons armor", "", ""]
+}
+
+test "the boat grows to fill its dotted outline, and knocks the team into the river" {
+  tab = open_game()
+  expect tab.attribute(css(".clearance path"), "d") == "M-50,-265 v-90 h100 v90"
+  expect (tab.attribute(css(".boat"), "transform") else "").ends_with("scale(0.130)")
+  tab.click("Pull the lever")
+  wait(17s)
+  expect tab.count(css(".steam")) == 0
+  wait(4200ms)
+  expect tab.count(css(".steam")) == 1 and place_of(tab, ".boat").length() < 3.0
+  wait(3s)
+  expect waist_of(tab, 3).y > 100.0
 }

@@ -46,7 +46,7 @@ pub fn Part.covers(self, point: Vector, margin: F64 = 0.0) -> Bool {
 
 // How large a boat looks as it comes down the river, which is 1 at the bridge.
 pub fn apparent_size(tick: Int) -> F64 {
-  progress = F64(tick) / F64(arrival)
+  progress = share_of(tick, arrival)
   0.13 + 0.87 * progress * progress
 }
 
