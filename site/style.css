@@ -31,7 +31,9 @@ main {
 .paper { fill: var(--paper); }
 .red { fill: var(--red); }
 
-.rope, .rope-twist, .chain { fill: none; stroke: var(--ink); stroke-linecap: round; }
+.rope, .rope-twist, .chain, .string, .clearance { fill: none; stroke: var(--ink); stroke-linecap: round; }
 .rope { stroke-width: 5.5; }
 .rope-twist { stroke: var(--paper); stroke-width: 1.6; stroke-dasharray: 3 7; }
 .chain { stroke-width: 3; stroke-dasharray: 5 6; }
+.string { stroke-width: 1.4; }
+.clearance { stroke: var(--faint); stroke-width: 2.5; stroke-dasharray: 1 8; }

@@ -35,9 +35,9 @@ pub const flipped_umbrella = Sketch(
 
 pub const tuba = Sketch("""
   ring 4.5 33,-20 18,21; ring 3 33,-20 9,12; wash 6 44,-30 46,-16 36,-4
-  shape 3.6 30,-34 30,-34 42,-58 46,-92 46,-92 76,-48 76,-48 56,-40 50,-22 50,-22
-  wash 9 50,-28 53,-44 68,-52
-  blot 3 46,-93 46,-93 66,-80 77,-47 77,-47 57,-62; white 2.4 54,-82 64,-72 69,-58
+  shape 3.6 30,-34 30,-34 38,-66 28,-100 28,-100 72,-68 72,-68 54,-54 50,-22 50,-22
+  wash 9 48,-28 50,-54 64,-70
+  shape 4 26,-103 42,-105 65,-88 75,-67 58,-69 36,-86; blot 0 38,-97 54,-91 66,-75 50,-81
   ink 3.4 17,-53 26,-48 27,-36; ink 3 28,-10 28,-28; ink 3 33,-10 33,-29; ink 3 38,-10 38,-28
   """)
 

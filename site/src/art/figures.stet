@@ -10,8 +10,14 @@ import ./pose { Pose }
 import ./sketch { Sketch }
 
 pub view RopedTeam(poses: [Pose]) {
-  <path class="rope" d={rope_through(poses)}/>
-  <path class="rope-twist" d={rope_through(poses)}/>
+  live rope = rope_through(poses)
+
+  // Capes and spines go behind everyone, so that they don't hide a neighbor's prop.
+  for pose in poses {
+    <g transform={placed(pose.waist, degrees: pose.lean)}><BackOfSuit pose={pose}/></g>
+  }
+  <path class="rope" d={@rope}/>
+  <path class="rope-twist" d={@rope}/>
   for pose in poses {
     if pose.handhold is some(handhold) { <GrippingArm waist={pose.waist} handhold={handhold}/> }
     <Figure pose={pose}/>
@@ -49,15 +55,16 @@ view Figure(pose: Pose) {
   live is_gripping = pose.handhold is not none
 
   <g class="runner" data-runner={pose.runner} transform={placed(pose.waist, degrees: pose.lean)}>
-    <BackOfSuit pose={pose}/>
     if not @is_gripping and @suit != :chicken { <Drawing sketch={bodies.back_arms[@frame]}/> }
     <Drawing sketch={bodies.legs[@frame]} class="legs"/>
     <Drawing sketch={bodies.vest}/>
-    <Drawing sketch={bodies.heads[@runner]}/>
-    if pose.is_dangling {
-      <Drawing sketch={bodies.gasp}/>
-    } else {
-      <Drawing sketch={bodies.smile}/>
+    if @suit != :armor {
+      <Drawing sketch={bodies.heads[@runner]}/>
+      if pose.is_dangling {
+        <Drawing sketch={bodies.gasp}/>
+      } else {
+        <Drawing sketch={bodies.smile}/>
+      }
     }
     if @suit is some(suit) { <FrontOfSuit suit={suit}/> }
     <Drawing sketch={belt}/>

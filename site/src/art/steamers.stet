@@ -9,7 +9,7 @@ import ../rules/vector { Vector }
 import ./drawing { Drawing, placed }
 import ./lettering
 import ./scenery { horizon }
-import ./sketch { Layer, Sketch }
+import ./sketch { Layer, Mark, Sketch }
 
 const deck = -10.0
 
@@ -63,12 +63,21 @@ fn add_walls(edit sketch: Sketch, part: Part) {
 fn add_funnel(edit sketch: Sketch, part: Part) {
   add_walls(edit sketch, part)
   half = part.width / 2.0
-  for (drop, width) in [(8.0, 16.0), (24.0, 24.0), (74.0, 20.0), (190.0, 4.0)] {
-    band = [Vector(-half - 2.0, 0), Vector(0, 4), Vector(half + 8.0, 0)].map(
-      point => point + Vector(part.x, part.top + drop)
-    )
-    sketch.add(:dry, width, band)
-    sketch.add(:ink, width * 0.7, band.reversed().map(point => point - Vector(7, 0)))
+
+  // The top is kept pale, so that a runner shows up against it.
+  for (mark, drop, width) in [
+    (Mark.ink, 3.0, 10.0),
+    (Mark.mist, 30.0, 40.0),
+    (Mark.ink, 52.0, 4.0),
+    (Mark.dry, 140.0, 26.0),
+    (Mark.dry, 176.0, 14.0),
+  ] {
+    middle = Vector(part.x, part.top + drop)
+    sketch.add(mark, width, [
+      middle - Vector(half + 2.0, 0),
+      middle + Vector(0, 4),
+      middle + Vector(half + 5.0, 0),
+    ])
   }
 }
 
@@ -152,8 +161,8 @@ view Smoke(funnel: Part, clock: Int) {
   }
 }
 
-const wisp =
-  Sketch("wash 20 0,60 -10,20 8,-20 -2,-70; ink 2.6 12,44 2,14 18,-20 12,-48 0,-46 4,-34")
+const updraft =
+  Sketch("ink 1.6 -12,24 -14,52 -11,84; ink 1.6 2,26 4,60 1,104; ink 1.6 15,24 17,46 15,70")
 
 // The plumes that lift umbrellas, as wide as the rules have them.
 pub view Steam(boat: Boat, tick: Int) {
@@ -166,11 +175,13 @@ pub view Steam(boat: Boat, tick: Int) {
       for n in 0..11 {
         age = (in_seconds(tick) * 1.1 + F64(n) * 0.37).floor_mod(1.0)
         spread = (F64(n) / 10.0 - 0.5) * part.plume_width() * min(0.3 + age * 3.0, 1.0)
-        <Drawing
-          sketch={wisp}
+        <g
           opacity={min(3.0 - 3.0 * age, 1.0)}
-          transform={placed(mouth + Vector(spread, -10.0 - 380.0 * age), scale: 0.5 + 0.6 * age)}
-        />
+          transform={placed(mouth + Vector(spread, -10.0 - 380.0 * age), scale: 0.6 + 0.9 * age)}
+        >
+          <Drawing sketch={puff}/>
+          <Drawing sketch={updraft}/>
+        </g>
       }
     </g>
   }
