@@ -1,7 +1,7 @@
 import test_tabs { BrowserTab, css, open_tab }
 
 import ./rules/vector { Vector }
-import ./rules/wardrobe { Piece }
+import ./rules/wardrobe { Piece, Slot }
 
 // Opens the page with few frames a second, since a test has to run every one.
 pub fn open_game(address: Str = "/") -> BrowserTab {
@@ -27,4 +27,12 @@ pub fn drawn_on(tab: BrowserTab, runner: Int) -> Text {
     .filter(piece => tab.count(css("[data-runner='{runner}'] [data-piece={piece.name}]")) > 0)
     .map(piece => piece.name)
     .join(" ")
+}
+
+pub fn in_heap(piece: Piece) -> Text { css("[data-heaped={piece.name}]") }
+pub fn peg(runner: Int, slot: Slot) -> Text { css("#hanger-{runner} [data-slot={slot.name}]") }
+
+pub fn give(tab: BrowserTab, runner: Int, piece: Piece) {
+  tab.click(in_heap(piece))
+  tab.click(peg(runner, piece.slot))
 }

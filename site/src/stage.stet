@@ -1,12 +1,16 @@
 // The picture of the bridge.
+import ./art/effects { Aftermath, Antics }
 import ./art/figures { RopedTeam }
 import ./art/pose { poses_in }
 import ./art/scenery
 import ./art/steamers { Clearance, Steam, Steamer }
+import ./dressing { Target }
 import ./game
 import ./rules/boats { is_steam_up }
 import ./rules/bridge { Bridge, raising_ticks }
+import ./rules/commentary
 import ./rules/ticks { eased, share_of }
+import ./rules/wardrobe { everyone }
 
 // The view starts close to the team, and draws back as the bridge rises.
 fn view_box(tick: Int) -> Text {
@@ -16,6 +20,24 @@ fn view_box(tick: Int) -> Text {
 }
 
 pub view Stage() {
+  <Scene/>
+  if game.phase == :hanging { <Commentary/> }
+}
+
+view Commentary() {
+  live story = game.crossing.team.story
+  live news = commentary.news(@story)
+
+  <div class="countdown">
+    <strong role="timer">{commentary.countdown(game.crossing)}</strong>
+    <p>{commentary.prospects(game.crossing)}</p>
+  </div>
+  <div class="news" role="log" aria-label="Commentary">
+    for line in @news[max(@news.size - 2, 0)..] { <p>{line}</p> }
+  </div>
+}
+
+view Scene() {
   live tick = game.crossing.team.tick
   live is_through = game.crossing.outcome is :cleared(_)
 
@@ -34,7 +56,14 @@ pub view Stage() {
     if not @is_through { <Steamer crossing={game.crossing} clock={game.clock}/> }
     <scenery.Drawbridge degrees={Bridge(@tick).degrees}/>
     <RopedTeam poses={poses_in(game.crossing, game.clock)}/>
+    <Antics team={game.crossing.team}/>
     <scenery.River/>
     if @is_through { <Steamer crossing={game.crossing} clock={game.clock}/> }
+    <Aftermath crossing={game.crossing}/>
+    if game.can_dress {
+      for runner in everyone {
+        <Target runner={runner} waist={game.crossing.team.waist(runner)}/>
+      }
+    }
   </svg>
 }

@@ -1,4 +1,4 @@
-import test_tabs { css, wait }
+import test_tabs { becomes_true, css, wait }
 
 import ./helpers { drawn_on, open_game, place_of, waist_of }
 
@@ -49,4 +49,44 @@ test "the boat grows to fill its dotted outline, and knocks the team into the ri
   expect tab.count(css(".steam")) == 1 and place_of(tab, ".boat").length() < 3.0
   wait(3s)
   expect waist_of(tab, 3).y > 100.0
+}
+
+test "each cause is seen before its effect, all the way from the tuba to the pop" {
+  tab = open_game()
+  tab.click("Pull the lever")
+  wait(4s)
+  sights = [
+    "[data-reaction=oompah]", "[data-cue=gust]", ".full-cape", "[data-reaction=collide]",
+    "[data-cue=quill]",
+  ]
+  for sight in sights {
+    expect becomes_true(1s, () => tab.count(css("{sight} path")) > 0)
+    expect drawn_on(tab, 4) == "balloons armor"
+  }
+
+  expect becomes_true(1s, () => tab.count(css("[data-reaction=pop]")) == 1)
+  expect drawn_on(tab, 4) == "armor"
+  expect tab.texts(css(".news p"))
+    == ["A bump from Cleo makes Dev bristle.", "A quill from Dev pops Edie’s balloons."]
+}
+
+test "a gust is drawn on its way from the tuba to the cape" {
+  tab = open_game()
+  tab.click("Pull the lever")
+  expect becomes_true(5s, () => tab.count(css("[data-cue=gust]")) == 1)
+  first = place_of(tab, "[data-cue=gust]").x
+  wait(200ms)
+  expect waist_of(tab, 1).x < first < place_of(tab, "[data-cue=gust]").x < waist_of(tab, 2).x
+}
+
+test "the countdown says who's in the way, and then who was hit" {
+  tab = open_game()
+  tab.click("Pull the lever")
+  wait(18800ms)
+
+  // Edie hangs beside the funnel, but her half of the rope to Dev crosses it.
+  expect tab.texts(css(".countdown > *"))
+    == ["The Puffin is 3 seconds away", "Dev and Edie are in her way."]
+  wait(3s)
+  expect tab.is_visible("The Puffin has hit Edie!")
 }

@@ -26,7 +26,7 @@ pub table Reaction | needs: Piece? | lasts: Int {
   sway             | :balloons     | 170
   ring             | :armor        | 130
   clang            | :armor        | 130
-  flip             | :umbrella     | 290
+  flip             | :umbrella     | 300
   soar             | :umbrella     | 130
   spill            | :pepper       | 130
   sneeze           | none          | 130

@@ -60,10 +60,7 @@ pub fn Team.step(edit self, in_steam: [Runner], is_holding_on: Bool) {
   if is_holding_on and @tick >= first_beat {
     for runner in 0..team_size { @find_cues(runner) }
 
-    for runner in in_steam {
-      // An umbrella that's inside out holds no steam.
-      if @doing(runner, :flip) is none { @send(:steam, runner, 0) }
-    }
+    for runner in in_steam { @send(:steam, runner, 0) }
   }
 
   for signal in replace(edit @in_flight, []) {
@@ -132,13 +129,21 @@ fn Team.receive(edit self, signal: Signal, tick: Int) {
 
   for reaction in Reaction.all {
     if not reacts(@kit.outfits[signal.to], signal.cue, reaction) { continue }
-
-    // A fresh bunch of balloons can burst while the last bang is still ringing.
-    if reaction != :pop and @story.ongoing(signal.to, reaction, tick) is not none { continue }
+    if not @is_ready_for(signal.to, reaction) { continue }
     event = Event { tick, reaction, signal }
     cause = @story.record(event)
     @act_out(event)
     for (cue, places) in cues_from(event) { @send(cue, signal.to, places, cause: cause) }
+  }
+}
+
+fn Team.is_ready_for(self, runner: Runner, reaction: Reaction) -> Bool {
+  match reaction {
+    // A fresh bunch of balloons can burst while the last bang is still ringing.
+    :pop => true
+    // An umbrella that's inside out holds no steam.
+    :soar if @doing(runner, :flip) is not none => false
+    else => @doing(runner, reaction) is none
   }
 }
 
@@ -183,6 +188,9 @@ fn Team.load(self, runner: Runner) -> Load {
   var load = Load(@kit.outfits[runner])
   if @doing(runner, :billow) is not none { load.force.y -= cape_lift }
   if @doing(runner, :flap) is not none { load.force.y -= chicken_lift }
-  if @doing(runner, :soar) is not none { load.force.y -= steam_lift }
+  if @doing(runner, :soar) is not none and @doing(runner, :flip) is none {
+    load.force.y -= steam_lift
+  }
+
   load
 }

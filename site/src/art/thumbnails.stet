@@ -1,0 +1,58 @@
+// Small pictures for the controls.
+import ../rules/wardrobe { Piece, Runner }
+import ./bodies
+import ./costumes
+import ./drawing { Drawing }
+import ./sketch { Sketch }
+
+// Each is a square view box around the piece as it's worn.
+table frame_of(piece: Piece) -> Str {
+  :balloons => "-51 -46 102 102"
+  :umbrella => "-44 -158 132 132"
+  :tuba     => "-13 -110 116 116"
+  :magnet   => "10 -100 74 74"
+  :pepper   => "2 -116 80 80"
+  :cape     => "-82 -64 96 96"
+  :hedgehog => "-76 -104 136 136"
+  :armor    => "-70 -112 136 136"
+  :chicken  => "-74 -103 122 122"
+}
+
+pub view PiecePicture(piece: Piece) {
+  <svg class="thumbnail" viewBox={frame_of(piece)} aria-hidden="true">
+    match piece {
+      :balloons => <Drawing sketch={costumes.balloons}/>
+      :umbrella => <Drawing sketch={costumes.umbrella}/>
+      :tuba => <Drawing sketch={costumes.tuba}/>
+      :magnet => <Drawing sketch={costumes.magnet}/>
+      :pepper => <Drawing sketch={costumes.pepper}/>
+      :cape => {
+        <Drawing sketch={costumes.cape}/>
+        <Drawing sketch={costumes.cape_clasp}/>
+      }
+      :hedgehog => {
+        <Drawing sketch={costumes.spines} transform={drawing.placed(costumes.spines_middle)}/>
+        <Drawing sketch={bodies.heads[0]}/>
+        <Drawing sketch={costumes.hedgehog_belly}/>
+        <Drawing sketch={costumes.snout}/>
+      }
+      :armor => {
+        <Drawing sketch={costumes.breastplate}/>
+        <Drawing sketch={costumes.helmet}/>
+      }
+      :chicken => {
+        <Drawing sketch={costumes.chicken_body}/>
+        <Drawing sketch={empty_hood}/>
+        <Drawing sketch={costumes.chicken_hood}/>
+      }
+    }
+  </svg>
+}
+
+const empty_hood = Sketch("ring 3 5,-62 15,16")
+
+pub view Bib(runner: Runner) {
+  <svg class="bib" viewBox="-15 -16 30 32" aria-hidden="true">
+    <Drawing sketch={bodies.bibs[runner]}/>
+  </svg>
+}

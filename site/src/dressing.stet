@@ -1,0 +1,129 @@
+// The controls for dressing the team: the heap, the team sheet, and the runners in the picture.
+import ./art/drawing { placed }
+import ./art/thumbnails { Bib, PiecePicture }
+import ./game
+import ./hand { Held }
+import ./rules/commentary { names }
+import ./rules/vector { Vector }
+import ./rules/wardrobe { Piece, Runner, Slot, everyone }
+
+pub table advice_on(piece: Piece) -> Str {
+  :balloons => "Balloons lift about three runners. Keep them away from hedgehogs."
+  :umbrella => "An umbrella soars in a funnel’s steam, unless a gust turns it inside out."
+  :tuba     => "A tuba blows a gust at the next runner to the right, again and again."
+  :magnet   => "A magnet flings its runner at any armor within two places."
+  :pepper   => "A gust or a bump sends pepper on to the next runner, who sneezes a gust."
+  :cape     => "A gust fills a cape, which lifts its runner and swings them into the next."
+  :hedgehog => "A hedgehog who’s bumped or peppered shoots quills both ways, and up."
+  :armor    => "Armor is heavy. It bounces gusts back, and clangs when it’s bumped."
+  :chicken  => "A chicken flies when it’s startled by a bang, a clang, a bump or a quill."
+}
+
+pub view Heap() {
+  live stock = game.kit.stock
+
+  <div id="heap" role="group" aria-label="The heap" class.inviting={hand.held?.wearer is not none}>
+    for piece in Piece.all.filter(piece => @stock.has(piece)) {
+      left = game.kit.in_heap(piece)
+      <button
+        class="plain piece"
+        class.gone={left == 0}
+        aria-label="{piece.label}, {left} in the heap"
+        aria-pressed={hand.held == Held { piece }}
+        data-heaped={piece.name}
+        data-tip={advice_on(piece)}
+        disabled={not game.can_dress}
+        on.pointerdown={hand.press(piece, none, event)}
+        on.click={hand.click_heap(piece)}
+      >
+        <PiecePicture piece={piece}/>
+        <span>"×{left}"</span>
+      </button>
+    }
+  </div>
+}
+
+// The same runners as in the picture, but these keep still, and the keyboard can reach them.
+pub view TeamSheet() {
+  <div class="team-sheet" role="group" aria-label="The team">
+    for runner in everyone {
+      <div id="hanger-{runner}" class.aimed={hand.aimed_at == runner}>
+        for slot in Slot.all { <Peg runner={runner} slot={slot}/> }
+        <Bib runner={runner}/>
+        <small>{names[runner]}</small>
+      </div>
+    }
+  </div>
+}
+
+view Peg(runner: Runner, slot: Slot) {
+  live worn = game.kit.outfits[runner].at(slot)
+
+  <button
+    class="plain piece peg"
+    class.fitting={hand.held?.piece.slot == slot}
+    aria-label="{names[runner]}’s {slot.name}: {@worn?.label else "none"}"
+    aria-pressed={hand.held?.wearer == runner and hand.held?.piece == @worn}
+    data-slot={slot.name}
+    disabled={not game.can_dress}
+    on.pointerdown={hand.press(@worn, runner, event)}
+    on.click={hand.click_runner(runner, @worn)}
+  >
+    if @worn is some(piece) { <PiecePicture piece={piece}/> }
+  </button>
+}
+
+// Lies over a runner in the picture. Their prop is above and in front, and the rest is their suit.
+pub view Target(runner: Runner, waist: Vector) {
+  live outfit = game.kit.outfits[runner]
+  live upper = if @outfit.prop is none { @outfit.suit } else { @outfit.prop }
+  live lower = if @outfit.suit is none { @outfit.prop } else { @outfit.suit }
+
+  <g
+    id="target-{runner}"
+    class="target"
+    class.aimed={hand.aimed_at == runner or hand.held?.wearer == runner}
+    transform={placed(waist)}
+  >
+    <rect
+      x="-42"
+      y="-185"
+      width="104"
+      height="250"
+      rx="36"
+      on.pointerdown={hand.press(@upper, runner, event)}
+      on.click={hand.click_runner(runner, @upper)}
+    />
+    <rect
+      x="-42"
+      y="-85"
+      width="66"
+      height="150"
+      on.pointerdown={hand.press(@lower, runner, event)}
+      on.click={hand.click_runner(runner, @lower)}
+    />
+  </g>
+}
+
+pub view Hint() {
+  <p class="hint" role="status">
+    if hand.held is some(held) {
+      <strong>
+        if held.wearer is none { "Who gets it? " } else { "To a runner, or the heap? " }
+      </strong>
+      {advice_on(held.piece)}
+    } else if game.phase == :dressing {
+      "Drag a piece onto a runner, or click one and then the other. Each can have a prop and a suit."
+    } else if game.can_dress {
+      "Swap pieces while they hang. Time slows down while you’re holding one."
+    }
+  </p>
+}
+
+pub view DraggedPiece() {
+  if hand.drag.is_lifted and hand.held is some(held) {
+    <div class="dragged" style.left="{hand.drag.pointer.x}px" style.top="{hand.drag.pointer.y}px">
+      <PiecePicture piece={held.piece}/>
+    </div>
+  }
+}

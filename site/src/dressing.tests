@@ -1,0 +1,100 @@
+import test_tabs { css, wait }
+
+import ./helpers { drawn_on, give, in_heap, open_game, peg, waist_of }
+
+with test_tabs
+
+const pressed = "[aria-pressed=true].piece"
+
+test "a piece goes from the heap to a runner, on to another, and back" {
+  tab = open_game()
+  expect tab.texts(css("#heap button")) == ["×2", "×1", "×0", "×0", "×0", "×0"]
+  give(tab, 0, :umbrella)
+  expect drawn_on(tab, 0) == "umbrella" and tab.texts(in_heap(:umbrella)) == ["×0"]
+  tab.click("Ada’s prop: umbrella")
+  expect tab.count(css(pressed)) == 1
+  tab.click("Bert’s suit: none")
+  expect drawn_on(tab, 0) == "tuba" and drawn_on(tab, 1) == "umbrella"
+  tab.click("Ada’s prop: tuba")
+  tab.click(in_heap(:cape))
+  expect drawn_on(tab, 0) == "" and tab.is_visible("tuba, 1 in the heap")
+}
+
+test "nothing is picked up from an empty pile or peg, and a second click puts a piece down" {
+  tab = open_game()
+  for target in [
+    in_heap(:tuba), peg(0, :prop), in_heap(:balloons), in_heap(:balloons), peg(1, :prop),
+    peg(1, :prop), peg(0, :prop),
+  ] {
+    tab.click(target)
+  }
+
+  expect tab.count(css(pressed)) == 0 and drawn_on(tab, 0) == "" and drawn_on(tab, 1) == "tuba"
+}
+
+test "pieces can be dragged onto the picture, between runners and off again" {
+  tab = open_game()
+  tab.drag(in_heap(:umbrella), css("#target-5"))
+  expect drawn_on(tab, 5) == "umbrella"
+  tab.drag(css("#target-2"), css("#target-6"))
+  expect drawn_on(tab, 2) == "" and drawn_on(tab, 6) == "cape"
+  tab.drag(peg(4, :suit), css("#heap"))
+  expect drawn_on(tab, 4) == "balloons" and tab.count(css(pressed)) == 0
+}
+
+test "a drag that's dropped in the sky, or interrupted, changes nothing" {
+  tab = open_game()
+  tab.hover(peg(1, :prop))
+  tab.pointer_down()
+  tab.point_at(css(".scene"), 0, -400)
+  expect tab.count(css(".dragged")) == 1
+  tab.pointer_up()
+  tab.finger_down(peg(1, :prop), 10, 10)
+  tab.finger_move(css(".scene"), 300, -60)
+  expect tab.count(css(".dragged")) == 1
+  tab.cancel_touch()
+  expect drawn_on(tab, 1) == "tuba" and tab.count(css(".dragged, {pressed}")) == 0
+}
+
+test "a finger can drag a piece from one runner in the picture to another" {
+  tab = open_game()
+  tab.finger_down(css(".scene"), -100, -70)
+  tab.finger_move(css(".scene"), 300, -60)
+  tab.finger_up()
+  expect drawn_on(tab, 6) == "cape"
+}
+
+test "a swap in midair is felt by the whole team" {
+  tab = open_game()
+  tab.click(peg(1, :prop))
+  tab.click(in_heap(:tuba))
+  tab.click("Pull the lever")
+  wait(12s)
+  before = everyone.map(runner => waist_of(tab, runner))
+  give(tab, 2, :balloons)
+  wait(4s)
+  expect waist_of(tab, 2).y < before[2].y - 100.0
+  for runner in everyone {
+    expect (waist_of(tab, runner) - before[runner]).length() > 2.0
+  }
+}
+
+test "time runs at a quarter speed while a piece is held" {
+  tab = open_game()
+  tab.click("Pull the lever")
+  tab.click(in_heap(:balloons))
+  wait(10s)
+  expect tab.is_visible("The Puffin is 19 seconds away")
+}
+
+test "balloons that burst while they're held can't be handed on" {
+  tab = open_game()
+  tab.click("Pull the lever")
+  wait(5s)
+  tab.click("Edie’s prop: balloons")
+  wait(4s)
+  tab.click(peg(6, :prop))
+  expect drawn_on(tab, 4) == "armor"
+    and drawn_on(tab, 6) == ""
+    and tab.texts(in_heap(:balloons)) == ["×2"]
+}

@@ -1,0 +1,112 @@
+// The piece that the player has picked up, by a click or a drag. It stays where it was until it's
+// put down, so a gesture that's interrupted changes nothing.
+import page
+import extra/sortable/dragging
+
+import ./game
+import ./rules/wardrobe { Piece, Runner, everyone }
+
+// A piece that has no wearer is in the heap.
+pub data Held { piece: Piece, wearer: Runner? = none }
+
+var picked: Held? = none
+
+// Balloons can burst while they're being moved, and the boat can arrive.
+pub live held: Held? = if @picked is some(picked) and is_there(picked) { picked } else { none }
+
+pub live drag = dragging.drag<Held>(
+  on.lift: @picked = value,
+  on.follow: aim(),
+  on.drop: drop(),
+  on.cancel: let_go(),
+)
+
+// The runner that a drag is over.
+pub var aimed_at: Runner? = none
+
+fn is_there(wanted: Held) -> Bool {
+  if not game.can_dress { return false }
+  wearer = wanted.wearer else return game.kit.in_heap(wanted.piece) > 0
+  game.kit.outfits[wearer].has(wanted.piece)
+}
+
+pub fn let_go() {
+  @picked = none
+  @aimed_at = none
+}
+
+// Gives this runner what's held, or else picks up the piece of theirs that was clicked.
+pub fn click_runner(runner: Runner, clicked: Piece?) {
+  if @held is none {
+    @picked = clicked.map(piece => Held { piece, wearer: runner })
+  } else {
+    give_to(runner)
+  }
+}
+
+pub fn click_heap(piece: Piece) {
+  if @held?.wearer is not none or @held?.piece == piece {
+    put_in_heap()
+  } else {
+    @picked = Held { piece }
+  }
+}
+
+pub fn give_to(runner: Runner) {
+  if @held is some(held) {
+    game.change(match held.wearer {
+      some(wearer) => :swap(wearer, runner, held.piece.slot)
+      none => :put_on(runner, held.piece)
+    })
+  }
+
+  let_go()
+}
+
+pub fn put_in_heap() {
+  if @held is some(held) and held.wearer is some(wearer) {
+    game.change(:take_off(wearer, held.piece.slot))
+  }
+
+  let_go()
+}
+
+// A press becomes a drag if the pointer moves.
+pub fn press(pressed: Piece?, wearer: Runner?, event: PointerEvent) {
+  piece = pressed else return
+  if is_there(Held { piece, wearer }) {
+    @drag.begin(Held { piece, wearer }, event.handle, on_handle: true)
+  }
+}
+
+fn aim() {
+  @aimed_at = everyone
+    .filter(runner => distance_to(runner) is not none)
+    .min_by(runner => distance_to(runner) else 0.0)
+}
+
+fn drop() {
+  aim()
+  if @aimed_at is some(runner) {
+    give_to(runner)
+  } else if distance_within("#heap") is not none {
+    put_in_heap()
+  } else {
+    let_go()
+  }
+}
+
+fn distance_to(runner: Runner) -> F64? {
+  ["#hanger-{runner}", "#target-{runner}"].filter_map(selector => distance_within(selector)).min()
+}
+
+// How far across the pointer is from the middle of an element, or none if it's outside.
+fn distance_within(selector: Str) -> F64? {
+  box = try page.rect(selector)
+  across = (@drag.pointer.x - box.x - box.width / 2.0).abs()
+  if across <= box.width / 2.0 and box.y <= @drag.pointer.y <= box.y + box.height {
+    across
+  } else {
+    none
+  }
+}

@@ -1,0 +1,82 @@
+// Tells the story of a crossing in words, naming the cause of everything.
+import ./boats { arrival }
+import ./bridge { raising_ticks }
+import ./crossing { Crossing }
+import ./story { Event, Story }
+import ./ticks { ticks_per_second }
+import ./wardrobe { Runner }
+
+pub const names: List<Text> = ["Ada", "Bert", "Cleo", "Dev", "Edie", "Finn", "Gus"]
+
+pub fn list_names(runners: [Runner]) -> Text {
+  last = runners.last() else return "Nobody"
+  others = runners[..runners.size - 1].map(runner => names[runner])
+  if others.is_empty() { names[last] } else { "{others.join(", ")} and {names[last]}" }
+}
+
+// What has happened, in order. A tuba plays many times, but is only mentioned once.
+pub fn news(story: Story) -> List<Text> {
+  var lines = List<Text>()
+  for event in story.events {
+    line = sentence(story, event)
+    if not lines.has(line) { lines.push(line) }
+  }
+
+  lines
+}
+
+pub fn sentence(story: Story, event: Event) -> Text {
+  who = names[event.runner()]
+  cause = cause_of(story, event)
+  match event.reaction {
+    :oompah => "{who} blows the tuba."
+    :billow => "{cause} fills {who}’s cape."
+    :lunge => "{cause} tugs at {who}’s magnet."
+    :collide => "{who} swings into {names[event.signal.from]}."
+    :bristle => "{cause} makes {who} bristle."
+    :pop => "{cause} pops {who}’s balloons."
+    :sway => "{cause} blows {who}’s balloons aside."
+    :ring => "{cause} bounces off {who}’s armor."
+    :clang => "{cause} sets {who}’s armor clanging."
+    :flip => "{cause} turns {who}’s umbrella inside out."
+    :soar => "The steam lifts {who}’s umbrella."
+    :spill => "{cause} scatters {who}’s pepper."
+    :sneeze => "{cause} makes {who} sneeze."
+    :flap => "{cause} sends {who} into a flap."
+  }
+}
+
+fn cause_of(story: Story, event: Event) -> Text {
+  sender = names[event.signal.from]
+  if event.signal.cue == :iron { return "{sender}’s armor" }
+  if event.signal.cue == :spines { return "One of {sender}’s spines" }
+  match event.signal.cause.map(cause => story.events[cause].reaction) {
+    some(:oompah) => "{sender}’s tuba"
+    some(:sneeze) => "{sender}’s sneeze"
+    some(:ring) => "The echo off {sender}"
+    some(:spill) => "{sender}’s pepper"
+    some(:collide) => "A bump from {sender}"
+    some(:bristle) => "A quill from {sender}"
+    some(:pop) => "The bang"
+    some(:clang) => "The clang"
+    else => sender
+  }
+}
+
+pub fn countdown(crossing: Crossing) -> Text {
+  boat = crossing.boat.title
+  seconds = (arrival - crossing.team.tick).ceil_div(ticks_per_second)
+  match crossing.outcome {
+    :cleared(_) => "The {boat} is through!"
+    :snagged(_, runner, _) => "The {boat} has hit {names[runner]}!"
+    :undecided if seconds <= 0 => "Here she comes!"
+    :undecided => "The {boat} is {seconds.with_noun("second", "seconds")} away"
+  }
+}
+
+pub fn prospects(crossing: Crossing) -> Text {
+  if crossing.outcome != :undecided { return "" }
+  if crossing.team.tick < raising_ticks { return "Up she goes…" }
+  runners = crossing.in_the_way()
+  "{list_names(runners)} {if runners.size > 1 { "are" } else { "is" }} in her way."
+}

@@ -1,0 +1,33 @@
+import ./helpers { dressed, played }
+
+fn news_of(outfits: Str) -> List<Text> { news(played(:puffin, dressed(outfits)).team.story) }
+
+expect list_names([]) == "Nobody" and list_names([6]) == "Gus"
+expect list_names([0, 2, 3]) == "Ada, Cleo and Dev"
+
+test "each line of the news names its cause, and is told once" {
+  expect news_of("- tuba cape hedgehog armor+balloons chicken") == [
+    "Bert blows the tuba.",
+    "Bert’s tuba fills Cleo’s cape.",
+    "Cleo swings into Dev.",
+    "A bump from Cleo makes Dev bristle.",
+    "A quill from Dev pops Edie’s balloons.",
+    "The bang sends Finn into a flap.",
+  ]
+
+  expect news_of("tuba pepper umbrella armor") == [
+    "Ada blows the tuba.",
+    "Ada’s tuba scatters Bert’s pepper.",
+    "Bert’s pepper makes Cleo sneeze.",
+    "Cleo’s sneeze bounces off Dev’s armor.",
+    "The echo off Dev turns Cleo’s umbrella inside out.",
+  ]
+
+  expect news_of("- - - umbrella chicken armor magnet") == [
+    "Finn’s armor tugs at Gus’s magnet.",
+    "Gus swings into Finn.",
+    "A bump from Gus sets Finn’s armor clanging.",
+    "The clang sends Edie into a flap.",
+    "The steam lifts Dev’s umbrella.",
+  ]
+}
