@@ -51,8 +51,33 @@ main {
 .news p { background: var(--ink); padding: 0 0.7rem; border-radius: 1rem; font-style: italic; }
 .news p:not(:last-child) { color: #b9b5b0; }
 
+.lettering { display: block; height: var(--letter-height); width: auto; max-width: 100%; margin-inline: auto; fill: currentColor; }
+
+.title, .results { position: absolute; inset: 3.5% 1rem auto; text-align: center; }
+.title { --letter-height: min(8.6vh, 6vw); pointer-events: none; transition: opacity 0.4s; }
+.title h1 { rotate: -2deg; }
+.title p { margin-top: 0.6rem; color: var(--ink); font-size: 1.2rem; font-style: italic; }
+.title.faded { opacity: 0; }
+
+.results { --letter-height: min(11vh, 8vw); display: grid; gap: 0.5rem; max-width: 40rem; margin-inline: auto; }
+.results { background: var(--paper); border-radius: 2rem; box-shadow: 0 0 1rem 0.6rem var(--paper); }
+.results p { font-size: 1.25rem; line-height: 1.3; text-wrap: balance; }
+.results .longest-chain { font-size: 1rem; font-style: italic; }
+
 /* The panel */
 
 .panel { display: flex; flex-direction: column; justify-content: space-between; gap: 0.6rem; padding: 0.8rem 1.1rem; overflow: hidden auto; }
 .thumbnail { display: block; width: 100%; height: auto; }
 .bib { width: 1.6rem; }
+
+button:not(.plain, .link, [role="tab"]) {
+  border: 2px solid var(--ink);
+  border-bottom-width: 3.5px;
+  border-radius: 1.2rem 0.4rem 1rem 0.5rem / 0.5rem 1rem 0.4rem 1.1rem;
+  background: var(--paper);
+  color: var(--ink);
+  font-weight: bold;
+
+  &:hover { background: var(--wash); }
+  &[aria-pressed="true"] { background: var(--ink); color: var(--paper); }
+}

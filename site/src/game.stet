@@ -2,17 +2,22 @@
 import ./hand
 import ./rules/crossing { Crossing }
 import ./rules/heats { Heat }
-import ./rules/kit { Change }
+import ./rules/kit { Change, Kit }
 import ./rules/ticks { ticks_per_second }
 
 // A hidden tab gets no frames, so a long gap counts as a short one.
 const longest_frame_ms = 100.0
 
-pub type Phase = dressing | hanging
+pub type Phase = dressing | hanging | finishing
 
 pub var phase = Phase.dressing
 pub var heat = Heat.tug
 pub var crossing = Crossing(Heat.tug.boat, Heat.tug.opening_kit())
+pub var is_paused = false
+pub var is_hurrying = false
+
+// What the team wore on the closed bridge, before any swaps or pops in midair.
+pub var starting_kit = Heat.tug.opening_kit()
 
 // The ticks since this phase began. Only drawings go by it, and never the rules.
 pub var clock = 0
@@ -21,19 +26,44 @@ pub live kit = @crossing.team.kit
 pub live can_dress = @crossing.outcome == :undecided
 
 // Time slows while a piece is being moved in midair.
-live speed = if @phase == :hanging and hand.held is not none { 0.25 } else { 1.0 }
+live speed = if @is_paused {
+  0.0
+} else if @phase == :hanging and hand.held is not none {
+  0.25
+} else if @is_hurrying and @can_dress {
+  4.0
+} else {
+  1.0
+}
 
 pub fn change(wanted: Change) {
   @crossing.change(wanted)
+  if @phase == :dressing { line_up(@kit) }
+}
 
-  // Before the lever is pulled, the team starts afresh, so the order they're dressed in can't
-  // matter.
-  if @phase == :dressing { @crossing = Crossing(@heat.boat, @kit) }
+// Every crossing is made afresh from its outfits, so nothing that came before can affect it.
+fn line_up(take dressed: Kit) {
+  @starting_kit = dressed
+  @crossing = Crossing(@heat.boat, @starting_kit)
+}
+
+pub fn start_over() {
+  line_up(@starting_kit)
+  begin(:dressing)
+}
+
+pub fn toggle_pause() { @is_paused = not @is_paused }
+
+pub fn toggle_hurry() {
+  @is_hurrying = not @is_hurrying
+  if @is_hurrying { @is_paused = false }
 }
 
 fn begin(next: Phase) {
   @phase = next
   @clock = 0
+  @is_paused = false
+  @is_hurrying = false
   hand.let_go()
 }
 
@@ -56,5 +86,7 @@ task keep_time {
 
 fn tick() {
   @clock += 1
-  if @phase == :hanging and not @crossing.is_over() { @crossing.step() }
+  if @phase != :hanging { return }
+  @crossing.step()
+  if @crossing.is_over() { begin(:finishing) }
 }

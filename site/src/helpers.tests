@@ -1,4 +1,4 @@
-import test_tabs { BrowserTab, css, open_tab }
+import test_tabs { BrowserTab, css, open_tab, wait }
 
 import ./rules/vector { Vector }
 import ./rules/wardrobe { Piece, Slot }
@@ -35,4 +35,11 @@ pub fn peg(runner: Int, slot: Slot) -> Text { css("#hanger-{runner} [data-slot={
 pub fn give(tab: BrowserTab, runner: Int, piece: Piece) {
   tab.click(in_heap(piece))
   tab.click(peg(runner, piece.slot))
+}
+
+pub fn run_to_finish(tab: BrowserTab) {
+  tab.click("Pull the lever")
+  wait(1s)
+  tab.click("Full steam")
+  wait(11s)
 }

@@ -1,11 +1,13 @@
 // The picture of the bridge.
 import ./art/effects { Aftermath, Antics }
 import ./art/figures { RopedTeam }
+import ./art/finish_line { FinishLine }
 import ./art/pose { poses_in }
 import ./art/scenery
 import ./art/steamers { Clearance, Steam, Steamer }
 import ./dressing { Target }
 import ./game
+import ./results { Results }
 import ./rules/boats { is_steam_up }
 import ./rules/bridge { Bridge, raising_ticks }
 import ./rules/commentary
@@ -20,7 +22,20 @@ fn view_box(tick: Int) -> Text {
 }
 
 pub view Stage() {
-  <Scene/>
+  if game.phase == :finishing {
+    <svg
+      class="scene"
+      viewBox="-440 -660 880 748"
+      preserveAspectRatio="xMidYMax meet"
+      role="img"
+      aria-label="The team crosses the finish line"
+    >
+      <FinishLine crossing={game.crossing} clock={game.clock}/>
+    </svg>
+    <Results/>
+  } else {
+    <Scene/>
+  }
   if game.phase == :hanging { <Commentary/> }
 }
 

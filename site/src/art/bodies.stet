@@ -85,3 +85,11 @@ fn arm(shoulder: Vector, swing: F64) -> Sketch {
 
 // An angle of 0 hangs straight down, and a larger one swings forward.
 fn limb(angle: F64, length: F64) -> Vector { Vector(angle.sin(), angle.cos()) * length }
+
+// A dunked runner is black to the chin, and sheds drops.
+pub const coat_of_ink = Sketch("""
+  blot 3 -16,-46 -4,-50 6,-45 18,-48 25,-26 22,4 24,20 17,30 13,18 4,20 -2,36 -7,19 -15,26 -21,14 -22,-24
+  white 2 -16,-38 -17,-22 -15,-8; dot 0 0,-56 2.4,3.4; dot 0 6,-70 1.6,2.2
+  """)
+
+pub const drip = Sketch("blot 0 0,-9 0,-9 3.6,1 0,5 -3.6,1")

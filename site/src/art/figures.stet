@@ -67,6 +67,7 @@ view Figure(pose: Pose) {
       }
     }
     if @suit is some(suit) { <FrontOfSuit suit={suit}/> }
+    if pose.is_inky { <Ink stride={pose.stride}/> }
     <Drawing sketch={belt}/>
     if pose.outfit.prop is some(prop) {
       <Drawing sketch={costumes.holding_arm}/>
@@ -75,6 +76,19 @@ view Figure(pose: Pose) {
       <Drawing sketch={bodies.front_arms[@frame]}/>
     }
     <Drawing sketch={bodies.bibs[@runner]} transform="translate(1 -21)"/>
+  </g>
+}
+
+view Ink(stride: Int) {
+  <g class="dripping">
+    <Drawing sketch={bodies.coat_of_ink}/>
+    for i in 0..5 {
+      age = (F64(stride) / 70.0 + F64(i) * 0.43).floor_mod(1.0)
+      <Drawing
+        sketch={bodies.drip}
+        transform={placed(Vector((F64(i) - 2.2) * (13.0 + 9.0 * age), -30.0 + 90.0 * age * age))}
+      />
+    }
   </g>
 }
 

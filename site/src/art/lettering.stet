@@ -28,6 +28,7 @@ table strokes_of(letter: Char) -> Str {
   'S'  => "5.4,0.8 2.6,0.2 0.5,2.6 3,5 5.4,7.4 3.2,9.9 0,9"
   'T'  => "0,0.5 7,0;3.3,0.3 3.3,10.3"
   'U'  => "0.3,0 0.4,7 3,9.9 5.8,7;5.9,0 5.9,10.2"
+  'V'  => "0,0 3.2,10;6.6,0 3.2,10.3"
   'W'  => "0,0 2,10;4.4,2.6 2,10;4.4,2.6 6.6,10;9,0 6.6,10"
   'Y'  => "0,0 3.2,5.6;6.2,0 3.4,5.4 2,10.4"
   'Z'  => "0,0.4 6,0.1;5.8,0.2 0,9.8;0,9.7 6.4,9.6"
@@ -47,11 +48,10 @@ table strokes_of(letter: Char) -> Str {
 pub fn written(words: Str, height: F64, boldness: F64 = 0.16) -> Text {
   var strokes = List<List<Vector>>(), pen = Vector {}
   for letter in words.chars {
-    glyph = glyph_of(letter)
     pen.y = 0.35 * scatter(pen.x)
-    for line in glyph { strokes.push(line.map(corner => corner + pen)) }
+    for line in glyph_of(letter) { strokes.push(line.map(corner => corner + pen)) }
 
-    pen.x += (glyph.flat_map(line => line.map(corner => corner.x)).max() else 2.0) + letter_gap
+    pen.x += advance(letter)
   }
 
   middle = Vector(pen.x - letter_gap, glyph_height) / 2.0
@@ -59,6 +59,17 @@ pub fn written(words: Str, height: F64, boldness: F64 = 0.16) -> Text {
     .map(line => line.map(corner => slanted(corner - middle) * (height / glyph_height)))
     .map(line => brush.stroke(line, height * boldness))
     .join("")
+}
+
+pub fn width_of(words: Str, height: F64) -> F64 {
+  var width = -letter_gap
+  for letter in words.chars { width += advance(letter) }
+
+  width * height / glyph_height
+}
+
+fn advance(letter: Char) -> F64 {
+  (glyph_of(letter).flat_map(line => line.map(corner => corner.x)).max() else 2.0) + letter_gap
 }
 
 fn glyph_of(letter: Char) -> List<List<Vector>> {

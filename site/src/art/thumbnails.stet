@@ -3,6 +3,7 @@ import ../rules/wardrobe { Piece, Runner }
 import ./bodies
 import ./costumes
 import ./drawing { Drawing }
+import ./lettering
 import ./sketch { Sketch }
 
 // Each is a square view box around the piece as it's worn.
@@ -55,4 +56,15 @@ pub view Bib(runner: Runner) {
   <svg class="bib" viewBox="-15 -16 30 32" aria-hidden="true">
     <Drawing sketch={bodies.bibs[runner]}/>
   </svg>
+}
+
+// Words in brush capitals, which are also there as text for those who can't see them.
+pub view Lettering(words: Str) {
+  live capitals = words.upper_ascii()
+  live width = lettering.width_of(@capitals, 100) + 50.0
+
+  <svg class="lettering" viewBox="{-@width / 2.0} -66 {@width} 132" aria-hidden="true">
+    <path d={lettering.written(@capitals, 100)}/>
+  </svg>
+  <span class="sr-only">{words}</span>
 }

@@ -80,3 +80,22 @@ pub fn prospects(crossing: Crossing) -> Text {
   runners = crossing.in_the_way()
   "{list_names(runners)} {if runners.size > 1 { "are" } else { "is" }} in her way."
 }
+
+pub fn headline(crossing: Crossing) -> Text {
+  if crossing.outcome is :cleared(_) { return "Clean over!" }
+  if crossing.dunked().is_empty() { "Blown away!" } else { "Dunked!" }
+}
+
+pub fn verdict(crossing: Crossing) -> Text {
+  :snagged(_, runner, _) =
+    crossing.outcome else return "All seven cleared the {crossing.boat.title}, and finish bone dry."
+  dunked = crossing.dunked()
+  ending = match dunked.size {
+    0 => "the team floated off. They all finish, eventually."
+    1 => "{list_names(dunked)} finishes dripping ink."
+    7 => "all seven finish dripping ink."
+    else => "{list_names(dunked)} finish dripping ink."
+  }
+
+  "The {crossing.boat.title} hit {names[runner]}, so {ending}"
+}

@@ -15,6 +15,8 @@ import ./wardrobe { Runner, team_size }
 pub const first_beat = raising_ticks + 60
 pub const beat_ticks = 300
 
+pub const upright_bunch = Vector(20, -138)
+
 const swing_speed = 900.0
 const swing_ticks = 100
 const bumping_distance = 92.0
@@ -48,10 +50,9 @@ pub fn Team.doing(self, runner: Runner, reaction: Reaction) -> F64? {
 
 // Where the middle of a runner's balloons is, measured from their waist.
 pub fn Team.bunch_offset(self, runner: Runner) -> Vector {
-  upright = Vector(20, -138)
-  event = @story.ongoing(runner, :sway, @tick) else return upright
+  event = @story.ongoing(runner, :sway, @tick) else return upright_bunch
   lean = (pi * share_of(@tick - event.tick, event.reaction.lasts)).sin()
-  upright.toward(Vector(105.0 * F64(event.heading()), -75), lean)
+  upright_bunch.toward(Vector(105.0 * F64(event.heading()), -75), lean)
 }
 
 // `in_steam` lists the runners who are over a smoking funnel.

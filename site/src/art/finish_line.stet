@@ -1,0 +1,108 @@
+// The end of the race, which everyone reaches, wet or dry. We run along beside the team, so the
+// street slides past them.
+import ../rules/crossing { Crossing }
+import ../rules/garland { leg_length }
+import ../rules/rope { Rope }
+import ../rules/team { upright_bunch }
+import ../rules/ticks { in_seconds, share_of, ticks_per_second }
+import ../rules/vector { Vector }
+import ../rules/wardrobe { everyone }
+import ./brush { scatter }
+import ./drawing { Drawing, placed }
+import ./figures { RopedTeam }
+import ./lettering
+import ./pose { Pose, stride_of }
+import ./sketch { Sketch }
+
+const sprint_ticks = 4 * ticks_per_second
+
+const post = Sketch("""
+  ink 12 0,-330 2,-160 0,14; dry 10 3,10 4,-170 2,-330; dot 0 0,-336 8,8
+  blot 4 4,-322 4,-322 70,-330 140,-318 210,-326 210,-326 190,-294 190,-294 210,-262 210,-262 140,-256 70,-268 4,-260 4,-260
+  dry 30 0,4 -14,40 -36,100
+  """)
+
+const banner = lettering.written("FINISH", 36)
+
+const road =
+  Sketch("dry 16 -900,6 -300,4 300,7 1000,4; ink 8 900,6 0,4 -900,7; mist 40 -900,50 0,46 1000,52")
+
+const street = crowd_and_bunting()
+
+fn crowd_and_bunting() -> Sketch {
+  var sketch = Sketch {}
+  for i in 0..44 {
+    head = Vector(
+      -1300.0 + 56.0 * F64(i) + 12.0 * scatter(F64(i)),
+      -122.0 + 16.0 * scatter(F64(i) + 0.5),
+    )
+    sketch.add(:tint, 0, brush.oval(head, Vector(12, 14)))
+    sketch.add(:wash, 34, [head + Vector(0, 26), Vector(head.x, 0)])
+    if i % 3 != 0 {
+      sketch.add(:wash, 8, [head + Vector(16, 28), head + Vector(27, 2), head + Vector(24, -30)])
+    }
+  }
+
+  sketch
+}
+
+const puddle =
+  Sketch("blot 0 -26,14 -8,9 22,11 32,17 8,23 -18,21; dot 0 -38,22 4,2; dot 0 42,24 3,2")
+
+pub view FinishLine(crossing: Crossing, clock: Int) {
+  live remaining = 1.0 - share_of(clock, sprint_ticks)
+  live post_x = -385.0 + 900.0 * @remaining * @remaining
+  live poses = finishers(crossing, clock)
+
+  <Drawing sketch={street} transform={placed(Vector(@post_x * 0.7 + 300.0, 0))}/>
+  <Drawing sketch={road}/>
+  <g class="finish-post" transform={placed(Vector(@post_x, 0))}>
+    <Drawing sketch={post}/>
+    <path class="paper" d={banner} transform="translate(98 -293)"/>
+  </g>
+  for pose in @poses {
+    if pose.is_inky {
+      <Drawing sketch={puddle} transform={placed(Vector(pose.waist.x, 4))}/>
+    }
+  }
+  <RopedTeam poses={@poses}/>
+  <Confetti flakes={if crossing.outcome is :cleared(_) { 90 } else { 20 }} clock={clock}/>
+}
+
+fn finishers(crossing: Crossing, clock: Int) -> List<Pose> {
+  outfits = crossing.team.kit.outfits
+  rope = Rope(everyone.map(runner => {
+    bounce = 4.0 * (F64(stride_of(runner, clock)) * 0.09).sin().abs()
+    float = if outfits[runner].has(:balloons) { 30.0 } else { 0.0 }
+    Vector(-270.0 + 102.0 * F64(runner), -leg_length - bounce - float)
+  }))
+
+  everyone.map(runner => Pose {
+    runner,
+    outfit: outfits[runner],
+    waist: rope.waist(runner),
+    lean: 6.0,
+    stride: stride_of(runner, clock),
+    bunch: upright_bunch,
+    is_inky: crossing.dunked_at[runner] is not none,
+  })
+}
+
+const flake = brush.stroke([Vector(-8, 0), Vector(0, -3), Vector(9, 1)], 7)
+
+view Confetti(flakes: Int, clock: Int) {
+  <g class="red confetti">
+    for i in 0..flakes {
+      <path d={flake} transform={fluttering(F64(i), in_seconds(clock))}/>
+    }
+  </g>
+}
+
+fn fluttering(seed: F64, seconds: F64) -> Text {
+  fallen = seconds * (130.0 + 50.0 * scatter(seed + 0.2)) + 450.0 * scatter(seed + 0.4)
+  drift = 18.0 * (seconds * 2.0 + seed).sin()
+  placed(
+    Vector(560.0 * scatter(seed) + drift, fallen.floor_mod(900.0) - 800.0),
+    degrees: seed * 50.0 + seconds * 260.0 * scatter(seed + 0.6),
+  )
+}

@@ -1,0 +1,39 @@
+// The lever, and the buttons that take its place once it has been pulled.
+import ./art/drawing { Drawing }
+import ./art/sketch { Sketch }
+import ./art/thumbnails { Lettering }
+import ./game
+
+const swipe = Sketch(
+  "dry 56 2,34 120,30 260,34 372,30; dry 54 338,32 200,35 80,31 -20,34; ink 40 30,32 180,32 330,32"
+)
+
+const lever_base = Sketch("white 5 22,54 26,43 38,38 50,43 54,54; white 4 14,54 64,54")
+const lever_arm = Sketch("white 6 38,50 38,14; ring 0 38,16 7,7")
+
+pub view Controls() {
+  <div class="controls" tabindex="-1">
+    match game.phase {
+      :dressing => <BigButton words="Pull the lever" has_lever on.click={game.pull_lever()}/>
+      :hanging => {
+        <button aria-pressed={game.is_paused} on.click={game.toggle_pause()}>"Pause"</button>
+        <button aria-pressed={game.is_hurrying} on.click={game.toggle_hurry()}>"Full steam"</button>
+        <button on.click={game.start_over()}>"Start over"</button>
+      }
+      :finishing => <BigButton words="Try again" on.click={game.start_over()}/>
+    }
+  </div>
+}
+
+view BigButton(words: Str, has_lever: Bool = false, ...button) {
+  <button class="plain big" ...>
+    <svg class="swipe" viewBox="0 0 340 66" aria-hidden="true">
+      <Drawing sketch={swipe}/>
+      if has_lever {
+        <Drawing sketch={lever_base}/>
+        <g class="lever-arm"><Drawing sketch={lever_arm}/></g>
+      }
+    </svg>
+    <span class.beside-lever={has_lever}><Lettering words={words}/></span>
+  </button>
+}

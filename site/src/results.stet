@@ -1,0 +1,28 @@
+// The card that sums up a crossing, over the finish line.
+import ./art/thumbnails { Lettering }
+import ./game
+import ./rules/commentary
+
+// A chain that goes round in a circle can be very long.
+const most_links = 7
+
+pub view Results() {
+  live story = game.crossing.team.story
+  live chain = @story.longest_chain()
+
+  <section class="results" aria-label="Results">
+    <h2><Lettering words={commentary.headline(game.crossing)}/></h2>
+    <p role="status">{commentary.verdict(game.crossing)}</p>
+    if @chain.size > 1 {
+      <p class="longest-chain">
+        <strong>"A chain of {@chain.size}: "</strong>
+        {
+          @chain[..min(@chain.size, most_links)]
+            .map(event => commentary.sentence(@story, event))
+            .join(" ")
+        }
+        if @chain.size > most_links { " And so on." }
+      </p>
+    }
+  </section>
+}
