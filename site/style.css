@@ -81,3 +81,39 @@ button:not(.plain, .link, [role="tab"]) {
   &:hover { background: var(--wash); }
   &[aria-pressed="true"] { background: var(--ink); color: var(--paper); }
 }
+
+.panel > footer { display: flex; justify-content: space-between; gap: 0.5rem; }
+.panel > footer button { color: var(--ink); font-size: 0.9rem; text-decoration: underline; }
+
+.program { --letter-height: 1.9rem; }
+.program [role="tablist"] { display: grid; grid-template-columns: repeat(6, minmax(0, 1fr)); gap: 2px; border: 0; box-shadow: none; overflow: visible; }
+.program [role="tab"] { position: relative; display: grid; gap: 1px; height: auto; padding: 0.25rem 0.35rem; border: 0; border-radius: var(--blob); box-shadow: none; opacity: 0.6; }
+.program [role="tab"]:is(:hover, [aria-selected="true"]) { background: var(--wash); opacity: 1; }
+.program [role="tabpanel"] { margin: 0; padding: 0.5rem 0 0; }
+.description { font-size: 0.95rem; font-style: italic; text-align: center; }
+
+.bunting { display: flex; justify-content: center; }
+.pennant { flex: none; width: 0.7rem; }
+.goals { margin: 0.3rem 0 0; padding: 0; list-style: none; font-size: 0.98rem; line-height: 1.35; }
+.goals li { position: relative; display: flex; align-items: center; gap: 0.5rem; margin: 0; }
+.goals .pennant { width: 0.9rem; }
+.results .goals { display: flex; flex-wrap: wrap; justify-content: center; gap: 0 1.2rem; font-weight: bold; }
+.results .goals:empty { display: none; }
+
+/* On a phone the picture stays at the top, and the panel scrolls beneath it. */
+@media (max-width: 46rem), (max-aspect-ratio: 9 / 10) {
+  main { display: block; height: auto; }
+  .stage { position: sticky; top: 0; z-index: 2; background: var(--paper); }
+  .scene { height: min(85vw, 55dvh); }
+  .stage:has(.results) { position: relative; }
+  .results { position: static; margin: 0.5rem 1rem; box-shadow: none; }
+  .results p { font-size: 1.05rem; }
+  .title { --letter-height: min(7.6vw, 5dvh); }
+  .title p { margin-top: 0.1rem; font-size: 0.8rem; }
+  .countdown { top: 0.3rem; left: 0.6rem; font-size: 0.8rem; }
+  .countdown strong { font-size: 0.95rem; }
+  .news { font-size: 0.8rem; }
+  .news p:not(:last-child) { display: none; }
+  .panel { max-width: 30rem; margin-inline: auto; overflow: visible; }
+  .program, .panel > footer { order: 1; }
+}

@@ -5,6 +5,7 @@ import ./art/thumbnails { Lettering }
 import ./controls { Controls }
 import ./dressing
 import ./game
+import ./program { Program }
 import ./stage { Stage }
 
 view Page() {
@@ -17,10 +18,16 @@ view Page() {
       </hgroup>
     </div>
     <div class="panel">
+      <Program/>
       <dressing.Heap/>
       <dressing.TeamSheet/>
       <dressing.Hint/>
       <Controls/>
+      <footer>
+        <button class="link" disabled={game.phase != :dressing} on.click={game.undress()}>
+          "Undress all"
+        </button>
+      </footer>
     </div>
     <dressing.DraggedPiece/>
     <tooltips.Tooltips/>

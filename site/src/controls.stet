@@ -20,7 +20,14 @@ pub view Controls() {
         <button aria-pressed={game.is_hurrying} on.click={game.toggle_hurry()}>"Full steam"</button>
         <button on.click={game.start_over()}>"Start over"</button>
       }
-      :finishing => <BigButton words="Try again" on.click={game.start_over()}/>
+      :finishing => {
+        if game.crossing.outcome is :cleared(_) and game.heat.next() is some(next) {
+          <button on.click={game.start_over()}>"Try again"</button>
+          <BigButton words="Next boat" on.click={game.choose(next)}/>
+        } else {
+          <BigButton words="Try again" on.click={game.start_over()}/>
+        }
+      }
     }
   </div>
 }

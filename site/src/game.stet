@@ -1,5 +1,6 @@
 // The state of play, and the loop that moves it on.
 import ./hand
+import ./pennants
 import ./rules/crossing { Crossing }
 import ./rules/heats { Heat }
 import ./rules/kit { Change, Kit }
@@ -16,8 +17,9 @@ pub var crossing = Crossing(Heat.tug.boat, Heat.tug.opening_kit())
 pub var is_paused = false
 pub var is_hurrying = false
 
-// What the team wore on the closed bridge, before any swaps or pops in midair.
-pub var starting_kit = Heat.tug.opening_kit()
+// What each heat's team wears on the closed bridge, before any swaps or pops in midair.
+var starting_kits = Heat.all.map(choice => choice.opening_kit())
+pub live starting_kit = @starting_kits[Int(@heat)]
 
 // The ticks since this phase began. Only drawings go by it, and never the rules.
 pub var clock = 0
@@ -43,12 +45,23 @@ pub fn change(wanted: Change) {
 
 // Every crossing is made afresh from its outfits, so nothing that came before can affect it.
 fn line_up(take dressed: Kit) {
-  @starting_kit = dressed
+  @starting_kits[Int(@heat)] = dressed
   @crossing = Crossing(@heat.boat, @starting_kit)
 }
 
 pub fn start_over() {
   line_up(@starting_kit)
+  begin(:dressing)
+}
+
+pub fn choose(chosen: Heat) {
+  if chosen == @heat { return }
+  @heat = chosen
+  start_over()
+}
+
+pub fn undress() {
+  line_up(Kit(@heat.stock()))
   begin(:dressing)
 }
 
@@ -88,5 +101,8 @@ fn tick() {
   @clock += 1
   if @phase != :hanging { return }
   @crossing.step()
+
+  // Pennants are given as the boat goes by, so starting over at once doesn't lose them.
+  if @crossing.outcome == :cleared(@crossing.team.tick) { pennants.award(@heat, @crossing) }
   if @crossing.is_over() { begin(:finishing) }
 }

@@ -1,7 +1,8 @@
 // The card that sums up a crossing, over the finish line.
-import ./art/thumbnails { Lettering }
+import ./art/thumbnails { Lettering, Pennant }
 import ./game
 import ./rules/commentary
+import ./rules/heats { Goal }
 
 // A chain that goes round in a circle can be very long.
 const most_links = 7
@@ -13,6 +14,11 @@ pub view Results() {
   <section class="results" aria-label="Results">
     <h2><Lettering words={commentary.headline(game.crossing)}/></h2>
     <p role="status">{commentary.verdict(game.crossing)}</p>
+    <ul class="goals" aria-label="Pennants from this crossing">
+      for goal in Goal.all.filter(goal => game.heat.is_won(goal, game.crossing)) {
+        <li><Pennant is_won={true}/>{game.heat.wording(goal)}</li>
+      }
+    </ul>
     if @chain.size > 1 {
       <p class="longest-chain">
         <strong>"A chain of {@chain.size}: "</strong>

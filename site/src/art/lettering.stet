@@ -30,6 +30,7 @@ table strokes_of(letter: Char) -> Str {
   'U'  => "0.3,0 0.4,7 3,9.9 5.8,7;5.9,0 5.9,10.2"
   'V'  => "0,0 3.2,10;6.6,0 3.2,10.3"
   'W'  => "0,0 2,10;4.4,2.6 2,10;4.4,2.6 6.6,10;9,0 6.6,10"
+  'X'  => "0,0 6.2,10.2;6.2,0 0,10.2"
   'Y'  => "0,0 3.2,5.6;6.2,0 3.4,5.4 2,10.4"
   'Z'  => "0,0.4 6,0.1;5.8,0.2 0,9.8;0,9.7 6.4,9.6"
   '1'  => "0,2.4 2.4,0;2.4,0 2.4,10.4"

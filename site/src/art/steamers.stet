@@ -13,7 +13,7 @@ import ./sketch { Layer, Mark, Sketch }
 
 const deck = -10.0
 
-const steamers = Boat.all.map(boat => steamer(boat))
+pub const steamers = Boat.all.map(boat => steamer(boat))
 
 fn steamer(boat: Boat) -> Sketch {
   var sketch = Sketch(fittings(boat))

@@ -1,10 +1,12 @@
 // Small pictures for the controls.
+import ../rules/boats { Boat }
 import ../rules/wardrobe { Piece, Runner }
 import ./bodies
 import ./costumes
 import ./drawing { Drawing }
 import ./lettering
 import ./sketch { Sketch }
+import ./steamers { steamers }
 
 // Each is a square view box around the piece as it's worn.
 table frame_of(piece: Piece) -> Str {
@@ -67,4 +69,19 @@ pub view Lettering(words: Str) {
     <path d={lettering.written(@capitals, 100)}/>
   </svg>
   <span class="sr-only">{words}</span>
+}
+
+pub view BoatPicture(boat: Boat) {
+  <svg class="thumbnail" viewBox="-320 -500 640 640" aria-hidden="true">
+    <Drawing sketch={steamers[Int(boat)]}/>
+  </svg>
+}
+
+const won_pennant = Sketch("blot 2 2,3 20,3 20,3 11,26 11,26 2,3; ink 2 -1,2 11,4 24,2")
+const blank_pennant = Sketch("shape 1.8 2,3 20,3 20,3 11,26 11,26 2,3; ink 2 -1,2 11,4 24,2")
+
+pub view Pennant(is_won: Bool) {
+  <svg class="pennant" viewBox="0 0 22 28" aria-hidden="true">
+    if is_won { <Drawing sketch={won_pennant}/> } else { <Drawing sketch={blank_pennant}/> }
+  </svg>
 }

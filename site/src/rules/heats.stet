@@ -23,6 +23,10 @@ table heap_of(heat: Heat) -> List<(Piece, Size)> {
   :jumble    => Piece.all.map(piece => (piece, team_size))
 }
 
+pub fn Heat.description(self) -> Text {
+  if self == :jumble { "the liner again, with seven of everything" } else { @boat.description }
+}
+
 pub fn Heat.stock(self) -> List<Piece> {
   heap_of(self).flat_map(((piece, count)) => List.filled(count, piece))
 }

@@ -1,0 +1,23 @@
+// The pennants that have been won, which are kept in the browser.
+import storage
+
+import ./rules/crossing { Crossing }
+import ./rules/heats { Goal, Heat }
+
+// Each is saved as a name such as "tug dare".
+live saved = storage.slot("pennants", List<Text>())
+
+fn name_of(heat: Heat, goal: Goal) -> Text { "{heat.name} {goal.name}" }
+
+pub fn has(heat: Heat, goal: Goal) -> Bool { @saved.value.has(name_of(heat, goal)) }
+
+pub fn count(heat: Heat) -> Int { Goal.all.count(goal => has(heat, goal)) }
+
+pub fn award(heat: Heat, crossing: Crossing) {
+  for goal in Goal.all {
+    name = name_of(heat, goal)
+    if heat.is_won(goal, crossing) {
+      @saved.change(names => if not names.has(name) { names.push(name) })
+    }
+  }
+}

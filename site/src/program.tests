@@ -1,0 +1,39 @@
+import test_tabs { css, wait }
+
+import ./helpers { drawn_on, give, in_heap, open_game, run_to_finish }
+
+with test_tabs
+
+test "only the pennants that were earned are won, and they outlast a reload" {
+  tab = open_game()
+  tab.click("Undress all")
+  for runner in 2..=4 { give(tab, runner, :balloons) }
+
+  run_to_finish(tab)
+  expect tab.texts(css(".results li")) == ["Clear the boat"]
+  tab.click("Next boat")
+  expect tab.texts(css(".program h2")) == ["The Duchess"] and tab.count(css(".won")) == 0
+  expect tab.texts(css("#heap button")) == ["×1", "×3", "×2", "×2", "×1"]
+  tab.reload()
+  expect tab.texts(css(".won")) == ["Clear the boat (won)"]
+  expect tab.texts(css("[role=tab]"))[..2] == ["The Puffin, 1 won", "The Duchess, 0 won"]
+}
+
+test "a dunking wins nothing" {
+  tab = open_game()
+  run_to_finish(tab)
+  expect tab.is_visible("Dunked!") and tab.count(css(".won, .results li")) == 0
+}
+
+test "changing boats in midair lowers the bridge, empties the hand, and keeps each team's outfits" {
+  tab = open_game()
+  give(tab, 0, :umbrella)
+  tab.click("Pull the lever")
+  wait(7s)
+  tab.click(in_heap(:balloons))
+  tab.click("The Colossus, 0 won")
+  expect tab.is_visible("Pull the lever") and tab.count(css(".piece[aria-pressed=true]")) == 0
+  expect drawn_on(tab, 0) == "" and tab.count(css(".clearance path")) == 3
+  tab.click("The Puffin, 0 won")
+  expect drawn_on(tab, 0) == "umbrella" and drawn_on(tab, 4) == "balloons armor"
+}
