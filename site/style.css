@@ -16,6 +16,7 @@
 }
 
 body { background: var(--paper); color: var(--ink); }
+p { margin: 0; }
 
 main {
   display: grid;
@@ -39,6 +40,7 @@ main {
 .chain { stroke-width: 3; stroke-dasharray: 5 6; }
 .string { stroke-width: 1.4; }
 .clearance { stroke: var(--faint); stroke-width: 2.5; stroke-dasharray: 1 8; }
+.clearance text { fill: var(--faint); stroke: none; font-size: 17px; font-style: italic; text-anchor: middle; }
 .word { fill: var(--ink); stroke: var(--paper); stroke-width: 7; stroke-linejoin: round; paint-order: stroke; }
 
 .countdown, .news { position: absolute; pointer-events: none; }
@@ -47,7 +49,7 @@ main {
 .countdown p { font-style: italic; }
 
 /* The commentary is written in white on the river. */
-.news { inset: auto 0 0.3rem; display: grid; justify-items: center; color: var(--paper); line-height: 1.3; }
+.news { inset: auto 0 1.2%; display: grid; justify-items: center; color: var(--paper); line-height: 1.3; }
 .news p { background: var(--ink); padding: 0 0.7rem; border-radius: 1rem; font-style: italic; }
 .news p:not(:last-child) { color: #b9b5b0; }
 
@@ -58,6 +60,12 @@ main {
 .title h1 { rotate: -2deg; }
 .title p { margin-top: 0.6rem; color: var(--ink); font-size: 1.2rem; font-style: italic; }
 .title.faded { opacity: 0; }
+
+/* The later boats need the sky for their funnels. */
+.title.compact { --letter-height: min(4.6vh, 3.4vw); top: 1.5%; }
+.title.compact h1 { display: flex; justify-content: center; gap: 0.3rem; rotate: none; }
+.title.compact .lettering { margin: 0; }
+.title.compact p { display: none; }
 
 .results { --letter-height: min(11vh, 8vw); display: grid; gap: 0.5rem; max-width: 40rem; margin-inline: auto; }
 .results { background: var(--paper); border-radius: 2rem; box-shadow: 0 0 1rem 0.6rem var(--paper); }

@@ -12,7 +12,7 @@ view Page() {
   <main class="light">
     <div class="stage">
       <Stage/>
-      <hgroup class="title" class.faded={game.phase != :dressing}>
+      <hgroup class="title" class.compact={game.heat != :tug} class.faded={game.phase != :dressing}>
         <h1><Lettering words="Runners strung "/><Lettering words="like bunting"/></h1>
         <p>"Dress the team, pull the lever, and arch them over the steamboat."</p>
       </hgroup>

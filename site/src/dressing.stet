@@ -86,6 +86,7 @@ pub view Target(runner: Runner, waist: Vector) {
     transform={placed(waist)}
   >
     <rect
+      role="presentation"
       x="-42"
       y="-185"
       width="104"
@@ -95,6 +96,7 @@ pub view Target(runner: Runner, waist: Vector) {
       on.click={hand.click_runner(runner, @upper)}
     />
     <rect
+      role="presentation"
       x="-42"
       y="-85"
       width="66"
@@ -116,6 +118,8 @@ pub view Hint() {
       "Drag a piece onto a runner, or click one and then the other. Each can have a prop and a suit."
     } else if game.can_dress {
       "Swap pieces while they hang. Time slows down while you’re holding one."
+    } else if game.phase == :finishing {
+      "The same outfits always play out alike, so change one thing and see what it does."
     }
   </p>
 }

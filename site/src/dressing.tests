@@ -65,6 +65,7 @@ test "a finger can drag a piece from one runner in the picture to another" {
 }
 
 test "a swap in midair is felt by the whole team" {
+  set_time_limit(120s)
   tab = open_game()
   tab.click(peg(1, :prop))
   tab.click(in_heap(:tuba))

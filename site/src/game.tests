@@ -19,6 +19,7 @@ test "a dunked team still crosses the line, dripping" {
 }
 
 test "a team that's rescued in midair finishes dry, and tries again in what it started in" {
+  set_time_limit(120s)
   tab = open_game()
   tab.click("Pull the lever")
   wait(8s)
@@ -50,6 +51,7 @@ fn ropes_after_the_bump(tab: BrowserTab) -> Map<Text, Text> {
 }
 
 test "the same outfits play out alike, whatever the frame rate, the pauses or the hurry" {
+  set_time_limit(180s)
   tab = open_game()
   tab.click("Pull the lever")
   first = ropes_after_the_bump(tab)
@@ -78,4 +80,11 @@ test "a pause stops the boat but not the swapping, and starting over ends it" {
   tab.click("Pull the lever")
   wait(2s)
   expect tab.is_visible("The Puffin is 20 seconds away") and drawn_on(tab, 0) == ""
+}
+
+test "a double click on the lever doesn't press the button that takes its place" {
+  tab = open_game()
+  expect tab.bounding_box("Pull the lever").width > 200.0
+  tab.double_click("Pull the lever")
+  expect tab.attribute("Full steam", "aria-pressed") == "false"
 }

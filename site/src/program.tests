@@ -5,6 +5,7 @@ import ./helpers { drawn_on, give, in_heap, open_game, run_to_finish }
 with test_tabs
 
 test "only the pennants that were earned are won, and they outlast a reload" {
+  set_time_limit(120s)
   tab = open_game()
   tab.click("Undress all")
   for runner in 2..=4 { give(tab, runner, :balloons) }

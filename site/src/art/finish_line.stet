@@ -27,9 +27,9 @@ const banner = lettering.written("FINISH", 36)
 const road =
   Sketch("dry 16 -900,6 -300,4 300,7 1000,4; ink 8 900,6 0,4 -900,7; mist 40 -900,50 0,46 1000,52")
 
-const street = crowd_and_bunting()
+const street = crowd()
 
-fn crowd_and_bunting() -> Sketch {
+fn crowd() -> Sketch {
   var sketch = Sketch {}
   for i in 0..44 {
     head = Vector(
@@ -88,7 +88,7 @@ fn finishers(crossing: Crossing, clock: Int) -> List<Pose> {
   })
 }
 
-const flake = brush.stroke([Vector(-8, 0), Vector(0, -3), Vector(9, 1)], 7)
+const flake = "M-6,-3 6,-4 5,3 -6,3Z"
 
 view Confetti(flakes: Int, clock: Int) {
   <g class="red confetti">

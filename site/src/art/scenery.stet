@@ -11,8 +11,8 @@ const town = Sketch("""
   mist 26 -520,-610 -430,-622 -300,-612; mist 14 -470,-585 -390,-592 -310,-588
   mist 30 250,-668 380,-680 540,-664; mist 14 330,-640 420,-644 500,-638
   mist 30 -1000,-420 -820,-436 -640,-424; mist 26 660,-480 800,-492 980,-478
-  ink 3 402,-560 412,-566 422,-556 422,-556 432,-568 446,-564
-  ink 2.5 458,-592 466,-597 473,-589 473,-589 481,-598 491,-595
+  ink 3 402,-586 412,-592 422,-582 422,-582 432,-594 446,-590
+  ink 2.5 458,-612 466,-617 473,-609 473,-609 481,-618 491,-615
   tint 0 -400,78 -400,50 -400,50 -330,52 -330,52 -330,62 -330,62 -290,60 -280,44 -268,60 -200,66 -120,78
   tint 0 400,78 400,48 400,48 340,50 340,50 336,60 300,58 300,58 292,38 292,38 284,60 284,60 210,64 110,78
   ink 2.5 -400,79 -240,78 -60,79; ink 2.5 400,79 230,78 50,79

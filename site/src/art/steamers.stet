@@ -193,6 +193,7 @@ pub view Clearance(boat: Boat) {
     for i, part in boat.parts() key i {
       if part.kind != :funnel { continue }
       <path d="M{part.x - part.width / 2.0},{part.top + 90.0} v-90 h{part.width} v90"/>
+      <text x={part.x} y={part.top + 22.0}>"funnel"</text>
     }
   </g>
 }
