@@ -90,6 +90,8 @@ button:not(.plain, .link, [role="tab"]) {
   &[aria-pressed="true"] { background: var(--ink); color: var(--paper); }
 }
 
+.toasts { --toasts-inset: 1rem 1rem auto auto; }
+
 .panel > footer { display: flex; justify-content: space-between; gap: 0.5rem; }
 .panel > footer button { color: var(--ink); font-size: 0.9rem; text-decoration: underline; }
 

@@ -1,4 +1,5 @@
 // Runners Strung Like Bunting. The rules are in rules/, and the drawings are in art/.
+import widgets/toasts
 import widgets/tooltips
 
 import ./art/thumbnails { Lettering }
@@ -6,6 +7,7 @@ import ./controls { Controls }
 import ./dressing
 import ./game
 import ./program { Program }
+import ./sharing
 import ./stage { Stage }
 
 view Page() {
@@ -27,9 +29,11 @@ view Page() {
         <button class="link" disabled={game.phase != :dressing} on.click={game.undress()}>
           "Undress all"
         </button>
+        <button class="link" on.click={sharing.copy_link()}>"Copy link"</button>
       </footer>
     </div>
     <dressing.DraggedPiece/>
     <tooltips.Tooltips/>
+    <toasts.ToastList/>
   </main>
 }

@@ -49,10 +49,12 @@ fn line_up(take dressed: Kit) {
   @crossing = Crossing(@heat.boat, @starting_kit)
 }
 
-pub fn start_over() {
-  line_up(@starting_kit)
+pub fn dress_all(take dressed: Kit) {
+  line_up(dressed)
   begin(:dressing)
 }
+
+pub fn start_over() { dress_all(@starting_kit) }
 
 pub fn choose(chosen: Heat) {
   if chosen == @heat { return }
@@ -60,10 +62,7 @@ pub fn choose(chosen: Heat) {
   start_over()
 }
 
-pub fn undress() {
-  line_up(Kit(@heat.stock()))
-  begin(:dressing)
-}
+pub fn undress() { dress_all(Kit(@heat.stock())) }
 
 pub fn toggle_pause() { @is_paused = not @is_paused }
 

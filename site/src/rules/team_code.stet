@@ -1,0 +1,23 @@
+// A team's outfits as text for a link, such as "-tuba-cape--balloons.armor--". The same outfits
+// always play out alike, so that's all it takes to show someone a crossing.
+import ./kit { Kit }
+import ./wardrobe { Piece, Runner, Slot }
+
+pub fn write(kit: Kit) -> Text {
+  kit.outfits
+    .map(outfit => Slot.all.filter_map(slot => outfit.at(slot)).map(piece => piece.name).join("."))
+    .join("-")
+}
+
+// Anyone can edit a link, so this skips what it can't read, and what the stock doesn't have.
+pub fn dress(take stock: List<Piece>, code: Str) -> Kit {
+  var kit = Kit(stock)
+  for place, outfit in code.split('-').list() {
+    runner = Runner.of(place) else break
+    for name in outfit.split('.') {
+      if Piece.from_name(name) is some(piece) { kit.put_on(runner, piece) }
+    }
+  }
+
+  kit
+}
