@@ -111,7 +111,7 @@ button:not(.plain, .link, [role="tab"]) {
 .results .goals:empty { display: none; }
 
 /* On a phone the picture stays at the top, and the panel scrolls beneath it. */
-@media (max-width: 46rem), (max-aspect-ratio: 9 / 10) {
+@media (max-width: 46rem), (orientation: portrait) {
   main { display: block; height: auto; }
   .stage { position: sticky; top: 0; z-index: 2; background: var(--paper); }
   .scene { height: min(85vw, 55dvh); }

@@ -6,12 +6,13 @@ import ./art/thumbnails { Lettering }
 import ./controls { Controls }
 import ./dressing
 import ./game
+import ./help
 import ./program { Program }
 import ./sharing
 import ./stage { Stage }
 
 view Page() {
-  <main class="light">
+  <main class="light" on.keydown={help.hear_key(event)}>
     <div class="stage">
       <Stage/>
       <hgroup class="title" class.compact={game.heat != :tug} class.faded={game.phase != :dressing}>
@@ -26,6 +27,7 @@ view Page() {
       <dressing.Hint/>
       <Controls/>
       <footer>
+        <button class="link" on.click={help.open()}>"Guide"</button>
         <button class="link" disabled={game.phase != :dressing} on.click={game.undress()}>
           "Undress all"
         </button>
@@ -33,6 +35,7 @@ view Page() {
       </footer>
     </div>
     <dressing.DraggedPiece/>
+    <help.Guide/>
     <tooltips.Tooltips/>
     <toasts.ToastList/>
   </main>

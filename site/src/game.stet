@@ -1,5 +1,6 @@
 // The state of play, and the loop that moves it on.
 import ./hand
+import ./help
 import ./pennants
 import ./rules/crossing { Crossing }
 import ./rules/heats { Heat }
@@ -28,7 +29,7 @@ pub live kit = @crossing.team.kit
 pub live can_dress = @crossing.outcome == :undecided
 
 // Time slows while a piece is being moved in midair.
-live speed = if @is_paused {
+live speed = if @is_paused or help.is_open {
   0.0
 } else if @phase == :hanging and hand.held is not none {
   0.25
@@ -64,10 +65,10 @@ pub fn choose(chosen: Heat) {
 
 pub fn undress() { dress_all(Kit(@heat.stock())) }
 
-pub fn toggle_pause() { @is_paused = not @is_paused }
+pub fn toggle_pause() { @is_paused = @phase == :hanging and not @is_paused }
 
 pub fn toggle_hurry() {
-  @is_hurrying = not @is_hurrying
+  @is_hurrying = @phase == :hanging and not @is_hurrying
   if @is_hurrying { @is_paused = false }
 }
 

@@ -1,0 +1,66 @@
+// The keyboard's shortcuts, and the guide to the wardrobe.
+import widgets/dialog
+import widgets/shortcuts { Command }
+
+import ./art/thumbnails { Lettering, PiecePicture }
+import ./dressing { advice_on }
+import ./game
+import ./hand
+import ./rules/commentary { names }
+import ./rules/wardrobe { Piece, Runner, everyone }
+
+type Action = lever | pause | hurry | start_over | let_go | take_off | give(Runner) | open_guide
+
+const listed_commands: List<Command<Action>> = [
+  Command { id: Action.lever, label: "Pull the lever", keys: "l" },
+  Command { id: Action.pause, label: "Pause", keys: "p" },
+  Command { id: Action.hurry, label: "Full steam", keys: "f" },
+  Command { id: Action.start_over, label: "Start over", keys: "r" },
+  Command { id: Action.take_off, label: "Put a held piece in the heap", keys: "h" },
+  Command { id: Action.let_go, label: "Let go of it", keys: "escape" },
+  Command { id: Action.open_guide, label: "Open this guide", keys: "?" },
+]
+
+const commands = listed_commands + everyone.map(runner => Command {
+  id: Action.give(runner),
+  label: names[runner],
+  keys: "{runner + 1}",
+})
+
+var listener = shortcuts.Listener()
+pub var is_open = false
+
+pub fn open() { @is_open = true }
+
+pub fn hear_key(event: KeyEvent) {
+  pressed = @listener.press(event, commands) else return
+  match pressed {
+    :lever => game.pull_lever()
+    :pause => game.toggle_pause()
+    :hurry => game.toggle_hurry()
+    :start_over => game.start_over()
+    :let_go => hand.let_go()
+    :take_off => hand.put_in_heap()
+    :give(runner) => hand.give_to(runner)
+    :open_guide => open()
+  }
+}
+
+pub view Guide() {
+  if @is_open {
+    <dialog.Dialog class="guide" aria-label="The wardrobe" on.close={@is_open = false}>
+      <header>
+        <h2><Lettering words="The wardrobe"/></h2>
+        <button on.click={@is_open = false}>"Close"</button>
+      </header>
+      <p>
+        "Get every foot and every inch of rope above the dotted funnels by the time the boat arrives. Tubas, magnets and steam start things off, and the other pieces pass them along."
+      </p>
+      <ul>
+        for piece in Piece.all { <li><PiecePicture piece={piece}/>{advice_on(piece)}</li> }
+      </ul>
+      <p>"While you’re holding a piece, type a race number to hand it to that runner."</p>
+      <shortcuts.Sheet commands={listed_commands}/>
+    </dialog.Dialog>
+  }
+}

@@ -1,0 +1,37 @@
+import test_tabs { css, wait }
+
+import ./helpers { drawn_on, in_heap, open_game, peg }
+
+with test_tabs
+
+test "the game can be played from the keyboard" {
+  tab = open_game()
+  tab.press_in(in_heap(:balloons), "enter")
+  tab.press("7")
+  tab.press_in(peg(2, :suit), "enter")
+  tab.press("h")
+  tab.press_in(peg(1, :prop), "enter")
+  tab.press("escape")
+  tab.press("1")
+  expect [0, 1, 2, 6].map(runner => drawn_on(tab, runner)) == ["", "tuba", "", "balloons"]
+  tab.press("l")
+  tab.press("f")
+  wait(2200ms)
+  tab.press("p")
+  wait(3s)
+  expect tab.is_visible("The Puffin is 13 seconds away")
+  tab.press("r")
+  expect tab.is_visible("Pull the lever")
+}
+
+test "the boat waits while the guide is open" {
+  tab = open_game()
+  tab.click("Pull the lever")
+  wait(1500ms)
+  tab.click("Guide")
+  expect tab.count(css("dialog li")) == 9
+  wait(5s)
+  tab.click("Close")
+  wait(1s)
+  expect tab.is_visible("The Puffin is 19 seconds away")
+}
