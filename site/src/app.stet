@@ -9,6 +9,7 @@ import ./game
 import ./help
 import ./program { Program }
 import ./sharing
+import ./sound
 import ./stage { Stage }
 
 view Page() {
@@ -32,6 +33,9 @@ view Page() {
           "Undress all"
         </button>
         <button class="link" on.click={sharing.copy_link()}>"Copy link"</button>
+        <button class="link" on.click={sound.toggle()}>
+          if sound.is_muted { "Unmute" } else { "Mute" }
+        </button>
       </footer>
     </div>
     <dressing.DraggedPiece/>

@@ -6,6 +6,7 @@ import ./rules/crossing { Crossing }
 import ./rules/heats { Heat }
 import ./rules/kit { Change, Kit }
 import ./rules/ticks { ticks_per_second }
+import ./sound
 
 // A hidden tab gets no frames, so a long gap counts as a short one.
 const longest_frame_ms = 100.0
@@ -81,7 +82,9 @@ fn begin(next: Phase) {
 }
 
 pub fn pull_lever() {
-  if @phase == :dressing { begin(:hanging) }
+  if @phase != :dressing { return }
+  sound.wake()
+  begin(:hanging)
 }
 
 task keep_time {
@@ -101,6 +104,7 @@ fn tick() {
   @clock += 1
   if @phase != :hanging { return }
   @crossing.step()
+  sound.accompany(@crossing)
 
   // Pennants are given as the boat goes by, so starting over at once doesn't lose them.
   if @crossing.outcome == :cleared(@crossing.team.tick) { pennants.award(@heat, @crossing) }
