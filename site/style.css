@@ -118,7 +118,8 @@ button:not(.plain, .link, [role="tab"]) {
   .stage:has(.results) { position: relative; }
   .results { position: static; margin: 0.5rem 1rem; box-shadow: none; }
   .results p { font-size: 1.05rem; }
-  .title { --letter-height: min(7.6vw, 5dvh); }
+  main:has(.results) :is(#heap, .team-sheet) { display: none; }
+  .title { --letter-height: min(6.4vw, 4.2dvh); top: 2%; }
   .title p { margin-top: 0.1rem; font-size: 0.8rem; }
   .countdown { top: 0.3rem; left: 0.6rem; font-size: 0.8rem; }
   .countdown strong { font-size: 0.95rem; }
@@ -126,4 +127,8 @@ button:not(.plain, .link, [role="tab"]) {
   .news p:not(:last-child) { display: none; }
   .panel { max-width: 30rem; margin-inline: auto; overflow: visible; }
   .program, .panel > footer { order: 1; }
+}
+
+@media (prefers-reduced-motion: reduce) {
+  .confetti { display: none; }
 }

@@ -3,7 +3,6 @@ import ./art/drawing { Drawing }
 import ./art/sketch { Sketch }
 import ./art/thumbnails { Lettering }
 import ./game
-import ./rules/ticks { ticks_per_second }
 
 const swipe = Sketch(
   "dry 56 2,34 120,30 260,34 372,30; dry 54 338,32 200,35 80,31 -20,34; ink 40 30,32 180,32 330,32"
@@ -12,41 +11,36 @@ const swipe = Sketch(
 const lever_base = Sketch("white 5 22,54 26,43 38,38 50,43 54,54; white 4 14,54 64,54")
 const lever_arm = Sketch("white 6 38,50 38,14; ring 0 38,16 7,7")
 
-// These buttons replace each other, so the second half of a double click may land on a new one.
-fn is_meant(click: PointerEvent) -> Bool {
-  click.click_count < 2 or game.clock > ticks_per_second / 2
-}
-
 pub view Controls() {
   <div class="controls" tabindex="-1">
     match game.phase {
       :dressing => <BigButton
         words="Pull the lever"
         has_lever
-        on.click={if is_meant(event) { game.pull_lever() }}
+        on.click={game.pull_lever()}
       />
       :hanging => {
-        <button aria-pressed={game.is_paused} on.click={if is_meant(event) { game.toggle_pause() }}>
+        <button aria-pressed={game.is_paused} on.click={game.toggle_pause()}>
           "Pause"
         </button>
         <button
           aria-pressed={game.is_hurrying}
-          on.click={if is_meant(event) { game.toggle_hurry() }}
+          on.click={game.toggle_hurry()}
         >
           "Full steam"
         </button>
-        <button on.click={if is_meant(event) { game.start_over() }}>
+        <button on.click={game.start_over()}>
           "Start over"
         </button>
       }
       :finishing => {
         if game.crossing.outcome is :cleared(_) and game.heat.next() is some(next) {
-          <button on.click={if is_meant(event) { game.start_over() }}>
+          <button on.click={game.start_over()}>
             "Try again"
           </button>
-          <BigButton words="Next boat" on.click={if is_meant(event) { game.choose(next) }}/>
+          <BigButton words="Next boat" on.click={game.choose(next)}/>
         } else {
-          <BigButton words="Try again" on.click={if is_meant(event) { game.start_over() }}/>
+          <BigButton words="Try again" on.click={game.start_over()}/>
         }
       }
     }

@@ -29,8 +29,12 @@ pub var clock = 0
 pub live kit = @crossing.team.kit
 pub live can_dress = @crossing.outcome == :undecided
 
+// For those who ask for less motion, the team stands still until the lever is pulled.
+var prefers_stillness = Window.matches_media("(prefers-reduced-motion: reduce)")
+live is_still = @is_paused or help.is_open or (@prefers_stillness and @phase == :dressing)
+
 // Time slows while a piece is being moved in midair.
-live speed = if @is_paused or help.is_open {
+live speed = if @is_still {
   0.0
 } else if @phase == :hanging and hand.held is not none {
   0.25

@@ -16,7 +16,7 @@ import ./rules/wardrobe { everyone }
 
 // The view starts close to the team, and draws back as the bridge rises.
 fn view_box(tick: Int) -> Text {
-  width = 880.0 + 240.0 * eased(share_of(tick, raising_ticks * 2 / 3))
+  width = 880.0 + 310.0 * eased(share_of(tick, raising_ticks * 2 / 3))
   height = width * 0.85
   "{-width / 2.0} {205.0 - height} {width} {height}"
 }
@@ -65,7 +65,7 @@ view Scene() {
   >
     <scenery.Backdrop/>
     if game.crossing.outcome == :undecided {
-      <Clearance boat={game.crossing.boat}/>
+      <Clearance boat={game.crossing.boat} is_labeled={@tick == 0}/>
       if is_steam_up(@tick) { <Steam boat={game.crossing.boat} tick={@tick}/> }
     }
     if not @is_through { <Steamer crossing={game.crossing} clock={game.clock}/> }

@@ -171,7 +171,7 @@ pub view Steam(boat: Boat, tick: Int) {
   for i, part in boat.parts() key i {
     if part.kind != :funnel { continue }
     mouth = Vector(part.x * @size, horizon + (part.top - horizon) * @size)
-    <g class="steam" opacity={share_of(tick - steam_starts, 12)}>
+    <g class="steam" opacity={0.6 * share_of(tick - steam_starts, 12)}>
       for n in 0..11 {
         age = (in_seconds(tick) * 1.1 + F64(n) * 0.37).floor_mod(1.0)
         spread = (F64(n) / 10.0 - 0.5) * part.plume_width() * min(0.3 + age * 3.0, 1.0)
@@ -188,12 +188,12 @@ pub view Steam(boat: Boat, tick: Int) {
 }
 
 // A dotted line around the room that the boat will need.
-pub view Clearance(boat: Boat) {
+pub view Clearance(boat: Boat, is_labeled: Bool) {
   <g class="clearance">
     for i, part in boat.parts() key i {
       if part.kind != :funnel { continue }
       <path d="M{part.x - part.width / 2.0},{part.top + 90.0} v-90 h{part.width} v90"/>
-      <text x={part.x} y={part.top + 22.0}>"funnel"</text>
+      if is_labeled { <text x={part.x} y={part.top + 22.0}>"funnel"</text> }
     }
   </g>
 }

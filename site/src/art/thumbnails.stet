@@ -72,7 +72,7 @@ pub view Lettering(words: Str) {
 }
 
 pub view BoatPicture(boat: Boat) {
-  <svg class="thumbnail" viewBox="-320 -500 640 640" aria-hidden="true">
+  <svg class="thumbnail" viewBox="-335 -520 670 670" aria-hidden="true">
     <Drawing sketch={steamers[Int(boat)]}/>
   </svg>
 }
