@@ -14,30 +14,15 @@ const lever_arm = Sketch("white 6 38,50 38,14; ring 0 38,16 7,7")
 pub view Controls() {
   <div class="controls" tabindex="-1">
     match game.phase {
-      :dressing => <BigButton
-        words="Pull the lever"
-        has_lever
-        on.click={game.pull_lever()}
-      />
+      :dressing => <BigButton words="Pull the lever" has_lever on.click={game.pull_lever()}/>
       :hanging => {
-        <button aria-pressed={game.is_paused} on.click={game.toggle_pause()}>
-          "Pause"
-        </button>
-        <button
-          aria-pressed={game.is_hurrying}
-          on.click={game.toggle_hurry()}
-        >
-          "Full steam"
-        </button>
-        <button on.click={game.start_over()}>
-          "Start over"
-        </button>
+        <button aria-pressed={game.is_paused} on.click={game.toggle_pause()}>"Pause"</button>
+        <button aria-pressed={game.is_hurrying} on.click={game.toggle_hurry()}>"Full steam"</button>
+        <button on.click={game.start_over()}>"Start over"</button>
       }
       :finishing => {
         if game.crossing.outcome is :cleared(_) and game.heat.next() is some(next) {
-          <button on.click={game.start_over()}>
-            "Try again"
-          </button>
+          <button on.click={game.start_over()}>"Try again"</button>
           <BigButton words="Next boat" on.click={game.choose(next)}/>
         } else {
           <BigButton words="Try again" on.click={game.start_over()}/>

@@ -22,7 +22,7 @@ test "a friend's link brings the boat and the team, who win what they won for th
 }
 
 test "only those who were dunked drip" {
-  tab = open_game("/?boat=liner&team=balloons-balloons")
+  tab = open_game("/?boat=liner&team=balloons-balloons-----armor")
   run_to_finish(tab)
   expect tab.has_text(css(".results"), "so Gus finishes dripping ink.")
   expect tab.count(css(".dripping")) == 1 and tab.count(css("[data-runner='6'] .dripping")) == 1

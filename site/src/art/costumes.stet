@@ -72,7 +72,6 @@ pub const cape_clasp =
   Sketch("ink 6 -9,-47 3,-42 14,-46; ink 3.4 3,-42 -2,-35; ink 3.4 3,-42 9,-35")
 
 // The spines are drawn around their own middle, so that they can stand on end.
-pub const spines_middle = Vector(-7, -34)
 pub const spines = spines_sketch()
 
 fn spines_sketch() -> Sketch {

@@ -1,5 +1,6 @@
 // Draws the team on its rope.
 import ../rules/rope { link_length }
+import ../rules/team { spines_middle }
 import ../rules/vector { Vector }
 import ../rules/wardrobe { Piece }
 import ./bodies
@@ -104,10 +105,7 @@ view BackOfSuit(pose: Pose) {
   } else if pose.outfit.has(:hedgehog) {
     <Drawing
       sketch={costumes.spines}
-      transform={placed(
-        costumes.spines_middle,
-        scale: 1.0 + 0.4 * swell(pose.doing(:bristle) else 0.0),
-      )}
+      transform={placed(spines_middle, scale: 1.0 + 0.4 * swell(pose.doing(:bristle) else 0.0))}
     />
   } else if pose.doing(:flap) is not none {
     <Drawing

@@ -1,5 +1,6 @@
 // Small pictures for the controls.
 import ../rules/boats { Boat }
+import ../rules/team { spines_middle }
 import ../rules/wardrobe { Piece, Runner }
 import ./bodies
 import ./costumes
@@ -34,7 +35,7 @@ pub view PiecePicture(piece: Piece) {
         <Drawing sketch={costumes.cape_clasp}/>
       }
       :hedgehog => {
-        <Drawing sketch={costumes.spines} transform={drawing.placed(costumes.spines_middle)}/>
+        <Drawing sketch={costumes.spines} transform={drawing.placed(spines_middle)}/>
         <Drawing sketch={bodies.heads[0]}/>
         <Drawing sketch={costumes.hedgehog_belly}/>
         <Drawing sketch={costumes.snout}/>

@@ -33,8 +33,9 @@ test "each line of the news names its cause, and is told once" {
 }
 
 test "the verdict names just those who went in" {
-  // Two bunches carry 380 kg of the team’s 420, so only the far end reaches the water.
-  wet = played(:duchess, dressed("balloons balloons"))
+  // Two bunches carry 380 kg of the team’s 490, so only the knight at the far end reaches the
+  // water.
+  wet = played(:duchess, dressed("balloons balloons - - - - armor"))
   expect wet.dunked() == [6] and verdict(wet).ends_with(", so Gus finishes dripping ink.")
   dry = played(:colossus, dressed("balloons balloons - - - balloons balloons"))
   expect headline(dry) == "Blown away!"

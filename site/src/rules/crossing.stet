@@ -31,6 +31,9 @@ pub type Crossing {
 }
 
 pub fn Crossing.new(boat: Boat, take kit: Kit) -> Crossing {
+  claim never uses Clock
+  claim never uses Random
+
   Crossing {
     boat,
     has_carried_all: kit.is_heap_empty(),
@@ -53,6 +56,9 @@ pub fn Crossing.change(edit self, change: Change) {
 pub fn Crossing.is_holding_on(self) -> Bool { @outcome is not :snagged(..) }
 
 pub fn Crossing.step(edit self) {
+  claim never uses Clock
+  claim never uses Random
+
   in_steam = everyone.filter(runner => @boat.is_steaming_at(@team.waist(runner), @team.tick))
   @team.step(in_steam, @is_holding_on())
   if @outcome == :undecided and @team.tick >= arrival { @meet_boat() }

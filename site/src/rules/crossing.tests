@@ -16,7 +16,7 @@ test "an arch of balloons clears the tug, and stays dry" {
 }
 
 test "a snagged runner who has balloons stays out of the river" {
-  crossing = played(:duchess, dressed("balloons balloons"))
+  crossing = played(:duchess, dressed("balloons balloons - - - - armor"))
   expect not crossing.dunked().has(0) and crossing.dunked().has(6)
 }
 
@@ -106,4 +106,9 @@ test "every reaction leads back to a tuba, a magnet, steam or spines" (
       expect event.signal.cue is :breath | :iron | :steam | :spines
     }
   }
+}
+
+test "a team that's knocked off lands in its own order, and not in a lump" {
+  team = played(:puffin, dressed("- tuba cape hedgehog armor")).team
+  for front in 1..team_size { expect team.waist(front).x - team.waist(front - 1).x > 50.0 }
 }

@@ -12,6 +12,7 @@ const gravity = 700.0
 const tick_seconds = in_seconds(1)
 const air_drag = 1.3
 const tightening_passes = 12
+const elbow_room = 72.0
 
 // The end runners' arms are springs, which is how the rest of the rope feels their weight too.
 const arm_length = 44.0
@@ -60,6 +61,7 @@ pub fn Garland.step(edit self, bridge: Bridge, loads: [Load], is_holding_on: Boo
     before[runner] + accelerated(@velocities[runner], buoyed(load, before[runner])) * tick_seconds
   })
 
+  if not is_holding_on { spread(edit waists) }
   floors = List.filled_by(team_size, runner => standing_waist(bridge, runner))
   for _ in 0..tightening_passes {
     tighten(edit waists, loads)
@@ -107,6 +109,15 @@ fn tighten(edit waists: List<Vector>, loads: [Load]) {
     back_share = loads[front].mass / (loads[back].mass + loads[front].mass)
     waists[back] += excess * back_share
     waists[front] -= excess * (1.0 - back_share)
+  }
+}
+
+// Once the ends let go, nothing pulls the rope straight, so neighbors elbow each other apart.
+fn spread(edit waists: List<Vector>) {
+  for front in 1..team_size {
+    push = 0.004 * max(elbow_room - (waists[front].x - waists[front - 1].x), 0.0)
+    waists[front - 1].x -= push
+    waists[front].x += push
   }
 }
 

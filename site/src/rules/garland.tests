@@ -59,3 +59,15 @@ test "a team that lets go ends up afloat in the river" {
 
   for waist in garland.rope.waists() { expect waist.y.is_near(water_level + 27.0, 1.0) }
 }
+
+test "whatever the team wears, a change of weight moves every runner" (
+  props: [wardrobe.Piece?; 7],
+  knight: Runner,
+) {
+  var outfits = props.map(piece => Outfit {}.changed(piece?.slot else :prop, piece))
+  outfits[knight].suit = none
+  before = at_rest(outfits)
+  outfits[knight].suit = :armor
+  after = at_rest(outfits)
+  for runner in 0..team_size { expect (after[runner] - before[runner]).length() > 0.02 }
+}

@@ -17,7 +17,7 @@ test "every pennant can be won" {
     (Heat.dredger, "cape tuba cape+pepper chicken+pepper cape umbrella hedgehog"),
     (
       Heat.liner,
-      "chicken+magnet armor+balloons hedgehog+tuba cape+pepper chicken cape+balloons hedgehog+umbrella",
+      "chicken+balloons chicken+umbrella hedgehog+tuba cape+pepper cape+balloons armor+magnet hedgehog",
     ),
   )
 

@@ -15,7 +15,9 @@ import ./wardrobe { Runner, team_size }
 pub const first_beat = raising_ticks + 60
 pub const beat_ticks = 300
 
+// These are measured from the waist.
 pub const upright_bunch = Vector(20, -138)
+pub const spines_middle = Vector(-7, -34)
 
 const swing_speed = 900.0
 const swing_ticks = 100
@@ -101,8 +103,9 @@ fn Team.knight_in_range(self, runner: Runner) -> Runner? {
 }
 
 fn Team.has_spines_on(self, runner: Runner, neighbor: Runner) -> Bool {
-  @kit.outfits[runner].has(:hedgehog)
-    and (@waist(neighbor) + @bunch_offset(neighbor) - @waist(runner)).length() < popping_distance
+  spines = @waist(runner) + spines_middle
+  bunch = @waist(neighbor) + @bunch_offset(neighbor)
+  @kit.outfits[runner].has(:hedgehog) and (bunch - spines).length() < popping_distance
 }
 
 // The place in the story of the swing that's carrying a runner into their neighbor, if one is.

@@ -59,3 +59,10 @@ test "a full cape, a flapping chicken and an umbrella in steam each lift their r
   expect after_ticks(busy, ticks, in_steam: [3]).waist(3).y
     < after_ticks(idle, ticks, in_steam: [3]).waist(3).y - 40.0
 }
+
+test "balloons that are blown against a hedgehog burst on the spines" {
+  team = after_ticks("- - tuba armor+balloons hedgehog", first_beat + beat_ticks - 1)
+  expect team.story.events.map(event => event.reaction) == [:oompah, :sway, :ring, :pop]
+  expect team.story.events[3].signal.cue == :spines
+  expect not team.kit.outfits[3].has(:balloons)
+}
