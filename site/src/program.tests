@@ -38,3 +38,11 @@ test "changing boats in midair lowers the bridge, empties the hand, and keeps ea
   tab.click("The Puffin, 0 won")
   expect drawn_on(tab, 0) == "umbrella" and drawn_on(tab, 4) == "balloons armor"
 }
+
+test "every heat's tab opens that heat" {
+  tab = open_game()
+  for heat in Heat.all {
+    tab.click("{heat.title}, 0 won")
+    expect tab.texts(css(".program h2")) == [heat.title] and tab.has_text(css(".goals"), heat.dare)
+  }
+}

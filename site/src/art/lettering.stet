@@ -18,12 +18,14 @@ table strokes_of(letter: Char) -> Str {
   'G'  => "6,1 3.4,0.2 0.4,3.4 0.6,8 3.4,10 6,8.4;3,5.8 6.2,5.6 6.2,5.6 6.2,10.8"
   'H'  => "0.3,0 0.3,10.3;5.7,0 5.7,10.3;0,5.4 6.4,4.8"
   'I'  => "0.5,0 0.5,10.3"
+  'J'  => "4.6,0 4.6,7 2.4,10 0,8.2"
   'K'  => "0.4,0 0.4,10.3;5.6,0 0.6,5.6;1.6,4.4 6.2,10.2"
   'L'  => "0.4,0 0.4,10;0,9.8 5.4,9.6"
   'M'  => "0.8,0 0,10.3;0.8,0 4,7.6;7.2,0 4,7.6;7.2,0 8,10.3"
   'N'  => "0.3,0 0.3,10.3;0.3,0 6,10;6,-0.3 6,10.2"
   'O'  => "4,0.2 1,1.8 0.2,6.4 3,9.9 6.2,7.6 6.4,2.6 3,0"
   'P'  => "0.5,0 0.5,10.4;0,0.4 4.4,0.6 5.8,3 4,5.6 0.4,6.2"
+  'Q'  => "4,0.2 1,1.8 0.2,6.4 3,9.9 6.2,7.6 6.4,2.6 3,0;3.6,7 7,11"
   'R'  => "0.5,0 0.5,10.3;0,0.4 4.4,0.6 5.6,2.8 3.8,5 0.6,5.6;2,5.4 6.4,10.2"
   'S'  => "5.4,0.8 2.6,0.2 0.5,2.6 3,5 5.4,7.4 3.2,9.9 0,9"
   'T'  => "0,0.5 7,0;3.3,0.3 3.3,10.3"
@@ -41,7 +43,7 @@ table strokes_of(letter: Char) -> Str {
   '6'  => "4.8,0 1.4,2.8 0.3,7 2.8,10;2.8,9.9 5.6,7.6 4,4.8 0.6,6.2"
   '7'  => "0,0.4 6,0.1;5.8,0.2 2,10.4"
   '!'  => "0.8,-0.4 0.6,7;0.5,9 0.6,10.6"
-  else => ""
+  else => panic("the brush has no such letter")
 }
 
 // Path data for a line of capitals, centered on the origin. `boldness` is the brush's width as a
@@ -82,3 +84,4 @@ fn slanted(corner: Vector) -> Vector { Vector(corner.x - corner.y * slant, corne
 
 // An H is three strokes, an I is one, and a space is none.
 expect written("H I", 20).split('M').list().size == 1 + 4
+expect width_of("THE QUICK BROWN FOX JUMPS OVER THE LAZY DOG! 1234567", 10) > 0.0

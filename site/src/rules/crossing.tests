@@ -112,3 +112,19 @@ test "a team that's knocked off lands in its own order, and not in a lump" {
   team = played(:puffin, dressed("- tuba cape hedgehog armor")).team
   for front in 1..team_size { expect team.waist(front).x - team.waist(front - 1).x > 50.0 }
 }
+
+test "the same outfits play out alike, in whatever order they were put on" (
+  boat: Boat,
+  pieces: [(Piece, Piece); 7],
+) {
+  kit = dressed_in(pieces)
+  var again = dressed("armor+tuba ".repeat(7).trim())
+  for runner in reverse 0..team_size {
+    for slot in wardrobe.Slot.all {
+      again.take_off(runner, slot)
+      if kit.outfits[runner].at(slot) is some(piece) { again.put_on(runner, piece) }
+    }
+  }
+
+  expect played(boat, kit) == played(boat, again)
+}
