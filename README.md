@@ -22,7 +22,7 @@ It's HTML and SVG, written in Stet, whose pages are experimental. It has only be
 |-|-|-|
 | The rope never breaks. | It always has seven knots, and neighbors are never more than 112 apart, on links of 108. The step that ensures this leaves alone a knot that's in reach. | The physics that proposes where the knots go, that the end runners keep hold until a boat hits, and that the rope is drawn through every waist. |
 | A change of weight is felt along the whole rope. | No runner is weightless, and only balloons make one lighter than air. | Armor on any one runner, even at an end, moves all seven where they hang, though the far end may move very little. |
-| Every reaction has a visible cause. | Each recorded reaction has a cue of a kind that sets it off, sent early enough to have arrived. Only quills and spines set off a pop. | That chains lead back to a tuba, a magnet, steam or spines, and that the commentary names the cause. What's drawn is tested for the chain from the tuba to the pop. |
+| Every reaction has a visible cause. | Each recorded reaction has a cue of a kind that sets it off, sent early enough to have arrived. Only quills and spines set off a pop. | That chains lead back to a tuba, a magnet, steam or spines, and that the commentary names the cause. Three chains are checked on the page, where each cause is drawn before its effect. |
 | The same outfits in the same order play out alike. | Setting up a crossing and stepping it use no clock and no random numbers. | That the order of dressing, the frame rate, pausing and hurrying make no difference. A swap in midair does, and so does its timing. |
 | Anyone dunked still finishes, dripping ink. | | All seven cross the line, and just those who touched the river drip. |
 | The heap isn't bottomless. | The team never uses more of a piece than the heap had, or wears one in the wrong place. A swap or a pop leaves the heap as it was. | That clicks, drags, keys and links make the right change. |

@@ -32,6 +32,7 @@ pub view Heap() {
         aria-pressed={hand.held == Held { piece }}
         data-heaped={piece.name}
         data-tip={advice_on(piece)}
+        data-tip-side="top"
         disabled={not game.can_dress}
         on.pointerdown={hand.press(piece, none, event)}
         on.click={hand.click_heap(piece)}

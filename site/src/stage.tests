@@ -90,3 +90,18 @@ test "the countdown says who's in the way, and then who was hit" {
   wait(3s)
   expect tab.is_visible("The Puffin has hit Edie!")
 }
+
+test "the rest of the wardrobe shows each cause before its effect too" {
+  set_time_limit(120s)
+  tab = open_game("/?boat=jumble&team=tuba-pepper--umbrella-magnet-armor-chicken")
+  (cause, effect) = each(
+    ("[data-cue=dust]", "[data-reaction=sneeze]"),
+    ("[data-reaction=sneeze]", "[data-runner='3'] .flipped"),
+    ("[data-cue=iron]", "[data-reaction=lunge]"),
+    ("[data-cue=din]", "[data-reaction=flap]"),
+  )
+
+  tab.click("Pull the lever")
+  expect becomes_true(7s, () => tab.count(css("{cause} path")) > 0) and tab.count(css(effect)) == 0
+  expect becomes_true(1s, () => tab.count(css(effect)) == 1)
+}
