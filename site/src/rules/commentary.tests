@@ -42,3 +42,20 @@ test "the verdict names just those who went in" {
   expect verdict(dry)
     == "The Colossus hit Dev, so the team floated off. They all finish, eventually."
 }
+
+test "a funnel that runs into Dev hits Dev, though Edie hangs lower beside it" {
+  crossing = played(:puffin, dressed("- tuba cape hedgehog armor+balloons"))
+  expect countdown(crossing) == "The Puffin has hit Dev!"
+  expect verdict(crossing) == "The Puffin hit Dev, so all seven finish dripping ink."
+}
+
+test "a stack that passes between two runners catches the rope" {
+  crossing = played(:belle, dressed("- balloons - armor+balloons"))
+  expect countdown(crossing) == "The Two Sisters has caught the rope between Edie and Finn!"
+  expect verdict(crossing).starts_with("The Two Sisters caught the rope between Edie and Finn, so ")
+}
+
+test "if one stack meets a runner and the other only rope, the runner is hit" {
+  crossing = played(:belle, dressed("balloons balloons - chicken magnet"))
+  expect countdown(crossing) == "The Two Sisters has hit Bert!"
+}
