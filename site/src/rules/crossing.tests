@@ -1,4 +1,5 @@
 import ./bridge { Bridge }
+import ./commentary { countdown, names }
 import ./helpers { dressed, played, plenty }
 
 test "a plain team is snagged in the middle, and everyone goes in" {
@@ -127,4 +128,69 @@ test "the same outfits play out alike, in whatever order they were put on" (
   }
 
   expect played(boat, kit) == played(boat, again)
+}
+
+fn decided(boat: Boat, take kit: Kit) -> Crossing {
+  var crossing = Crossing(boat, kit)
+  while crossing.outcome == :undecided { crossing.step() }
+
+  crossing
+}
+
+// Whether a boat overlaps a box that reaches this far to each side of a point, and below it.
+fn overlaps(boat: Boat, point: Vector, aside: F64, below: F64) -> Bool {
+  boat.parts().any(part => {
+    point.x + aside > part.x - part.width / 2.0
+      and point.x - aside < part.x + part.width / 2.0
+      and point.y + below > part.top
+  })
+}
+
+// How low the boat catches the rope in front of a runner, if it does.
+fn catch_height(crossing: Crossing, back: Runner) -> F64? {
+  (from, to) = (crossing.team.waist(back), crossing.team.waist(back + 1))
+  List
+    .filled_by(1000, i => from.toward(to, F64(i) / 1000.0))
+    .filter(point => overlaps(crossing.boat, point, 0, 0))
+    .map(point => point.y)
+    .max()
+}
+
+// Compares the words, the impact and who's flung with where everyone is as the boat strikes.
+fn expect_hit_as_seen(crossing: Crossing) {
+  :snagged(_, _, impact) = crossing.outcome else return
+  waists = crossing.team.garland.rope.waists()
+  touched = everyone.filter(runner => overlaps(crossing.boat, waists[runner], 16, 55))
+  named = everyone.filter(runner => countdown(crossing).contains(names[runner]))
+  for runner in named { expect crossing.team.garland.velocities[runner].y < -750.0 }
+
+  if not touched.is_empty() {
+    expect named.size == 1 and touched.has(named[0]) and impact == waists[named[0]]
+    expect touched.all(runner => waists[runner].y <= impact.y + 1.0)
+    return
+  }
+
+  expect named.size == 2 and named[1] == named[0] + 1
+  (from, to) = (waists[named[0]], waists[named[1]])
+  expect ((impact - from).length() + (to - impact).length()).is_near((to - from).length(), 0.001)
+  expect overlaps(crossing.boat, impact, 0, 0)
+  for height in everyone[..6].filter_map(back => catch_height(crossing, back)) {
+    expect height <= impact.y + 2.0
+  }
+}
+
+test "whatever is worn, the boat hits the lowest runner that it touches, or else the rope" (
+  boat: Boat,
+  pieces: [(Piece, Piece); 7],
+) {
+  expect_hit_as_seen(decided(boat, dressed_in(pieces)))
+}
+
+// Few generated teams are caught by the rope alone, and many of these are.
+test "wherever two bunches of balloons are, the Two Sisters hits what it's seen to" {
+  var kit = Kit(plenty())
+  first = each(0..team_size)
+  kit.put_on(first, :balloons)
+  kit.put_on(each(first..team_size), :balloons)
+  expect_hit_as_seen(decided(:belle, kit))
 }
