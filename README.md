@@ -16,6 +16,13 @@ Pennants are saved in the browser. Outfits last until the page is reloaded.
 
 It's HTML and SVG, written in Stet, whose pages are experimental. It has only been tried in Chromium.
 
+## When the boat hits
+
+It hits the lowest runner whose body it meets, who's named and flung upward. If it meets only rope,
+it catches the stretch that it meets lowest, and jerks up the runners at both ends of it. A tie goes
+to the one nearer Ada, and heights within about a pixel are a tie. A body is as wide as its
+shoulders and reaches down to its soles, whatever it wears.
+
 ## The rules that it keeps
 
 | Rule | Proved | Only tested |
@@ -24,6 +31,7 @@ It's HTML and SVG, written in Stet, whose pages are experimental. It has only be
 | A change of weight is felt along the whole rope. | No runner is weightless, and only balloons make one lighter than air. | Armor on any one runner, even at an end, moves all seven where they hang, though the far end may move very little. |
 | Every reaction has a visible cause. | Each recorded reaction has a cue of a kind that sets it off, sent early enough to have arrived. Only quills and spines set off a pop. | That chains lead back to a tuba, a magnet, steam or spines, and that the commentary names the cause. Three chains are checked on the page, where each cause is drawn before its effect. |
 | The same outfits in the same order play out alike. | Setting up a crossing and stepping it use no clock and no random numbers. | That the order of dressing, the frame rate, pausing and hurrying make no difference. A swap in midair does, and so does its timing. |
+| The boat never hits a runner whom it didn't touch. | The runner who's picked is one whose body was found to meet the boat, and the rope is picked only if nobody's was. | Finding who meets it, picking the lowest, and that the words, the impact and the fling go to what was picked. |
 | Anyone dunked still finishes, dripping ink. | | All seven cross the line, and just those who touched the river drip. |
 | The heap isn't bottomless. | The team never uses more of a piece than the heap had, or wears one in the wrong place. A swap or a pop leaves the heap as it was. | That clicks, drags, keys and links make the right change. |
 | Pennants are earned. | None is won unless the crossing ended as a clearance. | Deciding that it did, the other goals, and that all 18 pennants can be won. |

@@ -9,7 +9,7 @@ test "a dunked team still crosses the line, dripping" {
   run_to_finish(tab)
   wait(4s)
   expect tab.texts(css(".results p")) == [
-    "The Puffin hit Edie, so all seven finish dripping ink.",
+    "The Puffin hit Dev, so all seven finish dripping ink.",
     "A chain of 5: Bert blows the tuba. Bert’s tuba fills Cleo’s cape. Cleo swings into Dev. A bump from Cleo makes Dev bristle. A quill from Dev pops Edie’s balloons.",
   ]
   expect tab.count(css(".dripping")) == 7
@@ -38,7 +38,7 @@ test "a team that's rescued in midair finishes dry, and tries again in what it s
 // The rope as it's drawn, for each size of the boat that a frame shows. The boat shrinks at every
 // tick just after it has struck, so its size tells which tick that is.
 fn ropes_after_the_bump(tab: BrowserTab) -> Map<Text, Text> {
-  expect becomes_true(30s, () => tab.is_visible("The Puffin has hit Edie!"))
+  expect becomes_true(30s, () => tab.is_visible("The Puffin has hit Dev!"))
   tab.set_frame_rate(120)
   var ropes = Map<Text, Text>()
   for _ in 0..60 {

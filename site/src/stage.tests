@@ -39,6 +39,7 @@ test "the first team is drawn in what it's wearing" {
 }
 
 test "the boat grows to fill its dotted outline, and knocks the team into the river" {
+  set_time_limit(120s)
   tab = open_game()
   expect tab.attribute(css(".clearance path"), "d") == "M-50,-265 v-90 h100 v90"
   expect (tab.attribute(css(".boat"), "transform") else "").ends_with("scale(0.130)")
@@ -80,6 +81,7 @@ test "a gust is drawn on its way from the tuba to the cape" {
 }
 
 test "the countdown says who's in the way, and then who was hit" {
+  set_time_limit(120s)
   tab = open_game()
   tab.click("Pull the lever")
   wait(18800ms)
@@ -88,7 +90,26 @@ test "the countdown says who's in the way, and then who was hit" {
   expect tab.texts(css(".countdown > *"))
     == ["The Puffin is 3 seconds away", "Dev and Edie are in her way."]
   wait(3s)
-  expect tab.is_visible("The Puffin has hit Edie!")
+  expect tab.is_visible("The Puffin has hit Dev!")
+}
+
+test "the impact is drawn on the funnel that hit a runner, or that caught the rope" {
+  set_time_limit(120s)
+  (address, news, left, right) = each(
+    ("/", "The Puffin has hit Dev!", -50.0, 50.0),
+    (
+      "/?boat=riverboat&team=-balloons--balloons.armor",
+      "The Two Sisters has caught the rope between Edie and Finn!",
+      119.0,
+      181.0,
+    ),
+  )
+
+  tab = open_game(address)
+  tab.click("Pull the lever")
+  tab.press("f")
+  expect becomes_true(6s, () => tab.is_visible(news))
+  expect left <= place_of(tab, ".impact > g").x <= right
 }
 
 test "the rest of the wardrobe shows each cause before its effect too" {

@@ -132,7 +132,9 @@ pub view Aftermath(crossing: Crossing) {
     <Word path={toot} at={Vector(0, -260)} age={share_of(@now - tick, 300)}/>
   }
   if crossing.outcome is :snagged(tick, _, place) {
-    <Spray sketch={burst} at={place} age={share_of(@now - tick, 70)} size={3.0}/>
+    <g class="impact">
+      <Spray sketch={burst} at={place} age={share_of(@now - tick, 70)} size={3.0}/>
+    </g>
     <Word path={bonk} at={place - Vector(0, 170)} age={share_of(@now - tick, 220)}/>
   }
   for runner in everyone {

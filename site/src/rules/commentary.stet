@@ -1,7 +1,7 @@
 // Tells the story of a crossing in words, naming the cause of everything.
 import ./boats { arrival }
 import ./bridge { raising_ticks }
-import ./crossing { Crossing }
+import ./crossing { Crossing, Snag }
 import ./story { Event, Story }
 import ./ticks { ticks_per_second }
 import ./wardrobe { Runner }
@@ -63,12 +63,20 @@ fn cause_of(story: Story, event: Event) -> Text {
   }
 }
 
+// What the boat did, or has done.
+fn mishap(snag: Snag) -> Text {
+  match snag {
+    :body(runner) => "hit {names[runner]}"
+    :rope(back, front) => "caught the rope between {names[back]} and {names[front]}"
+  }
+}
+
 pub fn countdown(crossing: Crossing) -> Text {
   boat = crossing.boat.title
   seconds = (arrival - crossing.team.tick).ceil_div(ticks_per_second)
   match crossing.outcome {
     :cleared(_) => "The {boat} is through!"
-    :snagged(_, runner, _) => "The {boat} has hit {names[runner]}!"
+    :snagged(_, snag, _) => "The {boat} has {mishap(snag)}!"
     :undecided if seconds <= 0 => "Here she comes!"
     :undecided => "The {boat} is {seconds.with_noun("second", "seconds")} away"
   }
@@ -87,7 +95,7 @@ pub fn headline(crossing: Crossing) -> Text {
 }
 
 pub fn verdict(crossing: Crossing) -> Text {
-  :snagged(_, runner, _) =
+  :snagged(_, snag, _) =
     crossing.outcome else return "All seven cleared the {crossing.boat.title}, and finish bone dry."
   dunked = crossing.dunked()
   ending = match dunked.size {
@@ -97,5 +105,5 @@ pub fn verdict(crossing: Crossing) -> Text {
     else => "{list_names(dunked)} finish dripping ink."
   }
 
-  "The {crossing.boat.title} hit {names[runner]}, so {ending}"
+  "The {crossing.boat.title} {mishap(snag)}, so {ending}"
 }

@@ -5,7 +5,7 @@ import ./bridge { water_level }
 import ./garland { leg_length }
 import ./kit { Change, Kit }
 import ./team { Team }
-import ./ticks { ticks_per_second }
+import ./ticks { share_of, ticks_per_second }
 import ./vector { Vector }
 import ./wardrobe { Piece, Runner, everyone, team_size }
 
@@ -14,10 +14,20 @@ const aftermath_ticks = 4 * ticks_per_second
 
 const half_shoulder = 16.0
 
-pub type Outcome =
-  | undecided
-  | cleared(tick: Int)
-  | snagged(tick: Int, runner: Runner, place: Vector)
+// Heights this close are a tie. A team that's dressed in mirror image never hangs exactly so.
+const tie_height = 1.0
+
+// What a boat has run into: someone's body, or only the rope between two neighbors.
+pub type Snag = body(runner: Runner) | rope(back: Runner, front: Runner)
+
+fn Snag.runners(self) -> List<Runner> {
+  match self {
+    :body(runner) => [runner]
+    :rope(back, front) => [back, front]
+  }
+}
+
+pub type Outcome = undecided | cleared(tick: Int) | snagged(tick: Int, snag: Snag, place: Vector)
 
 pub type Crossing {
   pub readonly boat: Boat,
@@ -70,30 +80,63 @@ pub fn Crossing.step(edit self) {
 }
 
 fn Crossing.meet_boat(edit self) {
-  if @in_the_way().max_by(runner => @team.waist(runner).y) is some(lowest) {
-    @outcome = :snagged(@team.tick, lowest, @team.waist(lowest))
-    @team.garland.shove(lowest, Vector(0, -1500))
+  if not @in_the_way().is_empty() {
+    (snag, place) = @find_snag()
+    @outcome = :snagged(@team.tick, snag, place)
+    for runner in snag.runners() { @team.garland.shove(runner, Vector(0, -1500)) }
   } else if @team.tick >= arrival + passing_ticks {
     @outcome = :cleared(@team.tick)
   }
 }
 
-// The runners whom the boat would hit if it were here now, or whose part of the rope it would.
-pub fn Crossing.in_the_way(self) -> List<Runner> {
-  parts = @boat.parts()
-  everyone.filter(runner => {
-    feet = @team.waist(runner) + Vector(0, leg_length)
-    rope = @rope_beside(runner)
-    parts.any(
-      part => part.covers(feet, margin: half_shoulder) or rope.any(point => part.covers(point))
-    )
-  })
+// What the boat hits, and where, given that something is in its way.
+fn Crossing.find_snag(self) -> (Snag, Vector) {
+  // It never hits a runner whom it doesn't touch, or blames the rope when it does touch someone.
+  claim match result.0 {
+    :body(runner) => @is_touching(runner)
+    :rope(..) => not everyone.any(runner => @is_touching(runner))
+  }
+
+  touched = everyone.filter(runner => @is_touching(runner))
+  if not touched.is_empty() {
+    runner = touched[find_lowest(touched.map(other => @team.waist(other)))]
+    return (:body(runner), @team.waist(runner))
+  }
+
+  caught = everyone.flat_map(runner => @rope_caught_beside(runner, points: 64))
+  lowest = caught[find_lowest(caught.map(point => point.place))]
+  (:rope(lowest.back, lowest.back + 1), lowest.place)
 }
 
-// Points along the rope, as far as halfway to each of a runner's neighbors.
-fn Crossing.rope_beside(self, runner: Runner) -> List<Vector> {
+// The position of the lowest of some places, or of the first of those that tie.
+fn find_lowest(places: [Vector]) -> Size {
+  bottom = places.map(place => place.y).max() else panic("the boat has met nothing")
+  places.find_where(place => place.y >= bottom - tie_height) else panic("nothing is lowest")
+}
+
+// The runners whom the boat would hit if it were here now, or whose part of the rope it would.
+pub fn Crossing.in_the_way(self) -> List<Runner> {
+  everyone.filter(runner => @is_touching(runner) or not @rope_caught_beside(runner).is_empty())
+}
+
+// Whether the boat would meet a runner's body if it were here now.
+fn Crossing.is_touching(self, runner: Runner) -> Bool {
+  feet = @team.waist(runner) + Vector(0, leg_length)
+  @boat.parts().any(part => part.covers(feet, margin: half_shoulder))
+}
+
+// A place on the stretch of rope that's in front of the runner `back`.
+data RopePoint { back: Runner, place: Vector }
+
+// Where the boat would meet the rope, trying this many points as far as halfway to each neighbor.
+fn Crossing.rope_caught_beside(self, runner: Runner, points: Size = 2) -> List<RopePoint> {
+  parts = @boat.parts()
   [runner - 1, runner + 1].filter_map(place => Runner.of(place)).flat_map(neighbor => {
-    [0.25, 0.5].map(share => @team.waist(runner).toward(@team.waist(neighbor), share))
+    (from, to) = (@team.waist(runner), @team.waist(neighbor))
+    List
+      .filled_by(points, i => from.toward(to, share_of(i + 1, 2 * points)))
+      .filter(place => parts.any(part => part.covers(place)))
+      .map(place => RopePoint { back: min(runner, neighbor), place })
   })
 }
 

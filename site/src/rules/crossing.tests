@@ -4,7 +4,7 @@ import ./helpers { dressed, played, plenty }
 
 test "a plain team is snagged in the middle, and everyone goes in" {
   crossing = played(:puffin, dressed("-"))
-  expect crossing.outcome is :snagged(_, 3, _) and crossing.dunked() == everyone
+  expect crossing.outcome is :snagged(_, :body(3), _) and crossing.dunked() == everyone
 }
 
 test "a plain team clears no boat" (boat: Boat) {
@@ -193,4 +193,15 @@ test "wherever two bunches of balloons are, the Two Sisters hits what it's seen 
   kit.put_on(first, :balloons)
   kit.put_on(each(first..team_size), :balloons)
   expect_hit_as_seen(decided(:belle, kit))
+}
+
+test "a tie goes to the runner, or the stretch of rope, that's nearer Ada" {
+  (outfits, wanted) = each(
+    ("- balloons - - - balloons", Snag.body(1)),
+    ("- - balloons armor balloons", Snag.body(1)),
+    ("- - - balloons", Snag.rope(1, 2)),
+    ("- - armor+balloons - armor+balloons", Snag.rope(1, 2)),
+  )
+
+  expect decided(:belle, dressed(outfits)).outcome is :snagged(_, snag, _) and snag == wanted
 }
