@@ -1,3 +1,4 @@
+import ./boats { Boat }
 import ./helpers { dressed, played }
 
 fn news_of(outfits: Str) -> List<Text> { news(played(:puffin, dressed(outfits)).team.story) }
@@ -58,4 +59,28 @@ test "a stack that passes between two runners catches the rope" {
 test "if one stack meets a runner and the other only rope, the runner is hit" {
   crossing = played(:belle, dressed("balloons balloons - chicken magnet"))
   expect countdown(crossing) == "The Two Sisters has hit Bert!"
+}
+
+test "a team that sinks under its balloons is dunked, and those who hold them stay dry" {
+  (boat, outfits, dripping, dry) = each(
+    (Boat.belle, "- balloons - armor+balloons", 6, [1, 3]),
+    (Boat.belle, "balloons balloons - chicken magnet", 6, [0, 1]),
+    (Boat.colossus, "balloons - - - - - balloons", 3, [0, 6]),
+  )
+
+  crossing = played(boat, dressed(outfits))
+  expect headline(crossing) == "Dunked!" and crossing.dunked().has(dripping)
+  for runner in dry { expect not crossing.dunked().has(runner) }
+}
+
+test "umbrellas slow the fall, but keep nobody dry" {
+  expect verdict(played(:colossus, dressed("umbrella umbrella - - - umbrella umbrella")))
+    == "The Colossus hit Dev, so all seven finish dripping ink."
+}
+
+test "a team that's lighter than air floats off" {
+  crossing = played(:puffin, dressed("balloons balloons - - - - balloons"))
+  expect headline(crossing) == "Blown away!"
+  expect verdict(crossing)
+    == "The Puffin hit Dev, so the team floated off. They all finish, eventually."
 }
