@@ -1,5 +1,5 @@
-import ./bridge { Bridge }
-import ./commentary { countdown, names }
+import ./bridge { Bridge, water_level }
+import ./commentary { countdown, headline, names }
 import ./helpers { dressed, played, plenty }
 
 test "a plain team is snagged in the middle, and everyone goes in" {
@@ -204,4 +204,69 @@ test "a tie goes to the runner, or the stretch of rope, that's nearer Ada" {
   )
 
   expect decided(:belle, dressed(outfits)).outcome is :snagged(_, snag, _) and snag == wanted
+}
+
+fn weight_of(team: Team) -> Int { team.kit.outfits.sum(outfit => outfit.weight()) }
+
+// Plays a crossing out, and checks what has to hold of any fall.
+fn expect_whole_fall(boat: Boat, take kit: Kit) -> Crossing {
+  crossing = played(boat, kit)
+  :snagged(hit, _, _) = crossing.outcome else return crossing
+  expect crossing.team.tick - hit < 10 * ticks_per_second
+  if weight_of(crossing.team) > 0 { expect headline(crossing) == "Dunked!" }
+  if not crossing.team.kit.outfits.any(outfit => outfit.has(:balloons)) {
+    expect crossing.dunked() == everyone
+  }
+
+  crossing
+}
+
+// How deep each runner's feet go, if a team that has let go is just left alone for two minutes.
+fn unhurried_depths(take team: Team) -> List<F64> {
+  var depths = List.filled(team_size, -F64.infinity())
+  for _ in 0..120 * ticks_per_second {
+    team.step([], false)
+    for runner in everyone {
+      depths[runner] = max(depths[runner], team.waist(runner).y + 55.0 - water_level)
+    }
+  }
+
+  depths
+}
+
+test "whatever is worn, those drip who'd have touched the river if we had gone on watching" (
+  boat: Boat,
+  pieces: [(Piece, Piece); 7],
+) {
+  set_time_limit(120s)
+  crossing = expect_whole_fall(boat, dressed_in(pieces))
+
+  // Two minutes isn't enough for the lightest teams, which the next test has.
+  if crossing.is_holding_on() or weight_of(crossing.team) < 20 { return }
+  for runner, depth in unhurried_depths(decided(boat, dressed_in(pieces)).team) {
+    // Soles that come to rest at the very surface can go either way.
+    if depth.abs() > 5.0 { expect crossing.dunked().has(runner) == (depth > 0.0) }
+  }
+}
+
+test "a team that's only just heavier than air is dunked, and one that's just carried isn't" {
+  (outfits, weight) = each(
+    ("balloons+armor balloons+armor - cape - cape balloons", 0),
+    ("balloons+armor balloons+armor umbrella pepper pepper - balloons", 1),
+    ("balloons balloons pepper armor+pepper armor+pepper - balloons", 2),
+    ("armor balloons+chicken tuba hedgehog balloons+hedgehog magnet balloons", 5),
+    ("balloons balloons balloons armor armor hedgehog pepper", 9),
+  )
+
+  crossing = expect_whole_fall(:colossus, dressed(outfits))
+  expect weight_of(crossing.team) == weight
+  expect headline(crossing) == if weight > 0 { "Dunked!" } else { "Blown away!" }
+  expect not crossing.dunked().any(runner => crossing.team.kit.outfits[runner].has(:balloons))
+}
+
+test "sneezes and capes that go on long after the hit keep nobody dry" {
+  kit = dressed(
+    "tuba+armor pepper+armor pepper+cape pepper+armor pepper+cape pepper+armor pepper+armor"
+  )
+  expect expect_whole_fall(:colossus, kit).dunked() == everyone
 }
