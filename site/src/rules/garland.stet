@@ -61,7 +61,7 @@ pub fn Garland.step(edit self, bridge: Bridge, loads: [Load], is_holding_on: Boo
     before[runner] + accelerated(@velocities[runner], buoyed(load, before[runner])) * tick_seconds
   })
 
-  if not is_holding_on { spread(edit waists) }
+  if not is_holding_on { spread(edit waists, loads) }
   floors = List.filled_by(team_size, runner => standing_waist(bridge, runner))
   for _ in 0..tightening_passes {
     tighten(edit waists, loads)
@@ -113,11 +113,14 @@ fn tighten(edit waists: List<Vector>, loads: [Load]) {
 }
 
 // Once the ends let go, nothing pulls the rope straight, so neighbors elbow each other apart.
-fn spread(edit waists: List<Vector>) {
+// The lighter one gives way the more, or else the team would row itself sideways as it fell.
+fn spread(edit waists: List<Vector>, loads: [Load]) {
   for front in 1..team_size {
-    push = 0.004 * max(elbow_room - (waists[front].x - waists[front - 1].x), 0.0)
-    waists[front - 1].x -= push
-    waists[front].x += push
+    back = front - 1
+    push = 0.008 * max(elbow_room - (waists[front].x - waists[back].x), 0.0)
+    back_share = loads[front].mass / (loads[back].mass + loads[front].mass)
+    waists[back].x -= push * back_share
+    waists[front].x += push * (1.0 - back_share)
   }
 }
 

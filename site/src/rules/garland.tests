@@ -71,3 +71,16 @@ test "whatever the team wears, a change of weight moves every runner" (
   after = at_rest(outfits)
   for runner in 0..team_size { expect (after[runner] - before[runner]).length() > 0.02 }
 }
+
+test "a team that elbows itself apart doesn't drift out of the picture" {
+  var outfits = copy plain
+  outfits[0].prop = :balloons
+  outfits[each(1..team_size)].suit = :armor
+  var garland = Garland(outfits)
+  loads = outfits.map(outfit => Load(outfit))
+  for tick in 0..60 * ticks_per_second {
+    garland.step(Bridge(tick), loads, is_holding_on: tick < raising_ticks)
+  }
+
+  for waist in garland.rope.waists() { expect waist.x.abs() < bridge.leaf_length }
+}
