@@ -23,6 +23,11 @@ it catches the stretch that it meets lowest, and jerks up the runners at both en
 to the one nearer Ada, and heights within about a pixel are a tie. A body is as wide as its
 shoulders and reaches down to its soles, whatever it wears.
 
+A team whose remaining balloons carry its whole weight, even exactly, is watched for four seconds,
+and is "Blown away!" unless someone touched the river. Any other team is watched until it has settled
+in the river. After four seconds its fall is played faster and faster, and any chain that's still
+going ends. The finish line comes at nine and a half seconds even if someone is still drifting.
+
 ## The rules that it keeps
 
 | Rule | Proved | Only tested |
@@ -33,6 +38,8 @@ shoulders and reaches down to its soles, whatever it wears.
 | The same outfits in the same order play out alike. | Setting up a crossing and stepping it use no clock and no random numbers. | That the order of dressing, the frame rate, pausing and hurrying make no difference. A swap in midair does, and so does its timing. |
 | The boat never hits a runner whom it didn't touch. | The runner who's picked is one whose body was found to meet the boat, and the rope is picked only if nobody's was. | Finding who meets it, picking the lowest, and that the words, the impact and the fling go to what was picked. |
 | Anyone dunked still finishes, dripping ink. | | All seven cross the line, and just those who touched the river drip. |
+| A team that's heavier than air never floats off. | | Somebody is dunked, even at 1 kg, and without balloons all seven are. From 20 kg up, those drip who would in an unhurried fall, apart from soles that end at the very surface. |
+| The finish line comes within ten seconds of a hit. | By ten seconds' worth of ticks, the crossing counts as over. | That the page then shows the finish line. Below ten frames a second, the whole game runs slow. |
 | The heap isn't bottomless. | The team never uses more of a piece than the heap had, or wears one in the wrong place. A swap or a pop leaves the heap as it was. | That clicks, drags, keys and links make the right change. |
 | Pennants are earned. | None is won unless the crossing ended as a clearance. | Deciding that it did, the other goals, and that all 18 pennants can be won. |
 

@@ -5,6 +5,7 @@ import ./helpers { drawn_on, give, in_heap, open_game, peg, place_of, run_to_fin
 with test_tabs
 
 test "a dunked team still crosses the line, dripping" {
+  set_time_limit(120s)
   tab = open_game()
   run_to_finish(tab)
   wait(4s)
@@ -16,6 +17,18 @@ test "a dunked team still crosses the line, dripping" {
   for runner in 0..7 {
     expect waist_of(tab, runner).x > place_of(tab, ".finish-post").x
   }
+}
+
+test "a team that sinks slowly is seen in the river, and finishes within ten seconds of the hit" {
+  set_time_limit(120s)
+  tab = open_game("/?boat=liner&team=balloons------balloons")
+  tab.click("Pull the lever")
+  tab.press("f")
+  expect becomes_true(6s, () => tab.is_visible("The Colossus has hit Dev!"))
+  hit = Clock.now()
+  expect becomes_true(10s, () => waist_of(tab, 3).y > 100.0)
+  expect becomes_true(10s, () => tab.is_visible("Dunked!")) and Clock.now() - hit < 10s
+  expect [0, 3, 6].map(runner => tab.count(css("[data-runner='{runner}'] .dripping"))) == [0, 1, 0]
 }
 
 test "a team that's rescued in midair finishes dry, and tries again in what it started in" {

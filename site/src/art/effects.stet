@@ -1,7 +1,7 @@
 // Makes each cause visible. A cue is drawn as it crosses between runners, and the reaction that it
 // sets off gets a word.
 import ../rules/bridge { water_level }
-import ../rules/crossing { Crossing }
+import ../rules/crossing { Crossing, splash_ticks }
 import ../rules/reactions { Cue, Reaction }
 import ../rules/story { Event, Signal }
 import ../rules/team { Team }
@@ -142,7 +142,7 @@ pub view Aftermath(crossing: Crossing) {
     <Spray
       sketch={splash}
       at={Vector(crossing.team.waist(runner).x, water_level + 10.0)}
-      age={share_of(@now - tick, 90)}
+      age={share_of(@now - tick, splash_ticks)}
       size={3.2}
     />
   }

@@ -1,16 +1,21 @@
 // One crossing, from the pull of the lever until the boat has gone by or bounced off. It has no
 // clock and no dice, so it depends on nothing but the boat, the outfits and the player's swaps.
 import ./boats { Boat, arrival, passing_ticks }
-import ./bridge { water_level }
-import ./garland { leg_length }
+import ./garland { is_in_river, leg_length }
 import ./kit { Change, Kit }
 import ./team { Team }
 import ./ticks { share_of, ticks_per_second }
 import ./vector { Vector }
 import ./wardrobe { Piece, Runner, everyone, team_size }
 
-// How long we go on watching once the outcome is known.
+// How long we go on watching once the outcome is known. A team that's still sinking by then is
+// hurried down, and watched until it has settled.
 const aftermath_ticks = 4 * ticks_per_second
+const longest_fall_ticks = 19 * ticks_per_second / 2
+pub const splash_ticks = 90
+
+// A hurried fall gathers pace. Each time this long goes by, a tick gets one more step of physics.
+const quickening_ticks = 15
 
 const half_shoulder = 16.0
 
@@ -72,9 +77,23 @@ pub fn Crossing.step(edit self) {
   in_steam = everyone.filter(runner => @boat.is_steaming_at(@team.waist(runner), @team.tick))
   @team.step(in_steam, @is_holding_on())
   if @outcome == :undecided and @team.tick >= arrival { @meet_boat() }
+  @note_dunkings()
+  @hurry_fall()
+}
 
+fn Crossing.hurry_fall(edit self) {
+  :snagged(hit, _, _) = @outcome else return
+  overdue = @team.tick - hit - aftermath_ticks
+  if overdue <= 0 or not @team.is_heavier_than_air() { return }
+  for _ in 0..overdue.ceil_div(quickening_ticks) {
+    @team.sink()
+    @note_dunkings()
+  }
+}
+
+fn Crossing.note_dunkings(edit self) {
   for runner in everyone {
-    is_wet = @team.waist(runner).y + leg_length > water_level
+    is_wet = is_in_river(@team.waist(runner))
     if is_wet and @dunked_at[runner] is none { @dunked_at[runner] = @team.tick }
   }
 }
@@ -144,9 +163,19 @@ pub fn Crossing.dunked(self) -> List<Runner> {
   everyone.filter(runner => @dunked_at[runner] is not none)
 }
 
+// A very light team settles as soon as it touches the river, so this waits for the splash too.
+fn Crossing.is_coming_down(self) -> Bool {
+  is_splashing = @dunked_at.any(dunked => dunked is some(tick) and @team.tick - tick < splash_ticks)
+  @team.is_heavier_than_air() and (is_splashing or not @team.garland.has_settled())
+}
+
 pub fn Crossing.is_over(self) -> Bool {
+  // However slowly a team sinks, it's over within ten seconds of the hit.
+  claim if @outcome is :snagged(hit, _, _) and @team.tick - hit >= 10 * ticks_per_second { result }
+
   match @outcome {
     :undecided => false
+    :snagged(tick, _, _) if @is_coming_down() => @team.tick >= tick + longest_fall_ticks
     :cleared(tick) | :snagged(tick, _, _) => @team.tick >= tick + aftermath_ticks
   }
 }

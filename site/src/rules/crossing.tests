@@ -79,7 +79,8 @@ test "whatever is worn or swapped, the ends keep hold, nobody jumps, and it ends
     before = crossing.team.garland.rope.waists()
     step_with(edit crossing, changes)
     team = crossing.team
-    expect team.tick <= arrival + passing_ticks + aftermath_ticks
+    is_falling = not crossing.is_holding_on() and weight_of(team) > 0
+    expect team.tick <= arrival + passing_ticks + (if is_falling { 10 * ticks_per_second } else { aftermath_ticks })
     for runner in everyone { expect (team.waist(runner) - before[runner]).length() < 25.0 }
 
     if not crossing.is_holding_on() { continue }
@@ -213,7 +214,13 @@ fn expect_whole_fall(boat: Boat, take kit: Kit) -> Crossing {
   crossing = played(boat, kit)
   :snagged(hit, _, _) = crossing.outcome else return crossing
   expect crossing.team.tick - hit < 10 * ticks_per_second
-  if weight_of(crossing.team) > 0 { expect headline(crossing) == "Dunked!" }
+  if weight_of(crossing.team) > 0 {
+    expect headline(crossing) == "Dunked!"
+
+    // Someone has been seen in the river for at least half a second.
+    expect crossing.dunked_at.any(dunked => dunked is some(tick) and crossing.team.tick - tick >= 60)
+  }
+
   if not crossing.team.kit.outfits.any(outfit => outfit.has(:balloons)) {
     expect crossing.dunked() == everyone
   }
@@ -221,13 +228,15 @@ fn expect_whole_fall(boat: Boat, take kit: Kit) -> Crossing {
   crossing
 }
 
+fn depth_of(team: Team, runner: Runner) -> F64 { team.waist(runner).y + 55.0 - water_level }
+
 // How deep each runner's feet go, if a team that has let go is just left alone for two minutes.
 fn unhurried_depths(take team: Team) -> List<F64> {
   var depths = List.filled(team_size, -F64.infinity())
   for _ in 0..120 * ticks_per_second {
     team.step([], false)
     for runner in everyone {
-      depths[runner] = max(depths[runner], team.waist(runner).y + 55.0 - water_level)
+      depths[runner] = max(depths[runner], depth_of(team, runner))
     }
   }
 
@@ -245,7 +254,8 @@ test "whatever is worn, those drip who'd have touched the river if we had gone o
   if crossing.is_holding_on() or weight_of(crossing.team) < 20 { return }
   for runner, depth in unhurried_depths(decided(boat, dressed_in(pieces)).team) {
     // Soles that come to rest at the very surface can go either way.
-    if depth.abs() > 5.0 { expect crossing.dunked().has(runner) == (depth > 0.0) }
+    if depth.abs() <= 5.0 or depth_of(crossing.team, runner).abs() <= 1.0 { continue }
+    expect crossing.dunked().has(runner) == (depth > 0.0)
   }
 }
 

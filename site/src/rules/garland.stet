@@ -14,6 +14,9 @@ const air_drag = 1.3
 const tightening_passes = 12
 const elbow_room = 72.0
 
+const lowering_speed = 12.0
+const settled_speed = 0.5
+
 // The end runners' arms are springs, which is how the rest of the rope feels their weight too.
 const arm_length = 44.0
 const arm_stiffness = 10.0
@@ -73,6 +76,24 @@ pub fn Garland.step(edit self, bridge: Bridge, loads: [Load], is_holding_on: Boo
     @velocities[runner] = (@rope.waist(runner) - before[runner]) / tick_seconds
   }
 }
+
+// A step of a hurried fall. A team that's a kilogram heavier than air would take many minutes to
+// come down, so it's also lowered as far as the river. Weighing it down would do too, but could
+// dunk someone whom the balloons should keep dry.
+pub fn Garland.sink(edit self, bridge: Bridge, loads: [Load]) {
+  @step(bridge, loads, is_holding_on: false)
+  waists = @rope.waists()
+  if not waists.any(is_in_river) {
+    @rope = Rope(waists.map(waist => waist + Vector(0, lowering_speed * tick_seconds)))
+  }
+}
+
+// Whether the team has reached the river, and nobody is still rising or sinking.
+pub fn Garland.has_settled(self) -> Bool {
+  @rope.waists().any(is_in_river) and @velocities.all(velocity => velocity.y.abs() < settled_speed)
+}
+
+pub fn is_in_river(waist: Vector) -> Bool { waist.y + leg_length > water_level }
 
 pub fn is_at_end(runner: Runner) -> Bool { runner == 0 or runner == team_size - 1 }
 

@@ -78,6 +78,16 @@ pub fn Team.step(edit self, in_steam: [Runner], is_holding_on: Bool) {
   @garland.step(Bridge(@tick), loads, is_holding_on: is_holding_on)
 }
 
+// Whether the balloons that are left fail to carry the team's whole weight.
+pub fn Team.is_heavier_than_air(self) -> Bool { @kit.outfits.sum(outfit => outfit.weight()) > 0 }
+
+// Hurries a fall by one more step within this tick. It ends any chain that's still going, so that
+// no late sneeze is sped up with it.
+pub fn Team.sink(edit self) {
+  @in_flight.clear()
+  @garland.sink(Bridge(@tick), @kit.outfits.map(outfit => Load(outfit)))
+}
+
 // Sends the cues that come from the beat, or from things that touch.
 fn Team.find_cues(edit self, runner: Runner) {
   if (@tick - first_beat) % beat_ticks == 0 {
