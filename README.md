@@ -15,6 +15,7 @@ Pennants are saved in the browser. Outfits last until the page is reloaded.
     stet release        # writes the site to site/dist
 
 It's HTML and SVG, written in Stet, whose pages are experimental. It has only been tried in Chromium.
+On a laptop as small as 1280 by 640, the whole lever shows and the dotted funnels keep off the title.
 
 ## When the boat hits
 

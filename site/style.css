@@ -56,7 +56,9 @@ main {
 .lettering { display: block; height: var(--letter-height); width: auto; max-width: 100%; margin-inline: auto; fill: currentColor; }
 
 .title, .results { position: absolute; inset: 3.5% 1rem auto; text-align: center; }
-.title { --letter-height: min(8.6vh, 6vw); pointer-events: none; transition: opacity 0.4s; }
+
+/* Two lines of letters and the sentence have to fit above the Puffin's funnel, which is 25vh down. */
+.title { --letter-height: min(8.6vh, 6vw, 10.5vh - 1.35rem); pointer-events: none; transition: opacity 0.4s; }
 .title h1 { rotate: -2deg; }
 .title p { margin-top: 0.6rem; color: var(--ink); font-size: 1.2rem; font-style: italic; }
 .title.faded { opacity: 0; }
@@ -109,6 +111,13 @@ button:not(.plain, .link, [role="tab"]) {
 .goals .pennant { width: 0.9rem; }
 .results .goals { display: flex; flex-wrap: wrap; justify-content: center; gap: 0 1.2rem; font-weight: bold; }
 .results .goals:empty { display: none; }
+
+/* On a small laptop the panel closes up, to keep the lever in view. */
+@media (max-height: 46rem) and (width > 46rem) {
+  .panel { --heaped-width: 3.4rem; gap: 0.25rem; padding-block: 0.4rem; }
+  .program { --letter-height: 1.6rem; }
+  .program .goals { font-size: 0.88rem; }
+}
 
 /* On a phone the picture stays at the top, and the panel scrolls beneath it. */
 @media (max-width: 46rem), (orientation: portrait) {

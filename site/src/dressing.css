@@ -15,7 +15,7 @@
 
 #heap:not(:has(> :nth-child(8))) { padding-inline: 8%; }
 #heap.inviting { background: var(--wash); }
-#heap .piece { width: 4.05rem; rotate: -7deg; transition: scale 0.12s; }
+#heap .piece { width: var(--heaped-width, 4.05rem); rotate: -7deg; transition: scale 0.12s; }
 #heap .piece:nth-child(even) { rotate: 8deg; }
 #heap .piece:not(.gone, :disabled):hover { scale: 1.1; }
 #heap .gone { opacity: 0.28; }
