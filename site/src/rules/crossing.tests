@@ -80,7 +80,10 @@ test "whatever is worn or swapped, the ends keep hold, nobody jumps, and it ends
     step_with(edit crossing, changes)
     team = crossing.team
     is_falling = not crossing.is_holding_on() and weight_of(team) > 0
-    expect team.tick <= arrival + passing_ticks + (if is_falling { 10 * ticks_per_second } else { aftermath_ticks })
+    expect team.tick
+      <= arrival
+        + passing_ticks
+        + (if is_falling { 10 * ticks_per_second } else { aftermath_ticks })
     for runner in everyone { expect (team.waist(runner) - before[runner]).length() < 25.0 }
 
     if not crossing.is_holding_on() { continue }
@@ -218,7 +221,9 @@ fn expect_whole_fall(boat: Boat, take kit: Kit) -> Crossing {
     expect headline(crossing) == "Dunked!"
 
     // Someone has been seen in the river for at least half a second.
-    expect crossing.dunked_at.any(dunked => dunked is some(tick) and crossing.team.tick - tick >= 60)
+    expect crossing.dunked_at.any(
+      dunked => dunked is some(tick) and crossing.team.tick - tick >= 60
+    )
   }
 
   if not crossing.team.kit.outfits.any(outfit => outfit.has(:balloons)) {
@@ -235,9 +240,7 @@ fn unhurried_depths(take team: Team) -> List<F64> {
   var depths = List.filled(team_size, -F64.infinity())
   for _ in 0..120 * ticks_per_second {
     team.step([], false)
-    for runner in everyone {
-      depths[runner] = max(depths[runner], depth_of(team, runner))
-    }
+    for runner in everyone { depths[runner] = max(depths[runner], depth_of(team, runner)) }
   }
 
   depths
