@@ -8,6 +8,9 @@ pub const arrival = first_beat + 6 * beat_ticks + 215
 pub const passing_ticks = 70
 pub const steam_starts = arrival - 4 * ticks_per_second
 
+// A part doesn't cover its own sides, so the rope is tried this far inside them.
+const hairsbreadth = 0.0001
+
 pub table Boat | title: Str    | description: Str                           | beam: F64 {
   puffin       | "Puffin"      | "a stout little tug"                       | 360.0
   duchess      | "Duchess"     | "a paddle steamer with a very tall funnel" | 300.0
@@ -42,6 +45,24 @@ pub fn Boat.parts(self) -> List<Part> {
 
 pub fn Part.covers(self, point: Vector, margin: F64 = 0.0) -> Bool {
   (point.x - @x).abs() < @width / 2.0 + margin and point.y > @top
+}
+
+// The lowest place where a part meets a straight stretch of rope, if it does.
+pub fn Part.catches(self, from: Vector, to: Vector) -> Vector? {
+  (lower, upper) = if from.y >= to.y { (from, to) } else { (to, from) }
+  reach = @width / 2.0 - hairsbreadth
+  (left, right) = (@x - reach, @x + reach)
+  if max(from.x, to.x) < left or min(from.x, to.x) > right { return none }
+
+  // Of the rope that's between the part's sides, the lowest is what's nearest to its lower end.
+  x = lower.x.clamp(left, right)
+  place = if x == lower.x {
+    lower
+  } else {
+    lower.toward(upper, (x - lower.x) / (upper.x - lower.x))
+  }
+
+  if @covers(place) { place } else { none }
 }
 
 // How large a boat looks as it comes down the river, which is 1 at the bridge.

@@ -122,7 +122,7 @@ fn Crossing.find_snag(self) -> (Snag, Vector) {
     return (:body(runner), @team.waist(runner))
   }
 
-  caught = everyone.flat_map(runner => @rope_caught_beside(runner, points: 64))
+  caught = everyone.flat_map(runner => @rope_caught_beside(runner))
   lowest = caught[find_lowest(caught.map(point => point.place))]
   (:rope(lowest.back, lowest.back + 1), lowest.place)
 }
@@ -147,14 +147,14 @@ fn Crossing.is_touching(self, runner: Runner) -> Bool {
 // A place on the stretch of rope that's in front of the runner `back`.
 data RopePoint { back: Runner, place: Vector }
 
-// Where the boat would meet the rope, trying this many points as far as halfway to each neighbor.
-fn Crossing.rope_caught_beside(self, runner: Runner, points: Size = 2) -> List<RopePoint> {
+// Where each part of the boat would meet the rope, as far as halfway to each neighbor.
+fn Crossing.rope_caught_beside(self, runner: Runner) -> List<RopePoint> {
   parts = @boat.parts()
+  waist = @team.waist(runner)
   [runner - 1, runner + 1].filter_map(place => Runner.of(place)).flat_map(neighbor => {
-    (from, to) = (@team.waist(runner), @team.waist(neighbor))
-    List
-      .filled_by(points, i => from.toward(to, share_of(i + 1, 2 * points)))
-      .filter(place => parts.any(part => part.covers(place)))
+    halfway = waist.toward(@team.waist(neighbor), 0.5)
+    parts
+      .filter_map(part => part.catches(waist, halfway))
       .map(place => RopePoint { back: min(runner, neighbor), place })
   })
 }

@@ -1,6 +1,6 @@
 import ./bridge { Bridge, water_level }
 import ./commentary { countdown, headline, names }
-import ./helpers { dressed, played, plenty }
+import ./helpers { decided, dressed, dressed_in, played, plenty, step_with }
 
 test "a plain team is snagged in the middle, and everyone goes in" {
   crossing = played(:puffin, dressed("-"))
@@ -47,26 +47,6 @@ test "four knights who lunge at once don't pull an end runner's arm out of shape
     crossing.step()
     expect (crossing.team.waist(0) - Bridge(crossing.team.tick).handhold(0)).length() < 130.0
   }
-}
-
-// A generated list is often short, so every runner is given two pieces of their own.
-fn dressed_in(pieces: [(Piece, Piece); 7]) -> Kit {
-  var kit = Kit(plenty())
-  for runner, (first, second) in pieces {
-    kit.put_on(runner, first)
-    kit.put_on(runner, second)
-  }
-
-  kit
-}
-
-// Makes one of the changes every 97 ticks, so that they land at all points of the beat.
-fn step_with(edit crossing: Crossing, changes: [Change]) {
-  if crossing.team.tick % 97 == 0 and changes.get(crossing.team.tick / 97) is some(change) {
-    crossing.change(change)
-  }
-
-  crossing.step()
 }
 
 test "whatever is worn or swapped, the ends keep hold, nobody jumps, and it ends" (
@@ -132,13 +112,6 @@ test "the same outfits play out alike, in whatever order they were put on" (
   }
 
   expect played(boat, kit) == played(boat, again)
-}
-
-fn decided(boat: Boat, take kit: Kit) -> Crossing {
-  var crossing = Crossing(boat, kit)
-  while crossing.outcome == :undecided { crossing.step() }
-
-  crossing
 }
 
 // Whether a boat overlaps a box that reaches this far to each side of a point, and below it.

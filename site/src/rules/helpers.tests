@@ -1,6 +1,6 @@
 import ./boats { Boat }
 import ./crossing { Crossing }
-import ./kit { Kit }
+import ./kit { Change, Kit }
 import ./wardrobe { Piece }
 
 // Reads a team such as "- tuba cape hedgehog armor+balloons - -", from the back to the front.
@@ -31,6 +31,33 @@ pub fn plenty() -> List<Piece> { Piece.all.flat_map(piece => List.filled(7, piec
 pub fn played(boat: Boat, take kit: Kit) -> Crossing {
   var crossing = Crossing(boat, kit)
   while not crossing.is_over() { crossing.step() }
+
+  crossing
+}
+
+// A generated list is often short, so every runner is given two pieces of their own.
+pub fn dressed_in(pieces: [(Piece, Piece); 7]) -> Kit {
+  var kit = Kit(plenty())
+  for runner, (first, second) in pieces {
+    kit.put_on(runner, first)
+    kit.put_on(runner, second)
+  }
+
+  kit
+}
+
+// Makes one of the changes every 97 ticks, so that they land at all points of the beat.
+pub fn step_with(edit crossing: Crossing, changes: [Change]) {
+  if crossing.team.tick % 97 == 0 and changes.get(crossing.team.tick / 97) is some(change) {
+    crossing.change(change)
+  }
+
+  crossing.step()
+}
+
+pub fn decided(boat: Boat, take kit: Kit) -> Crossing {
+  var crossing = Crossing(boat, kit)
+  while crossing.outcome == :undecided { crossing.step() }
 
   crossing
 }
