@@ -3,7 +3,7 @@ import ./boats { Boat }
 import ./crossing { Crossing }
 import ./kit { Kit }
 import ./reactions { Reaction }
-import ./wardrobe { Piece, team_size }
+import ./wardrobe { Piece, everyone, team_size }
 
 pub table Heat | title: Str        | boat: Boat | dare: Str {
   tug          | "The Puffin"      | :puffin    | "Pop some balloons, and still clear it"
@@ -82,9 +82,13 @@ fn Heat.is_dare_done(self, crossing: Crossing) -> Bool {
   match self {
     :tug => events.any(event => event.reaction == :pop)
     :paddler => events.any(event => event.reaction == :flip)
-    :riverboat => events.count(
-      event => event.reaction == :flap and passed - event.tick < Reaction.flap.lasts
-    ) >= 2
+    :riverboat => everyone.count(runner => {
+      crossing.team.kit.outfits[runner].has(:chicken) and events.any(event => {
+        event.reaction == :flap
+          and event.runner() == runner
+          and passed - event.tick < Reaction.flap.lasts
+      })
+    }) >= 2
     :dredger => events.any(event => {
       event.reaction == :billow
         and event.signal.cause.map(cause => story.events[cause].reaction) == :sneeze
