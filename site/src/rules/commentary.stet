@@ -1,7 +1,8 @@
 // Tells the story of a crossing in words, naming the cause of everything.
 import ./boats { arrival }
 import ./bridge { raising_ticks }
-import ./crossing { Crossing, Snag }
+import ./crossing { Crossing }
+import ./snags { Snag }
 import ./story { Event, Story }
 import ./ticks { ticks_per_second }
 import ./wardrobe { Runner }

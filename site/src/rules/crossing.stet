@@ -1,8 +1,9 @@
 // One crossing, from the pull of the lever until the boat has gone by or bounced off. It has no
 // clock and no dice, so it depends on nothing but the boat, the outfits and the player's swaps.
 import ./boats { Boat, arrival, passing_ticks }
-import ./garland { is_in_river, leg_length }
+import ./garland { is_in_river }
 import ./kit { Change, Kit }
+import ./snags { Snag }
 import ./team { Team }
 import ./ticks { share_of, ticks_per_second }
 import ./vector { Vector }
@@ -16,21 +17,6 @@ pub const splash_ticks = 90
 
 // A hurried fall gathers pace. Each time this long goes by, a tick gets one more step of physics.
 const quickening_ticks = 15
-
-const half_shoulder = 16.0
-
-// Heights this close are a tie. A team that's dressed in mirror image never hangs exactly so.
-const tie_height = 1.0
-
-// What a boat has run into: someone's body, or only the rope between two neighbors.
-pub type Snag = body(runner: Runner) | rope(back: Runner, front: Runner)
-
-fn Snag.runners(self) -> List<Runner> {
-  match self {
-    :body(runner) => [runner]
-    :rope(back, front) => [back, front]
-  }
-}
 
 pub type Outcome = undecided | cleared(tick: Int) | snagged(tick: Int, snag: Snag, place: Vector)
 
@@ -76,7 +62,7 @@ pub fn Crossing.step(edit self) {
 
   in_steam = everyone.filter(runner => @boat.is_steaming_at(@team.waist(runner), @team.tick))
   @team.step(in_steam, @is_holding_on())
-  if @outcome == :undecided and @team.tick >= arrival { @meet_boat() }
+  if @outcome == :undecided and @team.tick >= arrival { @outcome = meet_boat(@boat, edit @team) }
   @note_dunkings()
   @hurry_fall()
 }
@@ -98,66 +84,20 @@ fn Crossing.note_dunkings(edit self) {
   }
 }
 
-fn Crossing.meet_boat(edit self) {
-  if not @in_the_way().is_empty() {
-    (snag, place) = @find_snag()
-    @outcome = :snagged(@team.tick, snag, place)
-    for runner in snag.runners() { @team.garland.shove(runner, Vector(0, -1500)) }
-  } else if @team.tick >= arrival + passing_ticks {
-    @outcome = :cleared(@team.tick)
-  }
-}
-
-// What the boat hits, and where, given that something is in its way.
-fn Crossing.find_snag(self) -> (Snag, Vector) {
-  // It never hits a runner whom it doesn't touch, or blames the rope when it does touch someone.
-  claim match result.0 {
-    :body(runner) => @is_touching(runner)
-    :rope(..) => not everyone.any(runner => @is_touching(runner))
+// How things stand at a tick when the boat is under the rope. Whoever it strikes is flung upward.
+fn meet_boat(boat: Boat, edit team: Team) -> Outcome {
+  if snags.in_the_way(boat, team.garland.rope).is_empty() {
+    return if team.tick >= arrival + passing_ticks { :cleared(team.tick) } else { :undecided }
   }
 
-  touched = everyone.filter(runner => @is_touching(runner))
-  if not touched.is_empty() {
-    runner = touched[find_lowest(touched.map(other => @team.waist(other)))]
-    return (:body(runner), @team.waist(runner))
-  }
+  (snag, place) = snags.find_snag(boat, team.garland.rope)
+  for runner in snag.runners() { team.garland.shove(runner, Vector(0, -1500)) }
 
-  caught = everyone.flat_map(runner => @rope_caught_beside(runner))
-  lowest = caught[find_lowest(caught.map(point => point.place))]
-  (:rope(lowest.back, lowest.back + 1), lowest.place)
-}
-
-// The position of the lowest of some places, or of the first of those that tie.
-fn find_lowest(places: [Vector]) -> Size {
-  bottom = places.map(place => place.y).max() else panic("the boat has met nothing")
-  places.find_where(place => place.y >= bottom - tie_height) else panic("nothing is lowest")
+  :snagged(team.tick, snag, place)
 }
 
 // The runners whom the boat would hit if it were here now, or whose part of the rope it would.
-pub fn Crossing.in_the_way(self) -> List<Runner> {
-  everyone.filter(runner => @is_touching(runner) or not @rope_caught_beside(runner).is_empty())
-}
-
-// Whether the boat would meet a runner's body if it were here now.
-fn Crossing.is_touching(self, runner: Runner) -> Bool {
-  feet = @team.waist(runner) + Vector(0, leg_length)
-  @boat.parts().any(part => part.covers(feet, margin: half_shoulder))
-}
-
-// A place on the stretch of rope that's in front of the runner `back`.
-data RopePoint { back: Runner, place: Vector }
-
-// Where each part of the boat would meet the rope, as far as halfway to each neighbor.
-fn Crossing.rope_caught_beside(self, runner: Runner) -> List<RopePoint> {
-  parts = @boat.parts()
-  waist = @team.waist(runner)
-  [runner - 1, runner + 1].filter_map(place => Runner.of(place)).flat_map(neighbor => {
-    halfway = waist.toward(@team.waist(neighbor), 0.5)
-    parts
-      .filter_map(part => part.catches(waist, halfway))
-      .map(place => RopePoint { back: min(runner, neighbor), place })
-  })
-}
+pub fn Crossing.in_the_way(self) -> List<Runner> { snags.in_the_way(@boat, @team.garland.rope) }
 
 pub fn Crossing.dunked(self) -> List<Runner> {
   everyone.filter(runner => @dunked_at[runner] is not none)
