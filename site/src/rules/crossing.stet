@@ -30,10 +30,22 @@ pub type Crossing {
   // This is true for as long as nothing has lain in the heap since the lever was pulled.
   pub readonly has_carried_all: Bool,
 }
+  // Every crossing is decided while the boat is under the rope, and is cleared only once she's
+  // through.
+  claim match @outcome {
+    :undecided => 0 <= @team.tick < arrival + passing_ticks
+    :cleared(tick) => tick == arrival + passing_ticks and tick <= @team.tick
+    :snagged(tick, _, _) => arrival <= tick <= arrival + passing_ticks and tick <= @team.tick
+  }
+  // Nothing changes the boat, or an outcome that's known.
+  claim every method {
+    @boat == old @boat and (old @outcome == :undecided or identical(@outcome, old @outcome))
+  }
 
 pub fn Crossing.new(boat: Boat, take kit: Kit) -> Crossing {
   claim never uses Clock
   claim never uses Random
+  claim result.team.tick == 0 and result.outcome == :undecided
 
   Crossing {
     boat,
@@ -47,6 +59,9 @@ pub fn Crossing.new(boat: Boat, take kit: Kit) -> Crossing {
 
 // Changes an outfit in midair. It's too late once the boat has passed or struck.
 pub fn Crossing.change(edit self, change: Change) {
+  claim @team.tick == old @team.tick and identical(@outcome, old @outcome)
+  claim if old @outcome != :undecided { identical(self, old self) }
+
   if @outcome != :undecided { return }
   before = @team.kit
   @team.kit.apply(change)
@@ -59,6 +74,10 @@ pub fn Crossing.is_holding_on(self) -> Bool { @outcome is not :snagged(..) }
 pub fn Crossing.step(edit self) {
   claim never uses Clock
   claim never uses Random
+
+  // Each step comes to an end, and moves time on by one tick, even in a hurried fall.
+  claim terminates
+  claim @team.tick == old @team.tick + 1
 
   in_steam = everyone.filter(runner => @boat.is_steaming_at(@team.waist(runner), @team.tick))
   @team.step(in_steam, @is_holding_on())
@@ -112,6 +131,15 @@ fn Crossing.is_coming_down(self) -> Bool {
 pub fn Crossing.is_over(self) -> Bool {
   // However slowly a team sinks, it's over within ten seconds of the hit.
   claim if @outcome is :snagged(hit, _, _) and @team.tick - hit >= 10 * ticks_per_second { result }
+
+  // No crossing goes on for more than 32 seconds, or ends before its outcome has been watched.
+  claim if @team.tick >= 32 * ticks_per_second { result }
+  claim if result {
+    match @outcome {
+      :undecided => false
+      :cleared(tick) | :snagged(tick, _, _) => @team.tick - tick >= 4 * ticks_per_second
+    }
+  }
 
   match @outcome {
     :undecided => false
