@@ -1,17 +1,13 @@
 // The end of the race, which everyone reaches, wet or dry. We run along beside the team, so the
 // street slides past them.
 import ../rules/crossing { Crossing }
-import ../rules/garland { leg_length }
-import ../rules/rope { Rope }
-import ../rules/team { upright_bunch }
 import ../rules/ticks { in_seconds, share_of, ticks_per_second }
 import ../rules/vector { Vector }
-import ../rules/wardrobe { everyone }
 import ./brush { scatter }
 import ./drawing { Drawing, placed }
 import ./figures { RopedTeam }
 import ./lettering
-import ./pose { Pose, stride_of }
+import ./pose { finishers }
 import ./sketch { Sketch }
 
 const sprint_ticks = 4 * ticks_per_second
@@ -67,25 +63,6 @@ pub view FinishLine(crossing: Crossing, clock: Int) {
   }
   <RopedTeam poses={@poses}/>
   <Confetti flakes={if crossing.outcome is :cleared(_) { 90 } else { 20 }} clock={clock}/>
-}
-
-fn finishers(crossing: Crossing, clock: Int) -> List<Pose> {
-  outfits = crossing.team.kit.outfits
-  rope = Rope(everyone.map(runner => {
-    bounce = 4.0 * (F64(stride_of(runner, clock)) * 0.09).sin().abs()
-    float = if outfits[runner].has(:balloons) { 30.0 } else { 0.0 }
-    Vector(-270.0 + 102.0 * F64(runner), -leg_length - bounce - float)
-  }))
-
-  everyone.map(runner => Pose {
-    runner,
-    outfit: outfits[runner],
-    waist: rope.waist(runner),
-    lean: 6.0,
-    stride: stride_of(runner, clock),
-    bunch: upright_bunch,
-    is_inky: crossing.dunked_at[runner] is not none,
-  })
 }
 
 const flake = "M-6,-3 6,-4 5,3 -6,3Z"

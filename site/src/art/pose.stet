@@ -1,10 +1,12 @@
 // All that's needed to draw one runner at one moment.
 import ../rules/bridge { Bridge }
 import ../rules/crossing { Crossing }
-import ../rules/garland { is_at_end }
+import ../rules/garland { is_at_end, leg_length }
 import ../rules/reactions { Reaction }
+import ../rules/rope { Rope }
+import ../rules/team { upright_bunch }
 import ../rules/vector { Vector }
-import ../rules/wardrobe { Outfit, Runner, everyone }
+import ../rules/wardrobe { Outfit, Runner, everyone, team_size }
 
 pub data Pose {
   key runner: Runner,
@@ -33,6 +35,8 @@ pub fn Pose.wobble(self, period: F64) -> F64 { (F64(@stride) * 6.3 / period).sin
 pub fn stride_of(runner: Runner, clock: Int) -> Int { clock + runner * 23 }
 
 pub fn poses_in(crossing: Crossing, clock: Int) -> List<Pose> {
+  claim shows_who_drips(result, crossing)
+
   team = crossing.team
   bridge = Bridge(team.tick)
   everyone.map(runner => {
@@ -55,4 +59,34 @@ pub fn poses_in(crossing: Crossing, clock: Int) -> List<Pose> {
       is_inky: crossing.dunked_at[runner] is not none,
     }
   })
+}
+
+// The team as it runs through the finish line.
+pub fn finishers(crossing: Crossing, clock: Int) -> List<Pose> {
+  claim shows_who_drips(result, crossing)
+
+  outfits = crossing.team.kit.outfits
+  rope = Rope(everyone.map(runner => {
+    bounce = 4.0 * (F64(stride_of(runner, clock)) * 0.09).sin().abs()
+    float = if outfits[runner].has(:balloons) { 30.0 } else { 0.0 }
+    Vector(-270.0 + 102.0 * F64(runner), -leg_length - bounce - float)
+  }))
+
+  everyone.map(runner => Pose {
+    runner,
+    outfit: outfits[runner],
+    waist: rope.waist(runner),
+    lean: 6.0,
+    stride: stride_of(runner, clock),
+    bunch: upright_bunch,
+    is_inky: crossing.dunked_at[runner] is not none,
+  })
+}
+
+// All seven are there, and just those who were dunked are inky.
+spec fn shows_who_drips(poses: [Pose], crossing: Crossing) -> Bool {
+  poses.size == team_size and every runner: Runner {
+    poses[runner].runner == runner
+      and poses[runner].is_inky == (crossing.dunked_at[runner] is not none)
+  }
 }

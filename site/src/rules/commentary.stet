@@ -91,6 +91,12 @@ pub fn prospects(crossing: Crossing) -> Text {
 }
 
 pub fn headline(crossing: Crossing) -> Text {
+  // A team that's knocked off is called dunked just if someone went in.
+  claim (result == "Clean over!") == (crossing.outcome is :cleared(_))
+  claim if crossing.outcome is :snagged(..) {
+    (result == "Dunked!") == any runner: Runner { crossing.dunked_at[runner] is not none }
+  }
+
   if crossing.outcome is :cleared(_) { return "Clean over!" }
   if crossing.dunked().is_empty() { "Blown away!" } else { "Dunked!" }
 }

@@ -73,6 +73,12 @@ test "a team that sinks under its balloons is dunked, and those who hold them st
   for runner in dry { expect not crossing.dunked().has(runner) }
 }
 
+test "the verdict lists everyone who drips, when it's more than one and fewer than all" {
+  // One bunch lifts 190 kg, which is Ada and the next two.
+  expect verdict(played(:puffin, dressed("balloons")))
+    .ends_with(", so Dev, Edie, Finn and Gus finish dripping ink.")
+}
+
 test "umbrellas slow the fall, but keep nobody dry" {
   expect verdict(played(:colossus, dressed("umbrella umbrella - - - umbrella umbrella")))
     == "The Colossus hit Dev, so all seven finish dripping ink."

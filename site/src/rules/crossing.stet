@@ -41,18 +41,29 @@ pub type Crossing {
   claim every method {
     @boat == old @boat and (old @outcome == :undecided or identical(@outcome, old @outcome))
   }
+  claim @dunked_at.size == team_size
+  // Anyone who's in the river is counted as dunked, and nothing ever dries them.
+  claim every runner: Runner {
+    if is_in_river(@team.waist(runner)) { @dunked_at[runner] is not none }
+  }
+  claim every method {
+    every runner: Runner {
+      (old @dunked_at)[runner] is none or @dunked_at[runner] == (old @dunked_at)[runner]
+    }
+  }
 
 pub fn Crossing.new(boat: Boat, take kit: Kit) -> Crossing {
   claim never uses Clock
   claim never uses Random
   claim result.team.tick == 0 and result.outcome == :undecided
 
+  team = Team(kit)
   Crossing {
     boat,
-    has_carried_all: kit.is_heap_empty(),
-    team: Team(kit),
+    has_carried_all: team.kit.is_heap_empty(),
+    dunked_at: with_dunkings(List.filled(team_size, none), team),
+    team,
     outcome: :undecided,
-    dunked_at: List.filled(team_size, none),
     swaps: 0,
   }
 }
@@ -61,6 +72,7 @@ pub fn Crossing.new(boat: Boat, take kit: Kit) -> Crossing {
 pub fn Crossing.change(edit self, change: Change) {
   claim @team.tick == old @team.tick and identical(@outcome, old @outcome)
   claim if old @outcome != :undecided { identical(self, old self) }
+  claim @dunked_at == old @dunked_at
 
   if @outcome != :undecided { return }
   before = @team.kit
@@ -79,28 +91,54 @@ pub fn Crossing.step(edit self) {
   claim terminates
   claim @team.tick == old @team.tick + 1
 
-  in_steam = everyone.filter(runner => @boat.is_steaming_at(@team.waist(runner), @team.tick))
-  @team.step(in_steam, @is_holding_on())
-  if @outcome == :undecided and @team.tick >= arrival { @outcome = meet_boat(@boat, edit @team) }
-  @note_dunkings()
+  @move_on()
   @hurry_fall()
 }
 
+fn Crossing.move_on(edit self) {
+  claim has_dunked_only_the_wet(old @dunked_at, self)
+
+  in_steam = everyone.filter(runner => @boat.is_steaming_at(@team.waist(runner), @team.tick))
+  @team.step(in_steam, @is_holding_on())
+  if @outcome == :undecided and @team.tick >= arrival { @outcome = meet_boat(@boat, edit @team) }
+  @dunked_at = with_dunkings(@dunked_at, @team)
+}
+
 fn Crossing.hurry_fall(edit self) {
+  // Hurrying takes no time, and does nothing to a team that's holding on.
+  claim @team.tick == old @team.tick
+  claim if old @outcome is not :snagged(..) { identical(self, old self) }
+
   :snagged(hit, _, _) = @outcome else return
   overdue = @team.tick - hit - aftermath_ticks
   if overdue <= 0 or not @team.is_heavier_than_air() { return }
-  for _ in 0..overdue.ceil_div(quickening_ticks) {
-    @team.sink()
-    @note_dunkings()
+  for _ in 0..overdue.ceil_div(quickening_ticks) { @sink() }
+}
+
+// Each move of a hurried fall is a method, so that the type's claims hold between the ticks too.
+fn Crossing.sink(edit self) {
+  claim has_dunked_only_the_wet(old @dunked_at, self)
+
+  @team.sink()
+  @dunked_at = with_dunkings(@dunked_at, @team)
+}
+
+// Whoever has just been counted as dunked is in the river, and went in at this tick.
+spec fn has_dunked_only_the_wet(before: [Int?], crossing: Crossing) -> Bool {
+  every runner: Runner {
+    if before.get(runner) != some(crossing.dunked_at[runner]) {
+      is_in_river(crossing.team.waist(runner)) and crossing.dunked_at[runner] == crossing.team.tick
+    }
   }
 }
 
-fn Crossing.note_dunkings(edit self) {
-  for runner in everyone {
-    is_wet = is_in_river(@team.waist(runner))
-    if is_wet and @dunked_at[runner] is none { @dunked_at[runner] = @team.tick }
+fn with_dunkings(take dunked_at: List<Int?>, team: Team) -> List<Int?> {
+  for runner in 0..team_size {
+    is_wet = is_in_river(team.waist(runner))
+    if is_wet and dunked_at[runner] is none { dunked_at[runner] = team.tick }
   }
+
+  dunked_at
 }
 
 // How things stand at a tick when the boat is under the rope. Whoever it strikes is flung upward.
@@ -119,6 +157,8 @@ fn meet_boat(boat: Boat, edit team: Team) -> Outcome {
 pub fn Crossing.in_the_way(self) -> List<Runner> { snags.in_the_way(@boat, @team.garland.rope) }
 
 pub fn Crossing.dunked(self) -> List<Runner> {
+  claim every runner: Runner { result.has(runner) == (@dunked_at[runner] is not none) }
+
   everyone.filter(runner => @dunked_at[runner] is not none)
 }
 

@@ -84,3 +84,7 @@ test "a team that elbows itself apart doesn't drift out of the picture" {
 
   for waist in garland.rope.waists() { expect waist.x.abs() < bridge.leaf_length }
 }
+
+// The river is at 120, and soles are 55 below the waist.
+expect not is_in_river(Vector(0, 65)) and is_in_river(Vector(0, 65.001))
+expect is_in_river(Vector(-390, 200)) and not is_in_river(Vector(390, -55))

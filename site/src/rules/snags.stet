@@ -61,7 +61,8 @@ fn is_touching(boat: Boat, waist: Vector) -> Bool {
 // A place on the stretch of rope that's in front of the runner `back`.
 data RopePoint { back: Runner, place: Vector }
 
-// Where each part of the boat would meet the rope, from a runner as far as halfway to each neighbor.
+// Where each part of the boat would meet the rope, from a runner as far as halfway to each
+// neighbor.
 fn caught_beside(boat: Boat, rope: Rope, runner: Runner) -> List<RopePoint> {
   parts = boat.parts()
   waist = rope.waist(runner)
