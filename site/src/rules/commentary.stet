@@ -73,6 +73,14 @@ fn mishap(snag: Snag) -> Text {
 }
 
 pub fn countdown(crossing: Crossing) -> Text {
+  claim if crossing.outcome is :snagged(_, snag, _) {
+    result == match snag {
+      :body(runner) => "The {crossing.boat.title} has hit {names[runner]}!"
+      :rope(back, front) =>
+        "The {crossing.boat.title} has caught the rope between {names[back]} and {names[front]}!"
+    }
+  }
+
   boat = crossing.boat.title
   seconds = (arrival - crossing.team.tick).ceil_div(ticks_per_second)
   match crossing.outcome {
@@ -102,6 +110,11 @@ pub fn headline(crossing: Crossing) -> Text {
 }
 
 pub fn verdict(crossing: Crossing) -> Text {
+  // The finish line tells the same story as the countdown did.
+  claim if crossing.outcome is :snagged(_, snag, _) {
+    result.starts_with("The {crossing.boat.title} {mishap(snag)}, so ")
+  }
+
   :snagged(_, snag, _) =
     crossing.outcome else return "All seven cleared the {crossing.boat.title}, and finish bone dry."
   dunked = crossing.dunked()

@@ -37,6 +37,10 @@ pub type Crossing {
     :cleared(tick) => tick == arrival + passing_ticks and tick <= @team.tick
     :snagged(tick, _, _) => arrival <= tick <= arrival + passing_ticks and tick <= @team.tick
   }
+  // At every tick of her passing, a team that hasn't been hit is clear of her.
+  claim if arrival <= @team.tick <= arrival + passing_ticks and @outcome is not :snagged(..) {
+    snags.is_clear(@boat, @team.garland.rope)
+  }
   // Nothing changes the boat, or an outcome that's known.
   claim every method {
     @boat == old @boat and (old @outcome == :undecided or identical(@outcome, old @outcome))
@@ -91,6 +95,11 @@ pub fn Crossing.step(edit self) {
   claim terminates
   claim @team.tick == old @team.tick + 1
 
+  // A hit is recorded at the tick when it happens, and is true of where everyone then hangs.
+  claim if old @outcome == :undecided and @outcome is :snagged(tick, snag, place) {
+    tick == @team.tick and snags.is_true_snag(@boat, @team.garland.rope, snag, place)
+  }
+
   @move_on()
   @hurry_fall()
 }
@@ -117,6 +126,7 @@ fn Crossing.hurry_fall(edit self) {
 
 // Each move of a hurried fall is a method, so that the type's claims hold between the ticks too.
 fn Crossing.sink(edit self) {
+  proved require @outcome is :snagged(..)
   claim has_dunked_only_the_wet(old @dunked_at, self)
 
   @team.sink()

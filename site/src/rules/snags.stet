@@ -1,9 +1,9 @@
 // What a boat would run into, if it were under the rope now.
-import ./boats { Boat }
+import ./boats { Boat, Part }
 import ./garland { leg_length }
 import ./rope { Rope }
 import ./vector { Vector }
-import ./wardrobe { Runner, everyone }
+import ./wardrobe { Runner, everyone, team_size }
 
 const half_shoulder = 16.0
 
@@ -20,8 +20,52 @@ pub fn Snag.runners(self) -> List<Runner> {
   }
 }
 
+// A body reaches 16 to each side of its waist, and 55 below it.
+spec fn meets_body(boat: Boat, waist: Vector) -> Bool {
+  any part in boat.parts() {
+    (waist.x - part.x).abs() < part.width / 2.0 + 16.0 and waist.y + 55.0 > part.top
+  }
+}
+
+// No body and no rope meets the boat.
+pub spec fn is_clear(boat: Boat, rope: Rope) -> Bool {
+  every runner: Runner {
+    not meets_body(boat, rope.waist(runner)) and is_clear_beside(boat, rope, runner)
+  }
+}
+
+spec fn is_clear_beside(boat: Boat, rope: Rope, runner: Runner) -> Bool {
+  every part in boat.parts() {
+    (runner == 0 or catch_toward(part, rope, runner, runner - 1) is none)
+      and (runner == team_size - 1 or catch_toward(part, rope, runner, runner + 1) is none)
+  }
+}
+
+// The boat meets what the snag names, at this place. It blames the rope only if it touches nobody.
+pub spec fn is_true_snag(boat: Boat, rope: Rope, snag: Snag, place: Vector) -> Bool {
+  match snag {
+    :body(runner) => meets_body(boat, rope.waist(runner))
+      and identical(place, rope.waist(runner))
+      and every other: Runner {
+        if meets_body(boat, rope.waist(other)) { not (place.y < rope.waist(other).y - 1.0) }
+      }
+    :rope(back, front) => front == back + 1
+      and (every runner: Runner { not meets_body(boat, rope.waist(runner)) })
+      and is_caught_at(boat, rope, back, front, place)
+  }
+}
+
+spec fn is_caught_at(boat: Boat, rope: Rope, back: Runner, front: Runner, place: Vector) -> Bool {
+  any part in boat.parts() {
+    identical(catch_toward(part, rope, back, front), some(place))
+      or identical(catch_toward(part, rope, front, back), some(place))
+  }
+}
+
 // The runners whom the boat would hit, or whose part of the rope it would.
 pub fn in_the_way(boat: Boat, rope: Rope) -> List<Runner> {
+  claim result.is_empty() == is_clear(boat, rope)
+
   everyone.filter(runner => {
     is_touching(boat, rope.waist(runner)) or not caught_beside(boat, rope, runner).is_empty()
   })
@@ -29,16 +73,16 @@ pub fn in_the_way(boat: Boat, rope: Rope) -> List<Runner> {
 
 // What the boat hits, and where, given that something is in its way.
 pub fn find_snag(boat: Boat, rope: Rope) -> (Snag, Vector) {
-  // It never hits a runner whom it doesn't touch, or blames the rope when it does touch someone.
-  claim match result.0 {
-    :body(runner) => is_touching(boat, rope.waist(runner))
-    :rope(..) => not everyone.any(runner => is_touching(boat, rope.waist(runner)))
-  }
+  claim is_true_snag(boat, rope, result.0, result.1)
 
   touched = everyone.filter(runner => is_touching(boat, rope.waist(runner)))
   if not touched.is_empty() {
-    runner = touched[find_lowest(touched.map(other => rope.waist(other)))]
-    return (:body(runner), rope.waist(runner))
+    waists = touched.map(runner => rope.waist(runner))
+    lowest = find_lowest(waists)
+    prove every i, other in touched { identical(waists[i], rope.waist(other)) }
+    prove every other in touched { not (waists[lowest].y < rope.waist(other).y - 1.0) }
+    prove every other: Runner { touched.has(other) == is_touching(boat, rope.waist(other)) }
+    return (:body(touched[lowest]), waists[lowest])
   }
 
   caught = everyone.flat_map(runner => caught_beside(boat, rope, runner))
@@ -48,28 +92,41 @@ pub fn find_snag(boat: Boat, rope: Rope) -> (Snag, Vector) {
 
 // The position of the lowest of some places, or of the first of those that tie.
 fn find_lowest(places: [Vector]) -> Size {
+  claim result < places.size
+  claim every place in places { not (places[result].y < place.y - tie_height) }
+
   bottom = places.map(place => place.y).max() else panic("the boat has met nothing")
   places.find_where(place => place.y >= bottom - tie_height) else panic("nothing is lowest")
 }
 
 // Whether the boat would meet the body of a runner whose waist is here.
 fn is_touching(boat: Boat, waist: Vector) -> Bool {
-  feet = waist + Vector(0, leg_length)
+  claim result == meets_body(boat, waist)
+
+  feet = Vector(waist.x, waist.y + leg_length)
   boat.parts().any(part => part.covers(feet, margin: half_shoulder))
 }
 
 // A place on the stretch of rope that's in front of the runner `back`.
 data RopePoint { back: Runner, place: Vector }
 
-// Where each part of the boat would meet the rope, from a runner as far as halfway to each
-// neighbor.
+// Where the boat would meet the rope on each side of a runner.
 fn caught_beside(boat: Boat, rope: Rope, runner: Runner) -> List<RopePoint> {
+  claim result.is_empty() == is_clear_beside(boat, rope, runner)
+  claim every point in result {
+    point.back + 1 < team_size and is_caught_at(boat, rope, point.back, point.back + 1, point.place)
+  }
+
   parts = boat.parts()
-  waist = rope.waist(runner)
   [runner - 1, runner + 1].filter_map(place => Runner.of(place)).flat_map(neighbor => {
-    halfway = waist.toward(rope.waist(neighbor), 0.5)
     parts
-      .filter_map(part => part.catches(waist, halfway))
+      .filter_map(part => catch_toward(part, rope, runner, neighbor))
       .map(place => RopePoint { back: min(runner, neighbor), place })
   })
+}
+
+// Where a part would meet the rope, from a runner as far as halfway to their neighbor.
+fn catch_toward(part: Part, rope: Rope, runner: Runner, neighbor: Runner) -> Vector? {
+  waist = rope.waist(runner)
+  part.catches(waist, waist.toward(rope.waist(neighbor), 0.5))
 }
