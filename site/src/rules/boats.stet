@@ -3,6 +3,8 @@ import ./team { beat_ticks, first_beat }
 import ./ticks { share_of, ticks_per_second }
 import ./vector { Vector }
 
+part proofs/boats
+
 // A boat is under the rope late in a beat, when capes are full and chickens are aloft.
 pub const arrival = first_beat + 6 * beat_ticks + 215
 pub const passing_ticks = 70
@@ -29,6 +31,8 @@ fn cabin(x: F64, width: F64, top: F64) -> Part { Part { kind: :cabin, x, width, 
 
 // These go from the stern to the bow.
 pub fn Boat.parts(self) -> List<Part> {
+  claim every part in result { is_boat_sized(part) }
+
   match self {
     :puffin => [funnel(0, 100, -355), cabin(0, 190, -120)]
     :duchess => [funnel(0, 84, -445), cabin(0, 150, -170), cabin(0, 230, -85)]
@@ -49,6 +53,8 @@ pub fn Part.covers(self, point: Vector, margin: F64 = 0.0) -> Bool {
 
 // The lowest place where a part meets a straight stretch of rope, if it does.
 pub fn Part.catches(self, from: Vector, to: Vector) -> Vector? {
+  claim if result is some(place) { is_well_inside(self, place, 0.0) }
+
   (lower, upper) = if from.y >= to.y { (from, to) } else { (to, from) }
   reach = @width / 2.0 - hairsbreadth
   (left, right) = (@x - reach, @x + reach)
@@ -83,3 +89,32 @@ pub fn Boat.is_steaming_at(self, point: Vector, tick: Int) -> Bool {
 pub fn Part.plume_width(self) -> F64 { @width + 150.0 }
 
 pub fn is_steam_up(tick: Int) -> Bool { steam_starts <= tick <= arrival + passing_ticks }
+
+// The bounds within which rounding is too small to matter.
+pub spec fn is_boat_sized(part: Part) -> Bool {
+  part.x.abs() <= 1000.0 and 1.0 <= part.width <= 1000.0 and part.top.abs() <= 1000.0
+}
+
+pub spec fn is_in_world(point: Vector) -> Bool {
+  point.x.abs() <= 20000.0 and point.y.abs() <= 20000.0
+}
+
+pub spec fn is_well_inside(part: Part, point: Vector, depth: F64) -> Bool {
+  (point.x - part.x).abs() < part.width / 2.0 - depth and point.y > part.top + depth
+}
+
+// A stretch is caught if any point of it is in the part, by more than rounding could hide.
+pub proof fn catches_any_point(part: Part, from: Vector, to: Vector, share: F64) {
+  require is_boat_sized(part), is_in_world(from), is_in_world(to), 0.0 <= share <= 1.0
+  require is_well_inside(part, from.toward(to, share), 0.007)
+
+  claim part.catches(from, to) is not none
+
+  if from.y >= to.y {
+    catches_rising(part, from, to, share)
+  } else {
+    reverses(from.x, to.x, share)
+    reverses(from.y, to.y, share)
+    catches_rising(part, to, from, 1.0 - share)
+  }
+}

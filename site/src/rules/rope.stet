@@ -34,6 +34,8 @@ pub fn Rope.new(points: [Vector]) -> Rope {
 }
 
 pub fn Rope.waist(self, runner: Runner) -> Vector {
+  claim result.x.abs() <= 10001.0 and result.y.abs() <= 10001.0
+
   Vector(F64(@knots[runner].x), F64(@knots[runner].y)) / F64(grains_per_unit)
 }
 

@@ -1,9 +1,11 @@
 // What a boat would run into, if it were under the rope now.
-import ./boats { Boat, Part }
+import ./boats { Boat, Part, catches_any_point, is_well_inside }
 import ./garland { leg_length }
 import ./rope { Rope }
 import ./vector { Vector }
 import ./wardrobe { Runner, everyone, team_size }
+
+part proofs/snags
 
 const half_shoulder = 16.0
 
@@ -38,6 +40,32 @@ spec fn is_clear_beside(boat: Boat, rope: Rope, runner: Runner) -> Bool {
   every part in boat.parts() {
     (runner == 0 or catch_toward(part, rope, runner, runner - 1) is none)
       and (runner == team_size - 1 or catch_toward(part, rope, runner, runner + 1) is none)
+  }
+}
+
+// When a team is clear, no point of the rope is as much as a hundredth of a pixel inside the boat.
+// Each stretch is covered in two halves, one from each of its ends.
+pub proof fn all_rope_is_clear(
+  boat: Boat,
+  rope: Rope,
+  part: Part,
+  runner: Runner,
+  neighbor: Runner,
+  share: F64,
+) {
+  require is_clear(boat, rope), any other in boat.parts() { identical(other, part) }
+  require (neighbor - runner).abs() == 1, 0.0 <= share <= 0.5
+
+  claim not is_well_inside(part, rope.waist(runner).toward(rope.waist(neighbor), share), 0.01)
+
+  (from, to) = (rope.waist(runner), rope.waist(neighbor))
+  halves(from.x, to.x, share)
+  halves(from.y, to.y, share)
+  prove catch_toward(part, rope, runner, neighbor) is none
+  if is_well_inside(part, from.toward(to, share), 0.01) {
+    halfway = from.toward(to, 0.5)
+    stays_inside(part, from.toward(to, share), from.toward(halfway, 2.0 * share))
+    catches_any_point(part, from, halfway, 2.0 * share)
   }
 }
 
