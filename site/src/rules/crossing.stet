@@ -4,7 +4,7 @@ import ./boats { Boat, arrival, passing_ticks }
 import ./garland { is_in_river }
 import ./kit { Change, Kit }
 import ./snags { Snag }
-import ./team { Team }
+import ./team { Team, is_sequel }
 import ./ticks { share_of, ticks_per_second }
 import ./vector { Vector }
 import ./wardrobe { Piece, Runner, everyone, team_size }
@@ -45,6 +45,9 @@ pub type Crossing {
   claim every method {
     @boat == old @boat and (old @outcome == :undecided or identical(@outcome, old @outcome))
   }
+  claim every pub method {
+    is_sequel(old @team.story, @team.story, old @team.kit, @team.tick)
+  }
   claim @dunked_at.size == team_size
   // Anyone who's in the river is counted as dunked, and nothing ever dries them.
   claim every runner: Runner {
@@ -80,7 +83,7 @@ pub fn Crossing.change(edit self, change: Change) {
 
   if @outcome != :undecided { return }
   before = @team.kit
-  @team.kit.apply(change)
+  @team.change(change)
   if @team.kit != before { @swaps += 1 }
   if not @team.kit.is_heap_empty() { @has_carried_all = false }
 }

@@ -47,6 +47,17 @@ pub table sets_off(cue: Cue, reaction: Reaction) -> Bool {
   _       | _                                     => false
 }
 
+// Which reactions can send each cue. Only claims use this, to check the code that does the sending.
+pub table sends(reaction: Reaction, cue: Cue) -> Bool {
+  :oompah or :sneeze or :ring | :gust  => true
+  :spill                      | :dust  => true
+  :billow or :lunge           | :swing => true
+  :collide                    | :bump  => true
+  :bristle                    | :quill => true
+  :pop or :clang              | :din   => true
+  _                           | _      => false
+}
+
 // No cue or piece is there for nothing, and every reaction can be set off.
 claim every cue: Cue {
   any reaction: Reaction { sets_off(cue, reaction) }

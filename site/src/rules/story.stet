@@ -1,5 +1,5 @@
 // All that the costumes have done so far, and what caused each thing.
-import ./reactions { Cue, Reaction, sets_off }
+import ./reactions { Cue, Reaction, sends, sets_off }
 import ./wardrobe { Runner }
 
 // A cue on its way between two runners. `cause` is the place in the story of the event that sent
@@ -24,6 +24,24 @@ pub type Story { pub readonly events: List<Event> }
     sets_off(event.signal.cue, event.reaction)
       and event.signal.sent + event.signal.cue.travel <= event.tick
   }
+  // That cue either starts a chain, or came from a reaction that's earlier in the story.
+  claim every place, event in @events {
+    has_source(event.signal, @events) and if event.signal.cause is some(cause) { cause < place }
+  }
+
+// A cue comes from a breath, armor, steam or spines, or else from one of these events, which is of
+// a kind that sends it, and happened to the right runner. A swing takes a while to meet a neighbor,
+// and then comes back to the one who swung.
+pub spec fn has_source(signal: Signal, events: [Event]) -> Bool {
+  place = signal.cause else return signal.cue is :breath | :iron | :steam | :spines
+  cause = events.get(place) else return false
+  sends(cause.reaction, signal.cue)
+    and if signal.cue == :swing {
+      cause.runner() == signal.to and cause.tick <= signal.sent
+    } else {
+      cause.runner() == signal.from and cause.tick == signal.sent
+    }
+}
 
 pub fn Story.new() -> Story { Story { events: [] } }
 
@@ -31,6 +49,8 @@ pub fn Story.new() -> Story { Story { events: [] } }
 pub fn Story.record(edit self, event: Event) -> Size {
   proved require sets_off(event.signal.cue, event.reaction)
   proved require event.signal.sent + event.signal.cue.travel <= event.tick
+  proved require has_source(event.signal, @events)
+  claim @events == old @events + [event] and result == old @events.size
 
   @events.push(event)
   @events.size - 1
@@ -48,10 +68,25 @@ pub fn Story.ongoing(self, runner: Runner, reaction: Reaction, tick: Int) -> Eve
 
 // The events that led to this one, from the first of them to the event itself.
 pub fn Story.chain_to(self, event: Event) -> List<Event> {
+  // No chain goes round for ever. It starts with no cause, and each link is the cause of the next.
+  claim terminates
+  claim result.size > 0 and result[0].signal.cause is none and result[result.size - 1] == event
+  claim every i in 1..result.size { @is_cause_of(result[i - 1], result[i]) }
+
   var chain: List<Event> = [event]
-  while chain[chain.size - 1].signal.cause is some(cause) { chain.push(@events[cause]) }
+  while chain[chain.size - 1].signal.cause is some(cause) {
+    invariant chain.size > 0 and chain[0] == event
+    invariant every i in 1..chain.size { @is_cause_of(chain[i], chain[i - 1]) }
+    decreases if chain[chain.size - 1].signal.cause is some(place) { place + 1 } else { 0 }
+
+    chain.push(@events[cause])
+  }
 
   chain.reversed()
+}
+
+spec fn Story.is_cause_of(self, cause: Event, effect: Event) -> Bool {
+  effect.signal.cause is some(place) and @events.get(place) == cause
 }
 
 // The earliest of the longest chains.

@@ -4,12 +4,12 @@ import math { pi }
 
 import ./bridge { Bridge, raising_ticks }
 import ./garland { Garland, Load }
-import ./kit { Kit }
+import ./kit { Change, Kit }
 import ./reactions { Cue, Reaction, is_dressed_for, reacts }
-import ./story { Event, Signal, Story }
+import ./story { Event, Signal, Story, has_source }
 import ./ticks { share_of }
 import ./vector { Vector }
-import ./wardrobe { Runner, team_size }
+import ./wardrobe { Outfit, Runner, team_size }
 
 // Tubas and magnets keep time, starting just after the bridge is up.
 pub const first_beat = raising_ticks + 60
@@ -29,17 +29,44 @@ const cape_lift = 235.0
 const chicken_lift = 270.0
 const steam_lift = 260.0
 
-pub data Team {
-  kit: Kit,
-  garland: Garland,
-  story: Story,
-  in_flight: List<Signal> = [],
-  tick: Int = 0,
+pub type Team {
+  pub readonly kit: Kit,
+  pub garland: Garland,
+  pub readonly story: Story,
+  pub readonly in_flight: List<Signal> = [],
+  pub readonly tick: Int = 0,
+}
+  claim every signal in @in_flight { has_source(signal, @story.events) }
+  claim every event in @story.events { event.tick <= @tick }
+  claim every method { is_sequel(old @story, @story, old @kit, @tick) }
+  claim every method except [change] { has_only_popped(old @kit, @kit) }
+
+// Nobody has gained a piece, and nobody has lost one but balloons.
+pub spec fn has_only_popped(before: Kit, after: Kit) -> Bool {
+  every runner: Runner {
+    (was, now) = (before.outfits[runner], after.outfits[runner])
+    now == was or (was.has(:balloons) and now == Outfit { suit: was.suit })
+  }
+}
+
+// What has happened stays as it was, and each new reaction happened at this tick, to a runner who
+// wore the piece for it.
+pub spec fn is_sequel(before: Story, after: Story, kit: Kit, tick: Int) -> Bool {
+  before.events.size <= after.events.size and every place, event in after.events {
+    if place < before.events.size {
+      event == before.events[place]
+    } else {
+      event.tick == tick
+        and if event.reaction.needs is some(piece) { kit.outfits[event.runner()].has(piece) }
+    }
+  }
 }
 
 pub fn Team.new(take kit: Kit) -> Team {
   Team { garland: Garland(kit.outfits), kit, story: Story() }
 }
+
+pub fn Team.change(edit self, change: Change) { @kit.apply(change) }
 
 pub fn Team.waist(self, runner: Runner) -> Vector { @garland.rope.waist(runner) }
 
@@ -67,8 +94,10 @@ pub fn Team.step(edit self, in_steam: [Runner], is_holding_on: Bool) {
   }
 
   for signal in replace(edit @in_flight, []) {
+    invariant is_sequel(old @story, @story, old @kit, @tick) and has_only_popped(old @kit, @kit)
+
     if signal.sent + signal.cue.travel <= @tick {
-      @receive(signal, @tick)
+      @receive(signal)
     } else {
       @in_flight.push(signal)
     }
@@ -134,17 +163,27 @@ fn Team.swing_into(self, runner: Runner, neighbor: Runner) -> Size? {
 
 // Sends a cue some places along the rope. One that goes off the end is lost.
 fn Team.send(edit self, cue: Cue, from: Runner, places: Int, cause: Size? = none) {
+  proved require if Runner.of(from + places) is some(to) {
+    -2 <= places <= 2 and has_source(Signal { cue, from, to, sent: @tick, cause }, @story.events)
+  }
+
+  // It takes armor to tug at a magnet, and a hedgehog suit to have spines.
+  proved require if cue == :iron { @kit.outfits[from].has(:armor) }
+  proved require if cue == :spines { @kit.outfits[from].has(:hedgehog) }
+
   to = Runner.of(from + places) else return
   @in_flight.push(Signal { cue, from, to, sent: @tick, cause })
 }
 
-fn Team.receive(edit self, signal: Signal, tick: Int) {
-  proved require signal.sent + signal.cue.travel <= tick
+fn Team.receive(edit self, signal: Signal) {
+  proved require signal.sent + signal.cue.travel <= @tick and has_source(signal, @story.events)
 
   for reaction in Reaction.all {
+    invariant is_sequel(old @story, @story, old @kit, @tick) and has_only_popped(old @kit, @kit)
+
     if not reacts(@kit.outfits[signal.to], signal.cue, reaction) { continue }
     if not @is_ready_for(signal.to, reaction) { continue }
-    event = Event { tick, reaction, signal }
+    event = Event { tick: @tick, reaction, signal }
     cause = @story.record(event)
     @act_out(event)
     for (cue, places) in cues_from(event) { @send(cue, signal.to, places, cause: cause) }
