@@ -19,9 +19,13 @@ pub fn count(heat: Heat) -> Int { Goal.all.count(goal => has(heat, goal)) }
 
 pub fn award(heat: Heat, crossing: Crossing) {
   for goal in Goal.all {
-    name = name_of(heat, goal)
-    if heat.is_won(goal, crossing) {
-      @saved.change(it => if not it.won.has(name) { it.won.push(name) })
-    }
+    if heat.is_won(goal, crossing) { save(heat, goal, crossing) }
   }
+}
+
+fn save(heat: Heat, goal: Goal, crossing: Crossing) {
+  proved require heat.is_won(goal, crossing)
+
+  name = name_of(heat, goal)
+  @saved.change(it => if not it.won.has(name) { it.won.push(name) })
 }

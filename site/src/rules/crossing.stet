@@ -4,7 +4,7 @@ import ./boats { Boat, arrival, passing_ticks }
 import ./garland { is_in_river }
 import ./kit { Change, Kit }
 import ./snags { Snag }
-import ./team { Team, is_sequel }
+import ./team { Team, has_only_popped, is_sequel }
 import ./ticks { share_of, ticks_per_second }
 import ./vector { Vector }
 import ./wardrobe { Piece, Runner, everyone, team_size }
@@ -58,11 +58,22 @@ pub type Crossing {
       (old @dunked_at)[runner] is none or @dunked_at[runner] == (old @dunked_at)[runner]
     }
   }
+  // The whole heap counts as carried until something is put down, and never again after that.
+  claim if @has_carried_all { @team.kit.is_heap_empty() }
+  claim every method {
+    @has_carried_all == (old @has_carried_all and @team.kit.is_heap_empty())
+  }
+  // Apart from pops, outfits only change by a swap, and every swap is counted.
+  claim every method except [change] {
+    @swaps == old @swaps and has_only_popped(old @team.kit, @team.kit)
+  }
 
 pub fn Crossing.new(boat: Boat, take kit: Kit) -> Crossing {
   claim never uses Clock
   claim never uses Random
   claim result.team.tick == 0 and result.outcome == :undecided
+  claim result.boat == boat and result.team.kit == old kit and result.team.story.events.is_empty()
+  claim result.swaps == 0 and result.has_carried_all == result.team.kit.is_heap_empty()
 
   team = Team(kit)
   Crossing {
@@ -80,6 +91,7 @@ pub fn Crossing.change(edit self, change: Change) {
   claim @team.tick == old @team.tick and identical(@outcome, old @outcome)
   claim if old @outcome != :undecided { identical(self, old self) }
   claim @dunked_at == old @dunked_at
+  claim @swaps == old @swaps + (if @team.kit == old @team.kit { 0 } else { 1 })
 
   if @outcome != :undecided { return }
   before = @team.kit

@@ -3,7 +3,8 @@ import ./boats { Boat }
 import ./crossing { Crossing }
 import ./kit { Kit }
 import ./reactions { Reaction }
-import ./wardrobe { Piece, everyone, team_size }
+import ./team { Team }
+import ./wardrobe { Piece, Runner, everyone, team_size }
 
 pub table Heat | title: Str        | boat: Boat | dare: Str {
   tug          | "The Puffin"      | :puffin    | "Pop some balloons, and still clear it"
@@ -64,6 +65,22 @@ pub fn Heat.is_won(self, goal: Goal, crossing: Crossing) -> Bool {
   claim if result { crossing.outcome is :cleared(_) }
   claim if goal == :clear { result == (crossing.outcome is :cleared(_)) }
 
+  // The other pennants are won just when the team has done what their wording says.
+  claim if goal == :laden and crossing.outcome is :cleared(_) {
+    result
+      == if self == :jumble {
+        crossing.swaps == 0 and every outfit in crossing.team.kit.outfits {
+          outfit.suit == :armor and outfit.prop != :balloons
+        }
+      } else {
+        crossing.has_carried_all
+      }
+  }
+
+  claim if goal == :dare and crossing.outcome is :cleared(passed) {
+    result == was_dared(self, crossing.team, passed)
+  }
+
   if crossing.outcome is not :cleared(_) { return false }
   match goal {
     :clear => true
@@ -71,6 +88,34 @@ pub fn Heat.is_won(self, goal: Goal, crossing: Crossing) -> Bool {
       and crossing.team.kit.outfits.all(outfit => outfit.has(:armor) and not outfit.has(:balloons))
     :laden => crossing.has_carried_all
     :dare => @is_dare_done(crossing)
+  }
+}
+
+// Each dare, as it's worded, for a boat that was through at the tick `passed`.
+spec fn was_dared(heat: Heat, team: Team, passed: Int) -> Bool {
+  if heat == :riverboat {
+    return everyone.count(runner => is_flying(team, runner, passed)) >= 2
+  }
+
+  any event in team.story.events {
+    event.tick <= passed and match heat {
+      :tug => event.reaction == :pop
+      :paddler => event.reaction == :flip
+      :dredger => event.reaction == :billow
+        and event.signal.cause is some(cause)
+        and team.story.events[cause].reaction == :sneeze
+      :liner => team.story.chain_to(event).size >= 7
+      :jumble => team.story.chain_to(event).size >= 10
+      :riverboat => false
+    }
+  }
+}
+
+spec fn is_flying(team: Team, runner: Runner, tick: Int) -> Bool {
+  team.kit.outfits[runner].suit == :chicken and any event in team.story.events {
+    event.reaction == :flap
+      and event.runner() == runner
+      and event.tick <= tick < event.tick + Reaction.flap.lasts
   }
 }
 

@@ -28,7 +28,11 @@ pub fn Kit.in_heap(self, piece: Piece) -> Int {
   @stock.count(other => other == piece) - used(@outfits, @burst_bunches, piece)
 }
 
-pub fn Kit.is_heap_empty(self) -> Bool { Piece.all.all(piece => @in_heap(piece) == 0) }
+pub fn Kit.is_heap_empty(self) -> Bool {
+  claim result == every piece: Piece { @in_heap(piece) == 0 }
+
+  Piece.all.all(piece => @in_heap(piece) == 0)
+}
 
 // Dresses a runner from the heap, if it has such a piece. What it replaces goes back there.
 pub fn Kit.put_on(edit self, runner: Runner, piece: Piece) {

@@ -9,7 +9,7 @@ import ./reactions { Cue, Reaction, is_dressed_for, reacts }
 import ./story { Event, Signal, Story, has_source }
 import ./ticks { share_of }
 import ./vector { Vector }
-import ./wardrobe { Outfit, Runner, team_size }
+import ./wardrobe { Outfit, Piece, Runner, team_size }
 
 // Tubas and magnets keep time, starting just after the bridge is up.
 pub const first_beat = raising_ticks + 60
@@ -41,9 +41,10 @@ pub type Team {
   claim every method { is_sequel(old @story, @story, old @kit, @tick) }
   claim every method except [change] { has_only_popped(old @kit, @kit) }
 
-// Nobody has gained a piece, and nobody has lost one but balloons.
+// Nobody has gained a piece, and nobody has lost one but balloons, which don't go back to the heap.
 pub spec fn has_only_popped(before: Kit, after: Kit) -> Bool {
-  every runner: Runner {
+  is_same_heap = every piece: Piece { after.in_heap(piece) == before.in_heap(piece) }
+  is_same_heap and every runner: Runner {
     (was, now) = (before.outfits[runner], after.outfits[runner])
     now == was or (was.has(:balloons) and now == Outfit { suit: was.suit })
   }
