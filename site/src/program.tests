@@ -1,4 +1,4 @@
-import test_tabs { css, wait }
+import test_tabs { becomes_true, css, wait }
 
 import ./helpers { drawn_on, give, in_heap, open_game, run_to_finish }
 
@@ -18,6 +18,34 @@ test "only the pennants that were earned are won, and they outlast a reload" {
   tab.reload()
   expect tab.texts(css(".won")) == ["Clear the boat (won)"]
   expect tab.texts(css("[role=tab]"))[..2] == ["The Puffin, 1 won", "The Duchess, 0 won"]
+}
+
+test "pennants are won as the boat goes through, and not while she's still passing" {
+  set_time_limit(120s)
+  (news, won) = each(("Here she comes!", 0), ("The Duchess is through!", 3))
+  tab = open_game(
+    "/?boat=paddler&team=tuba.cape-umbrella-balloons-umbrella-umbrella-tuba.armor-cape"
+  )
+  tab.click("Pull the lever")
+  tab.press("f")
+  expect becomes_true(7s, () => tab.is_visible(news))
+  tab.click("Start over")
+  tab.reload()
+  expect tab.texts(css("[role=tab]"))[..2] == ["The Puffin, 0 won", "The Duchess, {won} won"]
+  expect tab.count(css(".won")) == won
+}
+
+test "a pop that comes after the boat is through is neither listed nor saved as a pennant" {
+  set_time_limit(120s)
+  tab = open_game("/?boat=tug&team=-cape-hedgehog-balloons.armor-balloons-balloons-")
+  tab.click("Pull the lever")
+  tab.press("f")
+  expect becomes_true(7s, () => tab.is_visible("The Puffin is 1 second away"))
+  give(tab, 0, :tuba)
+  expect becomes_true(7s, () => tab.is_visible("Clean over!"))
+  expect tab.has_text(css(".longest-chain"), "pops Dev’s balloons")
+  expect tab.texts(css(".results li")) == ["Clear the boat"]
+  expect tab.texts(css(".won")) == ["Clear the boat (won)"]
 }
 
 test "a dunking wins nothing" {
