@@ -120,6 +120,7 @@ pub fn Crossing.step(edit self) {
 }
 
 fn Crossing.move_on(edit self) {
+  claim @team.tick == old @team.tick + 1
   claim has_dunked_only_the_wet(old @dunked_at, self)
 
   in_steam = everyone.filter(runner => @boat.is_steaming_at(@team.waist(runner), @team.tick))

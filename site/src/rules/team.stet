@@ -87,6 +87,8 @@ pub fn Team.bunch_offset(self, runner: Runner) -> Vector {
 
 // `in_steam` lists the runners who are over a smoking funnel.
 pub fn Team.step(edit self, in_steam: [Runner], is_holding_on: Bool) {
+  claim @tick == old @tick + 1
+
   @tick += 1
   if is_holding_on and @tick >= first_beat {
     for runner in 0..team_size { @find_cues(runner) }
