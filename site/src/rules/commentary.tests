@@ -33,6 +33,15 @@ test "each line of the news names its cause, and is told once" {
   ]
 }
 
+test "a pop on spines names the hedgehog, and not the runner who lost the balloons" {
+  expect news_of("- - tuba armor+balloons hedgehog") == [
+    "Cleo blows the tuba.",
+    "Cleo’s tuba blows Dev’s balloons aside.",
+    "Cleo’s tuba bounces off Dev’s armor.",
+    "One of Edie’s spines pops Dev’s balloons.",
+  ]
+}
+
 test "the verdict names just those who went in" {
   // Two bunches carry 380 kg of the team’s 490, so only the knight at the far end reaches the
   // water.

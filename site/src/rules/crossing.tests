@@ -40,6 +40,16 @@ test "only an umbrella that's over a funnel catches the steam" {
     and events.all(event => event.reaction == :soar and event.runner() == 3)
 }
 
+test "steam lifts nobody before the plume is drawn, or once the boat is through" {
+  crossing = played(:puffin, dressed("- cape - umbrella"))
+  events = crossing.team.story.events
+  expect crossing.outcome is :cleared(_)
+
+  // The plume appears four seconds before she arrives, and is felt at the next tick.
+  expect events[0].tick == arrival - 4 * ticks_per_second + 1
+  expect events.all(event => event.tick <= arrival + passing_ticks)
+}
+
 test "four knights who lunge at once don't pull an end runner's arm out of shape" {
   var crossing =
     Crossing(:duchess, dressed("armor+magnet ".repeat(4) + "balloons balloons balloons"))
@@ -172,6 +182,25 @@ test "wherever two bunches of balloons are, the Two Sisters hits what it's seen 
   expect_hit_as_seen(decided(:belle, kit))
 }
 
+test "just those who are hit, or whose stretch is caught, are flung upward" {
+  (boat, outfits, flung): (Boat, Str, List<Runner>) = each(
+    (:puffin, "- tuba cape hedgehog armor+balloons", [3]),
+    (:belle, "- balloons - armor+balloons", [4, 5]),
+  )
+
+  var crossing = Crossing(boat, dressed(outfits)), before = List<Vector>()
+  while crossing.outcome == :undecided {
+    before = crossing.team.garland.rope.waists()
+    crossing.step()
+  }
+
+  for runner in everyone {
+    falling = (crossing.team.waist(runner).y - before[runner].y) * F64(ticks_per_second)
+    jolt = crossing.team.garland.velocities[runner].y - falling
+    expect jolt.is_near(if flung.has(runner) { -1500.0 } else { 0.0 }, 0.001)
+  }
+}
+
 test "a tie goes to the runner, or the stretch of rope, that's nearer Ada" {
   (outfits, wanted) = each(
     ("- balloons - - - balloons", Snag.body(1)),
@@ -254,5 +283,11 @@ test "sneezes and capes that go on long after the hit keep nobody dry" {
   kit = dressed(
     "tuba+armor pepper+armor pepper+cape pepper+armor pepper+cape pepper+armor pepper+armor"
   )
-  expect expect_whole_fall(:colossus, kit).dunked() == everyone
+  crossing = expect_whole_fall(:colossus, kit)
+  expect crossing.dunked() == everyone
+
+  // The chain is still going as the fall is hurried, and ends there.
+  last = crossing.team.story.events.last() else panic("nothing happened")
+  expect crossing.outcome is :snagged(hit, _, _)
+    and 3 * ticks_per_second < last.tick - hit <= 4 * ticks_per_second + 1
 }

@@ -66,3 +66,47 @@ test "balloons that are blown against a hedgehog burst on the spines" {
   expect team.story.events[3].signal.cue == :spines
   expect not team.kit.outfits[3].has(:balloons)
 }
+
+test "spines only pop balloons that are drawn against them" {
+  var team = Team(dressed("- - tuba armor+balloons hedgehog")), gap = 0.0
+  while team.kit.outfits[3].has(:balloons) and team.tick < first_beat + beat_ticks {
+    gap = (team.waist(3) + team.bunch_offset(3) - team.waist(4) - spines_middle).length()
+    team.step([], true)
+  }
+
+  expect not team.kit.outfits[3].has(:balloons) and 75.0 < gap < 81.0
+}
+
+test "a fresh bunch bursts while the last bang is still ringing" {
+  // Bert hangs below Cleo, so any balloons that he's handed are against her spines.
+  var team = after_ticks("- - balloons+hedgehog balloons", first_beat + 2 * beat_ticks)
+  for bunches in 1..=2 {
+    team.change(:put_on(1, :balloons))
+    team.step([], true)
+    expect team.kit.burst_bunches == bunches
+  }
+}
+
+test "a hedgehog who bristles sends a quill to each side, and one overhead" {
+  var team = Team(dressed("- tuba pepper hedgehog"))
+  while team.doing(3, :bristle) is none { team.step([], true) }
+
+  expect team.in_flight.filter(signal => signal.cue == :quill).map(signal => signal.to) == [2, 3, 4]
+}
+
+test "a magnet goes for the nearer knight, or for the one in front if they're as near" {
+  (outfits, knight) = each(("- - armor magnet - armor", 2), ("- - armor magnet armor", 4))
+  expect after_ticks(outfits, first_beat + 60).story.events[0].signal.from == knight
+}
+
+test "an umbrella that's blown inside out loses the lift that it had" {
+  soaring = after_ticks("- - tuba umbrella", first_beat + 47, in_steam: [3])
+  flipped = after_ticks("- - tuba umbrella", first_beat + 48, in_steam: [3])
+  expect soaring.load(3).force.y < 0.0 and flipped.load(3).force.y == 63.0
+}
+
+test "of chains that are equally long, the first is the one that's told" {
+  story = after_ticks("tuba umbrella - - tuba balloons", first_beat + 2 * beat_ticks).story
+  expect story.longest_chain().map(event => (event.tick - first_beat, event.reaction))
+    == [(0, Reaction.oompah), (48, Reaction.flip)]
+}
