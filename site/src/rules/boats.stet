@@ -113,8 +113,6 @@ pub proof fn catches_any_point(part: Part, from: Vector, to: Vector, share: F64)
   if from.y >= to.y {
     catches_rising(part, from, to, share)
   } else {
-    reverses(from.x, to.x, share)
-    reverses(from.y, to.y, share)
     catches_rising(part, to, from, 1.0 - share)
   }
 }

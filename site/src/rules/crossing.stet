@@ -5,7 +5,7 @@ import ./garland { is_in_river }
 import ./kit { Change, Kit }
 import ./snags { Snag }
 import ./team { Team, has_only_popped, is_sequel }
-import ./ticks { share_of, ticks_per_second }
+import ./ticks { ticks_per_second }
 import ./vector { Vector }
 import ./wardrobe { Piece, Runner, everyone, team_size }
 
@@ -45,6 +45,7 @@ pub type Crossing {
   claim every method {
     @boat == old @boat and (old @outcome == :undecided or identical(@outcome, old @outcome))
   }
+  // The story only grows, and whoever reacts was wearing the piece.
   claim every pub method {
     is_sequel(old @team.story, @team.story, old @team.kit, @team.tick)
   }

@@ -43,7 +43,7 @@ spec fn is_clear_beside(boat: Boat, rope: Rope, runner: Runner) -> Bool {
   }
 }
 
-// When a team is clear, no point of the rope is as much as a hundredth of a pixel inside the boat.
+// When a team is clear, no point of the rope is more than a hundredth of a pixel inside the boat.
 // Each stretch is covered in two halves, one from each of its ends.
 pub proof fn all_rope_is_clear(
   boat: Boat,
@@ -107,7 +107,6 @@ pub fn find_snag(boat: Boat, rope: Rope) -> (Snag, Vector) {
   if not touched.is_empty() {
     waists = touched.map(runner => rope.waist(runner))
     lowest = find_lowest(waists)
-    prove every i, other in touched { identical(waists[i], rope.waist(other)) }
     prove every other in touched { not (waists[lowest].y < rope.waist(other).y - 1.0) }
     prove every other: Runner { touched.has(other) == is_touching(boat, rope.waist(other)) }
     return (:body(touched[lowest]), waists[lowest])

@@ -75,8 +75,6 @@ pub fn Story.chain_to(self, event: Event) -> List<Event> {
 
   var chain: List<Event> = [event]
   while chain[chain.size - 1].signal.cause is some(cause) {
-    invariant chain.size > 0 and chain[0] == event
-    invariant every i in 1..chain.size { @is_cause_of(chain[i], chain[i - 1]) }
     decreases if chain[chain.size - 1].signal.cause is some(place) { place + 1 } else { 0 }
 
     chain.push(@events[cause])

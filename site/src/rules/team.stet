@@ -36,6 +36,7 @@ pub type Team {
   pub readonly in_flight: List<Signal> = [],
   pub readonly tick: Int = 0,
 }
+  // A cue that's on its way has a source too, so the story can accept it when it arrives.
   claim every signal in @in_flight { has_source(signal, @story.events) }
   claim every event in @story.events { event.tick <= @tick }
   claim every method { is_sequel(old @story, @story, old @kit, @tick) }

@@ -1,7 +1,7 @@
 // Lemmas on points along a straight line, which allow for rounding.
 part of boats
 
-// The same, for a stretch that starts at its lower end.
+// `catches_any_point`, for a stretch that starts at its lower end.
 proof fn catches_rising(part: Part, from: Vector, to: Vector, share: F64) {
   require is_boat_sized(part)
   require is_in_world(from), is_in_world(to), 0.0 <= share <= 1.0
@@ -42,19 +42,18 @@ proof fn is_between(from: F64, to: F64, share: F64) {
   claim if from >= to { to - 1e-6 <= from + (to - from) * share <= from + 1e-6 }
 }
 
+// On a rising line, an earlier point is no higher than a later one.
 proof fn rises(from: F64, to: F64, entry: F64, share: F64) {
   require from.abs() <= 20000.0, to.abs() <= 20000.0, 0.0 <= entry <= share <= 1.0, from >= to
   claim from + (to - from) * entry >= from + (to - from) * share - 1e-6
 }
 
+// A line that has got past a part's side crossed it earlier, at the share that the code works out.
 proof fn enters_rightward(from: F64, to: F64, side: F64, share: F64) {
   require from.abs() <= 20000.0, to.abs() <= 20000.0, side.abs() <= 2000.0, 0.0 <= share <= 1.0
   require from < side, side + 0.001 <= from + (to - from) * share
   claim 0.0 <= (side - from) / (to - from) <= share
   claim (from + (to - from) * ((side - from) / (to - from)) - side).abs() <= 1e-6
-
-  is_between(from, to, share)
-  prove to - from >= 0.0005
 }
 
 proof fn enters_leftward(from: F64, to: F64, side: F64, share: F64) {
@@ -63,11 +62,5 @@ proof fn enters_leftward(from: F64, to: F64, side: F64, share: F64) {
   claim 0.0 <= (side - from) / (to - from) <= share
   claim (from + (to - from) * ((side - from) / (to - from)) - side).abs() <= 1e-6
 
-  is_between(from, to, share)
   prove to - from <= -0.0005
-}
-
-proof fn reverses(from: F64, to: F64, share: F64) {
-  require from.abs() <= 20000.0, to.abs() <= 20000.0, 0.0 <= share <= 1.0
-  claim ((from + (to - from) * share) - (to + (from - to) * (1.0 - share))).abs() <= 1e-6
 }

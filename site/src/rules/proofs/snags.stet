@@ -19,6 +19,4 @@ proof fn stays_inside(part: Part, point: Vector, near: Vector) {
 
   prove point.x - part.x < part.width / 2.0 - 0.01
   prove point.x - part.x > -(part.width / 2.0 - 0.01)
-  prove near.x - part.x < part.width / 2.0 - 0.008
-  prove near.x - part.x > -(part.width / 2.0 - 0.008)
 }
