@@ -22,12 +22,18 @@ On a laptop as small as 1280 by 640, the whole lever shows and the dotted funnel
 It hits the lowest runner whose body it meets, who's named and flung upward. If it meets only rope,
 it catches the stretch that it meets lowest, and jerks up the runners at both ends of it. A tie goes
 to the one nearer Ada, and heights within about a pixel are a tie. A body is as wide as its
-shoulders and reaches down to its soles, whatever it wears.
+shoulders and reaches down to its soles, whatever it wears and however it leans. The rope counts as
+straight from waist to waist, and is caught even if it only cuts a funnel's corner.
 
 A team whose remaining balloons carry its whole weight, even exactly, is watched for four seconds,
 and is "Blown away!" unless someone touched the river. Any other team is watched until it has settled
 in the river. After four seconds its fall is played faster and faster, and any chain that's still
 going ends. The finish line comes at nine and a half seconds even if someone is still drifting.
+
+## Pennants
+
+They're given as the boat goes through, and only what has happened by then counts. A chicken is
+flying if it's in the middle of a flap at that moment, and still has its suit on.
 
 ## The rules that it keeps
 
@@ -35,23 +41,32 @@ going ends. The finish line comes at nine and a half seconds even if someone is 
 |-|-|-|
 | The rope never breaks. | It always has seven knots, and neighbors are never more than 112 apart, on links of 108. The step that ensures this leaves alone a knot that's in reach. | The physics that proposes where the knots go, that the end runners keep hold until a boat hits, and that the rope is drawn through every waist. |
 | A change of weight is felt along the whole rope. | No runner is weightless, and only balloons make one lighter than air. | Armor on any one runner, even at an end, moves all seven where they hang, though the far end may move very little. |
-| Every reaction has a visible cause. | Each recorded reaction has a cue of a kind that sets it off, sent early enough to have arrived. Only quills and spines set off a pop. | That chains lead back to a tuba, a magnet, steam or spines, and that the commentary names the cause. Three chains are checked on the page, where each cause is drawn before its effect. |
+| Every reaction has a visible cause. | Each recorded reaction has a cue of a kind that sets it off, sent early enough to have arrived, and its runner wore the piece. The cue is a breath, steam, the pull of someone's armor or a hedgehog's spines, or else it came from an earlier reaction of a kind that sends it, by the runner who sent it or swung. Every chain has a start, and nothing that's recorded is changed. Only quills and spines set off a pop. | That things are near enough to touch or to catch the steam, which way a cue goes, that it does set off its reaction, and what that then does. That the commentary names the cause. Three chains are checked on the page, where each cause is drawn before its effect. |
 | The same outfits in the same order play out alike. | Setting up a crossing and stepping it use no clock and no random numbers. | That the order of dressing, the frame rate, pausing and hurrying make no difference. A swap in midair does, and so does its timing. |
-| The boat never hits a runner whom it didn't touch. | The runner who's picked is one whose body was found to meet the boat, and the rope is picked only if nobody's was. | Finding who meets it, picking the lowest, and that the words, the impact and the fling go to what was picked. |
-| Anyone dunked still finishes, dripping ink. | | All seven cross the line, and just those who touched the river drip. |
+| Every crossing is decided, once. | Each step ends, and takes one tick. The outcome comes between the boat's arrival and her being through, and then never changes. The crossing is over no sooner than four seconds after that, and within 32 seconds of the lever. | That the page keeps stepping. |
+| A team that clears the boat never touched her. | At every tick of her passing, no body is in a funnel or a cabin, and no point of the rope is more than a hundredth of a pixel inside one. | That the Puffin's dotted funnel is drawn where the rules have it. |
+| The boat never hits a runner whom it didn't touch. | The recorded hit names a runner whose body meets the boat at that tick, is at their waist, and no other such runner is over a pixel lower. The rope is blamed only if no body meets her, and then on a stretch that was found to be caught. The countdown and the verdict name just what was recorded. | That the place where the rope is caught is on the rope, and is the lowest. Ties, who's flung, and where the impact is drawn. |
+| Anyone dunked still finishes, dripping ink. | Whoever is in the river after any move, even within a hurried tick, is counted as dunked, and stays so. Nobody else is. All seven are among the finishers, and just the dunked are inky. After a hit, the headline is "Dunked!" just if someone was. | That "in the river" means soles below its surface. That the finishers pass the post, that ink is drawn on the inky, and that the verdict lists them. That a team which clears the boat stays dry. |
 | A team that's heavier than air never floats off. | | Somebody is dunked, even at 1 kg, and without balloons all seven are. From 20 kg up, those drip who would in an unhurried fall, apart from soles that end at the very surface. |
-| The finish line comes within ten seconds of a hit. | By ten seconds' worth of ticks, the crossing counts as over. | That the page then shows the finish line. Below ten frames a second, the whole game runs slow. |
+| The finish line comes within ten seconds of a hit. | Each step takes a tick, the tick of the hit never changes, and ten seconds' worth of ticks after it the crossing is over. | That the page then shows the finish line. Below ten frames a second, the whole game runs slow. |
 | The heap isn't bottomless. | The team never uses more of a piece than the heap had, or wears one in the wrong place. A swap or a pop leaves the heap as it was. | That clicks, drags, keys and links make the right change. |
-| Pennants are earned. | None is won unless the crossing ended as a clearance. | Deciding that it did, the other goals, and that all 18 pennants can be won. |
+| Pennants are earned. | None is won without a clearance, and after one, each is won just if the crossing's record meets its wording. Every swap is counted, none is made once the outcome is known, and outfits otherwise change only by pops. The heap counts as carried just while it has been empty all along. The function that saves a pennant is only given one that was won. | That all 18 can be won, and that near misses are refused. That the page gives them as the boat goes through, for the right heat, and keeps them. |
 
-The tests run the code that makes the sounds, but can't hear them.
+The proofs are about calls that return, and stop at the values that the views are given. Indexes,
+sums, and that a hit always finds something to hit, are checked at run time. Tests play hundreds of
+random crossings without tripping one of those checks.
+
+Slack rope is drawn with a droop, and a swinging runner with a lean. The rules ignore both, so neither
+is proved or tested to miss the boat. The tests run the code that makes the sounds, but can't hear them.
 
 ## The code
 
 - site/src/rules has the game, with no vars or views. Start at crossing.stet. reactions.stet has
   the table of what sets off what, and heats.stet has the puzzles, whose answers are in heats.tests.
+  snags.stet finds what a boat meets, and proofs/ there has the lemmas about rounding that it needs.
 - site/src/art has the drawings. Its brush turns lists of points into strokes, lettering included.
 - site/src has the state, mostly in game.stet and hand.stet, and the views.
+- proofs/found has the proofs that took a long search, as `stet prove` saved them.
 
 The page uses Stet's look, tabs, dialog, tooltips, toasts and shortcuts, and the dragging helper of
 extra/sortable. It leaves out that package's lists, since a piece is swapped into a fixed place and
