@@ -43,10 +43,10 @@ flying if it's in the middle of a flap at that moment, and still has its suit on
 | A change of weight is felt along the whole rope. | No runner is weightless, and only balloons make one lighter than air. | Armor on any one runner, even at an end, moves all seven where they hang, though the far end may move very little. |
 | Every reaction has a visible cause. | Each recorded reaction has a cue of a kind that sets it off, sent early enough to have arrived, and its runner wore the piece. The cue is a breath, steam, the pull of someone's armor or a hedgehog's spines, or else it came from an earlier reaction of a kind that sends it, by the runner who sent it or swung. Every chain has a start, and nothing that's recorded is changed. Only quills and spines set off a pop. | That things are near enough to touch or to catch the steam, which way a cue goes, that it does set off its reaction, and what that then does. That the commentary names the cause. Three chains are checked on the page, where each cause is drawn before its effect. |
 | The same outfits in the same order play out alike. | Setting up a crossing and stepping it use no clock and no random numbers. | That the order of dressing, the frame rate, pausing and hurrying make no difference. A swap in midair does, and so does its timing. |
-| Every crossing is decided, once. | Each step ends, and takes one tick. The outcome comes between the boat's arrival and her being through, and then never changes. The crossing is over no sooner than four seconds after that, and within 32 seconds of the lever. | That the page keeps stepping. |
+| Every crossing is decided, once. | Each step ends, and takes one tick. The outcome comes between the boat's arrival and her being through, and then never changes. The crossing is over no sooner than four seconds after that, and within 32 seconds of the lever, by the game's own clock. | That the page keeps stepping. |
 | A team that clears the boat never touched her. | At every tick of her passing, no body is in a funnel or a cabin, and no point of the rope is more than a hundredth of a pixel inside one. | That the Puffin's dotted funnel is drawn where the rules have it. |
-| The boat never hits a runner whom it didn't touch. | The recorded hit names a runner whose body meets the boat at that tick, is at their waist, and no other such runner is over a pixel lower. The rope is blamed only if no body meets her, and then on a stretch that was found to be caught. The countdown and the verdict name just what was recorded. | That the place where the rope is caught is on the rope, and is the lowest. Ties, who's flung, and where the impact is drawn. |
-| Anyone dunked still finishes, dripping ink. | Whoever is in the river after any move, even within a hurried tick, is counted as dunked, and stays so. Nobody else is. All seven are among the finishers, and just the dunked are inky. After a hit, the headline is "Dunked!" just if someone was. | That "in the river" means soles below its surface. That the finishers pass the post, that ink is drawn on the inky, and that the verdict lists them. That a team which clears the boat stays dry. |
+| The boat never hits a runner whom it didn't touch. | The recorded hit names a runner whose body meets the boat at that tick, is at their waist, and no other such runner is over a pixel lower. The rope is blamed only if no body meets her, and then on a stretch that was found to be caught. The countdown and the verdict blame just what was recorded. | That the place where the rope is caught is on the rope, and is the lowest. Ties, who's flung, and where the impact is drawn. |
+| Anyone dunked still finishes, dripping ink. | Whoever is in the river after any move, even within a hurried tick, is counted as dunked, and stays so. Neither the start nor any move counts anyone else. All seven are among the finishers, and just the dunked are inky. After a hit, the headline is "Dunked!" just if someone was. | That "in the river" means soles below its surface. That the finishers pass the post, that ink is drawn on the inky, and that the verdict lists them. That a team which clears the boat stays dry. |
 | A team that's heavier than air never floats off. | | Somebody is dunked, even at 1 kg, and without balloons all seven are. From 20 kg up, those drip who would in an unhurried fall, apart from soles that end at the very surface. |
 | The finish line comes within ten seconds of a hit. | Each step takes a tick, the tick of the hit never changes, and ten seconds' worth of ticks after it the crossing is over. | That the page then shows the finish line. Below ten frames a second, the whole game runs slow. |
 | The heap isn't bottomless. | The team never uses more of a piece than the heap had, or wears one in the wrong place. A swap or a pop leaves the heap as it was. | That clicks, drags, keys and links make the right change. |

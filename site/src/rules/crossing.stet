@@ -75,6 +75,9 @@ pub fn Crossing.new(boat: Boat, take kit: Kit) -> Crossing {
   claim result.team.tick == 0 and result.outcome == :undecided
   claim result.boat == boat and result.team.kit == old kit and result.team.story.events.is_empty()
   claim result.swaps == 0 and result.has_carried_all == result.team.kit.is_heap_empty()
+  claim every runner: Runner {
+    result.dunked_at[runner] is none or is_in_river(result.team.waist(runner))
+  }
 
   team = Team(kit)
   Crossing {
