@@ -162,6 +162,12 @@ test "a chicken that loses its suit in midflap isn't flying" {
   expect goals_won(:riverboat, played_with(:riverboat, outfits, [change])) == [:clear]
 }
 
+test "a chicken suit that's put back on in midflap doesn't win without a new fright" {
+  outfits = "balloons umbrella - balloons chicken armor magnet+chicken"
+  crossing = played_with(:riverboat, outfits, [:take_off(4, :suit), :put_on(4, :chicken)])
+  expect goals_won(:riverboat, crossing) == [:clear]
+}
+
 test "the heap isn't carried if one piece is left in it, picked up late or dropped at the end" {
   (first, changes): (Str, List<Change>) = each(
     ("umbrella", []),

@@ -110,3 +110,25 @@ test "of chains that are equally long, the first is the one that's told" {
   expect story.longest_chain().map(event => (event.tick - first_beat, event.reaction))
     == [(0, Reaction.oompah), (48, Reaction.flip)]
 }
+
+test "a cape that's put on after the gust has gone hangs limp" {
+  var team = after_ticks("- tuba cape", first_beat + 100)
+  expect team.doing(2, :billow) is not none
+  team.change(:take_off(2, :suit))
+  for _ in 0..100 { team.step([], true) }
+
+  team.change(:put_on(2, :cape))
+  expect team.doing(2, :billow) is none and team.load(2).force.y == 65.0
+}
+
+test "fresh balloons aren't blown onto the spines by the gust that burst the last bunch" {
+  var team = Team(dressed("- - tuba armor+balloons hedgehog"))
+  while team.kit.burst_bunches == 0 { team.step([], true) }
+
+  // The burst is drawn where the bunch had been blown to.
+  expect team.bunch_offset(3).x > upright_bunch.x + 20.0
+  team.change(:put_on(3, :balloons))
+  while team.tick < first_beat + beat_ticks { team.step([], true) }
+
+  expect team.kit.burst_bunches == 1
+}
