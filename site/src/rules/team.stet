@@ -68,7 +68,25 @@ pub fn Team.new(take kit: Kit) -> Team {
   Team { garland: Garland(kit.outfits), kit, story: Story() }
 }
 
-pub fn Team.change(edit self, change: Change) { @kit.apply(change) }
+pub fn Team.change(edit self, change: Change) {
+  // A swap starts no reaction, and ends only those whose piece it takes away.
+  claim every runner: Runner {
+    every reaction: Reaction {
+      was_doing = (old self).doing(runner, reaction) is not none
+      (@doing(runner, reaction) is not none)
+        == (was_doing and is_dressed_for(@kit.outfits[runner], reaction))
+    }
+  }
+
+  // Balloons that have just been handed over stand upright.
+  claim every runner: Runner {
+    if @kit.outfits[runner].has(:balloons) and not (old @kit).outfits[runner].has(:balloons) {
+      identical(@bunch_offset(runner), upright_bunch)
+    }
+  }
+
+  @kit.apply(change)
+}
 
 pub fn Team.waist(self, runner: Runner) -> Vector { @garland.rope.waist(runner) }
 
