@@ -17,6 +17,11 @@ Pennants are saved in the browser. Outfits last until the page is reloaded.
 It's HTML and SVG, written in Stet, whose pages are experimental. It has only been tried in Chromium.
 On a laptop as small as 1280 by 640, the whole lever shows and the dotted funnels keep off the title.
 
+## Swaps in midair
+
+Taking a piece off ends its reaction, and a piece that's handed over does nothing until a cue reaches
+it. Trading a piece for one just like it changes nothing, and doesn't count as a swap.
+
 ## When the boat hits
 
 It hits the lowest runner whose body it meets, who's named and flung upward. If it meets only rope,
@@ -33,7 +38,7 @@ going ends. The finish line comes at nine and a half seconds even if someone is 
 ## Pennants
 
 They're given as the boat goes through, and only what has happened by then counts. A chicken is
-flying if it's in the middle of a flap at that moment, and still has its suit on.
+flying if it's in the middle of a flap at that moment, and has kept its suit on since the flap began.
 
 ## The rules that it keeps
 
@@ -41,7 +46,7 @@ flying if it's in the middle of a flap at that moment, and still has its suit on
 |-|-|-|
 | The rope never breaks. | It always has seven knots, and neighbors are never more than 112 apart, on links of 108. The step that ensures this leaves alone a knot that's in reach. | The physics that proposes where the knots go, that the end runners keep hold until a boat hits, and that the rope is drawn through every waist. |
 | A change of weight is felt along the whole rope. | No runner is weightless, and only balloons make one lighter than air. | Armor on any one runner, even at an end, moves all seven where they hang, though the far end may move very little. |
-| Every reaction has a visible cause. | Each recorded reaction has a cue of a kind that sets it off, sent early enough to have arrived, and its runner wore the piece. The cue is a breath, steam, the pull of someone's armor or a hedgehog's spines, or else it came from an earlier reaction of a kind that sends it, by the runner who sent it or swung. Every chain has a start, and nothing that's recorded is changed. Only quills and spines set off a pop. | That things are near enough to touch or to catch the steam, which way a cue goes, that it does set off its reaction, and what that then does. That the commentary names the cause. Three chains are checked on the page, where each cause is drawn before its effect. |
+| Every reaction has a visible cause. | Each recorded reaction has a cue of a kind that sets it off, sent early enough to have arrived, and its runner wore the piece. The cue is a breath, steam, the pull of someone's armor or a hedgehog's spines, or else it came from an earlier reaction of a kind that sends it, by the runner who sent it or swung. Every chain has a start, and nothing that's recorded is changed. Only quills and spines set off a pop. A swap starts no reaction, and ends only those whose piece it takes away. | That things are near enough to touch or to catch the steam, which way a cue goes, that it does set off its reaction, and what that then does. That a reaction goes on just from its record until it's over. That the commentary names the cause. Three chains are checked on the page, where each cause is drawn before its effect. |
 | The same outfits in the same order play out alike. | Setting up a crossing and stepping it use no clock and no random numbers. | That the order of dressing, the frame rate, pausing and hurrying make no difference. A swap in midair does, and so does its timing. |
 | Every crossing is decided, once. | Each step ends, and takes one tick. The outcome comes between the boat's arrival and her being through, and then never changes. The crossing is over no sooner than four seconds after that, and within 32 seconds of the lever, by the game's own clock. | That the page keeps stepping. |
 | A team that clears the boat never touched her. | At every tick of her passing, no body is in a funnel or a cabin, and no point of the rope is more than a hundredth of a pixel inside one. | That the Puffin's dotted funnel is drawn where the rules have it. |

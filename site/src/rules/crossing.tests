@@ -1,6 +1,8 @@
 import ./bridge { Bridge, water_level }
 import ./commentary { countdown, headline, names }
 import ./helpers { decided, dressed, dressed_in, played, plenty, step_with }
+import ./reactions
+import ./story
 
 test "a plain team is snagged in the middle, and everyone goes in" {
   crossing = played(:puffin, dressed("-"))
@@ -99,6 +101,36 @@ test "every reaction leads back to a tuba, a magnet, steam or spines" (
       expect (events[cause].runner() - event.runner()).abs() <= 1
     } else {
       expect event.signal.cue is :breath | :iron | :steam | :spines
+    }
+  }
+}
+
+test "a reaction goes on from its cue until it's over or its piece comes off, and at no other time" (
+  pieces: [(Piece, Piece); 7],
+  moves: [(Runner, Runner, wardrobe.Slot); 16],
+) {
+  var crossing = Crossing(:colossus, dressed_in(pieces)), going = List<story.Event>()
+  while crossing.outcome == :undecided {
+    // Each swap is made twice, so that the pieces soon come back.
+    if crossing.team.tick % 37 == 0 {
+      (one, other, slot) = moves[crossing.team.tick / 74 % moves.size]
+      crossing.change(:swap(one, other, slot))
+    }
+
+    seen = crossing.team.story.events.size
+    crossing.step()
+    team = crossing.team
+    going.extend(team.story.events[seen..])
+    going.retain(event => {
+      is_worn = event.reaction.needs.map(piece => team.kit.outfits[event.runner()].has(piece))
+      is_worn != false and team.tick - event.tick < event.reaction.lasts
+    })
+
+    for runner in everyone {
+      for reaction in reactions.Reaction.all {
+        expect (team.doing(runner, reaction) is not none)
+          == going.any(event => event.runner() == runner and event.reaction == reaction)
+      }
     }
   }
 }

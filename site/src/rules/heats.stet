@@ -116,6 +116,7 @@ spec fn is_flying(team: Team, runner: Runner, tick: Int) -> Bool {
     event.reaction == :flap
       and event.runner() == runner
       and event.tick <= tick < event.tick + Reaction.flap.lasts
+      and team.last_handed(runner, :chicken) < event.tick
   }
 }
 
@@ -127,13 +128,7 @@ fn Heat.is_dare_done(self, crossing: Crossing) -> Bool {
   match self {
     :tug => events.any(event => event.reaction == :pop)
     :paddler => events.any(event => event.reaction == :flip)
-    :riverboat => everyone.count(runner => {
-      crossing.team.kit.outfits[runner].has(:chicken) and events.any(event => {
-        event.reaction == :flap
-          and event.runner() == runner
-          and passed - event.tick < Reaction.flap.lasts
-      })
-    }) >= 2
+    :riverboat => flying_chickens(crossing.team, passed) >= 2
     :dredger => events.any(event => {
       event.reaction == :billow
         and event.signal.cause.map(cause => story.events[cause].reaction) == :sneeze
@@ -141,4 +136,17 @@ fn Heat.is_dare_done(self, crossing: Crossing) -> Bool {
     :liner => events.any(event => story.chain_to(event).size >= 7)
     :jumble => events.any(event => story.chain_to(event).size >= 10)
   }
+}
+
+fn flying_chickens(team: Team, tick: Int) -> Int {
+  claim result == everyone.count(runner => is_flying(team, runner, tick))
+
+  everyone.count(runner => {
+    team.kit.outfits[runner].has(:chicken) and team.story.events.any(event => {
+      event.reaction == :flap
+        and event.runner() == runner
+        and 0 <= tick - event.tick < Reaction.flap.lasts
+        and not team.has_replaced_piece(event)
+    })
+  })
 }

@@ -58,6 +58,10 @@ pub fn Story.record(edit self, event: Event) -> Size {
 
 // The event in which a runner began this reaction, if it's still going on.
 pub fn Story.ongoing(self, runner: Runner, reaction: Reaction, tick: Int) -> Event? {
+  claim if result is some(event) {
+    @events.has(event) and event.runner() == runner and event.reaction == reaction
+  }
+
   for event in reverse @events {
     if tick - event.tick >= reaction.lasts { break }
     if event.reaction == reaction and event.runner() == runner { return event }

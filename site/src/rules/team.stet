@@ -34,6 +34,7 @@ pub type Team {
   pub garland: Garland,
   pub readonly story: Story,
   pub readonly in_flight: List<Signal> = [],
+  handed_at: List<List<Int>> = List.filled(team_size, List.filled(Piece.all.size, 0)),
   pub readonly tick: Int = 0,
 }
   // A cue that's on its way has a source too, so the story can accept it when it arrives.
@@ -41,6 +42,7 @@ pub type Team {
   claim every event in @story.events { event.tick <= @tick }
   claim every method { is_sequel(old @story, @story, old @kit, @tick) }
   claim every method except [change] { has_only_popped(old @kit, @kit) }
+  claim @handed_at.size == team_size and every ticks in @handed_at { ticks.size == Piece.all.size }
 
 // Nobody has gained a piece, and nobody has lost one but balloons, which don't go back to the heap.
 pub spec fn has_only_popped(before: Kit, after: Kit) -> Bool {
@@ -85,21 +87,38 @@ pub fn Team.change(edit self, change: Change) {
     }
   }
 
+  before = @kit
   @kit.apply(change)
+  @handed_at = List.filled_by(team_size, runner => Piece.all.map(piece => {
+    is_new = @kit.outfits[runner].has(piece) and not before.outfits[runner].has(piece)
+    if is_new { @tick } else { @last_handed(runner, piece) }
+  }))
+}
+
+// The tick after which a runner was last handed a piece, or 0 if that wasn't in midair.
+pub fn Team.last_handed(self, runner: Runner, piece: Piece) -> Int {
+  @handed_at[runner][Int(piece)]
 }
 
 pub fn Team.waist(self, runner: Runner) -> Vector { @garland.rope.waist(runner) }
 
-// How far through a reaction a runner is, from 0 to 1. Taking the piece off ends it.
+// Whether the piece that reacted has been taken off since, and put back or replaced by its like.
+pub fn Team.has_replaced_piece(self, event: Event) -> Bool {
+  event.reaction.needs is some(piece) and @last_handed(event.runner(), piece) >= event.tick
+}
+
+// How far through a reaction a runner is, from 0 to 1. Taking the piece off ends it for good.
 pub fn Team.doing(self, runner: Runner, reaction: Reaction) -> F64? {
   if not is_dressed_for(@kit.outfits[runner], reaction) { return none }
   event = try @story.ongoing(runner, reaction, @tick)
+  if @has_replaced_piece(event) { return none }
   share_of(@tick - event.tick, reaction.lasts)
 }
 
 // Where the middle of a runner's balloons is, measured from their waist.
 pub fn Team.bunch_offset(self, runner: Runner) -> Vector {
   event = @story.ongoing(runner, :sway, @tick) else return upright_bunch
+  if @has_replaced_piece(event) { return upright_bunch }
   lean = (pi * share_of(@tick - event.tick, event.reaction.lasts)).sin()
   upright_bunch.toward(Vector(105.0 * F64(event.heading()), -75), lean)
 }
