@@ -1,4 +1,4 @@
-import test_tabs { css, wait }
+import test_tabs { BrowserTab, css, wait }
 
 import ./helpers { drawn_on, give, in_heap, open_game, peg, waist_of }
 
@@ -62,6 +62,29 @@ test "a finger can drag a piece from one runner in the picture to another" {
   tab.finger_move(css(".scene"), 300, -60)
   tab.finger_up()
   expect drawn_on(tab, 6) == "cape"
+}
+
+// On a phone, the heap and the team sheet slide beneath the picture as the page is scrolled.
+fn open_scrolled_phone() -> BrowserTab {
+  tab = open_game()
+  tab.resize(390, 664)
+  tab.scroll_by(css("html"), 0, 400)
+  wait(1s)
+  for selector in ["#heap", ".team-sheet"] {
+    expect tab.bounding_box(css(selector)).overlaps(tab.bounding_box(css(".stage")))
+  }
+
+  tab
+}
+
+test "a cape isn't dropped into a heap, or onto a peg, that's hidden behind the picture" {
+  // The first place is in the sky, and the second is on Gus's back.
+  (x, y, wearer) = each((0.0, -450.0, 2), (265.0, -70.0, 6))
+  tab = open_scrolled_phone()
+  tab.finger_down(css(".scene"), -100, -70)
+  tab.finger_move(css(".scene"), x, y)
+  tab.finger_up()
+  expect drawn_on(tab, wearer) == "cape"
 }
 
 test "a swap in midair is felt by the whole team" {
