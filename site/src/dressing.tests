@@ -87,6 +87,22 @@ test "a cape isn't dropped into a heap, or onto a peg, that's hidden behind the 
   expect drawn_on(tab, wearer) == "cape"
 }
 
+test "across a scrolled picture, a drop goes to the runner who's seen there, or else nowhere" {
+  set_time_limit(180s)
+  tab = open_scrolled_phone()
+  var wearer = 2
+  for runner in everyone {
+    // These are in the sky, under the bridge, and on the runner's back.
+    for (y, is_on_runner) in [(-450.0, false), (25.0, false), (-70.0, true)] {
+      tab.finger_down(css(".scene"), waist_of(tab, wearer).x, -70)
+      tab.finger_move(css(".scene"), waist_of(tab, runner).x - 35.0, y)
+      tab.finger_up()
+      if is_on_runner { wearer = runner }
+      expect tab.name_of(peg(wearer, :suit)).ends_with("cape")
+    }
+  }
+}
+
 test "a swap in midair is felt by the whole team" {
   set_time_limit(120s)
   tab = open_game()
