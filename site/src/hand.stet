@@ -89,7 +89,7 @@ fn drop() {
   aim()
   if @aimed_at is some(runner) {
     give_to(runner)
-  } else if distance_within("#heap") is not none {
+  } else if not is_over_picture() and distance_within("#heap") is not none {
     put_in_heap()
   } else {
     let_go()
@@ -97,8 +97,11 @@ fn drop() {
 }
 
 fn distance_to(runner: Runner) -> F64? {
-  ["#hanger-{runner}", "#target-{runner}"].filter_map(selector => distance_within(selector)).min()
+  distance_within(if is_over_picture() { "#target-{runner}" } else { "#hanger-{runner}" })
 }
+
+// On a phone, the heap and the team sheet can be scrolled out of sight beneath the picture.
+fn is_over_picture() -> Bool { distance_within(".stage") is not none }
 
 // How far across the pointer is from the middle of an element, or none if it's outside.
 fn distance_within(selector: Str) -> F64? {
