@@ -35,3 +35,13 @@ test "the boat waits while the guide is open" {
   wait(1s)
   expect tab.is_visible("The Puffin is 19 seconds away")
 }
+
+test "in a narrow window, the peg that has the focus isn't hidden behind the picture" {
+  tab = open_game()
+  tab.resize(390, 664)
+  tab.focus("Mute")
+  tab.focus("Pull the lever")
+  tab.press("shift+tab")
+  expect tab.is_focused(peg(6, :suit))
+  expect not tab.bounding_box(peg(6, :suit)).overlaps(tab.bounding_box(css(".stage")))
+}
