@@ -45,3 +45,18 @@ test "in a narrow window, the peg that has the focus isn't hidden behind the pic
   expect tab.is_focused(peg(6, :suit))
   expect not tab.bounding_box(peg(6, :suit)).overlaps(tab.bounding_box(css(".stage")))
 }
+
+test "every control is in sight when the keyboard reaches it, going either way" {
+  set_time_limit(120s)
+  (width, height) = each((390, 664), (640, 360), (900, 400))
+  tab = open_game("/?boat=jumble")
+  tab.resize(width, height)
+  picture = tab.bounding_box(css(".stage"))
+
+  // The heap has 9 stops and the team sheet 14. The boats, the lever and the footer have 6.
+  for key in List.filled(29, "tab") + List.filled(28, "shift+tab") {
+    tab.press(key)
+    control = tab.bounding_box(css(":focus"))
+    expect not control.overlaps(picture) and 0.0 < control.y + control.height / 2.0 < F64(height)
+  }
+}
