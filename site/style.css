@@ -121,9 +121,11 @@ button:not(.plain, .link, [role="tab"]) {
 
 /* On a phone the picture stays at the top, and the panel scrolls beneath it. */
 @media (max-width: 46rem), (orientation: portrait) {
+  /* The padding keeps a control that gets the focus from staying under the picture. */
+  html { --scene-height: min(85vw, 55dvh); scroll-padding-top: calc(var(--scene-height) + 0.5rem); }
   main { display: block; height: auto; }
   .stage { position: sticky; top: 0; z-index: 2; background: var(--paper); }
-  .scene { height: min(85vw, 55dvh); }
+  .scene { height: var(--scene-height); }
   .stage:has(.results) { position: relative; }
   .results { position: static; margin: 0.5rem 1rem; box-shadow: none; }
   .results p { font-size: 1.05rem; }
