@@ -52,6 +52,12 @@ test "steam lifts nobody before the plume is drawn, or once the boat is through"
   expect events.all(event => event.tick <= arrival + passing_ticks)
 }
 
+test "an umbrella doesn't start to soar a tick after the plume has gone" {
+  crossing = played(:belle, dressed("- umbrella+chicken - balloons - balloons+armor"))
+  expect crossing.outcome is :cleared(passed)
+    and crossing.team.story.events.all(event => event.tick <= passed)
+}
+
 test "four knights who lunge at once don't pull an end runner's arm out of shape" {
   var crossing =
     Crossing(:duchess, dressed("armor+magnet ".repeat(4) + "balloons balloons balloons"))
