@@ -58,6 +58,24 @@ test "an umbrella doesn't start to soar a tick after the plume has gone" {
     and crossing.team.story.events.all(event => event.tick <= passed)
 }
 
+test "whenever an umbrella is handed over, it soars again just if the boat isn't yet through" {
+  through = arrival + passing_ticks
+  var bare = Crossing(:puffin, dressed("- - balloons - balloons"))
+  while bare.team.tick < through - 140 { bare.step() }
+
+  while bare.outcome == :undecided {
+    var crossing = copy bare
+    crossing.change(:put_on(3, :umbrella))
+    while crossing.team.tick < through + 140 { crossing.step() }
+
+    var wanted = List<Int>()
+    for tick in bare.team.tick + 1..through + 1 by 130 { wanted.push(tick) }
+
+    expect crossing.team.story.events.map(event => event.tick) == wanted
+    bare.step()
+  }
+}
+
 test "four knights who lunge at once don't pull an end runner's arm out of shape" {
   var crossing =
     Crossing(:duchess, dressed("armor+magnet ".repeat(4) + "balloons balloons balloons"))
