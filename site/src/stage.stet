@@ -8,7 +8,6 @@ import ./art/steamers { Clearance, Steam, Steamer }
 import ./dressing { Target }
 import ./game
 import ./results { Results }
-import ./rules/boats { is_steam_up }
 import ./rules/bridge { Bridge, raising_ticks }
 import ./rules/commentary
 import ./rules/ticks { eased, share_of }
@@ -66,8 +65,8 @@ view Scene() {
     <scenery.Backdrop/>
     if game.crossing.outcome == :undecided {
       <Clearance boat={game.crossing.boat} is_labeled={@tick == 0}/>
-      if is_steam_up(@tick) { <Steam boat={game.crossing.boat} tick={@tick}/> }
     }
+    if game.crossing.has_plumes() { <Steam boat={game.crossing.boat} tick={@tick}/> }
     if not @is_through { <Steamer crossing={game.crossing} clock={game.clock}/> }
     <scenery.Drawbridge degrees={Bridge(@tick).degrees}/>
     <RopedTeam poses={poses_in(game.crossing, game.clock)}/>

@@ -78,8 +78,7 @@ pub fn apparent_size(tick: Int) -> F64 {
 }
 
 // Whether a point is in the plume over one of the boat's funnels, as they look at this tick.
-pub fn Boat.is_steaming_at(self, point: Vector, tick: Int) -> Bool {
-  if not is_steam_up(tick) { return false }
+pub fn Boat.is_in_plume(self, point: Vector, tick: Int) -> Bool {
   @parts().any(part => {
     part.kind == :funnel
       and (point.x - part.x * apparent_size(tick)).abs() < part.plume_width() / 2.0

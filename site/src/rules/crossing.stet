@@ -1,6 +1,6 @@
 // One crossing, from the pull of the lever until the boat has gone by or bounced off. It has no
 // clock and no dice, so it depends on nothing but the boat, the outfits and the player's swaps.
-import ./boats { Boat, arrival, passing_ticks }
+import ./boats { Boat, arrival, is_steam_up, passing_ticks }
 import ./garland { is_in_river }
 import ./kit { Change, Kit }
 import ./snags { Snag }
@@ -106,6 +106,9 @@ pub fn Crossing.change(edit self, change: Change) {
 
 pub fn Crossing.is_holding_on(self) -> Bool { @outcome is not :snagged(..) }
 
+// The steam is drawn, and lifts umbrellas, just while this is true.
+pub fn Crossing.has_plumes(self) -> Bool { @outcome == :undecided and is_steam_up(@team.tick) }
+
 pub fn Crossing.step(edit self) {
   claim never uses Clock
   claim never uses Random
@@ -127,7 +130,10 @@ fn Crossing.move_on(edit self) {
   claim @team.tick == old @team.tick + 1
   claim has_dunked_only_the_wet(old @dunked_at, self)
 
-  in_steam = everyone.filter(runner => @boat.is_steaming_at(@team.waist(runner), @team.tick))
+  in_steam = everyone.filter(runner => {
+    @has_plumes() and @boat.is_in_plume(@team.waist(runner), @team.tick)
+  })
+
   @team.step(in_steam, @is_holding_on())
   if @outcome == :undecided and @team.tick >= arrival { @outcome = meet_boat(@boat, edit @team) }
   @dunked_at = with_dunkings(@dunked_at, @team)
