@@ -1,6 +1,7 @@
 import test_tabs { becomes_true, css, wait }
 
 import ./helpers { drawn_on, open_game, place_of, waist_of }
+import ./rules/heats { Heat }
 
 with test_tabs
 
@@ -50,6 +51,19 @@ test "the boat grows to fill its dotted outline, and knocks the team into the ri
   expect tab.count(css(".steam")) == 1 and place_of(tab, ".boat").length() < 3.0
   wait(3s)
   expect waist_of(tab, 3).y > 100.0
+}
+
+test "every heat's dotted funnels are where its boat will hit" {
+  tab = open_game()
+  for heat in Heat.all {
+    tab.click("{heat.title}, 0 won")
+    funnels = heat.boat.parts().filter(part => part.kind == :funnel)
+    expect tab.count(css(".clearance path")) == funnels.size
+    for funnel in funnels {
+      outline = "M{funnel.x - funnel.width / 2.0},{funnel.top + 90.0} v-90 h{funnel.width} v90"
+      expect tab.count(css(".clearance path[d='{outline}']")) == 1
+    }
+  }
 }
 
 test "each cause is seen before its effect, all the way from the tuba to the pop" {

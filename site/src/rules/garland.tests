@@ -50,6 +50,16 @@ test "armor on any one runner, even at an end, lowers them and moves all the oth
   for runner in 0..team_size { expect (after[runner] - before[runner]).length() > 0.2 }
 }
 
+test "any piece on any runner of a plain team moves all seven, however light it is" {
+  before = at_rest(plain)
+  (piece, wearer) = (each(wardrobe.Piece.all), each(0..team_size))
+  var outfits = copy plain
+  outfits[wearer] = Outfit {}.changed(piece.slot, piece)
+  after = at_rest(outfits)
+  expect (after[wearer].y < before[wearer].y) == (piece == :balloons)
+  for runner in 0..team_size { expect (after[runner] - before[runner]).length() > 0.001 }
+}
+
 test "a team that lets go ends up afloat in the river" {
   var garland = Garland(plain)
   loads = plain.map(outfit => Load(outfit))

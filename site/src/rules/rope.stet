@@ -19,8 +19,9 @@ pub type Rope { knots: List<Knot> }
   // The rope never breaks.
   claim every i in 1..team_size { are_joined(@knots[i - 1], @knots[i]) }
 
+// The limit is written out, so that a longer link in the code would break the claim.
 spec fn are_joined(a: Knot, b: Knot) -> Bool {
-  (b.x - a.x) * (b.x - a.x) + (b.y - a.y) * (b.y - a.y) <= longest_link_grains * longest_link_grains
+  (b.x - a.x) * (b.x - a.x) + (b.y - a.y) * (b.y - a.y) <= 112_000 * 112_000
 }
 
 // Ties a knot at each of these points, or as near to it as the rope will reach.
