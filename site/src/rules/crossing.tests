@@ -1,6 +1,6 @@
 import ./bridge { Bridge, water_level }
 import ./commentary { countdown, headline, names }
-import ./helpers { decided, dressed, dressed_in, played, plenty, step_with }
+import ./helpers { decided, dressed, dressed_in, pieces_of, played, plenty, step_with }
 import ./reactions
 import ./story
 
@@ -271,8 +271,9 @@ test "a tie goes to the runner, or the stretch of rope, that's nearer Ada" {
 fn weight_of(team: Team) -> Int { team.kit.outfits.sum(outfit => outfit.weight()) }
 
 // Plays a crossing out, and checks what has to hold of any fall.
-fn expect_whole_fall(boat: Boat, take kit: Kit) -> Crossing {
-  crossing = played(boat, kit)
+fn expect_whole_fall(take crossing: Crossing) -> Crossing {
+  while not crossing.is_over() { crossing.step() }
+
   :snagged(hit, _, _) = crossing.outcome else return crossing
   expect crossing.team.tick - hit < 10 * ticks_per_second
   if weight_of(crossing.team) > 0 {
@@ -309,7 +310,7 @@ test "whatever is worn, those drip who'd have touched the river if we had gone o
   pieces: [(Piece, Piece); 7],
 ) {
   set_time_limit(120s)
-  crossing = expect_whole_fall(boat, dressed_in(pieces))
+  crossing = expect_whole_fall(Crossing(boat, dressed_in(pieces)))
 
   // Two minutes isn't enough for the lightest teams, which the next test has.
   if crossing.is_holding_on() or weight_of(crossing.team) < 20 { return }
@@ -329,9 +330,25 @@ test "a team that's only just heavier than air is dunked, and one that's just ca
     ("balloons balloons balloons armor armor hedgehog pepper", 9),
   )
 
-  crossing = expect_whole_fall(:colossus, dressed(outfits))
+  crossing = expect_whole_fall(Crossing(:colossus, dressed(outfits)))
   expect weight_of(crossing.team) == weight
   expect headline(crossing) == if weight > 0 { "Dunked!" } else { "Blown away!" }
+  expect not crossing.dunked().any(runner => crossing.team.kit.outfits[runner].has(:balloons))
+}
+
+test "a team of 1 kg is dunked, even if its capes carry it far up after the hit" {
+  kit = dressed("tuba pepper+cape pepper+chicken balloons+armor pepper+cape pepper+chicken cape")
+  var crossing = Crossing(:colossus, kit)
+  for _ in 0..arrival - 1 { crossing.step() }
+
+  late =
+    "umbrella balloons+cape tuba+cape balloons+armor umbrella+cape balloons+chicken magnet+cape"
+  for runner, pieces in pieces_of(late) {
+    for piece in pieces { crossing.change(:put_on(runner, piece)) }
+  }
+
+  crossing = expect_whole_fall(crossing)
+  expect not crossing.is_holding_on() and weight_of(crossing.team) == 1
   expect not crossing.dunked().any(runner => crossing.team.kit.outfits[runner].has(:balloons))
 }
 
@@ -339,7 +356,7 @@ test "sneezes and capes that go on long after the hit keep nobody dry" {
   kit = dressed(
     "tuba+armor pepper+armor pepper+cape pepper+armor pepper+cape pepper+armor pepper+armor"
   )
-  crossing = expect_whole_fall(:colossus, kit)
+  crossing = expect_whole_fall(Crossing(:colossus, kit))
   expect crossing.dunked() == everyone
 
   // The chain is still going as the fall is hurried, and ends there.
