@@ -122,6 +122,13 @@ pub fn Crossing.step(edit self) {
     tick == @team.tick and snags.is_true_snag(@boat, @team.garland.rope, snag, place)
   }
 
+  // A team that's heavier than air never floats off, however high it has been carried.
+  claim if @is_over()
+      and @outcome is :snagged(..)
+      and @team.kit.outfits.sum(outfit => outfit.weight()) > 0 {
+    any runner: Runner { @dunked_at[runner] is not none }
+  }
+
   @move_on()
   @hurry_fall()
 }
