@@ -33,7 +33,8 @@ straight from waist to waist, and is caught even if it only cuts a funnel's corn
 A team whose remaining balloons carry its whole weight, even exactly, is watched for four seconds,
 and is "Blown away!" unless someone touched the river. Any other team is watched until it has settled
 in the river. After four seconds its fall is played faster and faster, and any chain that's still
-going ends. The finish line comes at nine and a half seconds even if someone is still drifting.
+going ends. However high it was carried, it has reached the river by eight and a half seconds. The
+finish line comes a second after that, even if someone is still drifting.
 
 ## Pennants
 
@@ -52,7 +53,7 @@ flying if it's in the middle of a flap at that moment, and has kept its suit on 
 | A team that clears the boat never touched her. | At every tick of her passing, no body is in a funnel or a cabin, and no point of the rope is more than a hundredth of a pixel inside one. | That the Puffin's dotted funnel is drawn where the rules have it. |
 | The boat never hits a runner whom it didn't touch. | The recorded hit names a runner whose body meets the boat at that tick, is at their waist, and no other such runner is over a pixel lower. The rope is blamed only if no body meets her, and then on a stretch that was found to be caught. The countdown and the verdict blame just what was recorded. | That the place where the rope is caught is on the rope, and is the lowest. Ties, who's flung, and where the impact is drawn. |
 | Anyone dunked still finishes, dripping ink. | Whoever is in the river after any move, even within a hurried tick, is counted as dunked, and stays so. Neither the start nor any move counts anyone else. All seven are among the finishers, and just the dunked are inky. After a hit, the headline is "Dunked!" just if someone was. | That "in the river" means soles below its surface. That the finishers pass the post, that ink is drawn on the inky, and that the verdict lists them. That a team which clears the boat stays dry. |
-| A team that's heavier than air never floats off. | | Somebody is dunked, even at 1 kg, and without balloons all seven are. From 20 kg up, those drip who would in an unhurried fall, apart from soles that end at the very surface. |
+| A team that's heavier than air never floats off. | If it's hit, somebody has been dunked by the time that the crossing is over. | That without balloons all seven are. From 20 kg up, those drip who would in an unhurried fall, apart from soles that end at the very surface. |
 | The finish line comes within ten seconds of a hit. | Each step takes a tick, the tick of the hit never changes, and ten seconds' worth of ticks after it the crossing is over. | That the page then shows the finish line. Below ten frames a second, the whole game runs slow. |
 | The heap isn't bottomless. | The team never uses more of a piece than the heap had, or wears one in the wrong place. A swap or a pop leaves the heap as it was. | That clicks, drags, keys and links make the right change. |
 | Pennants are earned. | None is won without a clearance, and after one, each is won just if the crossing's record meets its wording. Every swap is counted, none is made once the outcome is known, and outfits otherwise change only by pops. The heap counts as carried just while it has been empty all along. The function that saves a pennant is only given one that was won. | That all 18 can be won, and that near misses are refused. That the page gives them as the boat goes through, for the right heat, and keeps them. |

@@ -18,6 +18,10 @@ pub const splash_ticks = 90
 // A hurried fall gathers pace. Each time this long goes by, a tick gets one more step of physics.
 const quickening_ticks = 15
 
+// A team that's too high for that to land it in time is lowered too, by at most this much a tick.
+const landing_ticks = longest_fall_ticks - ticks_per_second
+const steepest_fall = 8
+
 pub type Outcome = undecided | cleared(tick: Int) | snagged(tick: Int, snag: Snag, place: Vector)
 
 pub type Crossing {
@@ -150,11 +154,18 @@ fn Crossing.hurry_fall(edit self) {
   // Hurrying takes no time, and does nothing to a team that's holding on.
   claim @team.tick == old @team.tick
   claim if old @outcome is not :snagged(..) { identical(self, old self) }
+  claim if @outcome is :snagged(hit, _, _) and @team.is_heavier_than_air() {
+    @team.tick < hit + landing_ticks or any runner: Runner { @dunked_at[runner] is not none }
+  }
 
   :snagged(hit, _, _) = @outcome else return
   overdue = @team.tick - hit - aftermath_ticks
   if overdue <= 0 or not @team.is_heavier_than_air() { return }
   for _ in 0..overdue.ceil_div(quickening_ticks) { @sink() }
+
+  if @dunked().is_empty() {
+    @lower_to(steepest_fall * max(hit + landing_ticks - @team.tick, 0))
+  }
 }
 
 // Each move of a hurried fall is a method, so that the type's claims hold between the ticks too.
@@ -163,6 +174,14 @@ fn Crossing.sink(edit self) {
   claim has_dunked_only_the_wet(old @dunked_at, self)
 
   @team.sink()
+  @dunked_at = with_dunkings(@dunked_at, @team)
+}
+
+fn Crossing.lower_to(edit self, height: Int) {
+  proved require @outcome is :snagged(..)
+  claim has_dunked_only_the_wet(old @dunked_at, self)
+
+  @team.garland.lower_to(height)
   @dunked_at = with_dunkings(@dunked_at, @team)
 }
 

@@ -17,6 +17,9 @@ const elbow_room = 72.0
 const lowering_speed = 12.0
 const settled_speed = 0.5
 
+// The soles under a waist at this level are just in the river.
+const wading_waist = 66
+
 // The end runners' arms are springs, which is how the rest of the rope feels their weight too.
 const arm_length = 44.0
 const arm_stiffness = 10.0
@@ -88,8 +91,21 @@ pub fn Garland.sink(edit self, bridge: Bridge, loads: [Load]) {
   }
 }
 
+// Lowers the team until someone's soles are within this height of being in the river.
+pub fn Garland.lower_to(edit self, height: Int) {
+  claim if height == 0 {
+    any runner: Runner { is_in_river(@rope.waist(runner)) }
+  }
+
+  @rope = @rope.lowered_to(wading_waist - height)
+}
+
 // Whether the team has reached the river, and nobody is still rising or sinking.
 pub fn Garland.has_settled(self) -> Bool {
+  claim if result {
+    any runner: Runner { is_in_river(@rope.waist(runner)) }
+  }
+
   @rope.waists().any(is_in_river) and @velocities.all(velocity => velocity.y.abs() < settled_speed)
 }
 

@@ -42,6 +42,16 @@ pub fn Rope.waist(self, runner: Runner) -> Vector {
 
 pub fn Rope.waists(self) -> List<Vector> { List.filled_by(team_size, runner => @waist(runner)) }
 
+// The same rope, moved straight down if its lowest knot is above this level.
+pub fn Rope.lowered_to(self, level: Int) -> Rope {
+  require level.abs() * grains_per_unit <= world_edge
+  claim any runner: Runner { result.waist(runner).y > F64(level) - 0.5 }
+
+  lowest = @knots.map(knot => knot.y).max() else panic("the rope has no knots")
+  drop = max(level * grains_per_unit - lowest, 0)
+  Rope { knots: @knots.map(knot => Knot { x: knot.x, y: knot.y + drop }) }
+}
+
 fn knot_at(point: Vector) -> Knot { Knot { x: in_grains(point.x), y: in_grains(point.y) } }
 
 fn in_grains(length: F64) -> Grains {
