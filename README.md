@@ -17,6 +17,24 @@ Pennants are saved in the browser. Outfits last until the page is reloaded.
 It's HTML and SVG, written in Stet, whose pages are experimental. It has only been tried in Chromium.
 On a laptop as small as 1280 by 640, the whole lever shows and the dotted funnels keep off the title.
 
+## Questions for the owner
+
+The spec doesn't settle these. Each says what the page does today.
+
+- **Should outfits outlast a reload?** They don't, and after **Copy link** a reload goes back to the
+  team in that link. **Undress all** can't be undone. Outfits could be saved as pennants are.
+- **Are burst balloons still carried?** They count toward "Carry the whole heap all the way over", so
+  a team can win that after a pop. Refusing them would make that pennant harder.
+- **Should the boat go by a runner's lean?** She takes everyone as upright. In about one clearance in
+  400, a leaning body overlaps a funnel by a few pixels, and very rarely she hits one that leans a
+  pixel clear. Counting the lean would change which teams clear.
+- **Should a light piece be seen to move the far end?** Every runner moves, but for an umbrella, a
+  pepper pot or a cape, the least moved goes about a tenth of a pixel. For armor it's about two.
+- **Should a press in the picture go by the drawing?** It goes by a box round each runner, so the tip
+  of a tuba's bell picks up the next runner's piece. The pegs on the team sheet are exact.
+- **Should a very slow screen skip ahead?** Below ten frames a second the game slows down instead, so
+  the finish line can come more than ten real seconds after a hit.
+
 ## Swaps in midair
 
 Taking a piece off ends its reaction, and a piece that's handed over does nothing until a cue reaches
@@ -45,18 +63,18 @@ flying if it's in the middle of a flap at that moment, and has kept its suit on 
 
 | Rule | Proved | Only tested |
 |-|-|-|
-| The rope never breaks. | It always has seven knots, and neighbors are never more than 112 apart, on links of 108. The step that ensures this leaves alone a knot that's in reach. | The physics that proposes where the knots go, that the end runners keep hold until a boat hits, and that the rope is drawn through every waist. |
-| A change of weight is felt along the whole rope. | No runner is weightless, and only balloons make one lighter than air. | Armor on any one runner, even at an end, moves all seven where they hang, though the far end may move very little. |
-| Every reaction has a visible cause. | Each recorded reaction has a cue of a kind that sets it off, sent early enough to have arrived, and its runner wore the piece. The cue is a breath, steam, the pull of someone's armor or a hedgehog's spines, or else it came from an earlier reaction of a kind that sends it, by the runner who sent it or swung. Every chain has a start, and nothing that's recorded is changed. Only quills and spines set off a pop. A swap starts no reaction, and ends only those whose piece it takes away. | That things are near enough to touch or to catch the steam, which way a cue goes, that it does set off its reaction, and what that then does. That a reaction goes on just from its record until it's over. That the commentary names the cause. Three chains are checked on the page, where each cause is drawn before its effect. |
+| The rope never breaks. | It always has seven knots, and neighbors are never more than 112 apart. The step that ensures this leaves alone a knot that's in reach. | The physics that proposes where the knots go, that the end runners keep hold until a boat hits, and that the rope is drawn through every waist. |
+| A change of weight is felt along the whole rope. | No runner is weightless, and only balloons make one lighter than air. | Armor on any one runner of any team moves all seven where they hang, as does any piece on a plain team, though the far end may move very little. |
+| Every reaction has a visible cause. | Each recorded reaction has a cue of a kind that sets it off, sent early enough to have arrived, and its runner wore the piece. The cue is a breath, steam, the pull of someone's armor or a hedgehog's spines, or else it came from an earlier reaction of a kind that sends it, by the runner who sent it or swung. Every chain has a start, and nothing that's recorded is changed. Only quills and spines set off a pop. A swap starts no reaction, and ends only those whose piece it takes away. | That things are near enough to touch or to catch the steam, which way a cue goes, that it does set off its reaction, and what that then does. That a reaction goes on just from its record until it's over. That no soaring starts after the steam has gone. That the commentary names the cause. Three chains are checked on the page, where each cause is drawn before its effect. |
 | The same outfits in the same order play out alike. | Setting up a crossing and stepping it use no clock and no random numbers. | That the order of dressing, the frame rate, pausing and hurrying make no difference. A swap in midair does, and so does its timing. |
 | Every crossing is decided, once. | Each step ends, and takes one tick. The outcome comes between the boat's arrival and her being through, and then never changes. The crossing is over no sooner than four seconds after that, and within 32 seconds of the lever, by the game's own clock. | That the page keeps stepping. |
-| A team that clears the boat never touched her. | At every tick of her passing, no body is in a funnel or a cabin, and no point of the rope is more than a hundredth of a pixel inside one. | That the Puffin's dotted funnel is drawn where the rules have it. |
+| A team that clears the boat never touched her. | At every tick of her passing, no body is in a funnel or a cabin, and no point of the rope is more than a hundredth of a pixel inside one. | That each dotted funnel is drawn where the rules have it. |
 | The boat never hits a runner whom it didn't touch. | The recorded hit names a runner whose body meets the boat at that tick, is at their waist, and no other such runner is over a pixel lower. The rope is blamed only if no body meets her, and then on a stretch that was found to be caught. The countdown and the verdict blame just what was recorded. | That the place where the rope is caught is on the rope, and is the lowest. Ties, who's flung, and where the impact is drawn. |
 | Anyone dunked still finishes, dripping ink. | Whoever is in the river after any move, even within a hurried tick, is counted as dunked, and stays so. Neither the start nor any move counts anyone else. All seven are among the finishers, and just the dunked are inky. After a hit, the headline is "Dunked!" just if someone was. | That "in the river" means soles below its surface. That the finishers pass the post, that ink is drawn on the inky, and that the verdict lists them. That a team which clears the boat stays dry. |
 | A team that's heavier than air never floats off. | If it's hit, somebody has been dunked by the time that the crossing is over. | That without balloons all seven are. From 20 kg up, those drip who would in an unhurried fall, apart from soles that end at the very surface. |
 | The finish line comes within ten seconds of a hit. | Each step takes a tick, the tick of the hit never changes, and ten seconds' worth of ticks after it the crossing is over. | That the page then shows the finish line. Below ten frames a second, the whole game runs slow. |
 | The heap isn't bottomless. | The team never uses more of a piece than the heap had, or wears one in the wrong place. A swap or a pop leaves the heap as it was. | That clicks, drags, keys and links make the right change. |
-| Pennants are earned. | None is won without a clearance, and after one, each is won just if the crossing's record meets its wording. Every swap is counted, none is made once the outcome is known, and outfits otherwise change only by pops. The heap counts as carried just while it has been empty all along. The function that saves a pennant is only given one that was won. | That all 18 can be won, and that near misses are refused. That the page gives them as the boat goes through, for the right heat, and keeps them. |
+| Pennants are earned. | None is won without a clearance, and after one, each is won just if the crossing's record meets its wording. Every swap that changes an outfit is counted, none is made once the outcome is known, and outfits otherwise change only by pops. The heap counts as carried just while it has been empty all along. The function that saves a pennant is only given one that was won. | That all 18 can be won, and that near misses are refused. That the page gives them as the boat goes through, for the right heat, and keeps them. |
 
 The proofs are about calls that return, and stop at the values that the views are given. Indexes,
 sums, and that a hit always finds something to hit, are checked at run time. Tests play hundreds of
