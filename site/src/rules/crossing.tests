@@ -364,3 +364,14 @@ test "sneezes and capes that go on long after the hit keep nobody dry" {
   expect crossing.outcome is :snagged(hit, _, _)
     and 3 * ticks_per_second < last.tick - hit <= 4 * ticks_per_second + 1
 }
+
+test "a team of capes that's carried out of sight doesn't flash back through the picture" {
+  var crossing = decided(:duchess, dressed("tuba+cape" + " pepper+cape".repeat(6)))
+  var last_unseen = 0
+  while crossing.dunked_at[3] is none {
+    if crossing.team.waist(3).y < -800.0 { last_unseen = crossing.team.tick }
+    crossing.step()
+  }
+
+  expect last_unseen > 0 and crossing.team.tick - last_unseen > 3 * ticks_per_second / 4
+}
