@@ -272,7 +272,13 @@ fn weight_of(team: Team) -> Int { team.kit.outfits.sum(outfit => outfit.weight()
 
 // Plays a crossing out, and checks what has to hold of any fall.
 fn expect_whole_fall(take crossing: Crossing) -> Crossing {
-  while not crossing.is_over() { crossing.step() }
+  while not crossing.is_over() {
+    before = crossing.team.garland.rope
+    crossing.step()
+
+    // Any faster, and the team would cross the whole picture in about half a second.
+    expect everyone.any(runner => crossing.team.waist(runner).y - before.waist(runner).y < 14.0)
+  }
 
   :snagged(hit, _, _) = crossing.outcome else return crossing
   expect crossing.team.tick - hit < 10 * ticks_per_second
@@ -374,4 +380,9 @@ test "a team of capes that's carried out of sight doesn't flash back through the
   }
 
   expect last_unseen > 0 and crossing.team.tick - last_unseen > 3 * ticks_per_second / 4
+}
+
+test "however long a chain of capes holds a team up, it's seen to come down" {
+  outfits = "tuba+cape" + " pepper+cape".repeat(each(1..=5)) + each("", " cape", " cape+balloons")
+  _ = expect_whole_fall(Crossing(each(Boat.all), dressed(outfits)))
 }
