@@ -50,9 +50,10 @@ straight from waist to waist, and is caught even if it only cuts a funnel's corn
 
 A team whose remaining balloons carry its whole weight, even exactly, is watched for four seconds,
 and is "Blown away!" unless someone touched the river. Any other team is watched until it has settled
-in the river. After four seconds its fall is played faster and faster, and any chain that's still
-going ends. However high it was carried, it has reached the river by eight and a half seconds. The
-finish line comes a second after that, even if someone is still drifting.
+in the river. After four seconds its fall is played faster and faster, until it would cross the picture
+in about a second, and any chain that's still going ends. However high it was carried, it has reached
+the river by eight and a half seconds. The finish line comes by nine and a half, even if someone is
+still drifting.
 
 ## Pennants
 

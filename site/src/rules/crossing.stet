@@ -18,9 +18,11 @@ pub const splash_ticks = 90
 // A hurried fall gathers pace. Each time this long goes by, a tick gets one more step of physics.
 const quickening_ticks = 15
 
-// A team that's too high for that to land it in time is lowered too, by at most this much a tick.
-const landing_ticks = longest_fall_ticks - ticks_per_second
+// It isn't hurried to more than about this far in a tick, or it wouldn't be seen.
 const steepest_fall = 8
+
+// A team that's too high to reach the river this long after the hit is lowered at that speed.
+const landing_ticks = longest_fall_ticks - ticks_per_second
 
 pub type Outcome = undecided | cleared(tick: Int) | snagged(tick: Int, snag: Snag, place: Vector)
 
@@ -161,7 +163,10 @@ fn Crossing.hurry_fall(edit self) {
   :snagged(hit, _, _) = @outcome else return
   overdue = @team.tick - hit - aftermath_ticks
   if overdue <= 0 or not @team.is_heavier_than_air() { return }
-  for _ in 0..overdue.ceil_div(quickening_ticks) { @sink() }
+
+  // The tick has had one step already. It always gets another, which ends any chain.
+  room = max(@team.garland.steps_to_go(steepest_fall) - 1, 1)
+  for _ in 0..min(overdue.ceil_div(quickening_ticks), room) { @sink() }
 
   if @dunked().is_empty() {
     @lower_to(steepest_fall * max(hit + landing_ticks - @team.tick, 0))

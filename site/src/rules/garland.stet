@@ -91,6 +91,13 @@ pub fn Garland.sink(edit self, bridge: Bridge, loads: [Load]) {
   }
 }
 
+// How many steps of a hurried fall would take the fastest runner this far up or down.
+pub fn Garland.steps_to_go(self, distance: Int) -> Int {
+  fastest = @velocities.map(velocity => velocity.y.abs()).max() else panic("there are no runners")
+  (F64(distance) / ((fastest + lowering_speed) * tick_seconds)).floor().to_int()
+    else panic("no speed")
+}
+
 // Lowers the team until someone's soles are within this height of being in the river.
 pub fn Garland.lower_to(edit self, height: Int) {
   claim if height == 0 {
