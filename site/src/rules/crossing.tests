@@ -76,13 +76,27 @@ test "whenever an umbrella is handed over, it soars again just if the boat isn't
   }
 }
 
-test "four knights who lunge at once don't pull an end runner's arm out of shape" {
-  var crossing =
-    Crossing(:duchess, dressed("armor+magnet ".repeat(4) + "balloons balloons balloons"))
+// The furthest that an end runner's waist gets from the railing, before the boat decides things.
+fn longest_reach(outfits: Str) -> F64 {
+  var crossing = Crossing(:duchess, dressed(outfits)), longest = 0.0
   while crossing.outcome == :undecided {
     crossing.step()
-    expect (crossing.team.waist(0) - Bridge(crossing.team.tick).handhold(0)).length() < 130.0
+    for end in [0, 6] {
+      reach = crossing.team.waist(end) - Bridge(crossing.team.tick).handhold(end)
+      longest = max(longest, reach.length())
+    }
   }
+
+  longest
+}
+
+test "four knights who lunge at once don't pull an end runner's arm out of shape" {
+  expect longest_reach("armor+magnet ".repeat(4) + "balloons balloons balloons") < 130.0
+}
+
+test "two lunges and a cape's swing on one beat don't pull Gus's arm out of shape" {
+  outfits = "balloons ".repeat(4) + "tuba+armor magnet+cape magnet+armor"
+  expect longest_reach(outfits) < 130.0
 }
 
 test "whatever is worn or swapped, the ends keep hold, nobody jumps, and it ends" (
