@@ -23,6 +23,7 @@ const wading_waist = 66
 // The end runners' arms are springs, which is how the rest of the rope feels their weight too.
 const arm_length = 44.0
 const arm_stiffness = 10.0
+const longest_arm = 125.0
 
 // The force is in kilograms, like a weight, and the drag is the share of speed lost in a second.
 pub data Load { mass: F64, force: Vector, drag: F64 }
@@ -71,6 +72,7 @@ pub fn Garland.step(edit self, bridge: Bridge, loads: [Load], is_holding_on: Boo
   floors = List.filled_by(team_size, runner => standing_waist(bridge, runner))
   for _ in 0..tightening_passes {
     tighten(edit waists, loads)
+    if is_holding_on { keep_hold(edit waists, bridge) }
     keep_on_road(edit waists, floors)
   }
 
@@ -165,6 +167,15 @@ fn spread(edit waists: List<Vector>, loads: [Load]) {
     back_share = loads[front].mass / (loads[back].mass + loads[front].mass)
     waists[back].x -= push * back_share
     waists[front].x += push * (1.0 - back_share)
+  }
+}
+
+// However many jerks come at once, an arm stretches only so far.
+fn keep_hold(edit waists: List<Vector>, bridge: Bridge) {
+  for end in [0, team_size - 1] {
+    handhold = bridge.handhold(end)
+    arm = waists[end] - handhold
+    if arm.length() > longest_arm { waists[end] = handhold + arm.with_length(longest_arm) }
   }
 }
 
