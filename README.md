@@ -65,7 +65,7 @@ flying if it's in the middle of a flap at that moment, and has kept its suit on 
 | Rule | Proved | Only tested |
 |-|-|-|
 | The rope never breaks. | It always has seven knots, and neighbors are never more than 112 apart. The step that ensures this leaves alone a knot that's in reach. | The physics that proposes where the knots go, that the end runners keep hold until a boat hits, and that the rope is drawn through every waist. |
-| A change of weight is felt along the whole rope. | No runner is weightless, and only balloons make one lighter than air. | Armor on any one runner of any team moves all seven where they hang, as does any piece on a plain team, though the far end may move very little. |
+| A change of weight is felt along the whole rope. | No runner is weightless, and only balloons make one lighter than air. | Armor on any one runner of a random team moves all seven where they hang, as does any piece on a plain team, though the far end may move very little. |
 | Every reaction has a visible cause. | Each recorded reaction has a cue of a kind that sets it off, sent early enough to have arrived, and its runner wore the piece. The cue is a breath, steam, the pull of someone's armor or a hedgehog's spines, or else it came from an earlier reaction of a kind that sends it, by the runner who sent it or swung. Every chain has a start, and nothing that's recorded is changed. Only quills and spines set off a pop. A swap starts no reaction, and ends only those whose piece it takes away. | That things are near enough to touch or to catch the steam, which way a cue goes, that it does set off its reaction, and what that then does. That a reaction goes on just from its record until it's over. That no soaring starts after the steam has gone. That the commentary names the cause. Three chains are checked on the page, where each cause is drawn before its effect. |
 | The same outfits in the same order play out alike. | Setting up a crossing and stepping it use no clock and no random numbers. | That the order of dressing, the frame rate, pausing and hurrying make no difference. A swap in midair does, and so does its timing. |
 | Every crossing is decided, once. | Each step ends, and takes one tick. The outcome comes between the boat's arrival and her being through, and then never changes. The crossing is over no sooner than four seconds after that, and within 32 seconds of the lever, by the game's own clock. | That the page keeps stepping. |
