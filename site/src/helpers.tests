@@ -10,6 +10,15 @@ pub fn open_game(address: Str = "/") -> BrowserTab {
   tab
 }
 
+// Opens the page, pulls the lever, and pauses after this long.
+pub fn paused_at(address: Str, time: Duration) -> BrowserTab {
+  tab = open_game(address)
+  tab.click("Pull the lever")
+  wait(time)
+  tab.press("p")
+  tab
+}
+
 // Where a drawing is, from a transform that begins "translate(X Y)".
 pub fn place_of(tab: BrowserTab, selector: Str) -> Vector {
   transform = tab.attribute(css(selector), "transform") else panic("it has no transform")
