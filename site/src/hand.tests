@@ -1,6 +1,6 @@
 import test_tabs { BrowserTab, css, wait }
 
-import ./helpers { drawn_on, in_heap, open_game, paused_at, peg, place_of, waist_of }
+import ./helpers { click_at, drawn_on, in_hand, in_heap, open_game, paused_at, place_of, point_at, waist_of }
 import ./rules/vector { Vector }
 
 with test_tabs
@@ -10,20 +10,6 @@ fn on_runner(tab: BrowserTab, runner: Int, x: F64, y: F64) -> Vector {
   transform = tab.attribute(css(".runner[data-runner='{runner}']"), "transform") else ""
   lean = transform.split_text("rotate(").list()[1].cut(')').0.to_float() else panic("no lean")
   waist_of(tab, runner) + Vector(x, y).turned(lean)
-}
-
-fn point_at(tab: BrowserTab, place: Vector) { tab.point_at(css(".scene"), place.x, place.y) }
-
-fn click_at(tab: BrowserTab, place: Vector) {
-  point_at(tab, place)
-  tab.pointer_down()
-  tab.pointer_up()
-}
-
-// The peg of the piece that's in the hand, such as "Bert’s prop: tuba".
-fn in_hand(tab: BrowserTab) -> Text {
-  pressed = css(".peg[aria-pressed=true]")
-  if tab.count(pressed) == 0 { "nothing" } else { tab.name_of(pressed) }
 }
 
 test "the bell of Bert's tuba picks up the tuba, from its middle to its right-hand rim" {

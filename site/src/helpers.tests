@@ -41,6 +41,20 @@ pub fn drawn_on(tab: BrowserTab, runner: Int) -> Text {
 pub fn in_heap(piece: Piece) -> Text { css("[data-heaped={piece.name}]") }
 pub fn peg(runner: Int, slot: Slot) -> Text { css("#hanger-{runner} [data-slot={slot.name}]") }
 
+pub fn point_at(tab: BrowserTab, place: Vector) { tab.point_at(css(".scene"), place.x, place.y) }
+
+pub fn click_at(tab: BrowserTab, place: Vector) {
+  point_at(tab, place)
+  tab.pointer_down()
+  tab.pointer_up()
+}
+
+// The peg of the piece that's in the hand, such as "Bert’s prop: tuba".
+pub fn in_hand(tab: BrowserTab) -> Text {
+  pressed = css(".peg[aria-pressed=true]")
+  if tab.count(pressed) == 0 { "nothing" } else { tab.name_of(pressed) }
+}
+
 pub fn give(tab: BrowserTab, runner: Int, piece: Piece) {
   tab.click(in_heap(piece))
   tab.click(peg(runner, piece.slot))
