@@ -33,6 +33,7 @@ main {
 .wash { fill: var(--ink); fill-opacity: 0.15; }
 .paper { fill: var(--paper); }
 .red { fill: var(--red); }
+.gap { fill: transparent; }
 
 .rope, .rope-twist, .chain, .string, .clearance { fill: none; stroke: var(--ink); stroke-linecap: round; }
 .rope { stroke-width: 5.5; }

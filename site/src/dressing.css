@@ -40,6 +40,7 @@
 .peg { width: 100%; min-height: 0; aspect-ratio: 1; border: 1.5px dotted #9b9793; }
 .peg.fitting { border: 1.5px solid var(--ink); }
 
+.glass { fill: transparent; }
 .target { fill: transparent; cursor: grab; }
 .target.aimed > :first-child { fill: rgb(20 18 16 / 0.1); }
 

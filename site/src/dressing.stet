@@ -74,37 +74,32 @@ view Peg(runner: Runner, slot: Slot) {
   </button>
 }
 
-// Lies over a runner in the picture. Their prop is above and in front, and the rest is their suit.
-pub view Target(runner: Runner, waist: Vector) {
-  live outfit = game.kit.outfits[runner]
-  live upper = if @outfit.prop is none { @outfit.suit } else { @outfit.prop }
-  live lower = if @outfit.suit is none { @outfit.prop } else { @outfit.suit }
+// Lies over the whole picture, and takes its presses. The drawings can't, since a browser drops a
+// click whose element goes before the button is up, as a cape's does when it fills.
+pub view Targets() {
+  <g
+    role="presentation"
+    on.pointerdown={hand.press_picture(event)}
+    on.click={hand.click_picture(event)}
+  >
+    <rect class="glass" x="-5000" y="-5000" width="10000" height="10000"/>
+    for runner in everyone {
+      <Target runner={runner} waist={game.crossing.team.waist(runner)}/>
+    }
+  </g>
+}
 
+// What counts as near a runner. Their prop is above and in front, and the rest is their suit.
+view Target(runner: Runner, waist: Vector) {
   <g
     id="target-{runner}"
     class="target"
     class.aimed={hand.aimed_at == runner or hand.held?.wearer == runner}
+    data-owner={runner}
     transform={placed(waist)}
   >
-    <rect
-      role="presentation"
-      x="-42"
-      y="-185"
-      width="104"
-      height="250"
-      rx="36"
-      on.pointerdown={hand.press(@upper, runner, event)}
-      on.click={hand.click_runner(runner, @upper)}
-    />
-    <rect
-      role="presentation"
-      x="-42"
-      y="-85"
-      width="66"
-      height="150"
-      on.pointerdown={hand.press(@lower, runner, event)}
-      on.click={hand.click_runner(runner, @lower)}
-    />
+    <rect data-box="prop" x="-42" y="-185" width="104" height="250" rx="36"/>
+    <rect data-box="suit" x="-42" y="-85" width="66" height="150"/>
   </g>
 }
 

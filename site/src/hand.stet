@@ -1,10 +1,14 @@
 // The piece that the player has picked up, by a click or a drag. It stays where it was until it's
 // put down, so a gesture that's interrupted changes nothing.
 import page
-import extra/sortable/dragging
+import extra/sortable/dragging { Point }
 
 import ./game
+import ./picture { Reach }
 import ./rules/wardrobe { Piece, Runner, everyone }
+
+// A pointer can slip this many pixels in a click.
+const click_slip = 10.0
 
 // A piece that has no wearer is in the heap.
 pub data Held { piece: Piece, wearer: Runner? = none }
@@ -14,15 +18,14 @@ var picked: Held? = none
 // Balloons can burst while they're being moved, and the boat can arrive.
 pub live held: Held? = if @picked is some(picked) and is_there(picked) { picked } else { none }
 
-pub live drag = dragging.drag<Held>(
-  on.lift: @picked = value,
-  on.follow: aim(),
-  on.drop: drop(),
-  on.cancel: let_go(),
-)
+pub live drag =
+  dragging.drag<Held>(on.lift: lift(value), on.follow: aim(), on.drop: drop(), on.cancel: let_go())
 
 // The runner that a drag is over.
 pub var aimed_at: Runner? = none
+
+// Where a press in the picture began and what it reached, until it's a click or a drag.
+var picture_press: (Point, Reach)? = none
 
 fn is_there(wanted: Held) -> Bool {
   if not game.can_dress { return false }
@@ -79,8 +82,35 @@ pub fn press(pressed: Piece?, wearer: Runner?, event: PointerEvent) {
   }
 }
 
+pub fn press_picture(event: PointerEvent) {
+  point = picture.point_of(event)
+  reach = picture.reach_at(point)
+  @picture_press = reach.map(reached => (point, reached))
+  press(reach?.piece, reach?.runner, event)
+}
+
+// A click goes by what was pressed, which may have swung away since. It's called off if the pointer
+// itself has left that runner.
+pub fn click_picture(event: PointerEvent) {
+  (from, reach) = @picture_press.take() else return
+  to = picture.point_of(event)
+  has_moved = max((to.x - from.x).abs(), (to.y - from.y).abs()) > click_slip
+  if has_moved and picture.reach_at(to)?.runner != reach.runner { return }
+  click_runner(reach.runner, reach.piece)
+}
+
+fn lift(lifted: Held) {
+  @picked = lifted
+  @picture_press = none
+  aim()
+}
+
 fn aim() {
-  @aimed_at = everyone
+  @aimed_at = picture.runner_drawn_at(@drag.pointer) else nearest_runner()
+}
+
+fn nearest_runner() -> Runner? {
+  everyone
     .filter(runner => distance_to(runner) is not none)
     .min_by(runner => distance_to(runner) else 0.0)
 }

@@ -1,6 +1,8 @@
-import test_tabs { BrowserTab, css, wait }
+import test_tabs { BrowserTab, becomes_true, css, wait }
 
-import ./helpers { click_at, drawn_on, in_hand, in_heap, open_game, paused_at, place_of, point_at, waist_of }
+import ./helpers {
+  click_at, drawn_on, in_hand, in_heap, open_game, paused_at, place_of, point_at, waist_of,
+}
 import ./rules/vector { Vector }
 
 with test_tabs
@@ -60,6 +62,83 @@ test "a cape that has filled over Cleo's head picks up her cape" {
 test "balloons that are blowing toward a hedgehog pick up the balloons" {
   tab = paused_at("/?boat=tug&team=--tuba-balloons.armor-hedgehog--", 5100ms)
   bunch = waist_of(tab, 3) + place_of(tab, "[data-piece=balloons] .string + g")
-  click_at(tab, bunch + Vector(20, 6))
-  expect in_hand(tab) == "Dev’s prop: balloons"
+
+  // These are on the right-hand balloon, and on the white between the strings.
+  for offset in [Vector(20, 6), Vector(6, 30)] {
+    click_at(tab, bunch + offset)
+    expect in_hand(tab) == "Dev’s prop: balloons"
+    tab.press("escape")
+  }
+}
+
+test "a gust doesn't block a press on the helmet that it has just bounced off" {
+  tab = paused_at("/?boat=tug&team=--tuba-balloons.armor-hedgehog--", 4900ms)
+  gust = place_of(tab, "[data-cue=gust]")
+  click_at(tab, gust + Vector(15, 0))
+  expect in_hand(tab) == "Dev’s suit: armor"
+}
+
+test "a finger picks up the tuba by its rim, with a tap or a drag" {
+  tab = open_game()
+  rim = on_runner(tab, 1, 72, -70)
+  tab.finger_down(css(".scene"), rim.x, rim.y)
+  tab.finger_up()
+  expect in_hand(tab) == "Bert’s prop: tuba"
+  tab.press("escape")
+
+  // Dev's spines reach back into the box round Cleo.
+  spines = on_runner(tab, 3, -48, -30)
+  tab.finger_down(css(".scene"), rim.x, rim.y)
+  tab.finger_move(css(".scene"), spines.x, spines.y)
+  tab.finger_up()
+  expect drawn_on(tab, 3) == "tuba hedgehog" and in_hand(tab) == "nothing"
+}
+
+test "a click picks up the cape that it began on, though that fills and swings away meanwhile" {
+  tab = paused_at("/?boat=jumble&team=-tuba-magnet.cape----", 4500ms)
+  point_at(tab, on_runner(tab, 2, -34, -10))
+  tab.pointer_down()
+  tab.press("p")
+  expect becomes_true(1s, () => tab.count(css(".full-cape")) == 1)
+  wait(500ms)
+  tab.pointer_up()
+  expect in_hand(tab) == "Cleo’s suit: cape"
+}
+
+test "on a body or just near one, a press takes the prop above and in front, and else the suit" {
+  tab = open_game("/?boat=jumble&team=---pepper.armor--pepper-cape")
+  for (runner, x, y, piece) in [
+    (3, 0.0, -160.0, "Dev’s prop: pepper pot"),
+    (3, 50.0, 0.0, "Dev’s prop: pepper pot"),
+    (3, -35.0, 0.0, "Dev’s suit: armor"),
+    (3, 0.0, -21.0, "Dev’s suit: armor"),
+    (3, 0.0, -200.0, "nothing"),
+    (5, 0.0, -21.0, "Finn’s prop: pepper pot"),
+    (6, 0.0, -160.0, "Gus’s suit: cape"),
+  ] {
+    click_at(tab, waist_of(tab, runner) + Vector(x, y))
+    expect in_hand(tab) == piece
+    tab.press("escape")
+  }
+}
+
+test "a click is called off by sliding away from the runner, and not by sliding along them" {
+  tab = open_game()
+  tab.click(in_heap(:umbrella))
+  for (y, worn) in [(-400.0, ""), (-60.0, "umbrella")] {
+    point_at(tab, on_runner(tab, 0, 0, -21))
+    tab.pointer_down()
+    point_at(tab, on_runner(tab, 0, 0, y))
+    tab.pointer_up()
+    expect drawn_on(tab, 0) == worn and drawn_on(tab, 1) == "tuba"
+  }
+}
+
+test "a drag that ends on its own runner leaves the hand empty" {
+  tab = open_game()
+  point_at(tab, on_runner(tab, 1, 54, -85))
+  tab.pointer_down()
+  point_at(tab, on_runner(tab, 1, 0, -21))
+  tab.pointer_up()
+  expect drawn_on(tab, 1) == "tuba" and in_hand(tab) == "nothing"
 }

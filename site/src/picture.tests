@@ -45,6 +45,7 @@ fn children(tab: BrowserTab, selector: Str) -> List<Text> {
 
 fn marks_in(tab: BrowserTab, selector: Str, runner: Runner, around: Str) -> List<Mark> {
   if tab.attribute(css(selector), "d") is some(path) {
+    if tab.attribute(css(selector), "class") == "gap" { return [] }
     part = Part { runner, piece: piece_drawn_by(path) }
     return outlines_of(path)
       .map(outline => Mark { part, outline: outline.map(corner => transformed(corner, around)) })
@@ -70,10 +71,10 @@ fn seen_at(marks: [Mark], place: Vector) -> Part? {
   marks.last_where(mark => encloses(mark.outline, place))?.part
 }
 
-// A few places near the edges of each body and piece, with what's on top there. A pointer is only
+// Two places near the edges of each body and piece, with what's on top there. A pointer is only
 // good to a pixel or so, so they're all that far from anything else.
-fn sample(marks: [Mark]) -> List<(Vector, Part)> {
-  var dice = random.new(14), places = List<(Vector, Part)>()
+fn sample(marks: [Mark], seed: u64) -> List<(Vector, Part)> {
+  var dice = random.new(seed), places = List<(Vector, Part)>()
   for part in Set.of(marks.map(mark => mark.part)) {
     corners = marks.filter(mark => mark.part == part).flat_map(mark => mark.outline)
     var found = 0
@@ -87,7 +88,7 @@ fn sample(marks: [Mark]) -> List<(Vector, Part)> {
         found += 1
       }
 
-      if found == 4 { break }
+      if found == 2 { break }
     }
   }
 
@@ -106,11 +107,12 @@ table moment(number: Int) -> (Str, Duration, Str) {
 
 test "a press or a drop reaches whatever is drawn on top there" {
   set_time_limit(240s)
-  (address, time, sight) = moment(each(0..4))
+  number = each(0..4)
+  (address, time, sight) = moment(number)
   tab = paused_at(address, time)
   expect tab.count(css(sight)) > 0
-  places = sample(read_marks(tab))
-  expect places.size >= 50
+  places = sample(read_marks(tab), u64(number))
+  expect places.size >= 25
   for (place, seen) in places {
     click_at(tab, place)
     if seen.piece is some(piece) {

@@ -5,13 +5,12 @@ import ./art/finish_line { FinishLine }
 import ./art/pose { poses_in }
 import ./art/scenery
 import ./art/steamers { Clearance, Steam, Steamer }
-import ./dressing { Target }
+import ./dressing { Targets }
 import ./game
 import ./results { Results }
 import ./rules/bridge { Bridge, raising_ticks }
 import ./rules/commentary
 import ./rules/ticks { eased, share_of }
-import ./rules/wardrobe { everyone }
 
 // The view starts close to the team, and draws back as the bridge rises.
 fn view_box(tick: Int) -> Text {
@@ -74,10 +73,6 @@ view Scene() {
     <scenery.River/>
     if @is_through { <Steamer crossing={game.crossing} clock={game.clock}/> }
     <Aftermath crossing={game.crossing}/>
-    if game.can_dress {
-      for runner in everyone {
-        <Target runner={runner} waist={game.crossing.team.waist(runner)}/>
-      }
-    }
+    if game.can_dress { <Targets/> }
   </svg>
 }

@@ -9,6 +9,7 @@ pub const holding_arm = Sketch("ink 6 12,-38 26,-27 26,-27 31,-44; dot 0 30,-44 
 
 // The bunch is drawn around its own middle, since it blows about.
 pub const balloons = Sketch("""
+  gap 0 0,-4 0,-4 15,28 15,28 0,52 0,52 -16,27 -16,27
   dot 2 1,-20 19,22; white 3.4 -9,-22 -6,-31 1,-35
   ring 3.4 -21,4 19,22; wash 9 -12,-8 -9,6 -19,20; ink 2 -32,2 -29,-7 -23,-11; ink 6 -14,29 -17,24
   ring 3.4 20,6 19,22; wash 9 29,-6 32,8 22,22; ink 2 9,4 12,-5 18,-9; ink 6 13,31 16,26
@@ -57,12 +58,14 @@ pub const pepper = Sketch("""
   """)
 
 pub const cape = Sketch("""
+  gap 0 -40,-34 -40,-34 -78,-24 -78,-24 -76,-13 -76,-13 -60,-12 -60,-12 -60,13 -60,13 -54,19 -54,19 -38,15 -38,15
   blot 2 2,-49 2,-49 -20,-50 -42,-36 -66,-32 -66,-32 -56,-18 -62,-2 -62,-2 -44,0 -36,18 -36,18 -18,-8
   dry 16 -10,-44 -40,-26 -80,-18; dry 14 -10,-36 -30,-8 -58,18
   white 2.2 -14,-42 -34,-29 -56,-24; white 2.2 -17,-33 -30,-14 -46,-4
   """)
 
 pub const full_cape = Sketch("""
+  gap 0 -62,-92 -62,-92 -52,-141 -5,-164 36,-161 36,-161 30,-140 30,-140 -30,-130
   blot 3 -4,-44 -4,-44 -42,-62 -58,-102 -32,-142 18,-150 62,-128 78,-96 78,-96 56,-106 38,-96 38,-96 18,-108 -4,-98 -22,-86 -20,-64
   white 3 -22,-60 -44,-94 -26,-130; white 2.6 -24,-98 -8,-124 18,-140; white 2.6 22,-116 42,-126 62,-114
   dry 12 -60,-90 -48,-138 -4,-160 44,-154
@@ -75,7 +78,8 @@ pub const cape_clasp =
 pub const spines = spines_sketch()
 
 fn spines_sketch() -> Sketch {
-  var sketch = Sketch("dot 0 -2,0 27,40")
+  var sketch =
+    Sketch("gap 0 3,52 3,52 -26,47 -45,16 -44,-22 -22,-50 4,-56 22,-46 22,-46; dot 0 -2,0 27,40")
   for i in 0..34 {
     angle = 1.5 + 3.75 * F64(i) / 33.0
     outward = Vector(angle.cos(), 1.25 * angle.sin())
@@ -99,6 +103,7 @@ pub const breastplate = Sketch("""
   """)
 
 pub const helmet = Sketch("""
+  gap 0 9,-84 9,-84 0,-106 -24,-112 -42,-95 -42,-95 -24,-95 -8,-98 -2,-84
   dry 14 4,-84 -4,-102 -24,-104 -42,-88; ink 8 4,-84 -5,-101 -28,-99
   shape 4 -13,-46 -13,-46 -14,-72 4,-85 20,-76 22,-46 22,-46; wash 10 -4,-80 -8,-66 -7,-46
   shape 3 1,-72 20,-73 20,-73 33,-60 33,-60 20,-50 20,-50 1,-56; ink 4.6 7,-66 25,-66
@@ -106,12 +111,14 @@ pub const helmet = Sketch("""
   """)
 
 pub const chicken_body = Sketch("""
+  gap 0 -24,-12 -24,-12 -47,-44 -47,-44 -57,-29 -57,-29 -56,-8 -56,-8 -44,-2 -24,-4 -24,-4
   ink 9 -22,-14 -42,-28 -50,-54; ink 8 -22,-10 -48,-16 -62,-34; ink 7 -22,-6 -46,-2 -62,-12
   shape 4 -6,-48 14,-46 27,-22 18,8 -6,14 -28,-2 -36,-30 -36,-30 -18,-30
   wash 9 -28,-10 -12,6 14,6; ink 1.8 -22,-14 -19,-8 -15,-13; ink 1.8 -6,4 -2,9 2,4
   """)
 
 pub const chicken_hood = Sketch("""
+  gap 0 -6,-88 -6,-88 14,-89 14,-89 14,-78 14,-78 -6,-78 -6,-78
   dot 0 -6,-84 5,8; dot 0 4,-89 5.4,10; dot 0 14,-85 5,8
   shape 3 21,-72 21,-72 8,-82 -9,-77 -14,-58 -8,-44 -8,-44 -1,-56 4,-70
   tint 2.6 16,-78 16,-78 36,-72 36,-72 18,-68 18,-68; dot 0 7,-76 1.8,1.8; dot 0 14,-43 3.4,5.4

@@ -1,4 +1,5 @@
-// Draws the team on its rope.
+// Draws the team on its rope. A press goes by `data-owner` and `data-piece`, so whatever is drawn
+// of a runner has to be inside the one, and whatever is drawn of a piece inside both.
 import ../rules/rope { link_length }
 import ../rules/team { spines_middle }
 import ../rules/vector { Vector }
@@ -15,12 +16,20 @@ pub view RopedTeam(poses: [Pose]) {
 
   // Capes and spines go behind everyone, so that they don't hide a neighbor's prop.
   for pose in poses {
-    <g transform={placed(pose.waist, degrees: pose.lean)}><BackOfSuit pose={pose}/></g>
+    <g
+      data-owner={pose.runner}
+      data-piece={pose.outfit.suit?.name}
+      transform={placed(pose.waist, degrees: pose.lean)}
+    >
+      <BackOfSuit pose={pose}/>
+    </g>
   }
   <path class="rope" d={@rope}/>
   <path class="rope-twist" d={@rope}/>
   for pose in poses {
-    if pose.handhold is some(handhold) { <GrippingArm waist={pose.waist} handhold={handhold}/> }
+    if pose.handhold is some(handhold) {
+      <g data-owner={pose.runner}><GrippingArm waist={pose.waist} handhold={handhold}/></g>
+    }
     <Figure pose={pose}/>
   }
 }
@@ -55,7 +64,12 @@ view Figure(pose: Pose) {
   live runner = pose.runner
   live is_gripping = pose.handhold is not none
 
-  <g class="runner" data-runner={pose.runner} transform={placed(pose.waist, degrees: pose.lean)}>
+  <g
+    class="runner"
+    data-runner={pose.runner}
+    data-owner={pose.runner}
+    transform={placed(pose.waist, degrees: pose.lean)}
+  >
     if not @is_gripping and @suit != :chicken { <Drawing sketch={bodies.back_arms[@frame]}/> }
     <Drawing sketch={bodies.legs[@frame]} class="legs"/>
     <Drawing sketch={bodies.vest}/>

@@ -6,7 +6,7 @@ import ../rules/vector { Vector }
 import ./brush
 
 // These are classes in style.css.
-pub type Paint = ink | wash | paper | red
+pub type Paint = ink | wash | paper | red | gap
 
 pub type Mark =
   // Strokes through the points.
@@ -23,6 +23,8 @@ pub type Mark =
   // A white oval and a black one, from a center and two radii.
   | ring
   | dot
+  // An area that's left unpainted, but is part of the drawing when it's pressed.
+  | gap
 
 pub data Layer { paint: Paint, path: Text, is_strokes: Bool }
 pub data Sketch { layers: List<Layer> = [] }
@@ -58,6 +60,7 @@ pub fn Sketch.add(edit self, mark: Mark, width: F64, points: [Vector]) {
     :tint => @add_area(:wash, width, points)
     :ring => @add_area(:paper, width, brush.oval(points[0], points[1]))
     :dot => @add_area(:ink, width, brush.oval(points[0], points[1]))
+    :gap => @add_area(:gap, width, points)
   }
 }
 
