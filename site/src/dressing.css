@@ -40,12 +40,12 @@
 .peg { width: 100%; min-height: 0; aspect-ratio: 1; border: 1.5px dotted #9b9793; }
 .peg.fitting { border: 1.5px solid var(--ink); }
 
-.glass { fill: transparent; }
-.target { fill: transparent; cursor: grab; }
+.glass, .target { fill: transparent; }
+.grabbable { cursor: grab; }
 .target.aimed > :first-child { fill: rgb(20 18 16 / 0.1); }
 
 @media (hover: hover) {
-  .target:hover > :first-child { fill: rgb(20 18 16 / 0.06); }
+  .target.hovered > :first-child { fill: rgb(20 18 16 / 0.06); }
 }
 
 .hint { min-height: 3.75em; font-size: 0.95rem; font-style: italic; line-height: 1.25; text-align: center; }

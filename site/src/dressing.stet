@@ -1,8 +1,11 @@
 // The controls for dressing the team: the heap, the team sheet, and the runners in the picture.
+import extra/sortable/dragging { Point }
+
 import ./art/drawing { placed }
 import ./art/thumbnails { Bib, PiecePicture }
 import ./game
 import ./hand { Held }
+import ./picture
 import ./rules/commentary { names }
 import ./rules/vector { Vector }
 import ./rules/wardrobe { Piece, Runner, Slot, everyone }
@@ -77,24 +80,55 @@ view Peg(runner: Runner, slot: Slot) {
 // Lies over the whole picture, and takes its presses. The drawings can't, since a browser drops a
 // click whose element goes before the button is up, as a cape's does when it fills.
 pub view Targets() {
-  <g
-    role="presentation"
-    on.pointerdown={hand.press_picture(event)}
-    on.click={hand.click_picture(event)}
-  >
-    <rect class="glass" x="-5000" y="-5000" width="10000" height="10000"/>
-    for runner in everyone {
-      <Target runner={runner} waist={game.crossing.team.waist(runner)}/>
+  var pointer: Point? = none
+  var hovered: Runner? = none
+
+  fn hover(point: Point?) {
+    @pointer = point
+    @hovered = if point is some(at) { picture.reach_at(at)?.runner } else { none }
+  }
+
+  // The team moves under a pointer that's still.
+  task follow_team {
+    run while @pointer is not none
+
+    loop {
+      _ = await Window.next_frame()
+      hover(@pointer)
     }
+  }
+
+  // These are two elements, since one that heard both presses and moves would capture the pointer.
+  <g
+    on.pointerenter={hover(picture.point_of(event))}
+    on.pointermove={hover(picture.point_of(event))}
+    on.pointerleave={hover(none)}
+  >
+    <g
+      role="presentation"
+      class.grabbable={@hovered is not none}
+      on.pointerdown={hand.press_picture(event)}
+      on.click={hand.click_picture(event)}
+    >
+      <rect class="glass" x="-5000" y="-5000" width="10000" height="10000"/>
+      for runner in everyone {
+        <Target
+          runner={runner}
+          waist={game.crossing.team.waist(runner)}
+          is_hovered={@hovered == runner and not hand.drag.is_lifted}
+        />
+      }
+    </g>
   </g>
 }
 
 // What counts as near a runner. Their prop is above and in front, and the rest is their suit.
-view Target(runner: Runner, waist: Vector) {
+view Target(runner: Runner, waist: Vector, is_hovered: Bool) {
   <g
     id="target-{runner}"
     class="target"
     class.aimed={hand.aimed_at == runner or hand.held?.wearer == runner}
+    class.hovered={is_hovered}
     data-owner={runner}
     transform={placed(waist)}
   >

@@ -105,6 +105,16 @@ fn lift(lifted: Held) {
   aim()
 }
 
+// The team moves under a drag that's still.
+task follow_team {
+  run while @drag.is_lifted
+
+  loop {
+    _ = await Window.next_frame()
+    aim()
+  }
+}
+
 fn aim() {
   @aimed_at = picture.runner_drawn_at(@drag.pointer) else nearest_runner()
 }

@@ -142,3 +142,20 @@ test "a drag that ends on its own runner leaves the hand empty" {
   tab.pointer_up()
   expect drawn_on(tab, 1) == "tuba" and in_hand(tab) == "nothing"
 }
+
+test "the shading follows the team under a pointer that's still, and goes when it leaves" {
+  (is_dragging, shading) = each((false, ".target.hovered"), (true, ".target.aimed"))
+  tab = paused_at("/?boat=tug&team=--tuba-balloons.armor-hedgehog--", 4800ms)
+  if is_dragging {
+    tab.hover(in_heap(:umbrella))
+    tab.pointer_down()
+  }
+
+  // This is over Edie's head, where Dev's balloons are about to blow.
+  point_at(tab, waist_of(tab, 3) + Vector(90, -110))
+  expect tab.attribute(css(".hovered, .target.aimed"), "id") == "target-4"
+  tab.press("p")
+  expect becomes_true(2s, () => tab.attribute(css(shading), "id") == "target-3")
+  tab.hover("Guide")
+  expect tab.count(css(".hovered, .aimed")) == 0
+}

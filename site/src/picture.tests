@@ -4,7 +4,7 @@ import random
 import test_tabs { BrowserTab, css }
 
 import ./art/helpers as art { encloses, outlines_of, sketches_of }
-import ./helpers { click_at, in_hand, in_heap, open_game, paused_at, point_at }
+import ./helpers { in_hand, in_heap, open_game, paused_at, point_at }
 import ./rules/commentary { names }
 import ./rules/vector { Vector }
 import ./rules/wardrobe { Piece, Runner, everyone }
@@ -105,7 +105,7 @@ table moment(number: Int) -> (Str, Duration, Str) {
   else => ("/?boat=jumble&team=tuba-balloons.cape-chicken-tuba-pepper-umbrella.hedgehog-", 5400ms, "[data-reaction=flap]")
 }
 
-test "a press or a drop reaches whatever is drawn on top there" {
+test "a hover, a press or a drop reaches whatever is drawn on top there" {
   set_time_limit(240s)
   number = each(0..4)
   (address, time, sight) = moment(number)
@@ -114,7 +114,10 @@ test "a press or a drop reaches whatever is drawn on top there" {
   places = sample(read_marks(tab), u64(number))
   expect places.size >= 25
   for (place, seen) in places {
-    click_at(tab, place)
+    point_at(tab, place)
+    expect tab.attribute(css(".target.hovered"), "id") == "target-{seen.runner}"
+    tab.pointer_down()
+    tab.pointer_up()
     if seen.piece is some(piece) {
       expect in_hand(tab) == "{names[seen.runner]}’s {piece.slot.name}: {piece.label}"
     } else if tab.count(css("#hanger-{seen.runner} .peg svg")) == 0 {
