@@ -7,7 +7,7 @@ are nine pieces and six heats, each with its own heap and three pennants to win.
 Drag a piece onto a runner, or click the piece and then the runner. Everyone can have one prop and
 one suit. You can go on swapping in midair, where time slows while you hold something. **Guide**
 lists the pieces and the keys, and **Copy link** shares a boat and the team's starting outfits.
-Pennants are saved in the browser. Outfits last until the page is reloaded.
+Pennants, each boat's starting outfits and the boat that you're on are saved in the browser.
 
     stet run --watch    # serves the page, and prints its address
     stet prove
@@ -17,28 +17,38 @@ Pennants are saved in the browser. Outfits last until the page is reloaded.
 It's HTML and SVG, written in Stet, whose pages are experimental. It has only been tried in Chromium.
 On a laptop as small as 1280 by 640, the whole lever shows and the dotted funnels keep off the title.
 
-## Questions for the owner
+## Pressing the picture
 
-The spec doesn't settle these. Each says what the page does today.
+A click or a drag that starts on a drawn piece picks up that piece, even if it swings away before
+you let go. White inside its outline counts, as between the balloons' strings or a cape's bristles,
+unless another piece or a body shows through there. Where drawings overlap, the one on top wins.
+Words, gusts, steam and rope never block a press. A held piece goes to the runner whose body or piece
+it's clicked or dropped on. The shading marks the runner whom a press, or a drop, would reach.
 
-- **Should outfits outlast a reload?** They don't, and after **Copy link** a reload goes back to the
-  team in that link. **Undress all** can't be undone. Outfits could be saved as pennants are.
-- **Are burst balloons still carried?** They count toward "Carry the whole heap all the way over", so
-  a team can win that after a pop. Refusing them would make that pennant harder.
-- **Should the boat go by a runner's lean?** She takes everyone as upright. In about one clearance in
-  400, a leaning body overlaps a funnel by a few pixels, and very rarely she hits one that leans a
-  pixel clear. Counting the lean would change which teams clear.
-- **Should a light piece be seen to move the far end?** Every runner moves, but for an umbrella, a
-  pepper pot or a cape, the least moved goes about a tenth of a pixel. For armor it's about two.
-- **Should a press in the picture go by the drawing?** It goes by a box round each runner, so the tip
-  of a tuba's bell picks up the next runner's piece. The pegs on the team sheet are exact.
-- **Should a very slow screen skip ahead?** Below ten frames a second the game slows down instead, so
-  the finish line can come more than ten real seconds after a hit.
+Where nobody is drawn, an upright box round each runner counts as them. There, and on a runner's
+body, a press takes their prop if it's above or in front of them, and otherwise their suit. If they
+have only one piece, it takes that.
+
+## What a reload keeps
+
+A reload shows the boat that you were on, with its starting outfits, on the closed bridge. Swaps and
+pops in midair aren't kept. **Undress all** is kept like any change, and can't be undone.
+
+A link opens its own boat and team, and saves nothing. Its team replaces your own for that boat only
+once you change an outfit on the closed bridge. If you choose another boat first, the link's team is
+dropped, and coming back shows your own. Either change takes the link out of the address bar, so a
+reload keeps it.
+
+A saved team that can't be read, or that wears more than the heap holds, gives way to that boat's
+opening team, and the other boats keep theirs. If the browser can't save, play goes on without a word,
+and the outfits last until a reload. Tabs share what's saved: the latest change to each boat's team
+wins, and a reload opens the boat that was last chosen or dressed in any of them.
 
 ## Swaps in midair
 
 Taking a piece off ends its reaction, and a piece that's handed over does nothing until a cue reaches
-it. Trading a piece for one just like it changes nothing, and doesn't count as a swap.
+it. So taking an umbrella off and putting it back mends it. Trading a piece for one just like it
+changes nothing, and doesn't count as a swap.
 
 ## When the boat hits
 
@@ -46,19 +56,30 @@ It hits the lowest runner whose body it meets, who's named and flung upward. If 
 it catches the stretch that it meets lowest, and jerks up the runners at both ends of it. A tie goes
 to the one nearer Ada, and heights within about a pixel are a tie. A body is as wide as its
 shoulders and reaches down to its soles, whatever it wears and however it leans. The rope counts as
-straight from waist to waist, and is caught even if it only cuts a funnel's corner.
+straight from waist to waist, however it's drawn to droop, and is caught even if it only cuts a
+funnel's corner.
 
 A team whose remaining balloons carry its whole weight, even exactly, is watched for four seconds,
 and is "Blown away!" unless someone touched the river. Any other team is watched until it has settled
 in the river. After four seconds its fall is played faster and faster, until it would cross the picture
 in about a second, and any chain that's still going ends. However high it was carried, it has reached
 the river by eight and a half seconds. The finish line comes by nine and a half, even if someone is
-still drifting.
+still drifting. Soles that end at the very surface may drip or not, but the same team always ends alike.
 
 ## Pennants
 
 They're given as the boat goes through, and only what has happened by then counts. A chicken is
 flying if it's in the middle of a flap at that moment, and has kept its suit on since the flap began.
+Burst balloons count as carried, so a team can win "Carry the whole heap all the way over" after a pop.
+
+## Limits
+
+- The boat ignores a runner's lean and the rope's droop. In about one clearance in 400, a leaning body
+  overlaps a funnel by a few pixels, and very rarely she hits one that leans a pixel clear.
+- A light piece may move the far end too little to see. For an umbrella, a pepper pot or a cape, the
+  least moved runner goes about a tenth of a pixel. For armor it's about two.
+- A very slow screen slows the game. Below ten frames a second it doesn't skip ahead, so the finish
+  line can come more than ten real seconds after a hit.
 
 ## The rules that it keeps
 
