@@ -6,6 +6,8 @@ import ./rules/crossing { Crossing }
 import ./rules/heats { Heat }
 import ./rules/kit { Change, Kit }
 import ./rules/ticks { ticks_per_second }
+import ./saved_teams
+import ./sharing
 import ./sound
 
 // A hidden tab gets no frames, so a long gap counts as a short one.
@@ -14,14 +16,14 @@ const longest_frame_ms = 100.0
 pub type Phase = dressing | hanging | finishing
 
 pub var phase = Phase.dressing
-pub var heat = Heat.tug
-pub var crossing = Crossing(Heat.tug.boat, Heat.tug.opening_kit())
+pub var heat = saved_teams.last_heat()
+
+// What the team wears on the closed bridge, before any swaps or pops in midair.
+pub var starting_kit = saved_teams.kit_for(@heat)
+
+pub var crossing = Crossing(@heat.boat, @starting_kit)
 pub var is_paused = false
 pub var is_hurrying = false
-
-// What each heat's team wears on the closed bridge, before any swaps or pops in midair.
-var starting_kits = Heat.all.map(choice => choice.opening_kit())
-pub live starting_kit = @starting_kits[Int(@heat)]
 
 // The ticks since this phase began. Only drawings go by it, and never the rules.
 pub var clock = 0
@@ -45,30 +47,56 @@ live speed = if @is_still {
 }
 
 pub fn change(wanted: Change) {
+  claim if old @phase != :dressing { saved_teams.keep_team never called }
+
   @crossing.change(wanted)
-  if @phase == :dressing { line_up(@kit) }
+  if @phase == :dressing { redress(@kit) }
 }
 
-// Every crossing is made afresh from its outfits, so nothing that came before can affect it.
-fn line_up(take dressed: Kit) {
-  @starting_kits[Int(@heat)] = dressed
-  @crossing = Crossing(@heat.boat, @starting_kit)
+pub fn undress() {
+  redress(Kit(@heat.stock()))
+  begin(:dressing)
 }
 
-pub fn dress_all(take dressed: Kit) {
+// Only a change is saved, since the team may be a link's, which mustn't replace the player's own.
+fn redress(take dressed: Kit) {
+  if dressed != @starting_kit {
+    saved_teams.keep_team(@heat, dressed)
+    return_here_on_reload()
+  }
+
+  line_up(dressed)
+}
+
+pub fn choose(chosen: Heat) {
+  claim saved_teams.keep_team never called
+
+  if chosen == @heat { return }
+  show(chosen, saved_teams.kit_for(chosen))
+  return_here_on_reload()
+}
+
+fn return_here_on_reload() {
+  saved_teams.keep_heat(@heat)
+  sharing.leave_link()
+}
+
+// Puts a team on the closed bridge, and saves nothing.
+pub fn show(shown: Heat, take dressed: Kit) {
+  claim never uses Storage
+
+  @heat = shown
   line_up(dressed)
   begin(:dressing)
 }
 
-pub fn start_over() { dress_all(@starting_kit) }
+pub fn start_over() { show(@heat, @starting_kit) }
 
-pub fn choose(chosen: Heat) {
-  if chosen == @heat { return }
-  @heat = chosen
-  start_over()
+// Every crossing is made afresh from its outfits, so nothing that came before can affect it.
+fn line_up(take dressed: Kit) {
+  @starting_kit = dressed
+  @crossing = Crossing(@heat.boat, @starting_kit)
 }
-
-pub fn undress() { dress_all(Kit(@heat.stock())) }
 
 pub fn toggle_pause() { @is_paused = @phase == :hanging and not @is_paused }
 

@@ -16,6 +16,7 @@ test "only the pennants that were earned are won, and they outlast a reload" {
   expect tab.texts(css(".program h2")) == ["The Duchess"] and tab.count(css(".won")) == 0
   expect tab.texts(css("#heap button")) == ["×1", "×3", "×2", "×2", "×1"]
   tab.reload()
+  tab.click("The Puffin, 1 won")
   expect tab.texts(css(".won")) == ["Clear the boat (won)"]
   expect tab.texts(css("[role=tab]"))[..2] == ["The Puffin, 1 won", "The Duchess, 0 won"]
 }

@@ -9,8 +9,12 @@ import ./rules/team_code
 
 task follow_link {
   heat = Heat.from_name(router.query("boat") else "") else return
-  game.choose(heat)
-  game.dress_all(team_code.dress(heat.stock(), router.query("team") else ""))
+  game.show(heat, team_code.dress(heat.stock(), router.query("team") else ""))
+}
+
+// A link that's left in the address bar would be followed again at a reload.
+pub fn leave_link() {
+  if router.query("boat") is not none { router.replace("/") }
 }
 
 pub action copy_link() {

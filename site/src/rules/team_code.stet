@@ -21,3 +21,12 @@ pub fn dress(take stock: List<Piece>, code: Str) -> Kit {
 
   kit
 }
+
+// Unlike `dress`, this skips nothing. It gives none unless the code is just what `write` gives for
+// a team that this stock can dress.
+pub fn read(take stock: List<Piece>, code: Str) -> Kit? {
+  claim if result is some(kit) { kit.stock == old stock and write(kit) == code }
+
+  kit = dress(stock, code)
+  if write(kit) == code { kit } else { none }
+}

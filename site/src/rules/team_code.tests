@@ -6,6 +6,12 @@ test "any team reads back as it was written" (changes: List<Change>) {
   for change in changes { kit.apply(change) }
 
   expect dress(plenty(), write(kit)) == kit
+  expect read(plenty(), write(kit)) == kit
 }
 
 expect write(dress([:tuba, :cape], "tuba.jetpack-tuba-balloons-----cape")) == "tuba------"
+
+test "a code that's damaged, or asks for more than there is, isn't read" {
+  code = each("", "tuba", "tuba-------", "jetpack------", "tuba-tuba-----", "tuba.tuba------")
+  expect read([:tuba, :cape], code) is none
+}

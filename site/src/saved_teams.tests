@@ -1,0 +1,143 @@
+import test_tabs { BrowserTab, becomes_true, css, open_blank_tab, wait }
+
+import ./helpers { drawn_on, give, open_game, peg }
+import ./rules/wardrobe { everyone }
+
+with test_tabs
+
+const opening_team = "-tuba-cape-hedgehog-balloons armor--"
+const tuba_link = "/?boat=paddler&team=tuba------"
+
+// The chosen boat, and what's drawn on each runner.
+fn shown(tab: BrowserTab) -> (Text, Text) {
+  (tab.texts(css(".program h2"))[0], everyone.map(runner => drawn_on(tab, runner)).join("-"))
+}
+
+fn choose(tab: BrowserTab, heat: Heat) { tab.click(css("[role=tab]", showing: heat.title)) }
+
+fn with_devs_balloons_saved() -> BrowserTab {
+  tab = open_game()
+  choose(tab, :paddler)
+  give(tab, 3, :balloons)
+  tab
+}
+
+test "a reload keeps the boat and every boat's starting outfits, but no swap in midair" {
+  set_time_limit(120s)
+  tab = open_game()
+  give(tab, 0, :umbrella)
+  choose(tab, :paddler)
+  give(tab, 3, :balloons)
+  tab.click("Pull the lever")
+  wait(4s)
+  tab.click(peg(3, :prop))
+  tab.click(peg(6, :prop))
+  expect shown(tab).1 == "------balloons"
+  tab.reload()
+  expect shown(tab) == ("The Duchess", "---balloons---") and tab.is_visible("Pull the lever")
+  choose(tab, :tug)
+  expect shown(tab).1 == "umbrella" + opening_team
+  tab.click("Undress all")
+  tab.reload()
+  expect shown(tab) == ("The Puffin", "------")
+}
+
+test "balloons that have popped are back after a reload" {
+  set_time_limit(120s)
+  tab = open_game()
+  give(tab, 6, :umbrella)
+  tab.click("Pull the lever")
+  expect becomes_true(9s, () => drawn_on(tab, 4) == "armor")
+  choose(tab, :paddler)
+  choose(tab, :tug)
+  tab.reload()
+  expect shown(tab).1 == opening_team + "umbrella"
+}
+
+test "a link's team replaces the saved one only once an outfit is changed" {
+  set_time_limit(120s)
+  tab = with_devs_balloons_saved()
+  tab.visit(tuba_link)
+  expect shown(tab) == ("The Duchess", "tuba------")
+  tab.visit("/")
+  choose(tab, :paddler)
+  expect shown(tab).1 == "---balloons---"
+  tab.visit(tuba_link)
+  give(tab, 1, :cape)
+  tab.click("Copy link")
+  give(tab, 6, :armor)
+  tab.reload()
+  expect shown(tab) == ("The Duchess", "tuba-cape-----armor")
+}
+
+test "playing a link's team, or handing a piece back, leaves the saved one alone" {
+  set_time_limit(120s)
+  tab = with_devs_balloons_saved()
+  tab.visit(tuba_link)
+  give(tab, 0, :tuba)
+  tab.click("Pull the lever")
+  give(tab, 1, :cape)
+  tab.click("Start over")
+  tab.reload()
+  expect shown(tab) == ("The Duchess", "tuba------")
+  choose(tab, :liner)
+  tab.reload()
+  expect shown(tab).0 == "The Colossus"
+  choose(tab, :paddler)
+  expect shown(tab).1 == "---balloons---"
+}
+
+test "nonsense in place of the teams brings back the opening team, and costs no pennant" {
+  set_time_limit(120s)
+  tab = open_game()
+  tab.click("Undress all")
+  for runner in 2..=4 { give(tab, runner, :balloons) }
+
+  helpers.run_to_finish(tab)
+  expect tab.stored_keys(:local).sorted() == ["boat", "pennants", "team/tug"]
+  for key in ["boat", "team/tug"] { tab.store(:local, key, "\{nonsense") }
+
+  tab.reload()
+  expect shown(tab) == ("The Puffin", opening_team)
+  expect tab.texts(css(".won")) == ["Clear the boat (won)"]
+}
+
+test "what's saved is read team by team, and can't dress one in more than its heap holds" {
+  tab = open_blank_tab()
+  tab.store(:local, "pennants", `{"won":["paddler dare"]}`)
+  tab.store(:local, "boat", "paddler")
+  tab.store(:local, "team/paddler", List.filled(7, "balloons").join("-"))
+  tab.store(:local, "team/liner", "pepper.chicken------magnet")
+  tab.visit("/")
+  expect shown(tab) == ("The Duchess", "------") and tab.is_visible("The Duchess, 1 won")
+  choose(tab, :liner)
+  expect shown(tab).1 == "pepper chicken------magnet"
+}
+
+test "if the browser can't save, play goes on, and each boat keeps its team until a reload" {
+  set_time_limit(120s)
+  tab = open_game()
+  tab.set_storage_full(true)
+  give(tab, 0, :umbrella)
+  choose(tab, :paddler)
+  give(tab, 3, :balloons)
+  choose(tab, :tug)
+  expect shown(tab).1 == "umbrella" + opening_team and tab.stored_keys(:local) == []
+  tab.click("Pull the lever")
+  wait(1500ms)
+  expect tab.is_visible("The Puffin is 20 seconds away")
+  choose(tab, :paddler)
+  expect shown(tab).1 == "---balloons---"
+}
+
+test "two tabs that dress different boats keep both teams, and don't disturb each other" {
+  set_time_limit(120s)
+  (first, second) = (open_game(), open_game())
+  choose(second, :paddler)
+  give(first, 0, :umbrella)
+  give(second, 3, :balloons)
+  expect shown(first) == ("The Puffin", "umbrella" + opening_team)
+  choose(first, :paddler)
+  choose(second, :tug)
+  expect shown(first).1 == "---balloons---" and shown(second).1 == "umbrella" + opening_team
+}
