@@ -73,7 +73,7 @@ fn seen_at(marks: [Mark], place: Vector) -> Part? {
 
 // Two places near the edges of each body and piece, with what's on top there. A pointer is only
 // good to a pixel or so, so they're all that far from anything else.
-fn sample(marks: [Mark], seed: u64) -> List<(Vector, Part)> {
+fn sample(marks: [Mark], seed: Int) -> List<(Vector, Part)> {
   var dice = random.new(seed), places = List<(Vector, Part)>()
   for part in Set.of(marks.map(mark => mark.part)) {
     corners = marks.filter(mark => mark.part == part).flat_map(mark => mark.outline)
@@ -111,7 +111,7 @@ test "a hover, a press or a drop reaches whatever is drawn on top there" {
   (address, time, sight) = moment(number)
   tab = paused_at(address, time)
   expect tab.count(css(sight)) > 0
-  places = sample(read_marks(tab), u64(number))
+  places = sample(read_marks(tab), number)
   expect places.size >= 25
   for (place, seen) in places {
     point_at(tab, place)

@@ -1,7 +1,8 @@
+import random
 import test_tabs { BrowserTab, becomes_true, css, open_blank_tab, wait }
 
 import ./helpers { drawn_on, give, open_game, peg }
-import ./rules/wardrobe { everyone }
+import ./rules/wardrobe { Piece, Runner, everyone }
 
 with test_tabs
 
@@ -140,4 +141,96 @@ test "two tabs that dress different boats keep both teams, and don't disturb eac
   choose(first, :paddler)
   choose(second, :tug)
   expect shown(first).1 == "---balloons---" and shown(second).1 == "umbrella" + opening_team
+}
+
+type Step =
+  | put_on(runner: Runner, piece: Piece)
+  | undress
+  | choose(heat: Heat)
+  | follow_link(heat: Heat)
+  | copy_link
+  | reload
+  | come_back
+
+// The first three boats' heaps all have these.
+const staples: List<Piece> = [:umbrella, :balloons, :armor]
+
+// The teams and the boat that the player has chosen, and those that are shown. A reload changes
+// none.
+data Model {
+  own: List<Kit> = Heat.all.map(heat => heat.opening_kit()),
+  own_heat: Heat = :tug,
+  heat: Heat = :tug,
+  kit: Kit = Heat.tug.opening_kit(),
+}
+
+fn Model.wear(edit self, take kit: Kit) {
+  if kit == @kit { return }
+  @own[Int(@heat)] = kit
+  @go_to(@heat)
+}
+
+fn Model.go_to(edit self, heat: Heat) {
+  self = Model { own: @own, own_heat: heat, heat, kit: @own[Int(heat)] }
+}
+
+// This goes by the keyboard, which the simulated browser can do without Chromium.
+fn take_step(tab: BrowserTab, edit model: Model, step: Step) {
+  match step {
+    :put_on(runner, piece) => {
+      tab.press_in(helpers.in_heap(piece), "enter")
+      tab.press("{runner + 1}")
+      var kit = copy model.kit
+      kit.put_on(runner, piece)
+      model.wear(kit)
+    }
+    :undress => {
+      tab.click("Undress all")
+      model.wear(Kit(model.heat.stock()))
+    }
+    :choose(heat) => {
+      choose(tab, heat)
+      if heat != model.heat { model.go_to(heat) }
+    }
+    :follow_link(heat) => {
+      tab.visit("/?boat={heat.name}&team=umbrella------")
+      model.heat = heat
+      model.kit = Kit(model.heat.stock())
+      model.kit.put_on(0, :umbrella)
+    }
+    :copy_link => { tab.click("Copy link") }
+    :reload => tab.reload()
+    :come_back => {
+      tab.visit("/")
+      model.go_to(model.own_heat)
+    }
+  }
+}
+
+fn any_step(edit dice: random.Rng) -> Step {
+  heat = Heat.all[dice.below(3)]
+  steps: List<Step> = [
+    :put_on(dice.below(3), staples[dice.below(3)]),
+    :put_on(0, :umbrella),
+    :undress,
+    :choose(heat),
+    :choose(heat),
+    :follow_link(heat),
+    :copy_link,
+    :reload,
+    :reload,
+    :come_back,
+  ]
+  steps[dice.below(steps.size)]
+}
+
+// Loading the page is slow, so this takes a few long walks in place of many generated ones.
+test "no run of links, reloads and changes loses a team that was chosen" {
+  set_time_limit(240s)
+  var dice = random.new(each(1, 2)), model = Model {}
+  tab = open_game()
+  for _ in 0..50 {
+    take_step(tab, edit model, any_step(edit dice))
+    expect shown(tab) == (model.heat.title, team_code.write(model.kit).replace(".", " "))
+  }
 }
