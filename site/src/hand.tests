@@ -1,7 +1,7 @@
 import test_tabs { BrowserTab, becomes_true, css, wait }
 
 import ./helpers {
-  click_at, drawn_on, in_hand, in_heap, open_game, paused_at, place_of, point_at, waist_of,
+  click_at, drawn_on, in_hand, in_heap, in_picture, open_game, paused_at, place_of, point_at, waist_of,
 }
 import ./rules/vector { Vector }
 
@@ -9,9 +9,7 @@ with test_tabs
 
 // Where a point of a runner's drawing is in the picture, as they lean now.
 fn on_runner(tab: BrowserTab, runner: Int, x: F64, y: F64) -> Vector {
-  transform = tab.attribute(css(".runner[data-runner='{runner}']"), "transform") else ""
-  lean = transform.split_text("rotate(").list()[1].cut(')').0.to_float() else panic("no lean")
-  waist_of(tab, runner) + Vector(x, y).turned(lean)
+  in_picture(tab, ["[data-runner='{runner}']"], Vector(x, y))
 }
 
 test "the bell of Bert's tuba picks up the tuba, from its middle to its right-hand rim" {

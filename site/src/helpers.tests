@@ -26,6 +26,31 @@ pub fn place_of(tab: BrowserTab, selector: Str) -> Vector {
   Vector(numbers[0].to_float() else panic("no x"), numbers[1].to_float() else panic("no y"))
 }
 
+// Where an SVG transform takes a point.
+pub fn transformed(place: Vector, transform: Str) -> Vector {
+  var moved = place
+  for step in transform.split(')').list().reversed() {
+    (name, some(list)) = step.trim().cut('(') else continue
+    numbers = list.split(' ').list().filter_map(number => number.to_float())
+    moved = match (name, numbers[..]) {
+      ("translate", [x, y]) => moved + Vector(x, y)
+      ("scale", [both]) => moved * both
+      ("scale", [x, y]) => Vector(moved.x * x, moved.y * y)
+      ("rotate", [degrees]) => moved.turned(degrees)
+      ("rotate", [degrees, x, y]) => (moved - Vector(x, y)).turned(degrees) + Vector(x, y)
+      else => panic("an unknown transform")
+    }
+  }
+
+  moved
+}
+
+// Where a point of an element is in the picture. Each selector is inside the one before.
+pub fn in_picture(tab: BrowserTab, selectors: [Str], place: Vector = Vector {}) -> Vector {
+  transforms = selectors.map(selector => tab.attribute(css(selector), "transform") else "")
+  transformed(place, transforms.join(" "))
+}
+
 pub fn waist_of(tab: BrowserTab, runner: Int) -> Vector {
   place_of(tab, ".runner[data-runner='{runner}']")
 }

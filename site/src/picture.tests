@@ -4,7 +4,7 @@ import random
 import test_tabs { BrowserTab, css }
 
 import ./art/helpers as art { encloses, outlines_of, sketches_of }
-import ./helpers { in_hand, in_heap, open_game, paused_at, point_at }
+import ./helpers { in_hand, in_heap, paused_at, point_at, transformed }
 import ./rules/commentary { names }
 import ./rules/vector { Vector }
 import ./rules/wardrobe { Piece, Runner, everyone }
@@ -14,24 +14,6 @@ with test_tabs
 // A part that's no piece is the runner's body.
 data Part { runner: Runner, piece: Piece? }
 data Mark { part: Part, outline: List<Vector> }
-
-fn transformed(place: Vector, transform: Str) -> Vector {
-  var moved = place
-  for step in transform.split(')').list().reversed() {
-    (name, some(list)) = step.trim().cut('(') else continue
-    numbers = list.split(' ').list().filter_map(number => number.to_float())
-    moved = match (name, numbers[..]) {
-      ("translate", [x, y]) => moved + Vector(x, y)
-      ("scale", [both]) => moved * both
-      ("scale", [x, y]) => Vector(moved.x * x, moved.y * y)
-      ("rotate", [degrees]) => moved.turned(degrees)
-      ("rotate", [degrees, x, y]) => (moved - Vector(x, y)).turned(degrees) + Vector(x, y)
-      else => panic("an unknown transform")
-    }
-  }
-
-  moved
-}
 
 fn piece_drawn_by(path: Str) -> Piece? {
   Piece.all.first_where(piece => {

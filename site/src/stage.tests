@@ -1,7 +1,11 @@
-import test_tabs { becomes_true, css, wait }
+import test_tabs { BrowserTab, becomes_true, css, wait }
 
-import ./helpers { drawn_on, open_game, place_of, waist_of }
+import ./helpers { drawn_on, in_picture, open_game, place_of, waist_of }
+import ./rules/crossing { Crossing }
 import ./rules/heats { Heat }
+import ./rules/team_code
+import ./rules/vector { Vector }
+import ./rules/wardrobe { everyone }
 
 with test_tabs
 
@@ -139,4 +143,35 @@ test "the rest of the wardrobe shows each cause before its effect too" {
   tab.click("Pull the lever")
   expect becomes_true(7s, () => tab.count(css("{cause} path")) > 0) and tab.count(css(effect)) == 0
   expect becomes_true(1s, () => tab.count(css(effect)) == 1)
+}
+
+// Plays the rules on to the tick that the page is showing, which is known by where everyone hangs.
+fn catch_up(tab: BrowserTab, edit crossing: Crossing) {
+  waists = everyone.map(runner => waist_of(tab, runner))
+  while everyone.any(runner => (crossing.team.waist(runner) - waists[runner]).length() > 0.1) {
+    expect not crossing.is_over()
+    crossing.step()
+  }
+}
+
+test "balloons are drawn leaning toward the spines that pop them, just where the rules have them" {
+  set_time_limit(120s)
+  team = "--tuba-balloons.armor-hedgehog--"
+  var crossing = Crossing(:puffin, team_code.dress(Heat.tug.stock(), team))
+  tab = open_game("/?boat=tug&team={team}")
+  tab.click("Pull the lever")
+  wait(4900ms)
+  tab.set_frame_rate(30)
+  var leans = List<F64>()
+  while drawn_on(tab, 3) == "balloons armor" {
+    catch_up(tab, edit crossing)
+    bunch = in_picture(tab, ["[data-runner='3']", "[data-piece=balloons] > g", ".string + g"])
+    offset = bunch - crossing.team.waist(3)
+    expect (offset - crossing.team.bunch_offset(3)).length() < 0.5
+    if leans.last() != offset.x { leans.push(offset.x) }
+    wait(34ms)
+  }
+
+  expect leans.size >= 5 and leans == leans.sorted() and leans[leans.size - 1] > leans[0] + 40.0
+  expect tab.is_visible("One of Edie’s spines pops Dev’s balloons.")
 }

@@ -37,6 +37,12 @@ pub fn stride_of(runner: Runner, clock: Int) -> Int { clock + runner * 23 }
 pub fn poses_in(crossing: Crossing, clock: Int) -> List<Pose> {
   claim shows_who_drips(result, crossing)
 
+  // Everyone is posed where the rules have them, and so are their balloons, which spines can reach.
+  claim every runner: Runner {
+    identical(result[runner].waist, crossing.team.waist(runner))
+      and identical(result[runner].bunch, crossing.team.bunch_offset(runner))
+  }
+
   team = crossing.team
   bridge = Bridge(team.tick)
   everyone.map(runner => {
