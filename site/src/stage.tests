@@ -175,3 +175,53 @@ test "balloons are drawn leaning toward the spines that pop them, just where the
   expect leans.size >= 5 and leans == leans.sorted() and leans[leans.size - 1] > leans[0] + 40.0
   expect tab.is_visible("One of Edie’s spines pops Dev’s balloons.")
 }
+
+// Where each puff of one plume is.
+fn puffs_of(tab: BrowserTab, plume: Int) -> List<Vector> {
+  steam = ":nth-child({plume + 1} of .steam)"
+  List.filled_by(tab.count(css("{steam} > g")), i => in_picture(tab, [
+    steam,
+    "{steam} > :nth-child({i + 1})",
+  ]))
+}
+
+// Hurries to 20 seconds after the lever.
+fn open_in_steam(address: Str) -> BrowserTab {
+  tab = open_game(address)
+  tab.click("Pull the lever")
+  tab.press("f")
+  wait(5s)
+  tab.press("f")
+  tab
+}
+
+test "a plume rises from each of a boat's funnels, and fills the width that lifts umbrellas" {
+  set_time_limit(120s)
+  heat = each(Heat.tug, Heat.paddler, Heat.riverboat, Heat.dredger, Heat.liner)
+  tab = open_in_steam("/?boat={heat.name}")
+  funnels = heat.boat.parts().filter(part => part.kind == :funnel)
+  expect tab.count(css(".steam")) == funnels.size
+  for plume, funnel in funnels {
+    mouth = in_picture(tab, [".boat"], Vector(funnel.x, funnel.top))
+    puffs = puffs_of(tab, plume)
+    reach = funnel.plume_width() / 2.0
+    expect puffs.all(puff => puff.y < mouth.y and (puff.x - mouth.x).abs() < reach + 1.0)
+    expect puffs.any(puff => (puff - mouth).length() < 100.0)
+    expect puffs.any(puff => puff.x < mouth.x - 0.75 * reach)
+    expect puffs.any(puff => puff.x > mouth.x + 0.75 * reach)
+
+    // A few have reached the top, and started again.
+    wait(100ms)
+    later = puffs_of(tab, plume)
+    expect List.filled_by(puffs.size, i => later[i].y < puffs[i].y).count(it => not it) <= 3
+  }
+}
+
+test "an umbrella that's soaring is within a plume that's drawn" {
+  set_time_limit(120s)
+  tab = open_in_steam("/?boat=riverboat&team=-umbrella-----")
+  expect tab.count(css(".steam")) == 2 and tab.count(css("[data-reaction=soar]")) == 1
+  bert = waist_of(tab, 1)
+  puffs = puffs_of(tab, 0)
+  expect puffs.any(puff => puff.x < bert.x) and puffs.any(puff => puff.x > bert.x)
+}
