@@ -27,7 +27,7 @@ main {
 /* The picture */
 
 .stage { position: relative; overflow: hidden; min-height: 0; user-select: none; }
-.scene { display: block; width: 100%; height: 100%; touch-action: none; }
+.scene { display: block; width: 100%; height: 100%; touch-action: none; -webkit-tap-highlight-color: transparent; }
 
 .ink { fill: var(--ink); }
 .wash { fill: var(--ink); fill-opacity: 0.15; }

@@ -8,7 +8,7 @@ import ./picture { Reach }
 import ./rules/wardrobe { Piece, Runner, everyone }
 
 // A pointer can slip this many pixels in a click.
-const click_slip = 10.0
+const click_slip = 15.0
 
 // A piece that has no wearer is in the heap.
 pub data Held { piece: Piece, wearer: Runner? = none }
@@ -24,8 +24,14 @@ pub live drag =
 // The runner that a drag is over.
 pub var aimed_at: Runner? = none
 
-// Where a press in the picture began and what it reached, until it's a click or a drag.
-var picture_press: (Point, Reach)? = none
+// Where a press in the picture began, what it reached, and what was in the hand at the time.
+data Press { point: Point, reach: Reach, held: Held? }
+
+var picture_press: Press? = none
+
+fn Press.is_near(self, point: Point) -> Bool {
+  max((point.x - @point.x).abs(), (point.y - @point.y).abs()) <= click_slip
+}
 
 fn is_there(wanted: Held) -> Bool {
   if not game.can_dress { return false }
@@ -36,6 +42,7 @@ fn is_there(wanted: Held) -> Bool {
 pub fn let_go() {
   @picked = none
   @aimed_at = none
+  @picture_press = none
 }
 
 // Gives this runner what's held, or else picks up the piece of theirs that was clicked.
@@ -76,6 +83,7 @@ pub fn put_in_heap() {
 
 // A press becomes a drag if the pointer moves.
 pub fn press(pressed: Piece?, wearer: Runner?, event: PointerEvent) {
+  @picture_press = none
   piece = pressed else return
   if is_there(Held { piece, wearer }) {
     @drag.begin(Held { piece, wearer }, event.handle, on_handle: true)
@@ -85,23 +93,24 @@ pub fn press(pressed: Piece?, wearer: Runner?, event: PointerEvent) {
 pub fn press_picture(event: PointerEvent) {
   point = picture.point_of(event)
   reach = picture.reach_at(point)
-  @picture_press = reach.map(reached => (point, reached))
   press(reach?.piece, reach?.runner, event)
+  if reach is some(reached) {
+    @picture_press = Press { point, reach: reached, held: @held }
+  }
 }
 
 // A click goes by what was pressed, which may have swung away since. It's called off if the pointer
 // itself has left that runner.
 pub fn click_picture(event: PointerEvent) {
-  (from, reach) = @picture_press.take() else return
-  to = picture.point_of(event)
-  has_moved = max((to.x - from.x).abs(), (to.y - from.y).abs()) > click_slip
-  if has_moved and picture.reach_at(to)?.runner != reach.runner { return }
-  click_runner(reach.runner, reach.piece)
+  pressed = @picture_press.take() else return
+  point = picture.point_of(event)
+  if pressed.is_near(point) or picture.reach_at(point)?.runner == pressed.reach.runner {
+    click_runner(pressed.reach.runner, pressed.reach.piece)
+  }
 }
 
 fn lift(lifted: Held) {
   @picked = lifted
-  @picture_press = none
   aim()
 }
 
@@ -126,6 +135,13 @@ fn nearest_runner() -> Runner? {
 }
 
 fn drop() {
+  // A drag this short is a click that slipped, perhaps off the piece and into a neighbor's box.
+  if @picture_press is some(pressed) and pressed.is_near(@drag.pointer) {
+    @picked = pressed.held
+    @aimed_at = none
+    return
+  }
+
   aim()
   if @aimed_at is some(runner) {
     give_to(runner)

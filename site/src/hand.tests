@@ -1,7 +1,8 @@
 import test_tabs { BrowserTab, becomes_true, css, wait }
 
 import ./helpers {
-  click_at, drawn_on, in_hand, in_heap, in_picture, open_game, paused_at, place_of, point_at, waist_of,
+  click_at, drawn_on, in_hand, in_heap, in_picture, open_game, paused_at, place_of, point_at,
+  waist_of,
 }
 import ./rules/vector { Vector }
 
@@ -156,4 +157,17 @@ test "the shading follows the team under a pointer that's still, and goes when i
   expect becomes_true(2s, () => tab.attribute(css(shading), "id") == "target-3")
   tab.hover("Guide")
   expect tab.count(css(".hovered, .aimed")) == 0
+}
+
+test "a click that slips off the rim of the tuba is still a click on the tuba" {
+  (is_holding, hand, worn) =
+    each((false, "Bert’s prop: tuba", "tuba"), (true, "nothing", "umbrella"))
+  tab = open_game()
+  if is_holding { tab.click(in_heap(:umbrella)) }
+  rim = on_runner(tab, 1, 62, -88)
+  point_at(tab, rim)
+  tab.pointer_down()
+  point_at(tab, rim + Vector(5, -5))
+  tab.pointer_up()
+  expect (in_hand(tab), drawn_on(tab, 1), drawn_on(tab, 2)) == (hand, worn, "cape")
 }
