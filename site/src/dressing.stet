@@ -93,7 +93,7 @@ pub view Targets() {
     run while @pointer is not none
 
     loop {
-      _ = await Window.next_frame()
+      await picture.wait_to_look_again()
       hover(@pointer)
     }
   }

@@ -119,7 +119,7 @@ task follow_team {
   run while @drag.is_lifted
 
   loop {
-    _ = await Window.next_frame()
+    await picture.wait_to_look_again()
     aim()
   }
 }

@@ -16,6 +16,9 @@ data Shape { runner: Runner, piece: Piece?, surface: Surface }
 
 pub fn point_of(event: PointerEvent) -> Point { Point { x: event.client_x, y: event.client_y } }
 
+// A timer fires between frames. Looking during one would have the browser lay out the picture twice.
+pub fn wait_to_look_again() { await sleep(16ms) }
+
 // The runner whose body or piece is seen at a point of the window.
 pub fn runner_drawn_at(point: Point) -> Runner? { seen_among(shapes_at(point))?.runner }
 
