@@ -20,10 +20,11 @@ On a laptop as small as 1280 by 640, the whole lever shows and the dotted funnel
 ## Pressing the picture
 
 A click or a drag that starts on a drawn piece picks up that piece, even if it swings away before
-you let go. White inside its outline counts, as between the balloons' strings or a cape's bristles,
-unless another piece or a body shows through there. Where drawings overlap, the one on top wins.
-Words, gusts, steam and rope never block a press. A held piece goes to the runner whose body or piece
-it's clicked or dropped on. The shading marks the runner whom a press, or a drop, would reach.
+you let go, or the pointer slips a few pixels. White inside its outline counts, as between the
+balloons' strings or a cape's bristles, unless another piece or a body shows through there. Where
+drawings overlap, the one on top wins. Words, gusts, steam and rope never block a press. A held
+piece goes to the runner whose body or piece it's clicked or dropped on. The shading marks the
+runner whom a press, or a drop, would reach.
 
 Where nobody is drawn, an upright box round each runner counts as them. There, and on a runner's
 body, a press takes their prop if it's above or in front of them, and otherwise their suit. If they
@@ -87,7 +88,7 @@ Burst balloons count as carried, so a team can win "Carry the whole heap all the
 |-|-|-|
 | The rope never breaks. | It always has seven knots, and neighbors are never more than 112 apart. The step that ensures this leaves alone a knot that's in reach. | The physics that proposes where the knots go, that the end runners keep hold until a boat hits, and that the rope is drawn through every waist. |
 | A change of weight is felt along the whole rope. | No runner is weightless, and only balloons make one lighter than air. | Armor on any one runner of a random team moves all seven where they hang, as does any piece on a plain team, though the far end may move very little. |
-| Every reaction has a visible cause. | Each recorded reaction has a cue of a kind that sets it off, sent early enough to have arrived, and its runner wore the piece. The cue is a breath, steam, the pull of someone's armor or a hedgehog's spines, or else it came from an earlier reaction of a kind that sends it, by the runner who sent it or swung. Every chain has a start, and nothing that's recorded is changed. Only quills and spines set off a pop. A swap starts no reaction, and ends only those whose piece it takes away. | That things are near enough to touch or to catch the steam, which way a cue goes, that it does set off its reaction, and what that then does. That a reaction goes on just from its record until it's over. That no soaring starts after the steam has gone. That the commentary names the cause. Three chains are checked on the page, where each cause is drawn before its effect. |
+| Every reaction has a visible cause. | Each recorded reaction has a cue of a kind that sets it off, sent early enough to have arrived, and its runner wore the piece. The cue is a breath, steam, the pull of someone's armor or a hedgehog's spines, or else it came from an earlier reaction of a kind that sends it, by the runner who sent it or swung. Every chain has a start, and nothing that's recorded is changed. Only quills and spines set off a pop. A swap starts no reaction, and ends only those whose piece it takes away. The drawing is given each waist and each bunch of balloons just where the rules have them. | That things are near enough to touch or to catch the steam, which way a cue goes, that it does set off its reaction, and what that then does. That a reaction goes on just from its record until it's over. That no soaring starts after the steam has gone. That the commentary names the cause. Three chains are checked on the page, where each cause is drawn before its effect. That balloons are drawn leaning toward the spines that pop them, and that each plume is drawn over its funnel and round the umbrella that it lifts. |
 | The same outfits in the same order play out alike. | Setting up a crossing and stepping it use no clock and no random numbers. | That the order of dressing, the frame rate, pausing and hurrying make no difference. A swap in midair does, and so does its timing. |
 | Every crossing is decided, once. | Each step ends, and takes one tick. The outcome comes between the boat's arrival and her being through, and then never changes. The crossing is over no sooner than four seconds after that, and within 32 seconds of the lever, by the game's own clock. | That the page keeps stepping. |
 | A team that clears the boat never touched her. | At every tick of her passing, no body is in a funnel or a cabin, and no point of the rope is more than a hundredth of a pixel inside one. | That each dotted funnel is drawn where the rules have it. |
@@ -95,15 +96,17 @@ Burst balloons count as carried, so a team can win "Carry the whole heap all the
 | Anyone dunked still finishes, dripping ink. | Whoever is in the river after any move, even within a hurried tick, is counted as dunked, and stays so. Neither the start nor any move counts anyone else. All seven are among the finishers, and just the dunked are inky. After a hit, the headline is "Dunked!" just if someone was. | That "in the river" means soles below its surface. That the finishers pass the post, that ink is drawn on the inky, and that the verdict lists them. That a team which clears the boat stays dry. |
 | A team that's heavier than air never floats off. | If it's hit, somebody has been dunked by the time that the crossing is over. | That without balloons all seven are. From 20 kg up, those drip who would in an unhurried fall, apart from soles that end at the very surface. |
 | The finish line comes within ten seconds of a hit. | Each step takes a tick, the tick of the hit never changes, and ten seconds' worth of ticks after it the crossing is over. | That the page then shows the finish line. Below ten frames a second, the whole game runs slow. |
-| The heap isn't bottomless. | The team never uses more of a piece than the heap had, or wears one in the wrong place. A swap or a pop leaves the heap as it was. | That clicks, drags, keys and links make the right change. |
+| The heap isn't bottomless. | The team never uses more of a piece than the heap had, or wears one in the wrong place. A swap or a pop leaves the heap as it was. Whatever is saved, a team that's read back is dressed from its own boat's heap. | That clicks, drags, keys and links make the right change. |
+| The piece that you press is the piece that you pick up. | Nothing, since the browser finds what's under the pointer. | Hovers, presses and drops agree with a slow model of what's drawn on top, at places on every piece, at rest and in midair. No drawing of a piece has a hole. Fingers, clicks that slip, and presses near a runner have examples. |
+| A reload never changes the outfits that you chose. | The function that reads a saved team refuses one that it can't read in full. The functions that swap in midair, choose a boat and show a link's team save no team. | That every change on the closed bridge is saved, and reads back the same. Runs of links, reloads and changes agree with a model. Damaged saves, a full browser and two tabs have examples. |
 | Pennants are earned. | None is won without a clearance, and after one, each is won just if the crossing's record meets its wording. Every swap that changes an outfit is counted, none is made once the outcome is known, and outfits otherwise change only by pops. The heap counts as carried just while it has been empty all along. The function that saves a pennant is only given one that was won. | That all 18 can be won, and that near misses are refused. That the page gives them as the boat goes through, for the right heat, and keeps them. |
 
 The proofs are about calls that return, and stop at the values that the views are given. Indexes,
 sums, and that a hit always finds something to hit, are checked at run time. Tests play hundreds of
 random crossings without tripping one of those checks.
 
-Slack rope is drawn with a droop, and a swinging runner with a lean. The rules ignore both, so neither
-is proved or tested to miss the boat. The tests run the code that makes the sounds, but can't hear them.
+The rules ignore the rope's droop and a runner's lean, so neither is proved or tested to miss the boat.
+The tests run the code that makes the sounds, but can't hear them.
 
 ## The code
 
@@ -111,9 +114,11 @@ is proved or tested to miss the boat. The tests run the code that makes the soun
   the table of what sets off what, and heats.stet has the puzzles, whose answers are in heats.tests.
   snags.stet finds what a boat meets, and proofs/ there has the lemmas about rounding that it needs.
 - site/src/art has the drawings. Its brush turns lists of points into strokes, lettering included.
-- site/src has the state, mostly in game.stet and hand.stet, and the views.
+- site/src has the state, mostly in game.stet and hand.stet, and the views. picture.stet finds what a
+  pointer reaches, and saved_teams.stet keeps the teams.
 - proofs/found has the proofs that took a long search, as `stet prove` saved them.
 
 The page uses Stet's look, tabs, dialog, tooltips, toasts and shortcuts, and the dragging helper of
 extra/sortable. It leaves out that package's lists, since a piece is swapped into a fixed place and
-not put in order, and the icons, since every picture here is brushwork.
+not put in order, and the icons, since every picture here is brushwork. Pennants and the sound are
+kept in storage slots, but each team has a plain key of its own, so that one bad team costs no other.
