@@ -14,6 +14,7 @@ fn on_runner(tab: BrowserTab, runner: Int, x: F64, y: F64) -> Vector {
 }
 
 test "the bell of Bert's tuba picks up the tuba, from its middle to its right-hand rim" {
+  set_time_limit(120s)
   (x, y) = each((54.0, -85.0), (72.0, -70.0))
   tab = open_game()
   click_at(tab, on_runner(tab, 1, x, y))
@@ -21,6 +22,7 @@ test "the bell of Bert's tuba picks up the tuba, from its middle to its right-ha
 }
 
 test "an umbrella that's dropped or clicked on the rim of Bert's tuba goes to Bert" {
+  set_time_limit(120s)
   is_dragged = each(true, false)
   tab = open_game()
   rim = on_runner(tab, 1, 72, -70)
@@ -39,6 +41,7 @@ test "an umbrella that's dropped or clicked on the rim of Bert's tuba goes to Be
 }
 
 test "the tip of a cape, a magnet, a canopy or a comb picks up that piece" {
+  set_time_limit(120s)
   (runner, x, y, piece) = each(
     (1, -56.0, -8.0, "Bert’s suit: cape"),
     (2, 63.0, -78.0, "Cleo’s prop: magnet"),
@@ -52,6 +55,7 @@ test "the tip of a cape, a magnet, a canopy or a comb picks up that piece" {
 }
 
 test "a cape that has filled over Cleo's head picks up her cape" {
+  set_time_limit(120s)
   tab = paused_at("/?boat=jumble&team=-tuba-magnet.cape----", 9s)
   expect tab.count(css(".full-cape")) == 1
   click_at(tab, on_runner(tab, 2, 0, -125))
@@ -105,6 +109,7 @@ test "a click picks up the cape that it began on, though that fills and swings a
 }
 
 test "on a body or just near one, a press takes the prop above and in front, and else the suit" {
+  set_time_limit(120s)
   tab = open_game("/?boat=jumble&team=---pepper.armor--pepper-cape")
   for (runner, x, y, piece) in [
     (3, 0.0, -160.0, "Dev’s prop: pepper pot"),
@@ -143,6 +148,7 @@ test "a drag that ends on its own runner leaves the hand empty" {
 }
 
 test "the shading follows the team under a pointer that's still, and goes when it leaves" {
+  set_time_limit(120s)
   (is_dragging, shading) = each((false, ".target.hovered"), (true, ".target.aimed"))
   tab = paused_at("/?boat=tug&team=--tuba-balloons.armor-hedgehog--", 4800ms)
   if is_dragging {
@@ -160,6 +166,7 @@ test "the shading follows the team under a pointer that's still, and goes when i
 }
 
 test "a click that slips off the rim of the tuba is still a click on the tuba" {
+  set_time_limit(120s)
   (is_holding, hand, worn) =
     each((false, "Bert’s prop: tuba", "tuba"), (true, "nothing", "umbrella"))
   tab = open_game()

@@ -16,7 +16,8 @@ data Shape { runner: Runner, piece: Piece?, surface: Surface }
 
 pub fn point_of(event: PointerEvent) -> Point { Point { x: event.client_x, y: event.client_y } }
 
-// A timer fires between frames. Looking during one would have the browser lay out the picture twice.
+// A timer fires between frames. Looking during one would have the browser lay out the picture
+// twice.
 pub fn wait_to_look_again() { await sleep(16ms) }
 
 // The runner whose body or piece is seen at a point of the window.
