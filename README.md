@@ -6,7 +6,8 @@ are nine pieces and six heats, each with its own heap and three pennants to win.
 
 Drag a piece onto a runner, or click the piece and then the runner. Everyone can have one prop and
 one suit. You can go on swapping in midair, where time slows while you hold something. **Guide**
-lists the pieces and the keys, and **Copy link** shares a boat and the team's starting outfits.
+lists the pieces and the keys, and **Copy link** shares a boat and the team's starting outfits. At the
+finish line you can **Watch again**, take over from any moment, or copy a link to the whole crossing.
 Pennants, each boat's starting outfits and the boat that you're on are saved in the browser.
 
     stet run --watch    # serves the page, and prints its address
@@ -33,7 +34,8 @@ have only one piece, it takes that.
 ## What a reload keeps
 
 A reload shows the boat that you were on, with its starting outfits, on the closed bridge. Swaps and
-pops in midair aren't kept. **Undress all** is kept like any change, and can't be undone.
+pops in midair aren't kept, unless a crossing's link is in the address bar. **Undress all** is kept
+like any change, and can't be undone.
 
 A link opens its own boat and team, and saves nothing. Its team replaces your own for that boat only
 once you change an outfit on the closed bridge. If you choose another boat first, the link's team is
@@ -50,6 +52,41 @@ wins, and a reload opens the boat that was last chosen or dressed in any of them
 Taking a piece off ends its reaction, and a piece that's handed over does nothing until a cue reaches
 it. So taking an umbrella off and putting it back mends it. Trading a piece for one just like it
 changes nothing, and doesn't count as a swap.
+
+## Watching again
+
+**Watch again** plays the crossing from the lever, with each swap at its own moment and in its own
+order. A moment is a 120th of a second, and is shown with all of its reactions and swaps done, and
+nothing that came later. Nothing can be picked up, and watching wins no pennant and saves nothing.
+**Done** goes to that crossing's finish line, which lists the pennants that the crossing earns, even
+if it's someone else's and you haven't won them.
+
+**Slow** is a quarter speed, and **Full steam** is four times, right to the end. Either one sets a
+paused replay going. It pauses at the end, and playing from there starts it again. It has sound while
+it plays, and none when you jump.
+
+Touching the timeline pauses it. The arrow keys move it a tenth of a second, or one moment with
+Shift, and Home and End go to its ends. **Back** and **Next** stop at the nearest moment that has a
+reaction, a swap or the outcome, or else at the start or the end. Whenever it's paused on such a
+moment, it tells all that happened then: the reactions, and then the swaps or the outcome.
+
+**Take over** makes the moment that's shown a live crossing, paused, until the boat hits or is
+through. The swaps up to and at that moment stay, and later ones are dropped. Its pennants are judged
+on all of it, from the lever. **Try again** still gives its starting outfits, with no swaps.
+
+## Links to a crossing
+
+At the finish line or in a replay, **Copy link** shares the whole crossing. The link opens its replay,
+paused at the start, and anyone may take it over and win pennants. A link holds up to 200 swaps. With
+more, it shares only the starting team, and says so.
+
+If the swaps are damaged, cut short or too many, or one couldn't have been made then, the link opens
+only its boat and team, and says that the swaps couldn't be read. They end with a checksum, so a link
+whose boat, team or swaps have been edited by hand counts as damaged.
+
+A reload reopens a crossing only while its link is in the address bar. Taking over, or going back to
+the closed bridge, removes it. A link to just the boat and the starting team takes its place, so a
+reload still shows those.
 
 ## When the boat hits
 
