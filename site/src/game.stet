@@ -2,9 +2,9 @@
 import ./hand
 import ./help
 import ./pennants
-import ./rules/crossing { Crossing }
 import ./rules/heats { Heat }
 import ./rules/kit { Change, Kit }
+import ./rules/recording { Recording }
 import ./rules/ticks { ticks_per_second }
 import ./saved_teams
 import ./sharing
@@ -18,16 +18,19 @@ pub type Phase = dressing | hanging | finishing
 pub var phase = Phase.dressing
 pub var heat = saved_teams.last_heat()
 
-// What the team wears on the closed bridge, before any swaps or pops in midair.
-pub var starting_kit = saved_teams.kit_for(@heat)
+// The crossing so far.
+pub var recording = Recording(@heat.boat, saved_teams.kit_for(@heat))
 
-pub var crossing = Crossing(@heat.boat, @starting_kit)
 pub var is_paused = false
 pub var is_hurrying = false
 
 // The ticks since this phase began. Only drawings go by it, and never the rules.
 pub var clock = 0
 
+// What the team wears on the closed bridge, before any swaps or pops in midair.
+pub live starting_kit = @recording.starting_kit
+
+pub live crossing = @recording.crossing
 pub live kit = @crossing.team.kit
 pub live can_dress = @crossing.outcome == :undecided
 
@@ -49,7 +52,7 @@ live speed = if @is_still {
 pub fn change(wanted: Change) {
   claim if old @phase != :dressing { saved_teams.keep_team never called }
 
-  @crossing.change(wanted)
+  @recording.change(wanted)
   if @phase == :dressing { redress(@kit) }
 }
 
@@ -93,10 +96,7 @@ pub fn show(shown: Heat, take dressed: Kit) {
 pub fn start_over() { show(@heat, @starting_kit) }
 
 // Every crossing is made afresh from its outfits, so nothing that came before can affect it.
-fn line_up(take dressed: Kit) {
-  @starting_kit = dressed
-  @crossing = Crossing(@heat.boat, @starting_kit)
-}
+fn line_up(dressed: Kit) { @recording = Recording(@heat.boat, dressed) }
 
 pub fn toggle_pause() { @is_paused = @phase == :hanging and not @is_paused }
 
@@ -135,7 +135,7 @@ task keep_time {
 fn tick() {
   @clock += 1
   if @phase != :hanging { return }
-  @crossing.step()
+  @recording.step()
   sound.accompany(@crossing)
 
   // Pennants are given as the boat goes by, so starting over at once doesn't lose them.

@@ -89,3 +89,14 @@ pub fn Kit.apply(edit self, change: Change) {
     :swap(one, other, slot) => @swap(one, other, slot)
   }
 }
+
+// Whether a player could make this change, and it would be a swap. The piece has to be there to
+// pick up, and trading it for one just like it is no swap.
+pub fn Kit.allows(self, change: Change) -> Bool {
+  match change {
+    :put_on(runner, piece) => @in_heap(piece) > 0 and not @outfits[runner].has(piece)
+    :take_off(runner, slot) => @outfits[runner].at(slot) is not none
+    :swap(one, other, slot) =>
+      @outfits[one].at(slot) is some(piece) and not @outfits[other].has(piece)
+  }
+}
