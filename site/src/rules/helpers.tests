@@ -1,6 +1,7 @@
 import ./boats { Boat }
 import ./crossing { Crossing }
 import ./kit { Change, Kit }
+import ./recording { Recording, Swap }
 import ./wardrobe { Piece }
 
 // Reads a team such as "- tuba cape hedgehog armor+balloons - -", from the back to the front.
@@ -60,4 +61,21 @@ pub fn decided(boat: Boat, take kit: Kit) -> Crossing {
   while crossing.outcome == :undecided { crossing.step() }
 
   crossing
+}
+
+// Plays on to the finish line, and tries each of these swaps at its tick.
+pub fn play_out(edit recording: Recording, swaps: [Swap]) {
+  while not recording.crossing.is_over() {
+    for swap in swaps {
+      if swap.tick == recording.tick() { recording.change(swap.change) }
+    }
+
+    recording.step()
+  }
+}
+
+pub fn recorded(boat: Boat, kit: Kit, swaps: [Swap]) -> Recording {
+  var recording = Recording(boat, kit)
+  play_out(edit recording, swaps)
+  recording
 }

@@ -82,3 +82,48 @@ fn Recording.make(edit self, change: Change) {
   @swaps.push(Swap { tick: @tick(), change })
   @crossing.change(change)
 }
+
+// Whether this is how `whole` stood at one of its ticks, with the swaps up to and at that tick
+// made, and none of the later ones.
+pub spec fn is_moment_of(moment: Recording, whole: Recording) -> Bool {
+  moment.crossing.boat == whole.crossing.boat
+    and identical(moment.starting_kit, whole.starting_kit)
+    and moment.tick() <= whole.tick()
+    and moment.swaps.is_prefix_of(whole.swaps)
+    and every place in moment.swaps.size..whole.swaps.size {
+      whole.swaps[place].tick > moment.tick()
+    }
+}
+
+pub fn Recording.first_moment(self) -> Recording {
+  claim is_moment_of(result, self) and result.tick() == 0
+
+  var moment = Recording(@crossing.boat, @starting_kit)
+  moment.catch_up(@swaps)
+  moment
+}
+
+// Moves on to the next moment of `whole`, if it has one.
+pub fn Recording.follow(edit self, whole: Recording) {
+  claim if is_moment_of(old self, whole) {
+    is_moment_of(self, whole) and @tick() == min(old @tick() + 1, whole.tick())
+  }
+
+  if @tick() >= whole.tick() { return }
+  @step()
+  @catch_up(whole.swaps)
+}
+
+// Makes those of the swaps that have come due.
+fn Recording.catch_up(edit self, swaps: [Swap]) {
+  while swaps.get(@swaps.size) is some(swap) and swap.tick == @tick() { @make(swap.change) }
+}
+
+// However a tick of a recording is reached, the crossing is the same there in every detail. A
+// recording is its own last moment, so a replay ends just as the crossing did.
+pub proof fn one_moment_per_tick(one: Recording, other: Recording, whole: Recording) {
+  require is_moment_of(one, whole), is_moment_of(other, whole), one.tick() == other.tick()
+
+  claim identical(one.crossing, other.crossing) and one.swaps == other.swaps
+  claim if one.tick() == whole.tick() { identical(one.crossing, whole.crossing) }
+}
