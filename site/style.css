@@ -21,13 +21,14 @@ p { margin: 0; }
 main {
   display: grid;
   grid-template-columns: minmax(0, 1fr) 23rem;
+  grid-template-rows: minmax(0, 1fr) auto;
   height: 100dvh;
 }
 
 /* The picture */
 
 .stage { position: relative; overflow: hidden; min-height: 0; user-select: none; }
-.scene { display: block; width: 100%; height: 100%; touch-action: none; -webkit-tap-highlight-color: transparent; }
+.scene { position: relative; display: block; width: 100%; height: 100%; touch-action: none; -webkit-tap-highlight-color: transparent; }
 
 .ink { fill: var(--ink); }
 .wash { fill: var(--ink); fill-opacity: 0.15; }
@@ -48,6 +49,8 @@ main {
 .countdown { top: 1rem; left: 1.4rem; line-height: 1.25; }
 .countdown strong { font-size: 1.45rem; font-variant-numeric: tabular-nums; }
 .countdown p { font-style: italic; }
+
+.replay-mark { --letter-height: 2.8rem; position: absolute; top: 0.9rem; right: 1.2rem; margin: 0; rotate: 4deg; }
 
 /* The commentary is written in white on the river. */
 .news { inset: auto 0 1.2%; display: grid; justify-items: center; color: var(--paper); line-height: 1.3; }
@@ -77,7 +80,7 @@ main {
 
 /* The panel */
 
-.panel { display: flex; flex-direction: column; justify-content: space-between; gap: 0.6rem; padding: 0.8rem 1.1rem; overflow: hidden auto; }
+.panel { grid-area: 1 / 2 / 3; display: flex; flex-direction: column; justify-content: space-between; gap: 0.6rem; padding: 0.8rem 1.1rem; overflow: hidden auto; }
 .thumbnail { display: block; width: 100%; height: auto; }
 .bib { width: 1.6rem; }
 
@@ -135,6 +138,7 @@ button:not(.plain, .link, [role="tab"]) {
   .title p { margin-top: 0.1rem; font-size: 0.8rem; }
   .countdown { top: 0.3rem; left: 0.6rem; font-size: 0.8rem; }
   .countdown strong { font-size: 0.95rem; }
+  .replay-mark { --letter-height: 1.6rem; top: 1.7rem; right: 0.5rem; }
   .news { font-size: 0.8rem; }
   .news p:not(:last-child) { display: none; }
   .panel { max-width: 30rem; margin-inline: auto; overflow: visible; }

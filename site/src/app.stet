@@ -4,6 +4,7 @@ import widgets/tooltips
 
 import ./art/thumbnails { Lettering }
 import ./controls { Controls }
+import ./deck { Deck }
 import ./dressing
 import ./game
 import ./help
@@ -21,6 +22,7 @@ view Page() {
         <p>"Dress the team, pull the lever, and arch them over the steamboat."</p>
       </hgroup>
     </div>
+    if game.phase is :watching(replay) { <Deck replay={replay}/> }
     <div class="panel">
       <Program/>
       <dressing.Heap/>

@@ -1,4 +1,11 @@
-.controls { display: flex; flex: none; justify-content: center; align-items: center; gap: 0.5rem; height: 4.2rem; outline: none; }
+.controls { display: flex; flex: none; justify-content: center; align-items: center; gap: 0.5rem; min-height: 4.2rem; outline: none; }
+
+/* These are stacked, to leave the big button its room. */
+.lesser { display: grid; flex: none; gap: 0.2rem; }
+
+@media (pointer: fine) {
+  .lesser button { min-height: 2rem; padding-block: 0; }
+}
 
 .big { display: grid; flex: 1; place-items: center; max-width: 21rem; padding: 0; background: none; color: var(--paper); }
 .big > * { grid-area: 1 / 1; }

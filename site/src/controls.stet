@@ -17,16 +17,26 @@ pub view Controls() {
       :dressing => <BigButton words="Pull the lever" has_lever on.click={game.pull_lever()}/>
       :hanging => {
         <button aria-pressed={game.is_paused} on.click={game.toggle_pause()}>"Pause"</button>
-        <button aria-pressed={game.is_hurrying} on.click={game.toggle_hurry()}>"Full steam"</button>
+        <button aria-pressed={game.pace == :full_steam} on.click={game.toggle_hurry()}>"Full steam"</button>
         <button on.click={game.start_over()}>"Start over"</button>
       }
       :finishing => {
-        if game.crossing.outcome is :cleared(_) and game.heat.next() is some(next) {
-          <button on.click={game.start_over()}>"Try again"</button>
-          <BigButton words="Next boat" on.click={game.choose(next)}/>
+        next = if game.crossing.outcome is :cleared(_) { game.heat.next() } else { none }
+        <div class="lesser">
+          <button on.click={game.watch_again()}>"Watch again"</button>
+          if next is not none { <button on.click={game.start_over()}>"Try again"</button> }
+        </div>
+        if next is some(heat) {
+          <BigButton words="Next boat" on.click={game.choose(heat)}/>
         } else {
           <BigButton words="Try again" on.click={game.start_over()}/>
         }
+      }
+      :watching(_) => {
+        <div class="lesser">
+          <button on.click={game.finish_watching()}>"Done"</button>
+          <button on.click={game.start_over()}>"Start over"</button>
+        </div>
       }
     }
   </div>

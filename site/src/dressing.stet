@@ -150,6 +150,8 @@ pub view Hint() {
       "Swap pieces while they hang. Time slows down while you’re holding one."
     } else if game.phase == :finishing {
       "The same outfits always play out alike, so change one thing and see what it does."
+    } else if game.is_watching {
+      "This is a replay, so nothing can be picked up."
     }
   </p>
 }

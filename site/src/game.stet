@@ -5,6 +5,7 @@ import ./pennants
 import ./rules/heats { Heat }
 import ./rules/kit { Change, Kit }
 import ./rules/recording { Recording }
+import ./rules/replay { Replay }
 import ./rules/ticks { ticks_per_second }
 import ./saved_teams
 import ./sharing
@@ -13,26 +14,32 @@ import ./sound
 // A hidden tab gets no frames, so a long gap counts as a short one.
 const longest_frame_ms = 100.0
 
-pub type Phase = dressing | hanging | finishing
+pub type Phase = dressing | hanging | finishing | watching(Replay)
+pub type Pace = normal | slow | full_steam
 
 pub var phase = Phase.dressing
 pub var heat = saved_teams.last_heat()
 
-// The crossing so far.
+// The crossing so far. In a replay, that's as far as the moment that's shown.
 pub var recording = Recording(@heat.boat, saved_teams.kit_for(@heat))
 
 pub var is_paused = false
-pub var is_hurrying = false
+pub var pace = Pace.normal
+var ticks_in_phase = 0
 
-// The ticks since this phase began. Only drawings go by it, and never the rules.
-pub var clock = 0
+pub live is_watching = @phase is :watching(_)
+pub live is_in_midair = @phase == :hanging or @is_watching
+
+// Only drawings go by this, and never the rules. In midair it's the crossing's own, so that even
+// the legs and the smoke are replayed as they were.
+pub live clock = if @is_in_midair { @recording.tick() } else { @ticks_in_phase }
 
 // What the team wears on the closed bridge, before any swaps or pops in midair.
 pub live starting_kit = @recording.starting_kit
 
 pub live crossing = @recording.crossing
 pub live kit = @crossing.team.kit
-pub live can_dress = @crossing.outcome == :undecided
+pub live can_dress = @crossing.outcome == :undecided and not @is_watching
 
 // For those who ask for less motion, the team stands still until the lever is pulled.
 var prefers_stillness = Window.matches_media("(prefers-reduced-motion: reduce)")
@@ -41,9 +48,9 @@ live is_still = @is_paused or help.is_open or (@prefers_stillness and @phase == 
 // Time slows while a piece is being moved in midair.
 live speed = if @is_still {
   0.0
-} else if @phase == :hanging and hand.held is not none {
+} else if @pace == :slow or (@phase == :hanging and hand.held is not none) {
   0.25
-} else if @is_hurrying and @can_dress {
+} else if @pace == :full_steam and (@can_dress or @is_watching) {
   4.0
 } else {
   1.0
@@ -98,18 +105,33 @@ pub fn start_over() { show(@heat, @starting_kit) }
 // Every crossing is made afresh from its outfits, so nothing that came before can affect it.
 fn line_up(dressed: Kit) { @recording = Recording(@heat.boat, dressed) }
 
-pub fn toggle_pause() { @is_paused = @phase == :hanging and not @is_paused }
-
-pub fn toggle_hurry() {
-  @is_hurrying = @phase == :hanging and not @is_hurrying
-  if @is_hurrying { @is_paused = false }
+pub fn toggle_pause() {
+  if @is_paused { go_on() } else { @is_paused = @is_in_midair }
 }
 
-fn begin(next: Phase) {
-  @phase = next
-  @clock = 0
+pub fn toggle_hurry() {
+  if @is_in_midair { toggle_pace(:full_steam) }
+}
+
+pub fn toggle_slow() {
+  if @is_watching { toggle_pace(:slow) }
+}
+
+fn toggle_pace(wanted: Pace) {
+  @pace = if @pace == wanted { :normal } else { wanted }
+  if @pace != :normal { go_on() }
+}
+
+fn go_on() {
+  if @phase is :watching(replay) and @recording.tick() == replay.last_tick() { jump_to(0) }
   @is_paused = false
-  @is_hurrying = false
+}
+
+fn begin(take next: Phase) {
+  @phase = next
+  @ticks_in_phase = 0
+  @is_paused = false
+  @pace = :normal
   hand.let_go()
 }
 
@@ -117,6 +139,30 @@ pub fn pull_lever() {
   if @phase != :dressing { return }
   sound.wake()
   begin(:hanging)
+}
+
+pub fn watch_again() {
+  if @phase != :finishing { return }
+  watch(@recording)
+  go_on()
+}
+
+// Opens a replay, paused at its start.
+fn watch(take whole: Recording) {
+  begin(:watching(Replay(whole)))
+  jump_to(0)
+}
+
+pub fn jump_to(tick: Int) {
+  :watching(replay) = @phase else return
+  @recording = replay.at(tick)
+  @is_paused = true
+}
+
+pub fn finish_watching() {
+  :watching(replay) = @phase else return
+  @recording = replay.whole
+  begin(:finishing)
 }
 
 task keep_time {
@@ -133,8 +179,22 @@ task keep_time {
 }
 
 fn tick() {
-  @clock += 1
-  if @phase != :hanging { return }
+  match @phase {
+    :hanging => play_tick()
+    :watching(replay) => replay_tick(replay)
+    :dressing | :finishing => @ticks_in_phase += 1
+  }
+}
+
+fn replay_tick(replay: Replay) {
+  // The replay may have ended earlier in this frame.
+  if @is_paused { return }
+  @recording.follow(replay.whole)
+  sound.accompany(@crossing)
+  @is_paused = @recording.tick() == replay.last_tick()
+}
+
+fn play_tick() {
   @recording.step()
   sound.accompany(@crossing)
 

@@ -9,15 +9,29 @@ import ./hand
 import ./rules/commentary { names }
 import ./rules/wardrobe { Piece, Runner, everyone }
 
-type Action = lever | pause | hurry | start_over | let_go | take_off | give(Runner) | open_guide
+type Action =
+  | lever
+  | pause
+  | hurry
+  | start_over
+  | let_go
+  | take_off
+  | give(Runner)
+  | open_guide
+  | watch
+  | slow
+  | done
 
 const listed_commands: List<Command<Action>> = [
   Command { id: Action.lever, label: "Pull the lever", keys: "l" },
-  Command { id: Action.pause, label: "Pause", keys: "p" },
+  Command { id: Action.pause, label: "Pause or play", keys: "p" },
   Command { id: Action.hurry, label: "Full steam", keys: "f" },
   Command { id: Action.start_over, label: "Start over", keys: "r" },
   Command { id: Action.take_off, label: "Put a held piece in the heap", keys: "h" },
   Command { id: Action.let_go, label: "Let go of it", keys: "escape" },
+  Command { id: Action.watch, label: "Watch again", keys: "w" },
+  Command { id: Action.slow, label: "Slow a replay", keys: "s" },
+  Command { id: Action.done, label: "Done watching", keys: "d" },
   Command { id: Action.open_guide, label: "Open this guide", keys: "?" },
 ]
 
@@ -43,6 +57,9 @@ pub fn hear_key(event: KeyEvent) {
     :take_off => hand.put_in_heap()
     :give(runner) => hand.give_to(runner)
     :open_guide => open()
+    :watch => game.watch_again()
+    :slow => game.toggle_slow()
+    :done => game.finish_watching()
   }
 }
 

@@ -91,3 +91,13 @@ pub fn run_to_finish(tab: BrowserTab) {
   tab.click("Full steam")
   wait(11s)
 }
+
+// Plays the first team to the finish line, and starts its replay.
+pub fn watching(address: Str = "/") -> BrowserTab {
+  tab = open_game(address)
+  run_to_finish(tab)
+  tab.click("Watch again")
+  tab
+}
+
+pub fn time_shown(tab: BrowserTab) -> Text { tab.texts(css(".time strong"))[0] }

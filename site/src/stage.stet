@@ -5,6 +5,7 @@ import ./art/finish_line { FinishLine }
 import ./art/pose { poses_in }
 import ./art/scenery
 import ./art/steamers { Clearance, Steam, Steamer }
+import ./art/thumbnails { Lettering }
 import ./dressing { Targets }
 import ./game
 import ./results { Results }
@@ -20,6 +21,8 @@ fn view_box(tick: Int) -> Text {
 }
 
 pub view Stage() {
+  // This comes first, so that a runner who flies past is drawn over it.
+  if game.is_watching { <h2 class="replay-mark"><Lettering words="Replay"/></h2> }
   if game.phase == :finishing {
     <svg
       class="scene"
@@ -34,7 +37,7 @@ pub view Stage() {
   } else {
     <Scene/>
   }
-  if game.phase == :hanging { <Commentary/> }
+  if game.is_in_midair { <Commentary/> }
 }
 
 view Commentary() {
