@@ -2,10 +2,11 @@
 import ./boats { arrival }
 import ./bridge { raising_ticks }
 import ./crossing { Crossing }
+import ./kit { Change, Kit }
 import ./snags { Snag }
 import ./story { Event, Story }
 import ./ticks { ticks_per_second }
-import ./wardrobe { Runner }
+import ./wardrobe { Runner, Slot }
 
 pub const names: List<Text> = ["Ada", "Bert", "Cleo", "Dev", "Edie", "Finn", "Gus"]
 
@@ -62,6 +63,25 @@ fn cause_of(story: Story, event: Event) -> Text {
     some(:clang) => "The clang"
     else => sender
   }
+}
+
+// Tells of a swap that's about to be made to these outfits.
+pub fn swap_sentence(kit: Kit, change: Change) -> Text {
+  match change {
+    :put_on(runner, piece) => match kit.outfits[runner].at(piece.slot) {
+      some(worn) => "{names[runner]} trades the {worn.label} for the {piece.label} from the heap."
+      none => "{names[runner]} takes the {piece.label} from the heap."
+    }
+    :take_off(runner, slot) => "{names[runner]} puts the {given(kit, runner, slot)} in the heap."
+    :swap(one, other, slot) => match kit.outfits[other].at(slot) {
+      some(worn) => "{names[one]} trades the {given(kit, one, slot)} for {names[other]}’s {worn.label}."
+      none => "{names[one]} hands the {given(kit, one, slot)} to {names[other]}."
+    }
+  }
+}
+
+fn given(kit: Kit, runner: Runner, slot: Slot) -> Str {
+  kit.outfits[runner].at(slot)?.label else panic("the swap has no piece")
 }
 
 // What the boat did, or has done.

@@ -79,3 +79,11 @@ pub fn recorded(boat: Boat, kit: Kit, swaps: [Swap]) -> Recording {
   play_out(edit recording, swaps)
   recording
 }
+
+pub fn swaps_at(tick: Int, changes: [Change]) -> List<Swap> {
+  changes.map(change => Swap { tick, change })
+}
+
+// These save the first team, at seven seconds.
+pub const rescue =
+  swaps_at(840, [:take_off(3, :suit), :put_on(2, :balloons), :put_on(4, :balloons)])
