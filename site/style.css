@@ -84,6 +84,9 @@ main {
 .thumbnail { display: block; width: 100%; height: auto; }
 .bib { width: 1.6rem; }
 
+/* Nothing can be picked up in a replay, but the pieces are as plain to see as they were. */
+:where(main:has(.deck)) .piece:disabled { opacity: 1; }
+
 button:not(.plain, .link, [role="tab"]) {
   border: 2px solid var(--ink);
   border-bottom-width: 3.5px;
@@ -143,6 +146,7 @@ button:not(.plain, .link, [role="tab"]) {
   .news p:not(:last-child) { display: none; }
   .panel { max-width: 30rem; margin-inline: auto; overflow: visible; }
   .program, .panel > footer { order: 1; }
+  main:has(.deck) .controls { order: -1; }
 }
 
 @media (prefers-reduced-motion: reduce) {

@@ -17,7 +17,9 @@ pub view Controls() {
       :dressing => <BigButton words="Pull the lever" has_lever on.click={game.pull_lever()}/>
       :hanging => {
         <button aria-pressed={game.is_paused} on.click={game.toggle_pause()}>"Pause"</button>
-        <button aria-pressed={game.pace == :full_steam} on.click={game.toggle_hurry()}>"Full steam"</button>
+        <button aria-pressed={game.pace == :full_steam} on.click={game.toggle_hurry()}>
+          "Full steam"
+        </button>
         <button on.click={game.start_over()}>"Start over"</button>
       }
       :finishing => {

@@ -4,6 +4,7 @@ import ./help
 import ./pennants
 import ./rules/heats { Heat }
 import ./rules/kit { Change, Kit }
+import ./rules/moments
 import ./rules/recording { Recording }
 import ./rules/replay { Replay }
 import ./rules/ticks { ticks_per_second }
@@ -157,6 +158,14 @@ pub fn jump_to(tick: Int) {
   :watching(replay) = @phase else return
   @recording = replay.at(tick)
   @is_paused = true
+}
+
+pub fn jump_back() {
+  if @phase is :watching(replay) { jump_to(moments.before(replay.whole, @recording.tick())) }
+}
+
+pub fn jump_on() {
+  if @phase is :watching(replay) { jump_to(moments.after(replay.whole, @recording.tick())) }
 }
 
 pub fn finish_watching() {

@@ -20,6 +20,8 @@ type Action =
   | open_guide
   | watch
   | slow
+  | back
+  | next
   | done
 
 const listed_commands: List<Command<Action>> = [
@@ -31,6 +33,8 @@ const listed_commands: List<Command<Action>> = [
   Command { id: Action.let_go, label: "Let go of it", keys: "escape" },
   Command { id: Action.watch, label: "Watch again", keys: "w" },
   Command { id: Action.slow, label: "Slow a replay", keys: "s" },
+  Command { id: Action.back, label: "Back a moment", keys: "b" },
+  Command { id: Action.next, label: "Next moment", keys: "n" },
   Command { id: Action.done, label: "Done watching", keys: "d" },
   Command { id: Action.open_guide, label: "Open this guide", keys: "?" },
 ]
@@ -59,6 +63,8 @@ pub fn hear_key(event: KeyEvent) {
     :open_guide => open()
     :watch => game.watch_again()
     :slow => game.toggle_slow()
+    :back => game.jump_back()
+    :next => game.jump_on()
     :done => game.finish_watching()
   }
 }
@@ -77,6 +83,9 @@ pub view Guide() {
         for piece in Piece.all { <li><PiecePicture piece={piece}/>{advice_on(piece)}</li> }
       </ul>
       <p>"While you’re holding a piece, type a race number to hand it to that runner."</p>
+      <p>
+        "On a replay’s timeline, the arrow keys move a tenth of a second, or a hair with Shift. Home and End go to its ends."
+      </p>
       <shortcuts.Sheet commands={listed_commands}/>
     </dialog.Dialog>
   }

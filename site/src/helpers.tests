@@ -101,3 +101,11 @@ pub fn watching(address: Str = "/") -> BrowserTab {
 }
 
 pub fn time_shown(tab: BrowserTab) -> Text { tab.texts(css(".time strong"))[0] }
+
+// Moves a replay to a tick, of which there are 120 in a second.
+pub fn go_to(tab: BrowserTab, tick: Int) { tab.type("Timeline", "{tick}") }
+
+// The time that a replay shows, and what it says happened then.
+pub fn moment_shown(tab: BrowserTab) -> (Text, Text) {
+  (time_shown(tab), tab.texts(css(".happenings")).join(""))
+}

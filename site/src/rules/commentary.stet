@@ -74,7 +74,8 @@ pub fn swap_sentence(kit: Kit, change: Change) -> Text {
     }
     :take_off(runner, slot) => "{names[runner]} puts the {given(kit, runner, slot)} in the heap."
     :swap(one, other, slot) => match kit.outfits[other].at(slot) {
-      some(worn) => "{names[one]} trades the {given(kit, one, slot)} for {names[other]}’s {worn.label}."
+      some(worn) =>
+        "{names[one]} trades the {given(kit, one, slot)} for {names[other]}’s {worn.label}."
       none => "{names[one]} hands the {given(kit, one, slot)} to {names[other]}."
     }
   }

@@ -4,6 +4,8 @@ pub const ticks_per_second = 120
 
 pub fn in_seconds(ticks: Int) -> F64 { F64(ticks) / F64(ticks_per_second) }
 
+pub fn written_in_seconds(ticks: Int) -> Text { in_seconds(ticks).to_fixed(2) }
+
 // How much of something that lasts `duration` has passed after `elapsed`, from 0 to 1.
 pub fn share_of(elapsed: Int, duration: Int) -> F64 {
   (F64(elapsed) / F64(duration)).clamp(0.0, 1.0)
