@@ -10,7 +10,7 @@
 .big { display: grid; flex: 1; place-items: center; max-width: 21rem; padding: 0; background: none; color: var(--paper); }
 .big > * { grid-area: 1 / 1; }
 .big span { --letter-height: 1.75rem; }
-.big:hover span { scale: 1.04; }
+.big:enabled:hover span { scale: 1.04; }
 .beside-lever { margin-left: 2.4rem; }
 .swipe { width: 100%; height: auto; }
 

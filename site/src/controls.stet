@@ -39,6 +39,7 @@ pub view Controls() {
           <button on.click={game.finish_watching()}>"Done"</button>
           <button on.click={game.start_over()}>"Start over"</button>
         </div>
+        <BigButton words="Take over" disabled={not game.can_take_over} on.click={game.take_over()}/>
       }
     }
   </div>

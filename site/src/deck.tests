@@ -74,7 +74,7 @@ test "starting over or choosing a boat leaves a replay for the closed bridge" {
 test "a replay's keys do nothing to a live crossing" {
   tab = open_game()
   tab.click("Pull the lever")
-  for key in ["w", "s", "d"] { tab.press(key) }
+  for key in ["w", "s", "b", "n", "t", "d"] { tab.press(key) }
 
   wait(4s)
   expect tab.is_visible("The Puffin is 18 seconds away") and tab.count(css(".deck")) == 0

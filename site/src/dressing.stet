@@ -150,8 +150,10 @@ pub view Hint() {
       "Swap pieces while they hang. Time slows down while you’re holding one."
     } else if game.phase == :finishing {
       "The same outfits always play out alike, so change one thing and see what it does."
+    } else if game.can_take_over {
+      "This is a replay. Take over to swap pieces, and play on from this moment."
     } else if game.is_watching {
-      "This is a replay, so nothing can be picked up."
+      "This is a replay. Go back to before the outcome to take over."
     }
   </p>
 }

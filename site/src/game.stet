@@ -40,6 +40,7 @@ pub live starting_kit = @recording.starting_kit
 
 pub live crossing = @recording.crossing
 pub live kit = @crossing.team.kit
+pub live can_take_over = @crossing.outcome == :undecided and @is_watching
 pub live can_dress = @crossing.outcome == :undecided and not @is_watching
 
 // For those who ask for less motion, the team stands still until the lever is pulled.
@@ -172,6 +173,13 @@ pub fn finish_watching() {
   :watching(replay) = @phase else return
   @recording = replay.whole
   begin(:finishing)
+}
+
+// The moment that's shown has only the swaps that were made by then, so it can just go on.
+pub fn take_over() {
+  if not @can_take_over { return }
+  begin(:hanging)
+  @is_paused = true
 }
 
 task keep_time {

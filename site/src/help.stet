@@ -22,6 +22,7 @@ type Action =
   | slow
   | back
   | next
+  | take_over
   | done
 
 const listed_commands: List<Command<Action>> = [
@@ -35,6 +36,7 @@ const listed_commands: List<Command<Action>> = [
   Command { id: Action.slow, label: "Slow a replay", keys: "s" },
   Command { id: Action.back, label: "Back a moment", keys: "b" },
   Command { id: Action.next, label: "Next moment", keys: "n" },
+  Command { id: Action.take_over, label: "Take over", keys: "t" },
   Command { id: Action.done, label: "Done watching", keys: "d" },
   Command { id: Action.open_guide, label: "Open this guide", keys: "?" },
 ]
@@ -65,6 +67,7 @@ pub fn hear_key(event: KeyEvent) {
     :slow => game.toggle_slow()
     :back => game.jump_back()
     :next => game.jump_on()
+    :take_over => game.take_over()
     :done => game.finish_watching()
   }
 }

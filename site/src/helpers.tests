@@ -1,4 +1,4 @@
-import test_tabs { BrowserTab, css, open_tab, wait }
+import test_tabs { BrowserTab, becomes_true, css, open_tab, wait }
 
 import ./rules/vector { Vector }
 import ./rules/wardrobe { Piece, Slot }
@@ -109,3 +109,28 @@ pub fn go_to(tab: BrowserTab, tick: Int) { tab.type("Timeline", "{tick}") }
 pub fn moment_shown(tab: BrowserTab) -> (Text, Text) {
   (time_shown(tab), tab.texts(css(".happenings")).join(""))
 }
+
+// Hurries a crossing that's paused to the finish line.
+pub fn go_on_to_finish(tab: BrowserTab) {
+  tab.press("f")
+  expect becomes_true(20s, () => tab.count(css(".results")) == 1)
+}
+
+pub fn put_in_heap(tab: BrowserTab, runner: Int, slot: Slot) {
+  tab.click(peg(runner, slot))
+  tab.press("h")
+}
+
+// Takes over the first team's replay at seven seconds, and gets them over the Puffin.
+pub fn rescued() -> BrowserTab {
+  tab = watching()
+  go_to(tab, 840)
+  tab.click("Take over")
+  put_in_heap(tab, 3, :suit)
+  for runner in [2, 4] { give(tab, runner, :balloons) }
+
+  go_on_to_finish(tab)
+  tab
+}
+
+pub fn pennants_listed(tab: BrowserTab) -> List<Text> { tab.texts(css(".results li")) }

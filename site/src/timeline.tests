@@ -58,12 +58,12 @@ test "Back from the end is the hit, and a drag from there dries everyone as it g
   tab.press_in("Timeline", "end")
   expect tab.is_visible("The crossing is over.") and tab.count(css(".dripping")) == 7
   tab.click("Back")
-  expect moment_shown(tab) == ("21.29", "The Puffin has hit Dev!")
+  expect moment_shown(tab) == ("21.29", "The Puffin has hit Dev!") and tab.is_disabled("Take over")
   tab.point_at("Timeline", along(tab, 2555.0 / last_tick(tab)), 20)
   tab.pointer_down()
   tab.point_at("Timeline", along(tab, 1200.0 / last_tick(tab)), 20)
   expect is_near(tab, 10.0) and tab.is_visible("The Puffin is 12 seconds away")
-  expect tab.count(css(".dripping")) == 0
+  expect tab.count(css(".dripping")) == 0 and tab.is_enabled("Take over")
   tab.pointer_up()
   tab.click("Done")
   expect tab.is_visible("The Puffin hit Dev, so all seven finish dripping ink.")
