@@ -102,7 +102,10 @@ pub fn show(shown: Heat, take dressed: Kit) {
   begin(:dressing)
 }
 
-pub fn start_over() { show(@heat, @starting_kit) }
+pub fn start_over() {
+  show(@heat, @starting_kit)
+  sharing.leave_crossing()
+}
 
 // Every crossing is made afresh from its outfits, so nothing that came before can affect it.
 fn line_up(dressed: Kit) { @recording = Recording(@heat.boat, dressed) }
@@ -126,6 +129,9 @@ fn toggle_pace(wanted: Pace) {
 
 fn go_on() {
   if @phase is :watching(replay) and @recording.tick() == replay.last_tick() { jump_to(0) }
+
+  // A link's replay never has its lever pulled.
+  sound.wake()
   @is_paused = false
 }
 
@@ -149,8 +155,8 @@ pub fn watch_again() {
   go_on()
 }
 
-// Opens a replay, paused at its start.
-fn watch(take whole: Recording) {
+// Opens a replay of a crossing in this heat, paused at its start.
+pub fn watch(take whole: Recording) {
   begin(:watching(Replay(whole)))
   jump_to(0)
 }
@@ -180,6 +186,16 @@ pub fn take_over() {
   if not @can_take_over { return }
   begin(:hanging)
   @is_paused = true
+  sharing.leave_crossing()
+}
+
+// The whole crossing, at the finish line or in its replay.
+pub fn finished_recording() -> Recording? {
+  match @phase {
+    :finishing => @recording
+    :watching(replay) => replay.whole
+    :dressing | :hanging => none
+  }
 }
 
 task keep_time {

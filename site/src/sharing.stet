@@ -1,15 +1,25 @@
-// Links to a boat and a team.
+// Links to a boat and a team, or to a whole crossing.
 import browser
 import router
 import widgets/toasts
 
 import ./game
 import ./rules/heats { Heat }
+import ./rules/swaps_code { most_swaps }
 import ./rules/team_code
 
 task follow_link {
   heat = Heat.from_name(router.query("boat") else "") else return
-  game.show(heat, team_code.dress(heat.stock(), router.query("team") else ""))
+  kit = team_code.dress(heat.stock(), router.query("team") else "")
+  game.show(heat, kit)
+  code = router.query("swaps") else return
+  match swaps_code.read(heat, kit, code) {
+    some(recording) => game.watch(recording)
+    none => toasts.show(
+      "The swaps in this link couldn’t be read, so here’s just its boat and team.",
+      duration: 10s,
+    )
+  }
 }
 
 // A link that's left in the address bar would be followed again at a reload.
@@ -17,14 +27,39 @@ pub fn leave_link() {
   if router.query("boat") is not none { router.replace("/") }
 }
 
+// The boat and the team stay, since they may not be saved, and a reload should still show them.
+pub fn leave_crossing() {
+  if router.query("swaps") is not none { put_in_address(none) }
+}
+
+fn put_in_address(swaps: Text?) {
+  (boat, team) = (game.heat.name, team_code.write(game.starting_kit))
+  match swaps {
+    some(code) => router.replace("?boat={boat}&team={team}&swaps={code}")
+    none => router.replace("?boat={boat}&team={team}")
+  }
+}
+
 pub action copy_link() {
   skip if running
 
-  team = team_code.write(game.starting_kit)
-  router.replace("?boat={game.heat.name}&team={team}")
-  if await Clipboard.write(window.location.href) {
-    toasts.show("Copied a link to this team, in the outfits that it starts in.")
+  whole = game.finished_recording()
+  swaps = if whole is some(recording) { swaps_code.write(game.heat, recording) } else { none }
+  is_too_long = whole is not none and swaps is none
+  put_in_address(swaps)
+  news = if not await Clipboard.write(window.location.href) {
+    "The link couldn’t be copied, but it’s in the address bar."
+  } else if swaps is not none {
+    "Copied a link to this whole crossing."
   } else {
-    toasts.show("The link couldn’t be copied, but it’s in the address bar.")
+    "Copied a link to this team, in the outfits that it starts in."
   }
+
+  toasts.show(
+    if is_too_long {
+      "{news} A link holds up to {most_swaps} swaps, so this one has only the starting team."
+    } else {
+      news
+    }
+  )
 }

@@ -1,4 +1,4 @@
-// A few synthesized noises. Nothing is heard until the lever is pulled.
+// A few synthesized noises. Nothing is heard until the lever is pulled or a replay is played.
 import browser
 import json { Json }
 import storage
