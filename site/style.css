@@ -126,6 +126,26 @@ button:not(.plain, .link, [role="tab"]) {
   .program .goals { font-size: 0.88rem; }
 }
 
+/* In a narrower picture the countdown needs the whole top. */
+@media (width < 79rem) {
+  .replay-mark { --letter-height: 1.6rem; top: 5rem; }
+}
+
+/* A replay's river is shallower, and the commentary has to stay below the swimmers. */
+@media (max-height: 46rem) and (width > 46rem) {
+  main:has(.deck) .news { font-size: 0.88rem; }
+}
+
+/* A phone on its side has little picture left above a replay's controls. */
+@media (max-height: 30rem) {
+  main:has(.deck) {
+    .countdown { top: 0.3rem; left: 0.6rem; }
+    .countdown, .countdown strong, .news { font-size: 0.8rem; }
+    .news p:not(:last-child) { display: none; }
+    .replay-mark { top: 3.2rem; }
+  }
+}
+
 /* On a phone the picture stays at the top, and the panel scrolls beneath it. */
 @media (max-width: 46rem), (orientation: portrait) {
   /* The padding keeps a control that gets the focus from staying under the picture. */
@@ -141,7 +161,7 @@ button:not(.plain, .link, [role="tab"]) {
   .title p { margin-top: 0.1rem; font-size: 0.8rem; }
   .countdown { top: 0.3rem; left: 0.6rem; font-size: 0.8rem; }
   .countdown strong { font-size: 0.95rem; }
-  .replay-mark { --letter-height: 1.6rem; top: 1.7rem; right: 0.5rem; }
+  .replay-mark { top: 3.2rem; right: 0.5rem; }
   .news { font-size: 0.8rem; }
   .news p:not(:last-child) { display: none; }
   .panel { max-width: 30rem; margin-inline: auto; overflow: visible; }

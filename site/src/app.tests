@@ -1,6 +1,6 @@
 import test_tabs { BrowserTab, css }
 
-import ./helpers { in_heap, open_game }
+import ./helpers { in_heap, open_game, rescue_link }
 import ./rules/heats { Heat }
 
 with test_tabs
@@ -59,4 +59,9 @@ test "on every heat and size of laptop, the whole lever shows and no dotted line
 test "the page survives someone who presses everything" {
   set_time_limit(180s)
   open_game().run_random_steps(60)
+}
+
+test "a replay survives someone who presses everything" {
+  set_time_limit(180s)
+  open_game(rescue_link).run_random_steps(60)
 }

@@ -79,3 +79,77 @@ test "a replay's keys do nothing to a live crossing" {
   wait(4s)
   expect tab.is_visible("The Puffin is 18 seconds away") and tab.count(css(".deck")) == 0
 }
+
+const busy_team = "/?boat=jumble&team=" + List.filled(7, "tuba.hedgehog").join("-")
+
+test "on a small laptop the finish line and a replay fit, and no control is over the picture" {
+  set_time_limit(180s)
+  tab = open_game(each(busy_team, "/?boat=tug&team=--balloons-balloons-balloons--"))
+  tab.resize(1280, 640)
+  helpers.run_to_finish(tab)
+  wait(4s)
+  expect_all_in_view(tab)
+  tab.click("Watch again")
+  tab.click("Next")
+  expect_all_in_view(tab)
+  for control in tab.bounding_boxes(css(".deck, .controls")) {
+    expect not control.overlaps(tab.bounding_box(css(".scene")))
+  }
+}
+
+fn expect_all_in_view(tab: BrowserTab) {
+  expect not tab.overflows_horizontally(css("html, .panel"))
+  for control in tab.bounding_boxes(css("button, input")) {
+    expect 0.0 <= control.y and control.y + control.height <= 640.0
+  }
+}
+
+test "a replay's buttons stay put, however much there is to say of a moment" {
+  set_time_limit(120s)
+  (width, height) = each((1280, 640), (390, 664))
+  tab = watching(busy_team)
+  tab.resize(width, height)
+  before = tab.bounding_box("Next")
+  tab.press("n")
+  expect tab.texts(css(".happenings"))[0].split_text("blows the tuba").size == 8
+  expect tab.bounding_box("Next") == before
+}
+
+test "on a phone, a replay opens with its picture and its controls in view" {
+  set_time_limit(180s)
+  (width, height) = each((390, 664), (320, 568))
+  tab = test_tabs.open_blank_tab()
+  tab.add_touch_screen()
+  tab.resize(width, height)
+  tab.visit("/")
+  tab.set_frame_rate(10)
+  helpers.run_to_finish(tab)
+  tab.scroll_by(css("html"), 0, 400)
+  wait(1s)
+  tab.tap("Watch again")
+  wait(1s)
+  expect not tab.overflows_horizontally(css("html, .deck"))
+  picture = tab.bounding_box(css(".stage"))
+  for control in tab.bounding_boxes(css(".deck button, .deck input")) {
+    expect not control.overlaps(picture) and control.y + control.height <= F64(height)
+  }
+
+  tab.tap("Next")
+  expect time_shown(tab) == "4.50"
+  tab.tap("Take over")
+  expect tab.attribute("Pause", "aria-pressed") == "true"
+}
+
+test "the replay's mark keeps off the countdown, however narrow the picture" {
+  set_time_limit(120s)
+  tab = watching("/?boat=riverboat&team=-balloons--balloons.armor")
+  for (width, height) in [(1280, 640), (1024, 640), (760, 600), (844, 390), (390, 664)] {
+    tab.resize(width, height)
+    for tick in [2000, 2700] {
+      helpers.go_to(tab, tick)
+      expect not tab.bounding_box(css(".replay-mark")).overlaps(tab.bounding_box(css(".countdown")))
+    }
+
+    expect not tab.overflows_horizontally(css(".deck"))
+  }
+}

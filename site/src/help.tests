@@ -60,3 +60,19 @@ test "every control is in sight when the keyboard reaches it, going either way" 
     expect not control.overlaps(picture) and 0.0 < control.y + control.height / 2.0 < F64(height)
   }
 }
+
+test "the guide gives a replay's keys, and fits a small laptop" {
+  tab = open_game()
+  tab.resize(1280, 640)
+  tab.click("Guide")
+  keys = tab.texts(css("dialog dl > div"))
+  for key in [
+    "Watch again W", "Take over T", "Pause or play P", "Slow a replay S", "Full steam F",
+    "Back a moment B", "Next moment N", "Done watching D",
+  ] {
+    expect keys.has(key)
+  }
+
+  sheet = tab.bounding_box(css("dialog dl"))
+  expect tab.has_text(css("dialog"), "arrow keys") and sheet.y + sheet.height < 640.0
+}

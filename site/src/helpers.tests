@@ -3,6 +3,10 @@ import test_tabs { BrowserTab, becomes_true, css, open_tab, wait }
 import ./rules/vector { Vector }
 import ./rules/wardrobe { Piece, Slot }
 
+// The first team, and the crossing that `rescued` makes with it.
+pub const team_link = "/?boat=tug&team=-tuba-cape-hedgehog-balloons.armor--"
+pub const rescue_link = team_link + "&swaps=840.4.suit-840.balloons.3-840.balloons.5-fc0ad0d4"
+
 // Opens the page with few frames a second, since a test has to run every one.
 pub fn open_game(address: Str = "/") -> BrowserTab {
   tab = open_tab(address)

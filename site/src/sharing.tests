@@ -1,17 +1,15 @@
-import test_tabs { BrowserTab, becomes_true, css, open_tab, wait }
+import test_tabs { BrowserTab, becomes_true, css, wait }
 
 import ./helpers {
-  drawn_on, give, go_on_to_finish, go_to, moment_shown, open_game, rescued, run_to_finish,
-  time_shown,
+  drawn_on, give, go_on_to_finish, go_to, moment_shown, open_game, rescue_link, rescued, team_link,
+  run_to_finish, time_shown,
 }
-import ./rules/wardrobe { everyone }
 import ./rules/recording { Recording }
+import ./rules/wardrobe { everyone }
 
 with test_tabs
 
 const opening_team = "-tuba-cape-hedgehog-balloons armor--"
-const team_link = "/?boat=tug&team=-tuba-cape-hedgehog-balloons.armor--"
-const rescue_link = team_link + "&swaps=840.4.suit-840.balloons.3-840.balloons.5-fc0ad0d4"
 const unreadable = "The swaps in this link couldn’t be read, so here’s just its boat and team."
 
 fn team_shown(tab: BrowserTab) -> Text { everyone.map(runner => drawn_on(tab, runner)).join("-") }
