@@ -8,10 +8,14 @@ import ./deck { Deck }
 import ./dressing
 import ./game
 import ./help
+import ./pennants
 import ./program { Program }
 import ./sharing
 import ./sound
 import ./stage { Stage }
+
+// Pennants come only from the tick of a live crossing, whatever else is added to the page.
+claim never uses pennants.award except [game.play_tick]
 
 view Page() {
   <main class="light" on.keydown={help.hear_key(event)}>

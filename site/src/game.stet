@@ -157,11 +157,16 @@ pub fn watch_again() {
 
 // Opens a replay of a crossing in this heat, paused at its start.
 pub fn watch(take whole: Recording) {
+  claim never uses Storage
+
   begin(:watching(Replay(whole)))
   jump_to(0)
 }
 
 pub fn jump_to(tick: Int) {
+  claim never uses Storage
+  claim sound.accompany never called
+
   :watching(replay) = @phase else return
   @recording = replay.at(tick)
   @is_paused = true
@@ -176,6 +181,8 @@ pub fn jump_on() {
 }
 
 pub fn finish_watching() {
+  claim never uses Storage
+
   :watching(replay) = @phase else return
   @recording = replay.whole
   begin(:finishing)
@@ -183,6 +190,8 @@ pub fn finish_watching() {
 
 // The moment that's shown has only the swaps that were made by then, so it can just go on.
 pub fn take_over() {
+  claim never uses Storage
+
   if not @can_take_over { return }
   begin(:hanging)
   @is_paused = true
@@ -220,6 +229,8 @@ fn tick() {
 }
 
 fn replay_tick(replay: Replay) {
+  claim never uses Storage
+
   // The replay may have ended earlier in this frame.
   if @is_paused { return }
   @recording.follow(replay.whole)
@@ -228,6 +239,8 @@ fn replay_tick(replay: Replay) {
 }
 
 fn play_tick() {
+  proved require @phase == :hanging
+
   @recording.step()
   sound.accompany(@crossing)
 

@@ -83,6 +83,11 @@ pub type Change =
   | swap(one: Runner, other: Runner, slot: Slot)
 
 pub fn Kit.apply(edit self, change: Change) {
+  // Just the allowed changes do anything, apart from a trade that's begun with an empty hand.
+  claim if change is not :swap(one, _, slot) or (old @outfits)[one].at(slot) is not none {
+    (old self).allows(change) == (self != old self)
+  }
+
   match change {
     :put_on(runner, piece) => @put_on(runner, piece)
     :take_off(runner, slot) => @take_off(runner, slot)

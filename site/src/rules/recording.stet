@@ -23,6 +23,15 @@ pub type Recording {
     from_lever(@crossing.boat, @starting_kit, @swaps, @crossing.team.tick),
     some(@crossing),
   )
+  // No swap is forgotten, and nothing that's done later changes a moment that has gone by.
+  claim every method {
+    identical(@starting_kit, old @starting_kit) and (old @swaps).is_prefix_of(@swaps)
+  }
+  claim every method {
+    every past: Recording {
+      if is_moment_of(past, old self) and past.tick() < old @tick() { is_moment_of(past, self) }
+    }
+  }
 
 // The crossing as it stands at a tick, if it has had these swaps. It's none only if a call on the
 // way doesn't return.
@@ -62,6 +71,9 @@ pub fn Recording.tick(self) -> Int { @crossing.team.tick }
 
 pub fn Recording.step(edit self) {
   claim @tick() == old @tick() + 1 and @swaps == old @swaps
+
+  // So whatever was on show as a tick ended is a moment of the finished recording.
+  claim is_moment_of(old self, self)
 
   @crossing.step()
 }
