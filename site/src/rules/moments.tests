@@ -1,5 +1,6 @@
 import ./heats { Heat }
 import ./helpers { dressed, recorded, rescue, swaps_at }
+import ./kit { Change }
 import ./recording { Swap }
 
 fn opening(swaps: [Swap]) -> Replay { Replay(recorded(:puffin, Heat.tug.opening_kit(), swaps)) }
@@ -53,4 +54,22 @@ test "balloons that have just popped aren't said to be traded" {
 test "the hit is told as the countdown tells it" {
   replay = opening([])
   expect words_for(replay, 2555) == ["The Puffin has hit Dev!"]
+}
+
+test "going by Next tells of every reaction, every swap and the outcome, once each" (
+  heat: Heat,
+  changes: List<(u8, Change)>,
+) {
+  set_time_limit(120s)
+  swaps = changes.map(((when, change)) => Swap { tick: Int(when) % 8 * 60 + 480, change })
+  replay = Replay(recorded(heat.boat, heat.opening_kit(), swaps))
+  var tick = 0, told = words_for(replay, 0).size
+  while tick < replay.last_tick() {
+    tick = after(replay.whole, tick)
+    told += words_for(replay, tick).size
+  }
+
+  // The other three are the lever, the outcome and the end.
+  crossing = replay.whole.crossing
+  expect told == crossing.team.story.events.size + crossing.swaps + 3
 }
