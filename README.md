@@ -17,6 +17,7 @@ Pennants, each boat's starting outfits and the boat that you're on are saved in 
 
 It's HTML and SVG, written in Stet, whose pages are experimental. It has only been tried in Chromium.
 On a laptop as small as 1280 by 640, the whole lever shows and the dotted funnels keep off the title.
+A replay's controls fit there too, under the picture, which shrinks to make room.
 
 ## Pressing the picture
 
@@ -82,7 +83,7 @@ more, it shares only the starting team, and says so.
 
 If the swaps are damaged, cut short or too many, or one couldn't have been made then, the link opens
 only its boat and team, and says that the swaps couldn't be read. They end with a checksum, so a link
-whose boat, team or swaps have been edited by hand counts as damaged.
+whose heat, team or swaps have been edited by hand counts as damaged.
 
 A reload reopens a crossing only while its link is in the address bar. Taking over, or going back to
 the closed bridge, removes it. A link to just the boat and the starting team takes its place, so a
@@ -118,6 +119,8 @@ Burst balloons count as carried, so a team can win "Carry the whole heap all the
   least moved runner goes about a tenth of a pixel. For armor it's about two.
 - A very slow screen slows the game. Below ten frames a second it doesn't skip ahead, so the finish
   line can come more than ten real seconds after a hit.
+- A link holds the swaps and not the pictures, so a change to the physics would change what old links
+  show. One that's cut before the word `swaps` is whole can't be told from a link to a team.
 
 ## The rules that it keeps
 
@@ -137,6 +140,11 @@ Burst balloons count as carried, so a team can win "Carry the whole heap all the
 | The piece that you press is the piece that you pick up. | Nothing, since the browser finds what's under the pointer. | Hovers, presses and drops agree with a slow model of what's drawn on top, at places on every piece, at rest and in midair. No drawing of a piece has a hole. Fingers, clicks that slip, and presses near a runner have examples. |
 | A reload never changes the outfits that you chose. | The function that reads a saved team refuses one that it can't read in full. The functions that swap in midair, choose a boat and show a link's team save no team. | That every change on the closed bridge is saved, and reads back the same. Runs of links, reloads and changes agree with a model. Damaged saves, a full browser and two tabs have examples. |
 | Pennants are earned. | None is won without a clearance, and after one, each is won just if the crossing's record meets its wording. Every swap that changes an outfit is counted, none is made once the outcome is known, and outfits otherwise change only by pops. The heap counts as carried just while it has been empty all along. The function that saves a pennant is only given one that was won. | That all 18 can be won, and that near misses are refused. That the page gives them as the boat goes through, for the right heat, and keeps them. |
+| A replay shows exactly the crossing that was played, however you reach a moment. | A recorded crossing is always, in every detail, what its starting outfits and swaps give when played from the lever. Every swap that can be made is recorded at its tick, and nothing changes a moment that has gone by. Jumping or playing to a moment gives the crossing as it stood then, with the swaps up to and at that moment and no later one, and the last moment is the crossing's own end. | That the page shows that moment, and the legs and smoke as they were. The speeds, the timeline and its marks. Replays of random crossings also agree, tick by tick, with ones that were played without a recording. |
+| Back and Next skip nothing. | Each finds the nearest earlier or later moment with a reaction, a swap or the outcome, or else the start or the end. | That the buttons go there, and that the words tell all that happened, in order. |
+| A link shows the crossing that was shared, or says that it can't. | A crossing gets a code just if it has at most 200 swaps. A crossing that's read from a code is on the boat and team that it's read for, and is played to its end. That it has just that code is checked on every call. | That a crossing reads back from its own code. That cuts, wrong characters and impossible swaps are refused. The messages, and what's in the address bar. |
+| Watching changes nothing. | Pennants are given only by the tick of a live crossing. The functions that open, play, jump in, leave and take over a replay don't use the browser's storage, and the one that jumps doesn't play the crossing's sounds. | That nothing can be picked up, that Done gives the same finish line, and that a link's team isn't saved. |
+| A crossing that's taken over plays out as if its swaps were made from the lever. | A moment of a replay is itself a recorded crossing, so the rule for those goes on holding as it's played and swapped in. Pennants are judged from that crossing alone. | That the page goes on from the moment that's shown, paused, and not once the outcome is known. Pennants after kept and dropped swaps have examples. |
 
 The proofs are about calls that return, and stop at the values that the views are given. Indexes,
 sums, and that a hit always finds something to hit, are checked at run time. Tests play hundreds of
@@ -150,12 +158,16 @@ The tests run the code that makes the sounds, but can't hear them.
 - site/src/rules has the game, with no vars or views. Start at crossing.stet. reactions.stet has
   the table of what sets off what, and heats.stet has the puzzles, whose answers are in heats.tests.
   snags.stet finds what a boat meets, and proofs/ there has the lemmas about rounding that it needs.
+  recording.stet keeps a crossing's swaps, replay.stet finds any moment of it, moments.stet says what
+  happened there, and swaps_code.stet writes the swaps for a link.
 - site/src/art has the drawings. Its brush turns lists of points into strokes, lettering included.
 - site/src has the state, mostly in game.stet and hand.stet, and the views. picture.stet finds what a
-  pointer reaches, and saved_teams.stet keeps the teams.
+  pointer reaches, and saved_teams.stet keeps the teams. deck.stet and timeline.stet are a replay's
+  controls.
 - proofs/found has the proofs that took a long search, as `stet prove` saved them.
 
 The page uses Stet's look, tabs, dialog, tooltips, toasts and shortcuts, and the dragging helper of
 extra/sortable. It leaves out that package's lists, since a piece is swapped into a fixed place and
-not put in order, and the icons, since every picture here is brushwork. Pennants and the sound are
-kept in storage slots, but each team has a plain key of its own, so that one bad team costs no other.
+not put in order, and the icons, since every picture here is brushwork. The timeline is the
+browser's own slider, since widgets/range_slider has two thumbs. Pennants and the sound are kept in
+storage slots, but each team has a plain key of its own, so that one bad team costs no other.
