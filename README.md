@@ -36,7 +36,7 @@ have only one piece, it takes that.
 
 A reload shows the boat that you were on, with its starting outfits, on the closed bridge. Swaps and
 pops in midair aren't kept, unless a crossing's link is in the address bar. **Undress all** is kept
-like any change, and can't be undone.
+like any change, and so is an **Undo** on the closed bridge.
 
 A link opens its own boat and team, and saves nothing. Its team replaces your own for that boat only
 once you change an outfit on the closed bridge. If you choose another boat first, the link's team is
@@ -53,6 +53,25 @@ wins, and a reload opens the boat that was last chosen or dressed in any of them
 Taking a piece off ends its reaction, and a piece that's handed over does nothing until a cue reaches
 it. So taking an umbrella off and putting it back mends it. Trading a piece for one just like it
 changes nothing, and doesn't count as a swap.
+
+## Undo
+
+**Undo**, U or Ctrl+Z (Cmd+Z on a Mac) puts the pieces that your last change moved back where they
+were, and moves no other. Pressed again, it takes back the change before that. There's no redo.
+**Undress all** is one change, and a move that changed nothing is none. Undo lets go of a piece that
+you're holding or dragging. With nothing to take back it's disabled, and its keys do nothing at all.
+
+On the closed bridge it goes back through your changes to this boat's team, as far as the team that
+you began with, even after a crossing. Choosing another boat, opening a link or reloading forgets
+them. If you began with a link's team, that's the team that comes back, and it's saved as your own.
+
+In midair it goes back through the swaps that you've made since pulling the lever or taking over, until
+the boat hits or is through. The clock doesn't go back, so an undo there is itself a swap. A replay
+shows it, a link holds it, and pennants count it as they would any other.
+
+Burst balloons never come back. Undo puts back the rest of what a swap moved, and passes over a swap
+that has nothing left to put back. Bunches in the heap are all alike, so a runner whose balloons went
+there gets a bunch back as long as the heap has one.
 
 ## Watching again
 
