@@ -38,6 +38,7 @@ view Page() {
         <button class="link" disabled={game.phase != :dressing} on.click={game.undress()}>
           "Undress all"
         </button>
+        <button class="link" disabled={not game.can_undo} on.click={game.undo()}>"Undo"</button>
         <button class="link" on.click={sharing.copy_link()}>"Copy link"</button>
         <button class="link" on.click={sound.toggle()}>
           if sound.is_muted { "Unmute" } else { "Mute" }

@@ -2,6 +2,7 @@
 import ./hand
 import ./help
 import ./pennants
+import ./rules/fittings { Fittings }
 import ./rules/heats { Heat }
 import ./rules/kit { Change, Kit }
 import ./rules/moments
@@ -24,6 +25,10 @@ pub var heat = saved_teams.last_heat()
 // The crossing so far. In a replay, that's as far as the moment that's shown.
 pub var recording = Recording(@heat.boat, saved_teams.kit_for(@heat))
 
+// What Undo goes back through on the closed bridge.
+var fittings = Fittings(@recording.starting_kit)
+tested claim @fittings.worn() == @starting_kit
+
 pub var is_paused = false
 pub var pace = Pace.normal
 var ticks_in_phase = 0
@@ -42,6 +47,7 @@ pub live crossing = @recording.crossing
 pub live kit = @crossing.team.kit
 pub live can_take_over = @crossing.outcome == :undecided and @is_watching
 pub live can_dress = @crossing.outcome == :undecided and not @is_watching
+pub live can_undo = @phase == :dressing and @fittings.can_undo()
 
 // For those who ask for less motion, the team stands still until the lever is pulled.
 var prefers_stillness = Window.matches_media("(prefers-reduced-motion: reduce)")
@@ -62,16 +68,30 @@ pub fn change(wanted: Change) {
   claim if old @phase != :dressing { saved_teams.keep_team never called }
 
   @recording.change(wanted)
-  if @phase == :dressing { redress(@kit) }
+  if @phase == :dressing {
+    @fittings.wear(@kit)
+    redress()
+  }
 }
 
 pub fn undress() {
-  redress(Kit(@heat.stock()))
+  @fittings.wear(Kit(@heat.stock()))
+  redress()
   begin(:dressing)
 }
 
+pub fn undo() {
+  claim if old @phase != :dressing { saved_teams.keep_team never called }
+
+  if not @can_undo { return }
+  hand.call_off()
+  @fittings.undo()
+  redress()
+}
+
 // Only a change is saved, since the team may be a link's, which mustn't replace the player's own.
-fn redress(take dressed: Kit) {
+fn redress() {
+  dressed = @fittings.worn()
   if dressed != @starting_kit {
     saved_teams.keep_team(@heat, dressed)
     return_here_on_reload()
@@ -93,17 +113,19 @@ fn return_here_on_reload() {
   sharing.leave_link()
 }
 
-// Puts a team on the closed bridge, and saves nothing.
+// Puts a team on the closed bridge, with nothing to undo, and saves nothing.
 pub fn show(shown: Heat, take dressed: Kit) {
   claim never uses Storage
 
   @heat = shown
+  @fittings = Fittings(dressed)
   line_up(dressed)
   begin(:dressing)
 }
 
 pub fn start_over() {
-  show(@heat, @starting_kit)
+  line_up(@starting_kit)
+  begin(:dressing)
   sharing.leave_crossing()
 }
 

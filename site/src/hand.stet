@@ -45,6 +45,12 @@ pub fn let_go() {
   @picture_press = none
 }
 
+// Lets go, and ends a drag too, though the pointer may still be down.
+pub fn call_off() {
+  @drag.stop()
+  let_go()
+}
+
 // Gives this runner what's held, or else picks up the piece of theirs that was clicked.
 pub fn click_runner(runner: Runner, clicked: Piece?) {
   if @held is none {

@@ -17,6 +17,7 @@ type Action =
   | let_go
   | take_off
   | give(Runner)
+  | undo
   | open_guide
   | watch
   | slow
@@ -32,6 +33,8 @@ const listed_commands: List<Command<Action>> = [
   Command { id: Action.start_over, label: "Start over", keys: "r" },
   Command { id: Action.take_off, label: "Put a held piece in the heap", keys: "h" },
   Command { id: Action.let_go, label: "Let go of it", keys: "escape" },
+  Command { id: Action.undo, label: "Undo", keys: "u" },
+  Command { id: Action.undo, label: "Undo", keys: "mod+z" },
   Command { id: Action.watch, label: "Watch again", keys: "w" },
   Command { id: Action.slow, label: "Slow a replay", keys: "s" },
   Command { id: Action.back, label: "Back a moment", keys: "b" },
@@ -62,6 +65,7 @@ pub fn hear_key(event: KeyEvent) {
     :let_go => hand.let_go()
     :take_off => hand.put_in_heap()
     :give(runner) => hand.give_to(runner)
+    :undo => game.undo()
     :open_guide => open()
     :watch => game.watch_again()
     :slow => game.toggle_slow()

@@ -76,3 +76,13 @@ test "the guide gives a replay's keys, and fits a small laptop" {
   sheet = tab.bounding_box(css("dialog dl"))
   expect tab.has_text(css("dialog"), "arrow keys") and sheet.y + sheet.height < 640.0
 }
+
+test "the guide gives Undo's keys, which wait while it's open" {
+  tab = open_game()
+  tab.click("Undress all")
+  tab.click("Guide")
+  expect tab.texts(css("dialog dl > div")).filter(key => key.starts_with("Undo"))
+    == ["Undo U", "Undo Ctrl Z"]
+  tab.press("u")
+  expect drawn_on(tab, 1) == ""
+}

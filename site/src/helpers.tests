@@ -1,11 +1,15 @@
 import test_tabs { BrowserTab, becomes_true, css, open_tab, wait }
 
+import ./rules/heats { Heat }
 import ./rules/vector { Vector }
-import ./rules/wardrobe { Piece, Slot }
+import ./rules/wardrobe { Piece, Slot, everyone }
 
 // The first team, and the crossing that `rescued` makes with it.
 pub const team_link = "/?boat=tug&team=-tuba-cape-hedgehog-balloons.armor--"
 pub const rescue_link = team_link + "&swaps=840.4.suit-840.balloons.3-840.balloons.5-fc0ad0d4"
+
+pub const opening_team = "-tuba-cape-hedgehog-balloons armor--"
+pub const tuba_link = "/?boat=paddler&team=tuba------"
 
 // Opens the page with few frames a second, since a test has to run every one.
 pub fn open_game(address: Str = "/") -> BrowserTab {
@@ -67,6 +71,12 @@ pub fn drawn_on(tab: BrowserTab, runner: Int) -> Text {
     .join(" ")
 }
 
+pub fn team_drawn(tab: BrowserTab) -> Text {
+  everyone.map(runner => drawn_on(tab, runner)).join("-")
+}
+
+pub fn choose(tab: BrowserTab, heat: Heat) { tab.click(css("[role=tab]", showing: heat.title)) }
+
 pub fn in_heap(piece: Piece) -> Text { css("[data-heaped={piece.name}]") }
 pub fn peg(runner: Int, slot: Slot) -> Text { css("#hanger-{runner} [data-slot={slot.name}]") }
 
@@ -87,6 +97,11 @@ pub fn in_hand(tab: BrowserTab) -> Text {
 pub fn give(tab: BrowserTab, runner: Int, piece: Piece) {
   tab.click(in_heap(piece))
   tab.click(peg(runner, piece.slot))
+}
+
+pub fn hand_over(tab: BrowserTab, from: Int, to: Int, slot: Slot) {
+  tab.click(peg(from, slot))
+  tab.click(peg(to, slot))
 }
 
 pub fn run_to_finish(tab: BrowserTab) {

@@ -1,20 +1,13 @@
 import random
 import test_tabs { BrowserTab, becomes_true, css, open_blank_tab, wait }
 
-import ./helpers { drawn_on, give, open_game, peg }
-import ./rules/wardrobe { Piece, Runner, everyone }
+import ./helpers { choose, drawn_on, give, open_game, opening_team, peg, team_drawn, tuba_link }
+import ./rules/wardrobe { Piece, Runner }
 
 with test_tabs
 
-const opening_team = "-tuba-cape-hedgehog-balloons armor--"
-const tuba_link = "/?boat=paddler&team=tuba------"
-
 // The chosen boat, and what's drawn on each runner.
-fn shown(tab: BrowserTab) -> (Text, Text) {
-  (tab.texts(css(".program h2"))[0], everyone.map(runner => drawn_on(tab, runner)).join("-"))
-}
-
-fn choose(tab: BrowserTab, heat: Heat) { tab.click(css("[role=tab]", showing: heat.title)) }
+fn shown(tab: BrowserTab) -> (Text, Text) { (tab.texts(css(".program h2"))[0], team_drawn(tab)) }
 
 fn with_devs_balloons_saved() -> BrowserTab {
   tab = open_game()
