@@ -9,6 +9,7 @@ import ./rules/moments
 import ./rules/recording { Recording }
 import ./rules/replay { Replay }
 import ./rules/ticks { ticks_per_second }
+import ./rules/undoable { Undoable }
 import ./saved_teams
 import ./sharing
 import ./sound
@@ -25,8 +26,9 @@ pub var heat = saved_teams.last_heat()
 // The crossing so far. In a replay, that's as far as the moment that's shown.
 pub var recording = Recording(@heat.boat, saved_teams.kit_for(@heat))
 
-// What Undo goes back through on the closed bridge.
+// What Undo goes back through, on the closed bridge and in midair.
 var fittings = Fittings(@recording.starting_kit)
+var undoable = Undoable()
 tested claim @fittings.worn() == @starting_kit
 
 pub var is_paused = false
@@ -47,7 +49,12 @@ pub live crossing = @recording.crossing
 pub live kit = @crossing.team.kit
 pub live can_take_over = @crossing.outcome == :undecided and @is_watching
 pub live can_dress = @crossing.outcome == :undecided and not @is_watching
-pub live can_undo = @phase == :dressing and @fittings.can_undo()
+
+pub live can_undo = if @phase == :dressing {
+  @fittings.can_undo()
+} else {
+  @can_dress and @undoable.can_undo(@kit)
+}
 
 // For those who ask for less motion, the team stands still until the lever is pulled.
 var prefers_stillness = Window.matches_media("(prefers-reduced-motion: reduce)")
@@ -67,6 +74,7 @@ live speed = if @is_still {
 pub fn change(wanted: Change) {
   claim if old @phase != :dressing { saved_teams.keep_team never called }
 
+  if @phase == :hanging { @undoable.note(@kit, wanted) }
   @recording.change(wanted)
   if @phase == :dressing {
     @fittings.wear(@kit)
@@ -85,8 +93,12 @@ pub fn undo() {
 
   if not @can_undo { return }
   hand.call_off()
-  @fittings.undo()
-  redress()
+  if @phase == :dressing {
+    @fittings.undo()
+    redress()
+  } else {
+    @recording.change(@undoable.take_back(@kit) else panic("there's no swap to take back"))
+  }
 }
 
 // Only a change is saved, since the team may be a link's, which mustn't replace the player's own.
@@ -162,6 +174,7 @@ fn begin(take next: Phase) {
   @ticks_in_phase = 0
   @is_paused = false
   @pace = :normal
+  @undoable = Undoable()
   hand.let_go()
 }
 

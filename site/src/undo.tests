@@ -1,8 +1,9 @@
-import test_tabs { BrowserTab, css }
+import test_tabs { BrowserTab, becomes_true, css, wait }
 
 import ./helpers {
-  choose, give, go_on_to_finish, hand_over, in_hand, in_heap, open_game, opening_team, peg,
-  put_in_heap, team_drawn, tuba_link,
+  choose, drawn_on, give, go_on_to_finish, go_to, hand_over, moment_shown, paused_at,
+  pennants_listed, in_hand, in_heap, open_game, opening_team, peg, put_in_heap, team_drawn,
+  tuba_link,
 }
 import ./rules/wardrobe { Piece }
 
@@ -147,4 +148,115 @@ test "a double click undoes twice, and the keys still work once the button is di
   expect team_drawn(tab) == opening_team and tab.is_disabled("Undo")
   tab.press("l")
   expect tab.is_visible("Pause")
+}
+
+test "in midair, swaps are taken back while the team hangs where it is, and the pause holds" {
+  set_time_limit(120s)
+  tab = paused_at(tuba_link, 10s)
+  rope = tab.attribute(css(".rope"), "d")
+  give(tab, 3, :balloons)
+  hand_over(tab, 0, 6, :prop)
+  tab.click("Undo")
+  expect team_drawn(tab) == "tuba---balloons---"
+  tab.click("Undo")
+  wait(2s)
+  expect team_drawn(tab) == "tuba------" and left_in_heap(tab, [:balloons]) == "×1"
+  expect tab.is_disabled("Undo") and tab.attribute("Pause", "aria-pressed") == "true"
+  expect tab.is_visible("The Duchess is 12 seconds away")
+  expect tab.attribute(css(".rope"), "d") == rope and tab.stored_keys(:local) == []
+}
+
+test "the boat keeps coming at full steam through an undo, which lets go of a piece" {
+  set_time_limit(120s)
+  tab = paused_at(tuba_link, 2s)
+  give(tab, 3, :cape)
+  tab.press("f")
+  tab.click(peg(0, :prop))
+  tab.press("u")
+  expect in_hand(tab) == "nothing" and team_drawn(tab) == "tuba------"
+  expect becomes_true(3s, () => tab.is_visible("The Duchess is 10 seconds away"))
+}
+
+test "swaps in midair and changes on the closed bridge are undone apart" {
+  set_time_limit(120s)
+  tab = open_game()
+  give(tab, 0, :umbrella)
+  tab.press("l")
+  hand_over(tab, 0, 6, :prop)
+  for _ in 0..2 { tab.press("u") }
+
+  expect team_drawn(tab) == "umbrella" + opening_team and tab.is_disabled("Undo")
+  give(tab, 5, :balloons)
+  tab.press("r")
+  tab.press("l")
+  expect tab.is_disabled("Undo")
+  tab.press("r")
+  tab.press("u")
+  expect team_drawn(tab) == opening_team and tab.is_disabled("Undo")
+}
+
+test "Undo is disabled as soon as the boat hits or is through" {
+  set_time_limit(120s)
+  (address, news) = each(
+    ("/", "The Puffin has hit Dev!"),
+    ("/?boat=tug&team=--balloons-balloons-balloons--", "The Puffin is through!"),
+  )
+
+  tab = paused_at(address, 1s)
+  give(tab, 0, :umbrella)
+  tab.press("f")
+  expect becomes_true(6s, () => tab.is_visible("The Puffin is 1 second away"))
+  expect tab.is_enabled("Undo")
+  expect becomes_true(2s, () => tab.is_visible(news))
+  tab.press("u")
+  expect tab.is_disabled("Undo") and drawn_on(tab, 0) == "umbrella"
+}
+
+test "after taking over, only the swaps made since then can be undone" {
+  set_time_limit(120s)
+  tab = open_game(helpers.rescue_link)
+  go_to(tab, 900)
+  expect tab.is_disabled("Undo")
+  tab.click("Take over")
+  expect tab.is_disabled("Undo")
+  give(tab, 2, :umbrella)
+  for _ in 0..2 { tab.press("u") }
+
+  expect team_drawn(tab) == "-tuba-balloons cape--balloons armor--" and tab.is_disabled("Undo")
+  give(tab, 0, :umbrella)
+  go_on_to_finish(tab)
+  tab.press("w")
+  go_to(tab, 1000)
+  tab.press("t")
+  expect drawn_on(tab, 0) == "umbrella" and tab.is_disabled("Undo")
+}
+
+test "balloons that have burst don't come back, but the piece that they replaced does" {
+  set_time_limit(120s)
+  (prop, can_undo, worn) = each(("umbrella.", true, "umbrella armor"), ("", false, "armor"))
+  tab = paused_at("/?boat=tug&team=-tuba-cape-hedgehog-{prop}armor--", 100ms)
+  give(tab, 4, :balloons)
+  expect tab.is_enabled("Undo")
+  tab.press("p")
+  expect becomes_true(9s, () => drawn_on(tab, 4) == "armor")
+  expect tab.is_enabled("Undo") == can_undo
+  tab.press("u")
+  expect drawn_on(tab, 4) == worn and left_in_heap(tab, [:balloons]) == "×2"
+  expect tab.is_disabled("Undo")
+}
+
+test "an undo in midair is a swap, which a link replays, and which gives no pennant back" {
+  set_time_limit(180s)
+  tab = helpers.watching("/?boat=jumble&team={List.filled(7, "umbrella.armor").join("-")}")
+  go_to(tab, 1200)
+  tab.press("t")
+  put_in_heap(tab, 0, :prop)
+  tab.press("u")
+  go_on_to_finish(tab)
+  expect pennants_listed(tab) == ["Clear the boat"]
+  tab.click("Copy link")
+  tab.reload()
+  tab.press("n")
+  expect moment_shown(tab)
+    == ("10.00", "Ada puts the umbrella in the heap. Ada takes the umbrella from the heap.")
 }
