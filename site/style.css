@@ -166,6 +166,7 @@ button:not(.plain, .link, [role="tab"]) {
   .news p:not(:last-child) { display: none; }
   .panel { max-width: 30rem; margin-inline: auto; overflow: visible; }
   .program, .panel > footer { order: 1; }
+  .panel > footer button { min-height: 2.75rem; }
   main:has(.deck) .controls { order: -1; }
 }
 

@@ -5,6 +5,7 @@ import ./helpers {
   pennants_listed, in_hand, in_heap, open_game, opening_team, peg, put_in_heap, team_drawn,
   tuba_link,
 }
+import ./rules/heats { Heat }
 import ./rules/wardrobe { Piece }
 
 with test_tabs
@@ -259,4 +260,49 @@ test "an undo in midair is a swap, which a link replays, and which gives no penn
   tab.press("n")
   expect moment_shown(tab)
     == ("10.00", "Ada puts the umbrella in the heap. Ada takes the umbrella from the heap.")
+}
+
+test "on a small laptop, Undo is beside Undress all, and nothing has to be scrolled" {
+  set_time_limit(120s)
+  tab = open_game()
+  tab.resize(1280, 640)
+  tab.click("Mute")
+  for heat in Heat.all {
+    choose(tab, heat)
+    for key in ["escape", "l"] {
+      tab.press(key)
+
+      // Holding a piece makes the hint longer.
+      tab.click(in_heap(:umbrella))
+      (undress, undo) = (tab.bounding_box("Undress all"), tab.bounding_box("Undo"))
+      expect undo.y == undress.y and 0.0 < undo.x - undress.x - undress.width < 40.0
+      expect undo.y + undo.height <= 640.0 and not tab.overflows_horizontally(css("html, .panel"))
+      tab.scroll_by(css(".panel"), 0, 100)
+      expect tab.bounding_box("Undo") == undo
+    }
+  }
+}
+
+test "on a phone, a tap undoes, on the closed bridge and in midair" {
+  set_time_limit(120s)
+  (width, height) = each((390, 664), (320, 568))
+  tab = test_tabs.open_blank_tab()
+  tab.add_touch_screen()
+  tab.resize(width, height)
+  tab.visit("/")
+  tab.set_frame_rate(10)
+  for target in [
+    "Mute", "Undress all", "Undo", "Pull the lever", in_heap(:umbrella), peg(1, :prop),
+  ] {
+    tab.tap(target)
+
+    // Scrolling can bring the next one to the same place, where a tap at once is a double press.
+    wait(600ms)
+  }
+
+  expect drawn_on(tab, 1) == "umbrella"
+  tab.tap("Undo")
+  undo = tab.bounding_box("Undo")
+  expect team_drawn(tab) == opening_team and not tab.overflows_horizontally(css("html, footer"))
+  expect undo.height >= 44.0 and not undo.overlaps(tab.bounding_box(css(".stage")))
 }
