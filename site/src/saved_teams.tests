@@ -139,6 +139,7 @@ test "two tabs that dress different boats keep both teams, and don't disturb eac
 type Step =
   | put_on(runner: Runner, piece: Piece)
   | undress
+  | undo
   | choose(heat: Heat)
   | follow_link(heat: Heat)
   | copy_link
@@ -149,18 +150,25 @@ type Step =
 const staples: List<Piece> = [:umbrella, :balloons, :armor]
 
 // The teams and the boat that the player has chosen, and those that are shown. A reload changes
-// none.
+// none, but forgets the earlier teams that Undo goes back through.
 data Model {
   own: List<Kit> = Heat.all.map(heat => heat.opening_kit()),
   own_heat: Heat = :tug,
   heat: Heat = :tug,
   kit: Kit = Heat.tug.opening_kit(),
+  earlier: List<Kit> = [],
 }
 
 fn Model.wear(edit self, take kit: Kit) {
   if kit == @kit { return }
+  @earlier.push(@kit)
+  @keep(kit)
+}
+
+fn Model.keep(edit self, take kit: Kit) {
   @own[Int(@heat)] = kit
-  @go_to(@heat)
+  @own_heat = @heat
+  @kit = kit
 }
 
 fn Model.go_to(edit self, heat: Heat) {
@@ -181,6 +189,10 @@ fn take_step(tab: BrowserTab, edit model: Model, step: Step) {
       tab.click("Undress all")
       model.wear(Kit(model.heat.stock()))
     }
+    :undo => {
+      tab.press("u")
+      if model.earlier.pop() is some(kit) { model.keep(kit) }
+    }
     :choose(heat) => {
       choose(tab, heat)
       if heat != model.heat { model.go_to(heat) }
@@ -190,9 +202,13 @@ fn take_step(tab: BrowserTab, edit model: Model, step: Step) {
       model.heat = heat
       model.kit = Kit(model.heat.stock())
       model.kit.put_on(0, :umbrella)
+      model.earlier.clear()
     }
     :copy_link => { tab.click("Copy link") }
-    :reload => tab.reload()
+    :reload => {
+      tab.reload()
+      model.earlier.clear()
+    }
     :come_back => {
       tab.visit("/")
       model.go_to(model.own_heat)
@@ -206,6 +222,9 @@ fn any_step(edit dice: random.Rng) -> Step {
     :put_on(dice.below(3), staples[dice.below(3)]),
     :put_on(0, :umbrella),
     :undress,
+    :undo,
+    :undo,
+    :undo,
     :choose(heat),
     :choose(heat),
     :follow_link(heat),
@@ -222,8 +241,9 @@ test "no run of links, reloads and changes loses a team that was chosen" {
   set_time_limit(240s)
   var dice = random.new(each(1, 2)), model = Model {}
   tab = open_game()
-  for _ in 0..50 {
+  for _ in 0..65 {
     take_step(tab, edit model, any_step(edit dice))
     expect shown(tab) == (model.heat.title, team_code.write(model.kit).replace(".", " "))
+    expect tab.is_disabled("Undo") == model.earlier.is_empty()
   }
 }
