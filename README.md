@@ -5,9 +5,10 @@ arch the whole garland over an oncoming steamboat while their costumes set each 
 are nine pieces and six heats, each with its own heap and three pennants to win.
 
 Drag a piece onto a runner, or click the piece and then the runner. Everyone can have one prop and
-one suit. You can go on swapping in midair, where time slows while you hold something. **Guide**
-lists the pieces and the keys, and **Copy link** shares a boat and the team's starting outfits. At the
-finish line you can **Watch again**, take over from any moment, or copy a link to the whole crossing.
+one suit. You can go on swapping in midair, where time slows while you hold something. **Undo**
+takes back your last change, **Guide** lists the pieces and the keys, and **Copy link** shares a boat
+and the team's starting outfits. At the finish line you can **Watch again**, take over from any moment,
+or copy a link to the whole crossing.
 Pennants, each boat's starting outfits and the boat that you're on are saved in the browser.
 
     stet run --watch    # serves the page, and prints its address
@@ -157,7 +158,9 @@ Burst balloons count as carried, so a team can win "Carry the whole heap all the
 | The finish line comes within ten seconds of a hit. | Each step takes a tick, the tick of the hit never changes, and ten seconds' worth of ticks after it the crossing is over. | That the page then shows the finish line. Below ten frames a second, the whole game runs slow. |
 | The heap isn't bottomless. | The team never uses more of a piece than the heap had, or wears one in the wrong place. A swap or a pop leaves the heap as it was. Whatever is saved, a team that's read back is dressed from its own boat's heap. | That clicks, drags, keys and links make the right change. |
 | The piece that you press is the piece that you pick up. | Nothing, since the browser finds what's under the pointer. | Hovers, presses and drops agree with a slow model of what's drawn on top, at places on every piece, at rest and in midair. No drawing of a piece has a hole. Fingers, clicks that slip, and presses near a runner have examples. |
-| A reload never changes the outfits that you chose. | The function that reads a saved team refuses one that it can't read in full. The functions that swap in midair, choose a boat and show a link's team save no team. | That every change on the closed bridge is saved, and reads back the same. Runs of links, reloads and changes agree with a model. Damaged saves, a full browser and two tabs have examples. |
+| A reload never changes the outfits that you chose. | The function that reads a saved team refuses one that it can't read in full. The functions that swap or undo in midair, choose a boat and show a link's team save no team. | That every change on the closed bridge is saved, and reads back the same. Runs of links, reloads and changes agree with a model. Damaged saves, a full browser and two tabs have examples. |
+| Undo takes back your changes one at a time, latest first, and moves no piece that the change didn't move. | On the closed bridge, each undo gives the team from just before the latest change that's left. In midair, so long as only the noted swaps, undos and pops have changed the team, it takes the latest swap that has anything to put back. Every runner whom that swap changed gets their old piece back, unless it's balloons and no bunch is left where they went. Nothing else moves, and no pop is unmade. A move that changed nothing is never remembered. | That the page notes every change, makes the swap that it's given, and forgets them when it should. The button, its keys, when it's disabled, and that it lets go of a piece. That the clock, the rope and a pause stay as they were. Runs of swaps, pops and undos also agree with a model that follows each piece. |
+| Undoing all of your changes on the closed bridge gives the team that you began with. | The list of teams that Undo goes back through never loses or changes its first, and Undo runs out only there. | That the list starts with the team that's shown, that the page always shows its last, even after a crossing, and that the result is saved. |
 | Pennants are earned. | None is won without a clearance, and after one, each is won just if the crossing's record meets its wording. Every swap that changes an outfit is counted, none is made once the outcome is known, and outfits otherwise change only by pops. The heap counts as carried just while it has been empty all along. The function that saves a pennant is only given one that was won. | That all 18 can be won, and that near misses are refused. That the page gives them as the boat goes through, for the right heat, and keeps them. |
 | A replay shows exactly the crossing that was played, however you reach a moment. | A recorded crossing is always, in every detail, what its starting outfits and swaps give when played from the lever. Every swap that can be made is recorded at its tick, and nothing changes a moment that has gone by. Jumping or playing to a moment gives the crossing as it stood then, with the swaps up to and at that moment and no later one, and the last moment is the crossing's own end. | That the page shows that moment, and the legs and smoke as they were. The speeds, the timeline and its marks. Replays of random crossings also agree, tick by tick, with ones that were played without a recording. |
 | Back and Next skip nothing. | Each finds the nearest earlier or later moment with a reaction, a swap or the outcome, or else the start or the end. | That the buttons go there, and that the words tell all that happened, in order. |
@@ -178,7 +181,8 @@ The tests run the code that makes the sounds, but can't hear them.
   the table of what sets off what, and heats.stet has the puzzles, whose answers are in heats.tests.
   snags.stet finds what a boat meets, and proofs/ there has the lemmas about rounding that it needs.
   recording.stet keeps a crossing's swaps, replay.stet finds any moment of it, moments.stet says what
-  happened there, and swaps_code.stet writes the swaps for a link.
+  happened there, and swaps_code.stet writes the swaps for a link. Undo goes by fittings.stet on the
+  closed bridge, and by undoable.stet in midair, whose lemmas are in proofs/ too.
 - site/src/art has the drawings. Its brush turns lists of points into strokes, lettering included.
 - site/src has the state, mostly in game.stet and hand.stet, and the views. picture.stet finds what a
   pointer reaches, and saved_teams.stet keeps the teams. deck.stet and timeline.stet are a replay's
