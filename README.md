@@ -144,36 +144,44 @@ Burst balloons count as carried, so a team can win "Carry the whole heap all the
 
 ## The rules that it keeps
 
+These gaps hold for every rule below.
+
+- The proofs stop short of the controls and the picture. It's only tested that clicks, drags, keys and
+  links do the right thing, and that the page shows what has happened.
+- The boat meets upright bodies and a straight rope. A costume, a lean or the rope's droop is neither
+  proved nor tested to miss her.
+- Times go by the game's own clock, which has 120 moments in a second. That the page keeps it going is
+  only tested, and below ten frames a second it runs slow.
+- It isn't proved that the game never stops on an error. Indexes, sums, and that a hit always finds
+  something to hit, are checked as it runs. Tests play hundreds of random crossings without tripping
+  one of those checks.
+- The tests run the code that makes the sounds, but can't hear them.
+
+Lengths are in the picture's own pixels, in which a runner is about 130 tall.
+
 | Rule | Proved | Only tested |
 |-|-|-|
-| The rope never breaks. | It always has seven knots, and neighbors are never more than 112 apart. The step that ensures this leaves alone a knot that's in reach. | The physics that proposes where the knots go, that the end runners keep hold until a boat hits, and that the rope is drawn through every waist. |
-| A change of weight is felt along the whole rope. | No runner is weightless, and only balloons make one lighter than air. | Armor on any one runner of a random team moves all seven where they hang, as does any piece on a plain team, though the far end may move very little. |
-| Every reaction has a visible cause. | Each recorded reaction has a cue of a kind that sets it off, sent early enough to have arrived, and its runner wore the piece. The cue is a breath, steam, the pull of someone's armor or a hedgehog's spines, or else it came from an earlier reaction of a kind that sends it, by the runner who sent it or swung. Every chain has a start, and nothing that's recorded is changed. Only quills and spines set off a pop. A swap starts no reaction, and ends only those whose piece it takes away. The drawing is given each waist and each bunch of balloons just where the rules have them. | That things are near enough to touch or to catch the steam, which way a cue goes, that it does set off its reaction, and what that then does. That a reaction goes on just from its record until it's over. That no soaring starts after the steam has gone. That the commentary names the cause. Three chains are checked on the page, where each cause is drawn before its effect. That balloons are drawn leaning toward the spines that pop them, and that each plume is drawn over its funnel and round the umbrella that it lifts. |
-| The same outfits in the same order play out alike. | Setting up a crossing and stepping it use no clock and no random numbers. | That the order of dressing, the frame rate, pausing and hurrying make no difference. A swap in midair does, and so does its timing. |
-| Every crossing is decided, once. | Each step ends, and takes one tick. The outcome comes between the boat's arrival and her being through, and then never changes. The crossing is over no sooner than four seconds after that, and within 32 seconds of the lever, by the game's own clock. | That the page keeps stepping. |
-| A team that clears the boat never touched her. | At every tick of her passing, no body is in a funnel or a cabin, and no point of the rope is more than a hundredth of a pixel inside one. | That each dotted funnel is drawn where the rules have it. |
-| The boat never hits a runner whom it didn't touch. | The recorded hit names a runner whose body meets the boat at that tick, is at their waist, and no other such runner is over a pixel lower. The rope is blamed only if no body meets her, and then on a stretch that was found to be caught. The countdown and the verdict blame just what was recorded. | That the place where the rope is caught is on the rope, and is the lowest. Ties, who's flung, and where the impact is drawn. |
-| Anyone dunked still finishes, dripping ink. | Whoever is in the river after any move, even within a hurried tick, is counted as dunked, and stays so. Neither the start nor any move counts anyone else. All seven are among the finishers, and just the dunked are inky. After a hit, the headline is "Dunked!" just if someone was. | That "in the river" means soles below its surface. That the finishers pass the post, that ink is drawn on the inky, and that the verdict lists them. That a team which clears the boat stays dry. |
-| A team that's heavier than air never floats off. | If it's hit, somebody has been dunked by the time that the crossing is over. | That without balloons all seven are. From 20 kg up, those drip who would in an unhurried fall, apart from soles that end at the very surface. |
-| The finish line comes within ten seconds of a hit. | Each step takes a tick, the tick of the hit never changes, and ten seconds' worth of ticks after it the crossing is over. | That the page then shows the finish line. Below ten frames a second, the whole game runs slow. |
-| The heap isn't bottomless. | The team never uses more of a piece than the heap had, or wears one in the wrong place. A swap or a pop leaves the heap as it was. Whatever is saved, a team that's read back is dressed from its own boat's heap. | That clicks, drags, keys and links make the right change. |
-| The piece that you press is the piece that you pick up. | Nothing, since the browser finds what's under the pointer. | Hovers, presses and drops agree with a slow model of what's drawn on top, at places on every piece, at rest and in midair. No drawing of a piece has a hole. Fingers, clicks that slip, and presses near a runner have examples. |
-| A reload never changes the outfits that you chose. | The function that reads a saved team refuses one that it can't read in full. The functions that swap or undo in midair, choose a boat and show a link's team save no team. | That every change on the closed bridge is saved, and reads back the same. Runs of links, reloads and changes agree with a model. Damaged saves, a full browser and two tabs have examples. |
-| Undo takes back your changes one at a time, latest first, and moves no piece that the change didn't move. | On the closed bridge, each undo gives the team from just before the latest change that's left. In midair, so long as only the noted swaps, undos and pops have changed the team, it takes the latest swap that has anything to put back. Every runner whom that swap changed gets their old piece back, unless it's balloons and no bunch is left where they went. Nothing else moves, and no pop is unmade. A move that changed nothing is never remembered. | That the page notes every change, makes the swap that it's given, and forgets them when it should. The button, its keys, when it's disabled, and that it lets go of a piece. That the clock, the rope and a pause stay as they were. Runs of swaps, pops and undos also agree with a model that follows each piece. |
-| Undoing all of your changes on the closed bridge gives the team that you began with. | The list of teams that Undo goes back through never loses or changes its first, and Undo runs out only there. | That the list starts with the team that's shown, that the page always shows its last, even after a crossing, and that the result is saved. |
-| Pennants are earned. | None is won without a clearance, and after one, each is won just if the crossing's record meets its wording. Every swap that changes an outfit is counted, none is made once the outcome is known, and outfits otherwise change only by pops. The heap counts as carried just while it has been empty all along. The function that saves a pennant is only given one that was won. | That all 18 can be won, and that near misses are refused. That the page gives them as the boat goes through, for the right heat, and keeps them. |
-| A replay shows exactly the crossing that was played, however you reach a moment. | A recorded crossing is always, in every detail, what its starting outfits and swaps give when played from the lever. Every swap that can be made is recorded at its tick, and nothing changes a moment that has gone by. Jumping or playing to a moment gives the crossing as it stood then, with the swaps up to and at that moment and no later one, and the last moment is the crossing's own end. | That the page shows that moment, and the legs and smoke as they were. The speeds, the timeline and its marks. Replays of random crossings also agree, tick by tick, with ones that were played without a recording. |
-| Back and Next skip nothing. | Each finds the nearest earlier or later moment with a reaction, a swap or the outcome, or else the start or the end. | That the buttons go there, and that the words tell all that happened, in order. |
-| A link shows the crossing that was shared, or says that it can't. | A crossing gets a code just if it has at most 200 swaps. A crossing that's read from a code is on the boat and team that it's read for, and is played to its end. That it has just that code is checked on every call. | That a crossing reads back from its own code. That cuts, wrong characters and impossible swaps are refused. The messages, and what's in the address bar. |
-| Watching changes nothing. | Pennants are given only by the tick of a live crossing. The functions that open, play, jump in, leave and take over a replay don't use the browser's storage, and the one that jumps doesn't play the crossing's sounds. | That nothing can be picked up, that Done gives the same finish line, and that a link's team isn't saved. |
-| A crossing that's taken over plays out as if its swaps were made from the lever. | A moment of a replay is itself a recorded crossing, so the rule for those goes on holding as it's played and swapped in. Pennants are judged from that crossing alone. | That the page goes on from the moment that's shown, paused, and not once the outcome is known. Pennants after kept and dropped swaps have examples. |
-
-The proofs are about calls that return, and stop at the values that the views are given. Indexes,
-sums, and that a hit always finds something to hit, are checked at run time. Tests play hundreds of
-random crossings without tripping one of those checks.
-
-The rules ignore the rope's droop and a runner's lean, so neither is proved or tested to miss the boat.
-The tests run the code that makes the sounds, but can't hear them.
+| The rope never breaks. | It always joins all seven runners, and neighbors are never more than 112 apart. | How it swings, and that the end runners keep hold until a boat hits. |
+| A change of weight is felt along the whole rope. | Only the weights: no runner is weightless, and only balloons make one lighter than air. | The rule itself. Armor on any one runner of a random team moves all seven, as does any piece on a plain team. |
+| Every reaction has a visible cause. | Each reaction that's recorded has a cause of the right kind, which had time to arrive, and its runner wore the piece for it. Every chain goes back to a breath, steam, armor's pull on a magnet or a hedgehog's spines. Only quills and spines set off a pop. Nothing that's recorded is changed. A swap starts no reaction, and ends only those whose piece it takes away. | That the cause is near enough, is aimed the right way, and does set off its reaction. What a reaction does, such as lifting a runner or bursting balloons, and for how long. That no umbrella starts to soar once the steam has gone. That the cause can be seen, and the commentary names it. |
+| The same outfits in the same order play out alike. | A crossing uses no real clock and no random numbers. | That the order of dressing, the frame rate, pausing and hurrying make no difference. A swap in midair does, and so does its timing. |
+| Every crossing is decided, once. | The outcome comes while the boat is passing, and then never changes. The crossing is over at least four seconds later, and within 32 seconds of the lever. | Only the shared gaps above. |
+| A team that clears the boat never touched her. | At every moment of her passing, no body is in a funnel or a cabin, and no rope is more than a hundredth of a pixel inside one. | That the dotted funnels show where she'll be. |
+| The boat never hits a runner whom it didn't touch. | The runner who's hit is touching the boat, and is the lowest who is, to within a pixel. The rope is blamed only if no body touches her. The countdown and the finish line blame just what was hit. | That the stretch of rope that's blamed is really caught, and is the lowest. Ties, and who's flung. |
+| Anyone dunked still finishes, dripping ink. | Whoever is in the river, however briefly, counts as dunked and stays so. Nothing that moves the team counts a dry runner. All seven are among the finishers, and just the dunked are inky. After a hit, the headline is "Dunked!" just if someone was. | That "in the river" means soles below its surface. That the finish line names those who drip, and that a team which clears the boat stays dry. |
+| A team that's heavier than air never floats off. | If it's hit, somebody has been dunked by the time that the crossing is over. | That without balloons all seven are. That hurrying the fall doesn't change who drips, for teams at least 20 kg heavier than air, unless their soles end at the very surface. |
+| The finish line comes within ten seconds of a hit. | The crossing is over by then. | Only the shared gaps above. |
+| The heap isn't bottomless. | The team never uses more of a piece than its heap had, and never wears a prop as a suit or a suit as a prop. A pop, or a trade between two runners, leaves the heap as it was. A saved team is always dressed from its own boat's heap, even if the save is damaged. | That a link's team is dressed from its own boat's heap. |
+| The piece that you press is the piece that you pick up. | Nothing, since the browser finds what's under the pointer. | Hovers, presses and drops on every piece in the picture, at rest and in midair. A few cases of fingers, clicks that slip, and presses near a runner. |
+| A reload never changes the outfits that you chose. | A swap or an undo in midair saves no team, and nor does choosing a boat. That a saved team is read in full or not at all is checked on every call. | The rest of the rule: that every change on the closed bridge is saved and reads back the same, and that opening a link saves nothing. Damaged saves, a full browser and two tabs. |
+| Undo takes back your changes one at a time, latest first, and moves no piece that the change didn't move. | On the closed bridge, each undo gives the team from just before the latest change that it remembers. In midair, so long as it has been told of every swap, it takes back the latest that has anything to put back. The runners whom that swap changed get their old pieces, unless it's balloons and no bunch is left where they went. Nothing else moves, and nothing that burst comes back. A move that changed nothing is never remembered. | That it's told of every change, and forgets them when it should. When Undo is disabled, and that it lets go of a piece. That the clock, the rope and a pause stay as they were. |
+| Undoing all of your changes on the closed bridge gives the team that you began with. | Undo never loses or changes the first team that it remembers, and runs out only there. | That this is the team that you began with, even after a crossing, and that the result is saved. |
+| Pennants are earned. | None is won or saved without clearing the boat. After that, each is won just if the crossing did what the pennant says. "No swaps" counts every swap that changed an outfit, and the heap is carried just if it was empty all the way. | That all 18 can be won, and that near misses are refused. That they're given as the boat goes through, for the right heat, and are kept. |
+| A replay shows exactly the crossing that was played, however you reach a moment. | Every swap is recorded at its own moment. Jumping or playing to a moment gives the crossing as it stood then, in every detail, with the swaps up to and at that moment and no later one. The last moment is the crossing's own end. | The speeds, the timeline and its marks, and that the legs and smoke move as they did. |
+| Back and Next skip nothing. | Each finds the nearest earlier or later moment with a reaction, a swap or the outcome, or else the start or the end. | That the words tell all that happened, in order. |
+| A link shows the crossing that was shared, or says that it can't. | A crossing can be written into a link just if it has at most 200 swaps. One that's read back starts with the boat and team that it was read for, and is played to its end. That it would be written with just the same swaps and checksum is checked on every call. | The rule itself: that a link gives back the crossing that was shared, and that cut, mistyped or impossible swaps are refused with a message. |
+| Watching changes nothing. | Only a live crossing wins pennants. Playing a replay, jumping about in it, Done and Take over save nothing, and a jump plays none of the crossing's sounds. | That nothing can be picked up, and that Done gives the same finish line. That a link's team isn't saved by opening it or by Start over. |
+| A crossing that's taken over plays out as if its swaps were made from the lever. | Every crossing, taken over or not, is just what its starting outfits and swaps give when they're played from the lever. | That it goes on from the moment that's shown, paused, and not once the outcome is known. That kept swaps count toward its pennants, and dropped ones don't. |
 
 ## The code
 
