@@ -72,3 +72,65 @@ README.md gives or implies each of these, so they aren't bugs, but they could hu
 - **Should the finish line count a chain that grew after the boat was through?** One of the random
   crossings ends "Clean over!" and "A chain of 11", without "Clear it after a chain of 10 reactions",
   and nothing says why.
+
+## 2027-01-08, at cd62f17
+
+This looked where the review above didn't, in the built page in Chromium, and doesn't repeat its
+findings.
+
+I played 47 random crossings on the page itself, with swaps and undos in midair, and sought random
+moments of each, in its replay and from its link in a fresh browser. All 3,346 pictures matched the
+live ones. Each link gave the same finish line, and saved nothing.
+
+I found nothing wrong with double clicks on the lever and the buttons that replace it, two fingers, a
+long press, tooltips, Caps Lock, Ctrl+Z on Russian and German keyboards, dark mode or reduced motion.
+No pennant was lost between two tabs, or by a page that Back brought back. A crossing, its replay and
+its link each started the same 56 notes, and a jump or Mute started none. A busy team held about 60
+frames a second at full steam. I counted the notes but didn't hear them, and touch was simulated.
+
+### Bugs, worst first
+
+All three are small, and none loses a saved team. Each starts at `/` in a fresh browser.
+
+1. **A piece that's dragged back to where it came from stays in the hand.**
+   - Input: with a mouse, drag Bert's tuba well up into the sky, bring it back to where you pressed,
+     and release. Then click Dev's hedgehog suit on the team sheet, to pick that up.
+   - Right: the drop leaves the hand empty, and the click picks up the suit. The hand is empty after
+     the same drag by a finger, or if the mouse ends 20 pixels lower on Bert. hand.tests says "a drag
+     that ends on its own runner leaves the hand empty".
+   - Seen: the tuba is still held, so the click gives it to Dev. A piece that's dragged back to its
+     own square of the team sheet, or to its own pile in the heap, stays held too.
+
+2. **The commentary tells of the wrong runner's pop.**
+   - Input: pull the lever. At 9 seconds, give Cleo balloons from the heap. As soon as they've popped,
+     give Edie the last bunch, and wait for that to pop.
+   - Right: "A quill from Dev pops Edie's balloons." README.md says of every reaction "that the cause
+     can be seen, and the commentary names it".
+   - Seen: as Edie's burst, the commentary still reads "Bert's tuba blows Cleo's balloons aside. A
+     quill from Dev pops Cleo's balloons." It doesn't change for this pop.
+
+3. **A click on a runner's name or number doesn't give them the held piece.**
+   - Input: click or tap the umbrella in the heap, and then "Ada" or her red 1 on the team sheet.
+   - Right: Ada gets it. README.md says "click the piece and then the runner". The name and the number
+     are all that stand for her on the sheet, and a drop on that number does give it to her.
+   - Seen: nothing happens, and the umbrella stays in the hand. Likewise, with Bert's tuba held, the
+     whole heap is shaded and the hint asks "To a runner, or the heap?", but a click on the shading
+     beside the pieces does nothing. A drop on that spot works.
+
+### For the owner to decide
+
+- **Should a phone scroll to the finish line?** At 667 by 375, pull the lever and scroll down to
+  "Undo". The picture stays in view until the crossing ends, and then it's gone: the finishers and
+  "Dunked!" are both above the screen. At 390 by 664 the words show, and the finishers' heads and
+  chests are cut off. Someone who scrolled only as far as the lever sees both.
+- **Should the game work in a dark high-contrast theme?** With forced colors, the paper turns black and
+  the ink stays black. Legs, capes and umbrellas all but vanish. In the list of pennants, one that's
+  won vanishes, and those that aren't won look filled in.
+- **Should the arrow keys on the boats' tabs forget Undo?** Click "Undress all", put the focus on the
+  Puffin's tab, and press Right and then Left. Each press chooses a boat, so the team is gone for good.
+  The ticket asks for that when a boat is chosen, but a keyboard can't move along the tabs without it.
+- **Should a reaction need its cause to be there?** SPEC.md says that each has a visible one.
+  - Open `/?boat=riverboat&team=--magnet-armor---`, and put Dev's armor in the heap at 4.6 seconds.
+    Cleo then lunges at a plain Dev, and it says "Dev's armor tugs at Cleo's magnet."
+  - On the Jumble Sale, with seven knights who have tubas, give Dev an umbrella at 20.8 seconds. "The
+    steam lifts Dev's umbrella", though it's well below the funnel's mouth, and all the steam is above.
