@@ -11,6 +11,7 @@ import ./rules/wardrobe { Piece }
 with test_tabs
 
 const plain_team = "------"
+const puffin_link = "/?boat=tug&team=tuba------"
 
 fn left_in_heap(tab: BrowserTab, pieces: [Piece]) -> Text {
   pieces.map(piece => tab.texts(in_heap(piece))[0]).join(" ")
@@ -115,15 +116,37 @@ test "another boat, a reload or a link forgets the changes, but the same boat do
   expect tab.is_disabled("Undo")
 }
 
-test "undoing goes back to a link's team, which is saved, and takes a copied link out of the address" {
-  set_time_limit(120s)
-  tab = open_game(tuba_link)
+// Gives Gus the umbrella, and then makes two changes to a link's team for the same boat.
+fn with_link_changed_twice() -> BrowserTab {
+  tab = open_game()
+  give(tab, 6, :umbrella)
+  tab.visit(puffin_link)
   give(tab, 1, :cape)
+  give(tab, 2, :armor)
+  tab
+}
+
+test "undoing all the way to a link's team brings back its link, and the team that was saved" {
+  set_time_limit(120s)
+  tab = with_link_changed_twice()
   tab.click("Copy link")
   tab.click("Undo")
-  expect team_drawn(tab) == "tuba------" and tab.address() == "/"
+  expect tab.address() == "/"
+  tab.click("Undo")
+  expect team_drawn(tab) == "tuba------" and tab.is_disabled("Undo")
+  expect tab.address() == puffin_link
   tab.reload()
-  expect team_drawn(tab) == "tuba------"
+  expect team_drawn(tab) == "tuba------" and tab.is_disabled("Undo")
+  tab.visit("/")
+  expect team_drawn(tab) == opening_team + "umbrella"
+}
+
+test "a change to a link's team that isn't undone replaces the team that was saved" {
+  set_time_limit(120s)
+  tab = with_link_changed_twice()
+  tab.click("Undo")
+  tab.visit("/")
+  expect team_drawn(tab) == "tuba-cape-----"
 }
 
 test "each tab undoes its own changes" {
