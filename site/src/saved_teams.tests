@@ -124,6 +124,18 @@ test "if the browser can't save, play goes on, and each boat keeps its team unti
   expect shown(tab).1 == "---balloons---"
 }
 
+test "if the browser can't save, Undo still brings back the team that a link's had replaced" {
+  set_time_limit(120s)
+  tab = with_devs_balloons_saved()
+  tab.visit(tuba_link)
+  tab.set_storage_full(true)
+  give(tab, 1, :cape)
+  tab.click("Undo")
+  choose(tab, :tug)
+  choose(tab, :paddler)
+  expect shown(tab).1 == "---balloons---"
+}
+
 test "two tabs that dress different boats keep both teams, and don't disturb each other" {
   set_time_limit(120s)
   (first, second) = (open_game(), open_game())
@@ -150,23 +162,24 @@ type Step =
 const staples: List<Piece> = [:umbrella, :balloons, :armor]
 
 // The teams and the boat that the player has chosen, and those that are shown. A reload changes
-// none, but forgets the earlier teams that Undo goes back through.
+// none, but forgets the earlier teams that Undo goes back through. Each of those is what was shown
+// before a change, and what was the player's own.
 data Model {
   own: List<Kit> = Heat.all.map(heat => heat.opening_kit()),
   own_heat: Heat = :tug,
   heat: Heat = :tug,
   kit: Kit = Heat.tug.opening_kit(),
-  earlier: List<Kit> = [],
+  earlier: List<(Kit, Kit)> = [],
 }
 
 fn Model.wear(edit self, take kit: Kit) {
   if kit == @kit { return }
-  @earlier.push(@kit)
-  @keep(kit)
+  @earlier.push((@kit, @own[Int(@heat)]))
+  @keep(kit, kit)
 }
 
-fn Model.keep(edit self, take kit: Kit) {
-  @own[Int(@heat)] = kit
+fn Model.keep(edit self, take kit: Kit, take own: Kit) {
+  @own[Int(@heat)] = own
   @own_heat = @heat
   @kit = kit
 }
@@ -191,7 +204,7 @@ fn take_step(tab: BrowserTab, edit model: Model, step: Step) {
     }
     :undo => {
       tab.press("u")
-      if model.earlier.pop() is some(kit) { model.keep(kit) }
+      if model.earlier.pop() is some((kit, own)) { model.keep(kit, own) }
     }
     :choose(heat) => {
       choose(tab, heat)
@@ -245,5 +258,47 @@ test "no run of links, reloads and changes loses a team that was chosen" {
     take_step(tab, edit model, any_step(edit dice))
     expect shown(tab) == (model.heat.title, team_code.write(model.kit).replace(".", " "))
     expect tab.is_disabled("Undo") == model.earlier.is_empty()
+    expect Heat.all.map(heat => saved_team(tab, heat)) == model.own.map(team_code.write)
+  }
+}
+
+fn saved_team(tab: BrowserTab, heat: Heat) -> Text {
+  tab.stored(:local, "team/{heat.name}") else team_code.write(heat.opening_kit())
+}
+
+test "however a team was opened, undoing every change leaves the saved one as it was before them" {
+  set_time_limit(240s)
+  (address, undone_address) = each(
+    ("/", "/"),
+    (helpers.team_link, helpers.team_link),
+    (helpers.rescue_link, helpers.team_link),
+    ("/?boat=tug&team=umbrella------", "/?boat=tug&team=umbrella------"),
+  )
+
+  var dice = random.new(address.size)
+  tab = open_game(address)
+  tab.press("r")
+  first = team_drawn(tab)
+  for round in 0..4 {
+    // After the first round, another tab has saved a team since this one was opened.
+    if round > 0 {
+      tab.store(:local, "team/tug", "{"-".repeat(round)}cape{"-".repeat(6 - round)}")
+    }
+
+    before = saved_team(tab, :tug)
+    for _ in 0..=dice.below(3) {
+      tab.press_in(helpers.in_heap(:balloons), "enter")
+      tab.press("{dice.below(4) + 1}")
+      if dice.below(3) == 0 { tab.click("Undress all") }
+    }
+
+    expect tab.is_enabled("Undo")
+    while tab.is_enabled("Undo") {
+      expect saved_team(tab, :tug).replace(".", " ") == team_drawn(tab) and tab.address() == "/"
+      tab.press("u")
+    }
+
+    expect (saved_team(tab, :tug), team_drawn(tab), tab.address())
+      == (before, first, undone_address)
   }
 }
