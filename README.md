@@ -42,7 +42,7 @@ like any change, and so is an **Undo** on the closed bridge.
 A link opens its own boat and team, and saves nothing. Its team replaces your own for that boat only
 once you change an outfit on the closed bridge. If you choose another boat first, the link's team is
 dropped, and coming back shows your own. Either change takes the link out of the address bar, so a
-reload keeps it.
+reload keeps it. Undoing all of your changes brings back both the link and your own team.
 
 A saved team that can't be read, or that wears more than the heap holds, gives way to that boat's
 opening team, and the other boats keep theirs. If the browser can't save, play goes on without a word,
@@ -64,7 +64,9 @@ you're holding or dragging. With nothing to take back it's disabled, and its key
 
 On the closed bridge it goes back through your changes to this boat's team, as far as the team that
 you began with, even after a crossing. Choosing another boat, opening a link or reloading forgets
-them. If you began with a link's team, that's the team that comes back, and it's saved as your own.
+them. Once they're all undone, your own team is saved as it was before the first of them. If you began
+with a link's team, that's the team that shows, and a link to it is back in the address bar. The boat
+still counts as the one that you last dressed.
 
 In midair it goes back through the swaps that you've made since pulling the lever or taking over, until
 the boat hits or is through. The clock doesn't go back, so an undo there is itself a swap. A replay
@@ -175,7 +177,7 @@ Lengths are in the picture's own pixels, in which a runner is about 130 tall.
 | The piece that you press is the piece that you pick up. | Nothing, since the browser finds what's under the pointer. | Hovers, presses and drops on every piece in the picture, at rest and in midair. A few cases of fingers, clicks that slip, and presses near a runner. |
 | A reload never changes the outfits that you chose. | A swap or an undo in midair saves no team, and nor does choosing a boat. That a saved team is read in full or not at all is checked on every call. | The rest of the rule: that every change on the closed bridge is saved and reads back the same, and that opening a link saves nothing. Damaged saves, a full browser and two tabs. |
 | Undo takes back your changes one at a time, latest first, and moves no piece that the change didn't move. | On the closed bridge, each undo gives the team from just before the latest change that it remembers. In midair, so long as it has been told of every swap, it takes back the latest that has anything to put back. The runners whom that swap changed get their old pieces, unless it's balloons and no bunch is left where they went. Nothing else moves, and nothing that burst comes back. A move that changed nothing is never remembered. | That it's told of every change, and forgets them when it should. When Undo is disabled, and that it lets go of a piece. That the clock, the rope and a pause stay as they were. |
-| Undoing all of your changes on the closed bridge gives the team that you began with. | Undo never loses or changes the first team that it remembers, and runs out only there. | That this is the team that you began with, even after a crossing, and that the result is saved. |
+| Undoing all of your changes on the closed bridge gives the team that you began with, and leaves your saved team as it was before them. | Undo never loses or changes the first team that it remembers, and runs out only there. There, the team that it gives to be saved is the one that it was told was saved at the first change. | That these are the team that you began with and the one that was saved, even after a crossing or with a second tab. That the result is saved, and that a link's team gets its link back. |
 | Pennants are earned. | None is won or saved without clearing the boat. After that, each is won just if the crossing did what the pennant says. "No swaps" counts every swap that changed an outfit, and the heap is carried just if it was empty all the way. | That all 18 can be won, and that near misses are refused. That they're given as the boat goes through, for the right heat, and are kept. |
 | A replay shows exactly the crossing that was played, however you reach a moment. | Every swap is recorded at its own moment. Jumping or playing to a moment gives the crossing as it stood then, in every detail, with the swaps up to and at that moment and no later one. The last moment is the crossing's own end. | The speeds, the timeline and its marks, and that the legs and smoke move as they did. |
 | Back and Next skip nothing. | Each finds the nearest earlier or later moment with a reaction, a swap or the outcome, or else the start or the end. | That the words tell all that happened, in order. |

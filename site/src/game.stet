@@ -31,6 +31,8 @@ var fittings = Fittings(@recording.starting_kit)
 var undoable = Undoable()
 tested claim @fittings.worn() == @starting_kit
 
+var began_with_link = false
+
 pub var is_paused = false
 pub var pace = Pace.normal
 var ticks_in_phase = 0
@@ -76,16 +78,17 @@ pub fn change(wanted: Change) {
 
   if @phase == :hanging { @undoable.note(@kit, wanted) }
   @recording.change(wanted)
-  if @phase == :dressing {
-    @fittings.wear(@kit)
-    redress()
-  }
+  if @phase == :dressing { wear(@kit) }
 }
 
 pub fn undress() {
-  @fittings.wear(Kit(@heat.stock()))
-  redress()
+  wear(Kit(@heat.stock()))
   begin(:dressing)
+}
+
+fn wear(take dressed: Kit) {
+  @fittings.wear(dressed, saved: saved_teams.kit_for(@heat))
+  redress()
 }
 
 pub fn undo() {
@@ -96,6 +99,7 @@ pub fn undo() {
   if @phase == :dressing {
     @fittings.undo()
     redress()
+    if @began_with_link and not @fittings.can_undo() { sharing.link_to_team() }
   } else {
     @recording.change(@undoable.take_back(@kit) else panic("there's no swap to take back"))
   }
@@ -105,7 +109,7 @@ pub fn undo() {
 fn redress() {
   dressed = @fittings.worn()
   if dressed != @starting_kit {
-    saved_teams.keep_team(@heat, dressed)
+    saved_teams.keep_team(@heat, @fittings.to_save())
     return_here_on_reload()
   }
 
@@ -116,7 +120,7 @@ pub fn choose(chosen: Heat) {
   claim saved_teams.keep_team never called
 
   if chosen == @heat { return }
-  show(chosen, saved_teams.kit_for(chosen))
+  show(chosen, saved_teams.kit_for(chosen), is_from_link: false)
   return_here_on_reload()
 }
 
@@ -126,11 +130,12 @@ fn return_here_on_reload() {
 }
 
 // Puts a team on the closed bridge, with nothing to undo, and saves nothing.
-pub fn show(shown: Heat, take dressed: Kit) {
+pub fn show(shown: Heat, take dressed: Kit, is_from_link: Bool) {
   claim never uses Storage
 
   @heat = shown
   @fittings = Fittings(dressed)
+  @began_with_link = is_from_link
   line_up(dressed)
   begin(:dressing)
 }

@@ -11,7 +11,7 @@ import ./rules/team_code
 task follow_link {
   heat = Heat.from_name(router.query("boat") else "") else return
   kit = team_code.dress(heat.stock(), router.query("team") else "")
-  game.show(heat, kit)
+  game.show(heat, kit, is_from_link: true)
   code = router.query("swaps") else return
   match swaps_code.read(heat, kit, code) {
     some(recording) => game.watch(recording)
@@ -27,10 +27,12 @@ pub fn leave_link() {
   if router.query("boat") is not none { router.replace("/") }
 }
 
-// The boat and the team stay, since they may not be saved, and a reload should still show them.
 pub fn leave_crossing() {
-  if router.query("swaps") is not none { put_in_address(none) }
+  if router.query("swaps") is not none { link_to_team() }
 }
+
+// The boat and the team may not be saved, and a reload should still show them.
+pub fn link_to_team() { put_in_address(none) }
 
 fn put_in_address(swaps: Text?) {
   (boat, team) = (game.heat.name, team_code.write(game.starting_kit))

@@ -2,18 +2,23 @@
 // them.
 import ./kit { Kit }
 
-// The first is the team that they began with, and the last is the one that's worn.
-pub type Fittings { pub readonly teams: List<Kit> }
+// The first is the team that they began with, and the last is the one that's worn. The team
+// that was saved before their first change may be neither, as when they began with a link's.
+pub type Fittings { pub readonly teams: List<Kit>, pub readonly saved_before: Kit }
   claim not @teams.is_empty()
   // No undo is wasted on a move that changed nothing.
   claim every place in 1..@teams.size { @teams[place] != @teams[place - 1] }
   // Whatever is done, the team that the player began with is never lost.
   claim every method { identical(@teams[0], (old @teams)[0]) }
+  // Nor is the one that was saved, for as long as there's a change to undo.
+  claim every method {
+    if old @teams.size > 1 { identical(@saved_before, old @saved_before) }
+  }
 
 pub fn Fittings.new(take first: Kit) -> Fittings {
   claim result.teams == [old first]
 
-  Fittings { teams: [first] }
+  Fittings { teams: [first], saved_before: first }
 }
 
 pub fn Fittings.worn(self) -> Kit {
@@ -29,9 +34,19 @@ pub fn Fittings.can_undo(self) -> Bool {
   @teams.size > 1
 }
 
-pub fn Fittings.wear(edit self, take dressed: Kit) {
-  claim @teams == if old dressed == old @worn() { old @teams } else { old @teams + [old dressed] }
+pub fn Fittings.to_save(self) -> Kit {
+  // A change that stands replaces the player's own team, and with none left they have it back.
+  claim result == if @teams.size > 1 { @worn() } else { @saved_before }
 
+  if @can_undo() { @worn() } else { @saved_before }
+}
+
+// `saved` is the team that's saved now, before this change.
+pub fn Fittings.wear(edit self, take dressed: Kit, saved: Kit) {
+  claim @teams == if old dressed == old @worn() { old @teams } else { old @teams + [old dressed] }
+  claim if not old @can_undo() { @saved_before == saved }
+
+  if not @can_undo() { @saved_before = saved }
   if dressed != @worn() { @teams.push(dressed) }
 }
 
