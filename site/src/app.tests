@@ -1,6 +1,6 @@
-import test_tabs { BrowserTab, css }
+import test_tabs { BrowserTab, css, wait }
 
-import ./helpers { in_heap, open_game, rescue_link }
+import ./helpers { in_hand, in_heap, open_game, open_on_touch_screen, rescue_link }
 import ./rules/heats { Heat }
 
 with test_tabs
@@ -54,6 +54,31 @@ test "on every heat and size of laptop, the whole lever shows and no dotted line
     tab.click("Pull the lever")
     expect_no_dots_across(tab, ".countdown > *")
   }
+}
+
+// Swipes up twice at the left edge of a panel that's beside the picture, and lets it come to rest.
+fn swipe_panel(tab: BrowserTab) {
+  panel = tab.bounding_box(css(".panel"))
+  for _ in 0..2 {
+    tab.finger_down(css(".panel"), 6, panel.height - 20.0)
+    tab.finger_move(css(".panel"), 6, 20)
+    tab.finger_up()
+    wait(1s)
+  }
+}
+
+test "on a phone on its side, the picture stays whole as the panel scrolls, and the lever works" {
+  set_time_limit(120s)
+  (width, height) = each((844, 390), (932, 430))
+  tab = open_on_touch_screen(width, height)
+  swipe_panel(tab)
+  picture = tab.bounding_box(css(".stage"))
+  expect (picture.y, picture.height) == (0.0, F64(height))
+  lever = tab.bounding_box("Pull the lever")
+  expect 0.0 < lever.y and lever.y + lever.height < F64(height)
+  tab.finger_down("Pull the lever", lever.width / 2.0, lever.height / 2.0)
+  tab.finger_up()
+  expect tab.is_visible("Up she goes…") and in_hand(tab) == "nothing"
 }
 
 test "the page survives someone who presses everything" {

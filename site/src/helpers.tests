@@ -153,3 +153,12 @@ pub fn rescued() -> BrowserTab {
 }
 
 pub fn pennants_listed(tab: BrowserTab) -> List<Text> { tab.texts(css(".results li")) }
+
+pub fn open_on_touch_screen(width: Int, height: Int, address: Str = "/") -> BrowserTab {
+  tab = test_tabs.open_blank_tab()
+  tab.add_touch_screen()
+  tab.resize(width, height)
+  tab.visit(address)
+  tab.set_frame_rate(10)
+  tab
+}

@@ -309,11 +309,7 @@ test "on a small laptop, Undo is beside Undress all, and nothing has to be scrol
 test "on a phone, a tap undoes, on the closed bridge and in midair" {
   set_time_limit(120s)
   (width, height) = each((390, 664), (320, 568))
-  tab = test_tabs.open_blank_tab()
-  tab.add_touch_screen()
-  tab.resize(width, height)
-  tab.visit("/")
-  tab.set_frame_rate(10)
+  tab = helpers.open_on_touch_screen(width, height)
   for target in [
     "Mute", "Undress all", "Undo", "Pull the lever", in_heap(:umbrella), peg(1, :prop),
   ] {
