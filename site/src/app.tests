@@ -81,6 +81,33 @@ test "on a phone on its side, the picture stays whole as the panel scrolls, and 
   expect tab.is_visible("Up she goes…") and in_hand(tab) == "nothing"
 }
 
+test "no window scrolls past the end of the page, and no button moves as the pointer reaches it" {
+  set_time_limit(240s)
+  (width, height) = each((740, 300), (844, 390), (1280, 500), (667, 375), (390, 664))
+  tab = open_game(rescue_link)
+  tab.resize(width, height)
+
+  // These give a replay, the finish line, the closed bridge and a live crossing.
+  for key in ["escape", "d", "r", "l"] {
+    tab.press(key)
+    for _ in 0..2 {
+      tab.scroll_by(css("main"), 0, 2000)
+      tab.scroll_by(css(".panel"), 0, 2000)
+      wait(500ms)
+    }
+
+    page = tab.bounding_box(css("main"))
+    expect page.y + page.height > F64(height) - 1.0
+    if tab.bounding_box(css(".stage")).width < page.width {
+      expect (page.y, page.height) == (0.0, F64(height))
+      button = css(".controls > button:last-child")
+      before = tab.bounding_box(button)
+      tab.hover(button)
+      expect tab.bounding_box(button) == before
+    }
+  }
+}
+
 test "the page survives someone who presses everything" {
   set_time_limit(180s)
   open_game().run_random_steps(60)
