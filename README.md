@@ -19,6 +19,7 @@ Pennants, each boat's starting outfits and the boat that you're on are saved in 
 It's HTML and SVG, written in Stet, whose pages are experimental. It has only been tried in Chromium.
 On a laptop as small as 1280 by 640, the whole lever shows and the dotted funnels keep off the title.
 A replay's controls fit there too, under the picture, which shrinks to make room.
+Wherever the panel is beside the picture, it scrolls by itself, and the picture stays whole.
 
 ## Pressing the picture
 

@@ -80,7 +80,9 @@ main {
 
 /* The panel */
 
-.panel { grid-area: 1 / 2 / 3; display: flex; flex-direction: column; justify-content: space-between; gap: 0.6rem; padding: 0.8rem 1.1rem; overflow: hidden auto; }
+/* Words for screen readers are placed absolutely. They have to scroll with the panel, or they would
+   hang below the window, and the whole page would scroll to them. */
+.panel { position: relative; grid-area: 1 / 2 / 3; display: flex; flex-direction: column; justify-content: space-between; gap: 0.6rem; padding: 0.8rem 1.1rem; overflow: hidden auto; }
 .thumbnail { display: block; width: 100%; height: auto; }
 .bib { width: 1.6rem; }
 
