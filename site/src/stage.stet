@@ -42,14 +42,17 @@ pub view Stage() {
 
 view Commentary() {
   live story = game.crossing.team.story
-  live news = commentary.news(@story)
+  live swaps = game.recording.swaps
+  live news = commentary.news(@story, @swaps)
 
   <div class="countdown">
     <strong role="timer">{commentary.countdown(game.crossing)}</strong>
     <p>{commentary.prospects(game.crossing)}</p>
   </div>
   <div class="news" role="log" aria-label="Commentary">
-    for line in @news[max(@news.size - 2, 0)..] { <p>{line}</p> }
+    for line in commentary.on_show(@story, @news, game.recording.tick()) {
+      <p>{line.text}</p>
+    }
   </div>
 }
 

@@ -3,6 +3,7 @@ import ./boats { arrival }
 import ./bridge { raising_ticks }
 import ./crossing { Crossing }
 import ./kit { Change, Kit }
+import ./recording { Swap }
 import ./snags { Snag }
 import ./story { Event, Story }
 import ./ticks { ticks_per_second }
@@ -16,12 +17,42 @@ pub fn list_names(runners: [Runner]) -> Text {
   if others.is_empty() { names[last] } else { "{others.join(", ")} and {names[last]}" }
 }
 
-// What has happened, in order. A tuba plays many times, but is only mentioned once.
-pub fn news(story: Story) -> List<Text> {
-  var lines = List<Text>()
-  for event in story.events {
+// The places in the story of what's told. A tuba plays many times, but is only mentioned once.
+pub fn news(story: Story, swaps: [Swap]) -> List<Size> {
+  var places = List<Size>(), told = Set<Text>()
+  for place, event in story.events {
     line = sentence(story, event)
-    if not lines.has(line) { lines.push(line) }
+    if told.has(line) { continue }
+    told.add(line)
+    places.push(place)
+  }
+
+  places
+}
+
+// A line of the commentary, and the place in the story of what it tells.
+pub data Line { key place: Size, text: Text, is_fresh_pop: Bool }
+
+// What the commentary shows at a tick, given the places that `news` found.
+pub fn on_show(story: Story, told: [Size], tick: Int) -> List<Line> {
+  // Every pop is told for at least a second, and names the runner whose balloons they were.
+  claim every place, event in story.events {
+    if event.reaction == :pop and event.tick <= tick <= event.tick + ticks_per_second {
+      any line in result {
+        line.place == place
+          and line.is_fresh_pop
+          and line.text.ends_with(" pops {names[event.signal.to]}’s balloons.")
+      }
+    }
+  }
+
+  latest = told[max(told.size - 2, 0)..]
+  var lines = List<Line>()
+  for place, event in story.events {
+    is_fresh_pop = event.reaction == :pop and tick - event.tick <= ticks_per_second
+    if latest.has(place) {
+      lines.push(Line { place, text: sentence(story, event), is_fresh_pop })
+    }
   }
 
   lines

@@ -1,7 +1,12 @@
 import ./boats { Boat }
-import ./helpers { dressed, played }
+import ./helpers { dressed, dressed_in, played, recorded }
+import ./recording { Recording }
+import ./wardrobe { Piece }
 
-fn news_of(outfits: Str) -> List<Text> { news(played(:puffin, dressed(outfits)).team.story) }
+fn news_of(outfits: Str) -> List<Text> {
+  story = played(:puffin, dressed(outfits)).team.story
+  news(story, []).map(place => sentence(story, story.events[place]))
+}
 
 expect list_names([]) == "Nobody" and list_names([6]) == "Gus"
 expect list_names([0, 2, 3]) == "Ada, Cleo and Dev"
@@ -31,6 +36,50 @@ test "each line of the news names its cause, and is told once" {
     "The clang sends Edie into a flap.",
     "The steam lifts Dev’s umbrella.",
   ]
+}
+
+// Whether the same thing has been said before, with no swap since. A swap comes after the reactions
+// of its tick.
+fn is_repeat(story: Story, swaps: [Swap], place: Int) -> Bool {
+  event = story.events[place]
+  story.events[..place].any(earlier => {
+    sentence(story, earlier) == sentence(story, event)
+      and not swaps.any(swap => earlier.tick <= swap.tick < event.tick)
+  })
+}
+
+fn expect_news_of_firsts(whole: Recording) {
+  story = whole.crossing.team.story
+  told = news(story, whole.swaps)
+  expect told == List
+    .filled_by(story.events.size, place => Size(place))
+    .filter(place => not is_repeat(story, whole.swaps, place))
+  for place, event in story.events {
+    if event.reaction == :pop { expect told.has(place) }
+  }
+}
+
+test "just the first of each reaction since the lever or a swap is news, and so is every pop" (
+  pieces: [(Piece, Piece); 7],
+  changes: [(u8, Change); 4],
+  bunches: [(u8, Runner); 4],
+) {
+  set_time_limit(120s)
+  swaps = changes.map(((when, change)) => Swap { tick: Int(when) * 10, change })
+    + bunches.map(((when, runner)) => Swap {
+      tick: Int(when) * 10,
+      change: :put_on(runner, :balloons),
+    })
+
+  expect_news_of_firsts(recorded(:puffin, dressed_in(pieces), swaps))
+}
+
+test "a swap on the very tick of a reaction comes after it" {
+  // The tuba sounds at 540, 840 and 1140.
+  (tick, retold) = each((839, 840), (840, 1140))
+  whole = recorded(:puffin, dressed("tuba"), [Swap { tick, change: :put_on(6, :cape) }])
+  story = whole.crossing.team.story
+  expect news(story, whole.swaps).map(place => story.events[place].tick) == [540, retold]
 }
 
 test "a pop on spines names the hedgehog, and not the runner who lost the balloons" {
