@@ -56,6 +56,13 @@ Taking a piece off ends its reaction, and a piece that's handed over does nothin
 it. So taking an umbrella off and putting it back mends it. Trading a piece for one just like it
 changes nothing, and doesn't count as a swap.
 
+## The commentary
+
+It tells each reaction the first time that it happens after the lever, and again the first time after
+each swap. Other repeats stay untold, so that there's time to read. The last two lines show, or one on
+a phone. A pop stays for a second of the game's time even if later news would crowd it out, so there
+can briefly be more.
+
 ## Undo
 
 **Undo**, U or Ctrl+Z (Cmd+Z on a Mac) puts the pieces that your last change moved back where they
@@ -167,6 +174,7 @@ Lengths are in the picture's own pixels, in which a runner is about 130 tall.
 | The rope never breaks. | It always joins all seven runners, and neighbors are never more than 112 apart. | How it swings, and that the end runners keep hold until a boat hits. |
 | A change of weight is felt along the whole rope. | Only the weights: no runner is weightless, and only balloons make one lighter than air. | The rule itself. Armor on any one runner of a random team moves all seven, as does any piece on a plain team. |
 | Every reaction has a visible cause. | Each reaction that's recorded has a cause of the right kind, which had time to arrive, and its runner wore the piece for it. Every chain goes back to a breath, steam, armor's pull on a magnet or a hedgehog's spines. Only quills and spines set off a pop. Nothing that's recorded is changed. A swap starts no reaction, and ends only those whose piece it takes away. | That the cause is near enough, is aimed the right way, and does set off its reaction. What a reaction does, such as lifting a runner or bursting balloons, and for how long. That no umbrella starts to soar once the steam has gone. That the cause can be seen, and the commentary names it. |
+| Every pop is told in the commentary, with the right runner's name. | For a second after a pop is recorded, the lines that are given to be shown include one that names the runner whose balloons they were. | That the page shows those lines, on a phone too, until the finish line replaces them. Which other reactions are told, and which repeats aren't. |
 | The same outfits in the same order play out alike. | A crossing uses no real clock and no random numbers. | That the order of dressing, the frame rate, pausing and hurrying make no difference. A swap in midair does, and so does its timing. |
 | Every crossing is decided, once. | The outcome comes while the boat is passing, and then never changes. The crossing is over at least four seconds later, and within 32 seconds of the lever. | Only the shared gaps above. |
 | A team that clears the boat never touched her. | At every moment of her passing, no body is in a funnel or a cabin, and no rope is more than a hundredth of a pixel inside one. | That the dotted funnels show where she'll be. |

@@ -143,7 +143,7 @@ button:not(.plain, .link, [role="tab"]) {
   main:has(.deck) {
     .countdown { top: 0.3rem; left: 0.6rem; }
     .countdown, .countdown strong, .news { font-size: 0.8rem; }
-    .news p:not(:last-child) { display: none; }
+    .news p:not(:last-child, .fresh-pop) { display: none; }
     .replay-mark { top: 3.2rem; }
   }
 }
@@ -165,7 +165,7 @@ button:not(.plain, .link, [role="tab"]) {
   .countdown strong { font-size: 0.95rem; }
   .replay-mark { top: 3.2rem; right: 0.5rem; }
   .news { font-size: 0.8rem; }
-  .news p:not(:last-child) { display: none; }
+  .news p:not(:last-child, .fresh-pop) { display: none; }
   .panel { max-width: 30rem; margin-inline: auto; overflow: visible; }
   .program, .panel > footer { order: 1; }
   .panel > footer button { min-height: 2.75rem; }

@@ -51,7 +51,7 @@ view Commentary() {
   </div>
   <div class="news" role="log" aria-label="Commentary">
     for line in commentary.on_show(@story, @news, game.recording.tick()) {
-      <p>{line.text}</p>
+      <p class.fresh-pop={line.is_fresh_pop}>{line.text}</p>
     }
   </div>
 }

@@ -17,10 +17,16 @@ pub fn list_names(runners: [Runner]) -> Text {
   if others.is_empty() { names[last] } else { "{others.join(", ")} and {names[last]}" }
 }
 
-// The places in the story of what's told. A tuba plays many times, but is only mentioned once.
+// The places in the story of what's told. A tuba plays many times, but is only mentioned once
+// after the lever, and once after each swap.
 pub fn news(story: Story, swaps: [Swap]) -> List<Size> {
-  var places = List<Size>(), told = Set<Text>()
+  var places = List<Size>(), told = Set<Text>(), swaps_made = 0
   for place, event in story.events {
+    while swaps.get(swaps_made) is some(swap) and swap.tick < event.tick {
+      swaps_made += 1
+      told.clear()
+    }
+
     line = sentence(story, event)
     if told.has(line) { continue }
     told.add(line)
@@ -33,7 +39,8 @@ pub fn news(story: Story, swaps: [Swap]) -> List<Size> {
 // A line of the commentary, and the place in the story of what it tells.
 pub data Line { key place: Size, text: Text, is_fresh_pop: Bool }
 
-// What the commentary shows at a tick, given the places that `news` found.
+// What the commentary shows at a tick: the last two things that `news` found, and any pop that they
+// would crowd out before it could be read.
 pub fn on_show(story: Story, told: [Size], tick: Int) -> List<Line> {
   // Every pop is told for at least a second, and names the runner whose balloons they were.
   claim every place, event in story.events {
@@ -50,7 +57,7 @@ pub fn on_show(story: Story, told: [Size], tick: Int) -> List<Line> {
   var lines = List<Line>()
   for place, event in story.events {
     is_fresh_pop = event.reaction == :pop and tick - event.tick <= ticks_per_second
-    if latest.has(place) {
+    if is_fresh_pop or latest.has(place) {
       lines.push(Line { place, text: sentence(story, event), is_fresh_pop })
     }
   }
