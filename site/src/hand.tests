@@ -1,8 +1,8 @@
 import test_tabs { BrowserTab, becomes_true, css, wait }
 
 import ./helpers {
-  click_at, drawn_on, in_hand, in_heap, in_picture, open_game, paused_at, place_of, point_at,
-  waist_of,
+  click_at, drawn_on, in_hand, in_heap, in_picture, open_game, opening_team, paused_at, peg,
+  place_of, point_at, team_drawn, waist_of,
 }
 import ./rules/vector { Vector }
 
@@ -177,4 +177,83 @@ test "a click that slips off the rim of the tuba is still a click on the tuba" {
   point_at(tab, rim + Vector(5, -5))
   tab.pointer_up()
   expect (in_hand(tab), drawn_on(tab, 1), drawn_on(tab, 2)) == (hand, worn, "cape")
+}
+
+fn open_on_small_laptop() -> BrowserTab {
+  tab = open_game()
+  tab.resize(1280, 640)
+  tab
+}
+
+// This is in the window's pixels, as are the points of a press.
+fn middle_of(tab: BrowserTab, target: Str) -> Vector {
+  box = tab.bounding_box(target)
+  Vector(box.x + box.width / 2.0, box.y + box.height / 2.0)
+}
+
+type Pointer = mouse | finger
+
+// Presses at a point, goes through each of these offsets from it, and lets go at the last.
+fn press_along(tab: BrowserTab, pointer: Pointer, start: Vector, offsets: [Vector]) {
+  page = css("main")
+  match pointer {
+    :mouse => {
+      tab.point_at(page, start.x, start.y)
+      tab.pointer_down()
+      for offset in offsets { tab.point_at(page, start.x + offset.x, start.y + offset.y) }
+
+      tab.pointer_up()
+    }
+    :finger => {
+      tab.finger_down(page, start.x, start.y)
+      for offset in offsets {
+        tab.finger_move(page, start.x + offset.x, start.y + offset.y)
+      }
+
+      tab.finger_up()
+    }
+  }
+}
+
+fn is_hand_empty(tab: BrowserTab) -> Bool { tab.count(css(".piece[aria-pressed=true]")) == 0 }
+
+test "a piece that's dragged away and back to where it was pressed isn't left in the hand" {
+  set_time_limit(120s)
+  target = each(css("[data-runner='1'] [data-piece=tuba]"), peg(1, :prop), in_heap(:umbrella))
+  tab = open_on_small_laptop()
+  press_along(tab, :mouse, middle_of(tab, target), [Vector(0, -200), Vector {}])
+  expect is_hand_empty(tab) and team_drawn(tab) == opening_team and tab.is_disabled("Undo")
+  tab.click(peg(3, :suit))
+  expect in_hand(tab) == "Dev’s suit: hedgehog suit"
+}
+
+test "a click that slips on the team sheet gives the runner what's held" {
+  set_time_limit(120s)
+  (pointer, slip) = (each(Pointer.mouse, Pointer.finger), each(5.0, 14.0))
+  tab = open_on_small_laptop()
+  tab.click(in_heap(:umbrella))
+  press_along(tab, pointer, middle_of(tab, peg(1, :prop)), [Vector(slip, 0)])
+  expect drawn_on(tab, 1) == "umbrella" and is_hand_empty(tab)
+  expect tab.is_visible("tuba, 1 in the heap")
+}
+
+test "a click that slips on the heap puts what's held there" {
+  tab = open_on_small_laptop()
+  tab.click(peg(1, :prop))
+  press_along(tab, :mouse, middle_of(tab, in_heap(:umbrella)), [Vector(10, 0)])
+  expect drawn_on(tab, 1) == "" and is_hand_empty(tab) and tab.is_visible("tuba, 1 in the heap")
+}
+
+test "a press that Undo has let go of picks nothing up when it's released" {
+  set_time_limit(120s)
+  slip = each(0.0, 10.0, 18.0)
+  tab = open_on_small_laptop()
+  helpers.give(tab, 0, :umbrella)
+  start = middle_of(tab, peg(1, :prop))
+  tab.point_at(css("main"), start.x, start.y)
+  tab.pointer_down()
+  tab.point_at(css("main"), start.x + slip, start.y)
+  tab.press("u")
+  tab.pointer_up()
+  expect is_hand_empty(tab) and team_drawn(tab) == opening_team
 }
