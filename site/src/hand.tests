@@ -1,3 +1,4 @@
+import random
 import test_tabs { BrowserTab, becomes_true, css, wait }
 
 import ./helpers {
@@ -256,4 +257,59 @@ test "a press that Undo has let go of picks nothing up when it's released" {
   tab.press("u")
   tab.pointer_up()
   expect is_hand_empty(tab) and team_drawn(tab) == opening_team
+}
+
+// What a press is on, and how far to either side of its middle it may begin.
+table Surface | leeway: F64 {
+  in_picture  | 3.0
+  on_sheet    | 18.0
+  in_heap     | 18.0
+}
+
+// The team and the hand after a click on Bert's tuba, or on the heap's umbrella.
+table after_click(surface: Surface, holds_cape: Bool) -> (Str, Str) {
+  :in_heap | false => (opening_team, "umbrella, 1 in the heap")
+  :in_heap | true  => ("-tuba--hedgehog-balloons armor--", "")
+  _        | false => (opening_team, "Bert’s prop: tuba")
+  _        | true  => ("-tuba cape--hedgehog-balloons armor--", "")
+}
+
+fn any_offset(edit dice: random.Rng, distance: F64) -> Vector {
+  Vector(distance, 0).turned(360.0 * dice.float())
+}
+
+test "a press is a click just if it stays within 15 pixels, and any drag leaves the hand empty" {
+  set_time_limit(240s)
+  (surface, pointer) = (Surface.all[each(0..3)], each(Pointer.mouse, Pointer.finger))
+  var dice = random.new(Int(surface) * 2 + Int(pointer))
+  tab = open_on_small_laptop()
+  for holds_cape in [false, true] {
+    for furthest in [0.0, 3.0, 9.0, 14.9, 15.5, 19.0, 60.0] {
+      if holds_cape { tab.click(peg(2, :suit)) }
+      middle = middle_of(tab, match surface {
+        :in_picture => css("[data-runner='1'] [data-piece=tuba]")
+        :on_sheet => peg(1, :prop)
+        :in_heap => in_heap(:umbrella)
+      })
+
+      // The press ends at its furthest, or comes back to where it began.
+      start = middle + Vector(surface.leeway * (2.0 * dice.float() - 1.0), 0)
+      comes_back = dice.below(2) == 0
+      path = [any_offset(edit dice, min(furthest, 14.0)), any_offset(edit dice, furthest)]
+      press_along(tab, pointer, start, if comes_back { path + [Vector {}] } else { path })
+
+      holding = if is_hand_empty(tab) { "" } else { tab.name_of(css(".piece[aria-pressed=true]")) }
+      if furthest <= 15.0 {
+        expect (team_drawn(tab)[..], holding[..]) == after_click(surface, holds_cape)
+      } else {
+        expect holding == "" and drawn_on(tab, 2).ends_with("cape")
+        if comes_back { expect team_drawn(tab) == opening_team }
+      }
+
+      expect tab.count(css(".dragged, .team-sheet .aimed")) == 0
+      tab.press("escape")
+      tab.press("u")
+      expect tab.is_disabled("Undo")
+    }
+  }
 }
