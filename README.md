@@ -21,10 +21,16 @@ On a laptop as small as 1280 by 640, the whole lever shows and the dotted funnel
 A replay's controls fit there too, under the picture, which shrinks to make room.
 Wherever the panel is beside the picture, it scrolls by itself, and the picture stays whole.
 
-## Pressing the picture
+## Clicks and drags
 
-A click or a drag that starts on a drawn piece picks up that piece, even if it swings away before
-you let go, or the pointer slips a few pixels. White inside its outline counts, as between the
+A press on a piece is a click on it if it never strays over 15 pixels, in a straight line, from where
+it began. One that goes further is a drag, even if it comes back, and however a drag ends your hand is
+then empty. That goes for the picture, the team sheet and the heap, by mouse or finger. Where there's
+no piece to drag, a press that goes further is still a click if it ends on the same runner in the
+picture, or the same square or pile.
+
+A click or a drag that starts on a piece in the picture picks up that piece, even if it swings away
+before you let go. White inside its outline counts, as between the
 balloons' strings or a cape's bristles, unless another piece or a body shows through there. Where
 drawings overlap, the one on top wins. Words, gusts, steam and rope never block a press. A held
 piece goes to the runner whose body or piece it's clicked or dropped on. The shading marks the
@@ -183,7 +189,8 @@ Lengths are in the picture's own pixels, in which a runner is about 130 tall.
 | A team that's heavier than air never floats off. | If it's hit, somebody has been dunked by the time that the crossing is over. | That without balloons all seven are. That hurrying the fall doesn't change who drips, for teams at least 20 kg heavier than air, unless their soles end at the very surface. |
 | The finish line comes within ten seconds of a hit. | The crossing is over by then. | Only the shared gaps above. |
 | The heap isn't bottomless. | The team never uses more of a piece than its heap had, and never wears a prop as a suit or a suit as a prop. A pop, or a trade between two runners, leaves the heap as it was. A saved team is always dressed from its own boat's heap, even if the save is damaged. | That a link's team is dressed from its own boat's heap. |
-| The piece that you press is the piece that you pick up. | Nothing, since the browser finds what's under the pointer. | Hovers, presses and drops on every piece in the picture, at rest and in midair. A few cases of fingers, clicks that slip, and presses near a runner. |
+| The piece that you press is the piece that you pick up. | Nothing, since the browser finds what's under the pointer. | Hovers, presses and drops on every piece in the picture, at rest and in midair. A few cases of fingers, and presses near a runner. |
+| A press is a click or a drag, never both. However a drag ends, your hand is then empty. | A release makes at most one click or drop. If a press on a piece has been marked as straying, its release makes no click, and that or an interruption leaves the hand empty. | That it's marked just when it goes over 15 pixels, and that the browser's own click isn't counted too. Random presses in the picture, on the team sheet and in the heap, by mouse and finger. A second finger, and keys during a drag. |
 | A reload never changes the outfits that you chose. | A swap or an undo in midair saves no team, and nor does choosing a boat. That a saved team is read in full or not at all is checked on every call. | The rest of the rule: that every change on the closed bridge is saved and reads back the same, and that opening a link saves nothing. Damaged saves, a full browser and two tabs. |
 | Undo takes back your changes one at a time, latest first, and moves no piece that the change didn't move. | On the closed bridge, each undo gives the team from just before the latest change that it remembers. In midair, so long as it has been told of every swap, it takes back the latest that has anything to put back. The runners whom that swap changed get their old pieces, unless it's balloons and no bunch is left where they went. Nothing else moves, and nothing that burst comes back. A move that changed nothing is never remembered. | That it's told of every change, and forgets them when it should. When Undo is disabled, and that it lets go of a piece. That the clock, the rope and a pause stay as they were. |
 | Undoing all of your changes on the closed bridge gives the team that you began with, and leaves your saved team as it was before them. | Undo never loses or changes the first team that it remembers, and runs out only there. There, the team that it gives to be saved is the one that it was told was saved at the first change. | That these are the team that you began with and the one that was saved, even after a crossing or with a second tab. That the result is saved, and that a link's team gets its link back. |

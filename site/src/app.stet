@@ -7,6 +7,7 @@ import ./controls { Controls }
 import ./deck { Deck }
 import ./dressing
 import ./game
+import ./hand
 import ./help
 import ./pennants
 import ./program { Program }
@@ -18,7 +19,7 @@ import ./stage { Stage }
 claim never uses pennants.award except [game.play_tick]
 
 view Page() {
-  <main class="light" on.keydown={help.hear_key(event)}>
+  <main class="light" on.keydown={help.hear_key(event)} on.pointerup={hand.hear_pointer_up(event)}>
     <div class="stage">
       <Stage/>
       <hgroup class="title" class.compact={game.heat != :tug} class.faded={game.phase != :dressing}>

@@ -3,6 +3,7 @@ import ./art/drawing { Drawing }
 import ./art/sketch { Sketch }
 import ./art/thumbnails { Lettering }
 import ./game
+import ./hand
 
 const swipe = Sketch(
   "dry 56 2,34 120,30 260,34 372,30; dry 54 338,32 200,35 80,31 -20,34; ink 40 30,32 180,32 330,32"
@@ -12,7 +13,7 @@ const lever_base = Sketch("white 5 22,54 26,43 38,38 50,43 54,54; white 4 14,54 
 const lever_arm = Sketch("white 6 38,50 38,14; ring 0 38,16 7,7")
 
 pub view Controls() {
-  <div class="controls" tabindex="-1">
+  <div class="controls" tabindex="-1" on.pointerup={hand.note_button_press(event)}>
     match game.phase {
       :dressing => <BigButton words="Pull the lever" has_lever on.click={game.pull_lever()}/>
       :hanging => {

@@ -37,8 +37,8 @@ pub view Heap() {
         data-tip={advice_on(piece)}
         data-tip-side="top"
         disabled={not game.can_dress}
-        on.pointerdown={hand.press(piece, none, event)}
-        on.click={hand.click_heap(piece)}
+        on.pointerdown={hand.begin_press(:pile(piece), event)}
+        on.click={hand.click_by_key(:pile(piece), event)}
       >
         <PiecePicture piece={piece}/>
         <span>"×{left}"</span>
@@ -70,8 +70,8 @@ view Peg(runner: Runner, slot: Slot) {
     aria-pressed={hand.held?.wearer == runner and hand.held?.piece == @worn}
     data-slot={slot.name}
     disabled={not game.can_dress}
-    on.pointerdown={hand.press(@worn, runner, event)}
-    on.click={hand.click_runner(runner, @worn)}
+    on.pointerdown={hand.begin_press(:peg(runner, slot), event)}
+    on.click={hand.click_by_key(:peg(runner, slot), event)}
   >
     if @worn is some(piece) { <PiecePicture piece={piece}/> }
   </button>
@@ -108,14 +108,13 @@ pub view Targets() {
       role="presentation"
       class.grabbable={@hovered is not none}
       on.pointerdown={hand.press_picture(event)}
-      on.click={hand.click_picture(event)}
     >
       <rect class="glass" x="-5000" y="-5000" width="10000" height="10000"/>
       for runner in everyone {
         <Target
           runner={runner}
           waist={game.crossing.team.waist(runner)}
-          is_hovered={@hovered == runner and not hand.drag.is_lifted}
+          is_hovered={@hovered == runner and not hand.is_dragging}
         />
       }
     </g>
@@ -159,7 +158,7 @@ pub view Hint() {
 }
 
 pub view DraggedPiece() {
-  if hand.drag.is_lifted and hand.held is some(held) {
+  if hand.is_dragging and hand.held is some(held) {
     <div class="dragged" style.left="{hand.drag.pointer.x}px" style.top="{hand.drag.pointer.y}px">
       <PiecePicture piece={held.piece}/>
     </div>

@@ -95,7 +95,7 @@ pub fn undo() {
   claim if old @phase != :dressing { saved_teams.keep_team never called }
 
   if not @can_undo { return }
-  hand.call_off()
+  hand.let_go()
   if @phase == :dressing {
     @fittings.undo()
     redress()

@@ -5,10 +5,15 @@ import extra/sortable/dragging { Point }
 
 import ./game
 import ./picture { Reach }
-import ./rules/wardrobe { Piece, Runner, everyone }
+import ./rules/vector { Vector }
+import ./rules/wardrobe { Piece, Runner, Slot, everyone }
 
 // A pointer can slip this many pixels in a click.
 const click_slip = 15.0
+
+// The second half of a double tap comes within this many milliseconds and pixels of the first.
+const double_tap_ms = 500.0
+const double_tap_slip = 30.0
 
 // A piece that has no wearer is in the heap.
 pub data Held { piece: Piece, wearer: Runner? = none }
@@ -18,19 +23,42 @@ var picked: Held? = none
 // Balloons can burst while they're being moved, and the boat can arrive.
 pub live held: Held? = if @picked is some(picked) and is_there(picked) { picked } else { none }
 
-pub live drag =
-  dragging.drag<Held>(on.lift: lift(value), on.follow: aim(), on.drop: drop(), on.cancel: let_go())
+// What was pressed, which still counts if it has swung away since.
+pub type Spot = picture(Reach) | peg(Runner, Slot) | pile(Piece)
+
+// A press is a click until it strays from its start. Then it's a drag, if it began on a piece.
+data Press { spot: Spot, piece: Held?, pointer_id: Int, start: Point, has_strayed: Bool = false }
+
+var press: Press? = none
+
+// Where and when a button such as Take over was last pressed.
+var button_press: (Point, F64)? = none
+
+// This follows the pointer. It lifts after only a few pixels, when a press may still be a click.
+pub live drag = dragging.drag<Spot>(
+  on.lift: follow(),
+  on.follow: follow(),
+  on.drop: release(),
+  on.cancel: interrupt(),
+)
+
+pub live is_dragging = @press?.has_strayed == true and @press?.piece is not none
 
 // The runner that a drag is over.
 pub var aimed_at: Runner? = none
 
-// Where a press in the picture began, what it reached, and what was in the hand at the time.
-data Press { point: Point, reach: Reach, held: Held? }
+fn distance(one: Point, other: Point) -> F64 { Vector(one.x - other.x, one.y - other.y).length() }
 
-var picture_press: Press? = none
+fn Press.is_near(self, point: Point) -> Bool { distance(@start, point) <= click_slip }
 
-fn Press.is_near(self, point: Point) -> Bool {
-  max((point.x - @point.x).abs(), (point.y - @point.y).abs()) <= click_slip
+fn piece_at(spot: Spot) -> Held? {
+  found = match spot {
+    :picture(reach) => Held { piece: try reach.piece, wearer: reach.runner }
+    :peg(runner, slot) => Held { piece: try game.kit.outfits[runner].at(slot), wearer: runner }
+    :pile(piece) => Held { piece }
+  }
+
+  if is_there(found) { found } else { none }
 }
 
 fn is_there(wanted: Held) -> Bool {
@@ -39,33 +67,30 @@ fn is_there(wanted: Held) -> Bool {
   game.kit.outfits[wearer].has(wanted.piece)
 }
 
+// This ends a press too, though the pointer may still be down.
 pub fn let_go() {
   @picked = none
+  end_press()
+}
+
+fn end_press() {
+  @press = none
   @aimed_at = none
-  @picture_press = none
 }
 
-// Lets go, and ends a drag too, though the pointer may still be down.
-pub fn call_off() {
-  @drag.stop()
-  let_go()
-}
-
-// Gives this runner what's held, or else picks up the piece of theirs that was clicked.
-pub fn click_runner(runner: Runner, clicked: Piece?) {
-  if @held is none {
-    @picked = clicked.map(piece => Held { piece, wearer: runner })
-  } else {
-    give_to(runner)
+// Puts down what's held, or else picks up the piece that was clicked.
+fn click(spot: Spot) {
+  match spot {
+    :picture(Reach { runner, .. }) | :peg(runner, _) if @held is not none => give_to(runner)
+    :pile(piece) if @held?.wearer is not none or @held?.piece == piece => put_in_heap()
+    else => @picked = piece_at(spot)
   }
 }
 
-pub fn click_heap(piece: Piece) {
-  if @held?.wearer is not none or @held?.piece == piece {
-    put_in_heap()
-  } else {
-    @picked = Held { piece }
-  }
+// The browser sends a click after some drags, and none after some slips. So a pointer's click comes
+// from its release, and only the keyboard's comes from here.
+pub fn click_by_key(spot: Spot, event: PointerEvent) {
+  if event.click_count == 0 { click(spot) }
 }
 
 pub fn give_to(runner: Runner) {
@@ -87,42 +112,88 @@ pub fn put_in_heap() {
   let_go()
 }
 
-// A press becomes a drag if the pointer moves.
-pub fn press(pressed: Piece?, wearer: Runner?, event: PointerEvent) {
-  @picture_press = none
-  piece = pressed else return
-  if is_there(Held { piece, wearer }) {
-    @drag.begin(Held { piece, wearer }, event.handle, on_handle: true)
+pub fn note_button_press(event: PointerEvent) {
+  @button_press = (picture.point_of(event), event.time_stamp)
+}
+
+// On a phone, those buttons can bring a piece to where they were. Stet drops the second click of a
+// double tap there, but a press doesn't wait for its click.
+fn is_double_tap(event: PointerEvent) -> Bool {
+  (point, time) = @button_press else return false
+  event.time_stamp - time < double_tap_ms
+    and distance(point, picture.point_of(event)) <= double_tap_slip
+}
+
+pub fn begin_press(spot: Spot, event: PointerEvent) {
+  if not is_double_tap(event) and @drag.begin(spot, event.handle, on_handle: true) {
+    @press = Press {
+      spot,
+      piece: piece_at(spot),
+      pointer_id: event.id,
+      start: picture.point_of(event),
+    }
   }
 }
 
 pub fn press_picture(event: PointerEvent) {
-  point = picture.point_of(event)
-  reach = picture.reach_at(point)
-  press(reach?.piece, reach?.runner, event)
-  if reach is some(reached) {
-    @picture_press = Press { point, reach: reached, held: @held }
+  if picture.reach_at(picture.point_of(event)) is some(reach) {
+    begin_press(:picture(reach), event)
   }
 }
 
-// A click goes by what was pressed, which may have swung away since. It's called off if the pointer
-// itself has left that runner.
-pub fn click_picture(event: PointerEvent) {
-  pressed = @picture_press.take() else return
-  point = picture.point_of(event)
-  if pressed.is_near(point) or picture.reach_at(point)?.runner == pressed.reach.runner {
-    click_runner(pressed.reach.runner, pressed.reach.piece)
+fn follow() {
+  pressed = @press else return
+  if not pressed.has_strayed and not pressed.is_near(@drag.pointer) {
+    @press = Press { ..pressed, has_strayed: true }
+    if pressed.piece is not none { @picked = pressed.piece }
+  }
+
+  if @is_dragging { aim() }
+}
+
+// `drag` sends nothing for a press that it hasn't lifted.
+pub fn hear_pointer_up(event: PointerEvent) {
+  pressed = @press else return
+  if pressed.pointer_id != event.id or @drag.is_lifted { return }
+
+  // If this is far from it, the press was interrupted, and this is the end of a later one.
+  if pressed.is_near(picture.point_of(event)) { release() } else { end_press() }
+}
+
+fn release() {
+  // A press is a click or a drag, never both, and a drag leaves the hand empty.
+  claim click.calls.size + drop.calls.size <= 1
+  claim if old @press is some(pressed) and pressed.has_strayed and pressed.piece is not none {
+    @picked is none and click never called
+  }
+
+  pressed = @press else return
+  end_press()
+  if pressed.has_strayed and pressed.piece is not none {
+    drop()
+  } else if not pressed.has_strayed or is_over(pressed.spot) {
+    click(pressed.spot)
   }
 }
 
-fn lift(lifted: Held) {
-  @picked = lifted
-  aim()
+fn interrupt() {
+  claim if old @is_dragging { @picked is none }
+
+  if @is_dragging { let_go() } else { end_press() }
+}
+
+// With nothing to drag, a press is called off only by leaving what it began on.
+fn is_over(spot: Spot) -> Bool {
+  match spot {
+    :picture(reach) => picture.reach_at(@drag.pointer)?.runner == reach.runner
+    :peg(runner, slot) => is_over_control("#hanger-{runner} [data-slot={slot.name}]")
+    :pile(piece) => is_over_control("[data-heaped={piece.name}]")
+  }
 }
 
 // The team moves under a drag that's still.
 task follow_team {
-  run while @drag.is_lifted
+  run while @is_dragging
 
   loop {
     await picture.wait_to_look_again()
@@ -141,17 +212,10 @@ fn nearest_runner() -> Runner? {
 }
 
 fn drop() {
-  // A drag this short is a click that slipped, perhaps off the piece and into a neighbor's box.
-  if @picture_press is some(pressed) and pressed.is_near(@drag.pointer) {
-    @picked = pressed.held
-    @aimed_at = none
-    return
-  }
-
   aim()
   if @aimed_at is some(runner) {
     give_to(runner)
-  } else if not is_over_picture() and distance_within("#heap") is not none {
+  } else if is_over_control("#heap") {
     put_in_heap()
   } else {
     let_go()
@@ -164,6 +228,10 @@ fn distance_to(runner: Runner) -> F64? {
 
 // On a phone, the heap and the team sheet can be scrolled out of sight beneath the picture.
 fn is_over_picture() -> Bool { distance_within(".stage") is not none }
+
+fn is_over_control(selector: Str) -> Bool {
+  not is_over_picture() and distance_within(selector) is not none
+}
 
 // How far across the pointer is from the middle of an element, or none if it's outside.
 fn distance_within(selector: Str) -> F64? {

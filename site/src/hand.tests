@@ -150,9 +150,9 @@ test "a drag that ends on its own runner leaves the hand empty" {
 
 test "the shading follows the team under a pointer that's still, and goes when it leaves" {
   set_time_limit(120s)
-  (is_dragging, shading) = each((false, ".target.hovered"), (true, ".target.aimed"))
+  (is_dragged, shading) = each((false, ".target.hovered"), (true, ".target.aimed"))
   tab = paused_at("/?boat=tug&team=--tuba-balloons.armor-hedgehog--", 4800ms)
-  if is_dragging {
+  if is_dragged {
     tab.hover(in_heap(:umbrella))
     tab.pointer_down()
   }
@@ -312,4 +312,76 @@ test "a press is a click just if it stays within 15 pixels, and any drag leaves 
       expect tab.is_disabled("Undo")
     }
   }
+}
+
+test "a second finger neither clicks nor ends the first one's drag" {
+  set_time_limit(120s)
+  tab = open_on_small_laptop()
+  (tuba, gus) = (middle_of(tab, peg(1, :prop)), middle_of(tab, peg(6, :prop)))
+  tab.finger_down(css("main"), tuba.x, tuba.y)
+  tab.finger_move(css("main"), tuba.x - 200.0, tuba.y)
+  tab.finger_down(peg(3, :suit), 20, 20, finger: 2)
+  tab.finger_up(finger: 2)
+  expect in_hand(tab) == "Bert’s prop: tuba" and team_drawn(tab) == opening_team
+  tab.finger_move(css("main"), gus.x, gus.y)
+  tab.finger_up()
+  expect drawn_on(tab, 6) == "tuba" and is_hand_empty(tab)
+}
+
+test "a drag that a key or a call cuts short leaves the hand empty, wherever it's released" {
+  set_time_limit(120s)
+  tab = open_on_small_laptop()
+  start = middle_of(tab, in_heap(:balloons))
+  for key in ["escape", "h", "1", "u", "l", "r", ""] {
+    tab.finger_down(css("main"), start.x, start.y)
+    tab.finger_move(css("main"), start.x - 60.0, start.y)
+    expect tab.count(css(".dragged")) == 1
+    if key == "" {
+      tab.cancel_touch()
+    } else {
+      tab.press(key)
+      tab.finger_move(css("main"), start.x, start.y)
+      tab.finger_up()
+    }
+
+    expect is_hand_empty(tab) and tab.count(css(".dragged, .aimed")) == 0
+  }
+}
+
+test "a press on an empty square is a click unless it strays off the square" {
+  set_time_limit(120s)
+  (from, to, worn) = each((18.0, 30.0, "umbrella"), (-12.0, 12.0, "umbrella"), (0.0, 45.0, ""))
+  tab = open_on_small_laptop()
+  tab.click(in_heap(:umbrella))
+  press_along(tab, :mouse, middle_of(tab, peg(5, :prop)) + Vector(from, 0), [Vector(to - from, 0)])
+  expect (drawn_on(tab, 5), drawn_on(tab, 6)) == (worn, "") and is_hand_empty(tab) == (worn != "")
+}
+
+test "15 pixels are measured in a straight line, and exactly 15 is still a click" {
+  set_time_limit(120s)
+  (x, y, hand) = each((9.0, 12.0, "Bert’s prop: tuba"), (11.0, 11.0, "nothing"))
+  tab = open_on_small_laptop()
+  middle = middle_of(tab, peg(1, :prop))
+  press_along(tab, :mouse, Vector(middle.x.round(), middle.y.round()), [Vector(x, y)])
+  expect in_hand(tab) == hand
+}
+
+test "the right button picks nothing up, and the space bar does" {
+  tab = open_game()
+  tab.right_click(peg(1, :prop))
+  expect is_hand_empty(tab)
+  tab.press_in(peg(1, :prop), "space")
+  expect in_hand(tab) == "Bert’s prop: tuba"
+}
+
+test "a double click on Take over doesn't pick up the piece that takes its place on a phone" {
+  set_time_limit(120s)
+  tab = open_game(helpers.rescue_link)
+  tab.resize(390, 800)
+  place = middle_of(tab, "Take over")
+  tab.double_click("Take over")
+  expect tab.is_visible("Pause") and is_hand_empty(tab)
+  wait(600ms)
+  press_along(tab, :mouse, place, [])
+  expect in_hand(tab) == "Edie’s prop: balloons"
 }
