@@ -1,4 +1,4 @@
-import test_tabs { BrowserTab, css, wait }
+import test_tabs { BrowserTab, css, role, wait }
 
 import ./helpers { drawn_on, give, in_heap, open_game, peg, waist_of }
 
@@ -137,4 +137,30 @@ test "balloons that burst while they're held can't be handed on" {
   expect drawn_on(tab, 4) == "armor"
     and drawn_on(tab, 6) == ""
     and tab.texts(in_heap(:balloons)) == ["×2"]
+}
+
+fn expect_advice_clear_of_pieces(tab: BrowserTab, piece: Piece) {
+  expect tab.texts(role(:tooltip)) == [advice_on(piece)]
+  tip = tab.bounding_box(role(:tooltip))
+  for box in tab.bounding_boxes(css(".piece")) { expect not tip.overlaps(box) }
+}
+
+test "a tip covers no piece, and the first click on the piece above picks it up" {
+  set_time_limit(120s)
+  (address, rested_on, clicked) = each(
+    ("/", Piece.tuba, Piece.armor),
+    ("/?boat=jumble", Piece.hedgehog, Piece.armor),
+    ("/?boat=jumble", Piece.tuba, Piece.hedgehog),
+    ("/?boat=jumble", Piece.tuba, Piece.armor),
+    ("/?boat=jumble", Piece.tuba, Piece.chicken),
+  )
+
+  tab = open_game(address)
+  tab.resize(1280, 640)
+  tab.click("Undress all")
+  tab.hover(in_heap(rested_on))
+  wait(1s)
+  expect_advice_clear_of_pieces(tab, rested_on)
+  tab.click(in_heap(clicked))
+  expect tab.attribute(css(pressed), "data-heaped") == clicked.name
 }
