@@ -40,6 +40,10 @@ Where nobody is drawn, an upright box round each runner counts as them. There, a
 body, a press takes their prop if it's above or in front of them, and otherwise their suit. If they
 have only one piece, it takes that.
 
+Resting the pointer or the focus on a piece in the heap shows its advice. The tip goes above the whole
+heap, or else under the team sheet's squares, or else on the river, so that it covers no piece. It never
+takes a press, and doesn't show during a drag.
+
 ## What a reload keeps
 
 A reload shows the boat that you were on, with its starting outfits, on the closed bridge. Swaps and
@@ -216,7 +220,8 @@ Lengths are in the picture's own pixels, in which a runner is about 130 tall.
 - proofs/found has the proofs that took a long search, as `stet prove` saved them.
 
 The page uses Stet's look, tabs, dialog, tooltips, toasts and shortcuts, and the dragging helper of
-extra/sortable. It leaves out that package's lists, since a piece is swapped into a fixed place and
+extra/sortable. The tips are placed by CSS anchors, since the widget would put one over the next piece.
+It leaves out that package's lists, since a piece is swapped into a fixed place and
 not put in order, and the icons, since every picture here is brushwork. The timeline is the
 browser's own slider, since widgets/range_slider has two thumbs. Pennants and the sound are kept in
 storage slots, but each team has a plain key of its own, so that one bad team costs no other.

@@ -103,6 +103,29 @@ button:not(.plain, .link, [role="tab"]) {
 
 .toasts { --toasts-inset: 1rem 1rem auto auto; }
 
+/* A tip that's beside its own piece would cover another. So it goes above the whole heap, or else
+   under the team sheet's squares, or else on the river. The widget sets its own place inline. */
+.advice { pointer-events: none; }
+main:has(.dragged) .advice { display: none; }
+
+#heap { anchor-name: --heap; }
+#hanger-3 [data-slot="suit"] { anchor-name: --squares; }
+.stage { anchor-name: --picture; }
+
+@position-try --under-squares { position-anchor: --squares; position-area: bottom; }
+@position-try --on-river { position-anchor: --picture; position-area: center; align-self: end; }
+
+@supports (position-area: top) {
+  .advice {
+    inset: 0 !important;
+    margin-block: 0.5rem !important;
+    position-anchor: --heap;
+    position-area: top;
+    position-try-fallbacks: --under-squares, --on-river;
+    position-visibility: always;
+  }
+}
+
 .panel > footer { display: flex; justify-content: space-between; gap: 0.5rem; }
 .panel > footer button { color: var(--ink); font-size: 0.9rem; text-decoration: underline; }
 
@@ -170,6 +193,8 @@ button:not(.plain, .link, [role="tab"]) {
   .program, .panel > footer { order: 1; }
   .panel > footer button { min-height: 2.75rem; }
   main:has(.deck) .controls { order: -1; }
+  .advice { position-anchor: --squares; position-area: bottom; position-try-fallbacks: --on-river; }
+  .advice [role="tooltip"] { max-width: none; font-size: 0.85rem; }
 }
 
 @media (prefers-reduced-motion: reduce) {

@@ -48,7 +48,7 @@ view Page() {
     </div>
     <dressing.DraggedPiece/>
     <help.Guide/>
-    <tooltips.Tooltips/>
+    <tooltips.Tooltips popup_class="advice"/>
     <toasts.ToastList/>
   </main>
 }
