@@ -4,11 +4,11 @@ Seven charity runners are roped together on a drawbridge. Dress them, pull the l
 arch the whole garland over an oncoming steamboat while their costumes set each other off. There
 are nine pieces and six heats, each with its own heap and three pennants to win.
 
-Drag a piece onto a runner, or click the piece and then the runner. Everyone can have one prop and
-one suit. You can go on swapping in midair, where time slows while you hold something. **Undo**
-takes back your last change, **Guide** lists the pieces and the keys, and **Copy link** shares a boat
-and the team's starting outfits. At the finish line you can **Watch again**, take over from any moment,
-or copy a link to the whole crossing.
+Drag a piece onto a runner, or click the piece and then the runner, in the picture or on one of their
+two squares on the team sheet. Everyone can have one prop and one suit. You can go on swapping in
+midair, where time slows while you hold something. **Undo** takes back your last change, **Guide**
+lists the pieces and the keys, and **Copy link** shares a boat and the team's starting outfits. At the
+finish line you can **Watch again**, take over from any moment, or copy a link to the whole crossing.
 Pennants, each boat's starting outfits and the boat that you're on are saved in the browser.
 
     stet run --watch    # serves the page, and prints its address
@@ -30,11 +30,10 @@ no piece to drag, a press that goes further is still a click if it ends on the s
 picture, or the same square or pile.
 
 A click or a drag that starts on a piece in the picture picks up that piece, even if it swings away
-before you let go. White inside its outline counts, as between the
-balloons' strings or a cape's bristles, unless another piece or a body shows through there. Where
-drawings overlap, the one on top wins. Words, gusts, steam and rope never block a press. A held
-piece goes to the runner whose body or piece it's clicked or dropped on. The shading marks the
-runner whom a press, or a drop, would reach.
+before you let go. White inside its outline counts, as between the balloons' strings or a cape's
+bristles, unless another piece or a body shows through there. Where drawings overlap, the one on top
+wins. Words, gusts, steam and rope never block a press. A held piece goes to the runner whose body or
+piece it's clicked or dropped on. The shading marks the runner whom a press, or a drop, would reach.
 
 Where nobody is drawn, an upright box round each runner counts as them. There, and on a runner's
 body, a press takes their prop if it's above or in front of them, and otherwise their suit. If they
@@ -56,9 +55,10 @@ dropped, and coming back shows your own. Either change takes the link out of the
 reload keeps it. Undoing all of your changes brings back both the link and your own team.
 
 A saved team that can't be read, or that wears more than the heap holds, gives way to that boat's
-opening team, and the other boats keep theirs. If the browser can't save, play goes on without a word,
-and the outfits last until a reload. Tabs share what's saved: the latest change to each boat's team
-wins, and a reload opens the boat that was last chosen or dressed in any of them.
+opening team, and the other boats keep theirs. If the browser can't save, play goes on, and the
+outfits last until a reload. Tabs share what's saved: the latest change or undo to each boat's team
+wins, and a reload opens the boat that was last chosen or dressed in any of them. A page that the
+browser's Back brings back may be just as it was left, with its Undo, and counts as another tab.
 
 ## Swaps in midair
 
@@ -123,7 +123,8 @@ more, it shares only the starting team, and says so.
 
 If the swaps are damaged, cut short or too many, or one couldn't have been made then, the link opens
 only its boat and team, and says that the swaps couldn't be read. They end with a checksum, so a link
-whose heat, team or swaps have been edited by hand counts as damaged.
+whose team or swaps have been edited by hand counts as damaged, as does one that's been changed to
+another of the six boats.
 
 A reload reopens a crossing only while its link is in the address bar. Taking over, or going back to
 the closed bridge, removes it. A link to just the boat and the starting team takes its place, so a
@@ -161,6 +162,14 @@ Burst balloons count as carried, so a team can win "Carry the whole heap all the
   line can come more than ten real seconds after a hit.
 - A link holds the swaps and not the pictures, so a change to the physics would change what old links
   show. One that's cut before the word `swaps` is whole can't be told from a link to a team.
+- A link with an unknown boat, or that's cut inside its team, gives no warning. The first opens your
+  own boat and team, and the second as much of the team as can be read.
+- A browser that can't save warns of pennants and Mute, but not of teams.
+- The arrow keys on the boats' tabs choose a boat, and so forget Undo.
+- A tug that's on its way to a magnet outlasts the armor, and steam lifts an umbrella at any height.
+- A phone that's scrolled down doesn't scroll back for the finish line, and forced colors aren't
+  supported.
+- In a browser without CSS anchor positioning, a tip can cover a piece, though it takes no press.
 
 ## The rules that it keeps
 
@@ -183,7 +192,7 @@ Lengths are in the picture's own pixels, in which a runner is about 130 tall.
 |-|-|-|
 | The rope never breaks. | It always joins all seven runners, and neighbors are never more than 112 apart. | How it swings, and that the end runners keep hold until a boat hits. |
 | A change of weight is felt along the whole rope. | Only the weights: no runner is weightless, and only balloons make one lighter than air. | The rule itself. Armor on any one runner of a random team moves all seven, as does any piece on a plain team. |
-| Every reaction has a visible cause. | Each reaction that's recorded has a cause of the right kind, which had time to arrive, and its runner wore the piece for it. Every chain goes back to a breath, steam, armor's pull on a magnet or a hedgehog's spines. Only quills and spines set off a pop. Nothing that's recorded is changed. A swap starts no reaction, and ends only those whose piece it takes away. | That the cause is near enough, is aimed the right way, and does set off its reaction. What a reaction does, such as lifting a runner or bursting balloons, and for how long. That no umbrella starts to soar once the steam has gone. That the cause can be seen, and the commentary names it. |
+| Every reaction has a visible cause, but for the tug and the steam under Limits. | Each reaction that's recorded has a cause of the right kind, which had time to arrive, and its runner wore the piece for it. Every chain goes back to a breath, steam, armor's pull on a magnet or a hedgehog's spines. Only quills and spines set off a pop. Nothing that's recorded is changed. A swap starts no reaction, and ends only those whose piece it takes away. | That the cause is near enough (steam only from side to side), is aimed the right way, and does set off its reaction. What a reaction does, such as lifting a runner or bursting balloons, and for how long. That no umbrella starts to soar once the steam has gone. That the cause can be seen, and that the commentary names it in each reaction that it tells. |
 | Every pop is told in the commentary, with the right runner's name. | For a second after a pop is recorded, the lines that are given to be shown include one that names the runner whose balloons they were. | That the page shows those lines, on a phone too, until the finish line replaces them. Which other reactions are told, and which repeats aren't. |
 | The same outfits in the same order play out alike. | A crossing uses no real clock and no random numbers. | That the order of dressing, the frame rate, pausing and hurrying make no difference. A swap in midair does, and so does its timing. |
 | Every crossing is decided, once. | The outcome comes while the boat is passing, and then never changes. The crossing is over at least four seconds later, and within 32 seconds of the lever. | Only the shared gaps above. |
@@ -201,7 +210,7 @@ Lengths are in the picture's own pixels, in which a runner is about 130 tall.
 | Pennants are earned. | None is won or saved without clearing the boat. After that, each is won just if the crossing did what the pennant says. "No swaps" counts every swap that changed an outfit, and the heap is carried just if it was empty all the way. | That all 18 can be won, and that near misses are refused. That they're given as the boat goes through, for the right heat, and are kept. |
 | A replay shows exactly the crossing that was played, however you reach a moment. | Every swap is recorded at its own moment. Jumping or playing to a moment gives the crossing as it stood then, in every detail, with the swaps up to and at that moment and no later one. The last moment is the crossing's own end. | The speeds, the timeline and its marks, and that the legs and smoke move as they did. |
 | Back and Next skip nothing. | Each finds the nearest earlier or later moment with a reaction, a swap or the outcome, or else the start or the end. | That the words tell all that happened, in order. |
-| A link shows the crossing that was shared, or says that it can't. | A crossing can be written into a link just if it has at most 200 swaps. One that's read back starts with the boat and team that it was read for, and is played to its end. That it would be written with just the same swaps and checksum is checked on every call. | The rule itself: that a link gives back the crossing that was shared, and that cut, mistyped or impossible swaps are refused with a message. |
+| A link shows the crossing that was shared, or says that it can't, so long as it still has a known boat and the word `swaps`. | A crossing can be written into a link just if it has at most 200 swaps. One that's read back starts with the boat and team that it was read for, and is played to its end. That it would be written with just the same swaps and checksum is checked on every call. | The rule itself: that a link gives back the crossing that was shared, and that cut, mistyped or impossible swaps are refused with a message. |
 | Watching changes nothing. | Only a live crossing wins pennants. Playing a replay, jumping about in it, Done and Take over save nothing, and a jump plays none of the crossing's sounds. | That nothing can be picked up, and that Done gives the same finish line. That a link's team isn't saved by opening it or by Start over. |
 | A crossing that's taken over plays out as if its swaps were made from the lever. | Every crossing, taken over or not, is just what its starting outfits and swaps give when they're played from the lever. | That it goes on from the moment that's shown, paused, and not once the outcome is known. That kept swaps count toward its pennants, and dropped ones don't. |
 
@@ -220,8 +229,8 @@ Lengths are in the picture's own pixels, in which a runner is about 130 tall.
 - proofs/found has the proofs that took a long search, as `stet prove` saved them.
 
 The page uses Stet's look, tabs, dialog, tooltips, toasts and shortcuts, and the dragging helper of
-extra/sortable. The tips are placed by CSS anchors, since the widget would put one over the next piece.
-It leaves out that package's lists, since a piece is swapped into a fixed place and
-not put in order, and the icons, since every picture here is brushwork. The timeline is the
-browser's own slider, since widgets/range_slider has two thumbs. Pennants and the sound are kept in
-storage slots, but each team has a plain key of its own, so that one bad team costs no other.
+extra/sortable. It leaves out that package's lists, since a piece is swapped into a fixed place and
+not put in order, and the icons, since every picture here is brushwork. The timeline is the browser's
+own slider, since widgets/range_slider has two thumbs. Pennants and the sound are kept in storage
+slots, but each team has a plain key of its own, so that one bad team costs no other. The tips are
+placed by CSS anchors, since the widget would put one over the next piece.
