@@ -170,6 +170,10 @@ Burst balloons count as carried, so a team can win "Carry the whole heap all the
 - A phone that's scrolled down doesn't scroll back for the finish line, and forced colors aren't
   supported.
 - In a browser without CSS anchor positioning, a tip can cover a piece, though it takes no press.
+- The finish line's chain can include reactions that came after the boat was through, which count for
+  no pennant.
+- A click on a runner's name, or on the heap's shading, does nothing, though a drop there works.
+- On a phone on its side, the sentence under the title can run over the word "funnel".
 
 ## The rules that it keeps
 
