@@ -173,6 +173,17 @@ test "a tip covers no piece, and the first click on the piece above picks it up"
   expect tab.attribute(css(pressed), "data-heaped") == clicked.name
 }
 
+// Reaching a piece may scroll it into view. A scroll hides a tip until the pointer comes again, and
+// the browser may report it after the pointer has arrived, so then the pointer comes again.
+fn rest_on(tab: BrowserTab, piece: Piece) {
+  before = tab.bounding_box(css("#heap"))
+  tab.hover(in_heap(piece))
+  if tab.bounding_box(css("#heap")) == before { return }
+  tab.hover(css(".stage"))
+  wait(500ms)
+  tab.hover(in_heap(piece))
+}
+
 test "in any window, each tip is in sight and clear of every piece, by pointer or by keyboard" {
   set_time_limit(240s)
   (width, height, scrolled) =
@@ -186,7 +197,7 @@ test "in any window, each tip is in sight and clear of every piece, by pointer o
       tab.press("shift")
       tab.focus(in_heap(piece))
     } else {
-      tab.hover(in_heap(piece))
+      rest_on(tab, piece)
     }
 
     wait(500ms)
