@@ -1,6 +1,8 @@
 import test_tabs { BrowserTab, css, wait }
 
-import ./helpers { in_hand, in_heap, open_game, open_on_touch_screen, rescue_link }
+import ./helpers {
+  choose, in_hand, in_heap, open_game, open_on_small_laptop, open_on_touch_screen, rescue_link,
+}
 import ./rules/heats { Heat }
 
 with test_tabs
@@ -21,8 +23,7 @@ test "the page fits a phone and a small laptop, with the lever in view" {
 }
 
 test "on a small laptop, the dotted funnel is below the sentence under the title" {
-  tab = open_game()
-  tab.resize(1280, 640)
+  tab = open_on_small_laptop()
   expect not tab.bounding_box(css(".title p")).overlaps(tab.bounding_box(css(".clearance path")))
 }
 
@@ -38,7 +39,7 @@ test "on every heat and size of laptop, the whole lever shows and no dotted line
   tab = open_game()
   tab.resize(width, height)
   for heat in Heat.all {
-    tab.click("{heat.title}, 0 won")
+    choose(tab, heat)
 
     // Holding a piece makes the hint above the lever longer.
     tab.click(in_heap(:umbrella))

@@ -1,8 +1,8 @@
 import test_tabs { BrowserTab, css, wait }
 
 import ./helpers {
-  drawn_on, give, go_on_to_finish, go_to, in_heap, moment_shown, paused_at, pennants_listed,
-  put_in_heap, rescued, watching,
+  drawn_on, give, go_on_to_finish, go_to, in_heap, moment_shown, opening_team, paused_at,
+  pennants_listed, put_in_heap, rescued, team_drawn, watching,
 }
 
 with test_tabs
@@ -62,8 +62,7 @@ test "later swaps and pops are dropped, but pennants stay, and Try again has no 
   go_on_to_finish(tab)
   expect pennants_listed(tab) == [clear] and drawn_on(tab, 4) == "balloons armor"
   tab.click("Try again")
-  expect List.filled_by(7, runner => drawn_on(tab, runner))
-    == ["", "tuba", "cape", "hedgehog", "balloons armor", "", ""]
+  expect team_drawn(tab) == opening_team
   expect tab.stored_keys(:local) == ["pennants"]
 }
 

@@ -1,6 +1,9 @@
-import test_tabs { BrowserTab, becomes_true, css, wait }
+import test_tabs { BrowserTab, css, wait }
 
-import ./helpers { drawn_on, give, in_hand, open_game, peg, time_shown, watching }
+import ./helpers {
+  drawn_on, give, go_on_to_finish, go_to, heat_tab, open_game, open_on_small_laptop,
+  open_on_touch_screen, peg, run_to_finish, time_shown, watching,
+}
 
 with test_tabs
 
@@ -47,8 +50,8 @@ test "a replay makes a swap at its own moment, and Done goes to the same finish 
   tab.click("Pull the lever")
   wait(2s)
   give(tab, 0, :umbrella)
-  tab.press("f")
-  expect becomes_true(15s, () => tab.is_visible("Dunked!"))
+  go_on_to_finish(tab)
+  expect tab.is_visible("Dunked!")
   results = tab.texts(css(".results"))
   tab.press("w")
   wait(1700ms)
@@ -62,7 +65,7 @@ test "a replay makes a swap at its own moment, and Done goes to the same finish 
 
 test "starting over or choosing a boat leaves a replay for the closed bridge" {
   set_time_limit(120s)
-  (button, edie) = each(("Start over", "balloons armor"), ("The Duchess, 0 won", ""))
+  (button, edie) = each(("Start over", "balloons armor"), (heat_tab(:paddler), ""))
   tab = watching()
   wait(6s)
   expect drawn_on(tab, 4) == "armor"
@@ -84,9 +87,8 @@ const busy_team = "/?boat=jumble&team=" + List.filled(7, "tuba.hedgehog").join("
 
 test "on a small laptop the finish line and a replay fit, and no control is over the picture" {
   set_time_limit(180s)
-  tab = open_game(each(busy_team, "/?boat=tug&team=--balloons-balloons-balloons--"))
-  tab.resize(1280, 640)
-  helpers.run_to_finish(tab)
+  tab = open_on_small_laptop(each(busy_team, "/?boat=tug&team=--balloons-balloons-balloons--"))
+  run_to_finish(tab)
   wait(4s)
   expect_all_in_view(tab)
   tab.click("Watch again")
@@ -118,12 +120,8 @@ test "a replay's buttons stay put, however much there is to say of a moment" {
 test "on a phone, a replay opens with its picture and its controls in view" {
   set_time_limit(180s)
   (width, height) = each((390, 664), (320, 568))
-  tab = test_tabs.open_blank_tab()
-  tab.add_touch_screen()
-  tab.resize(width, height)
-  tab.visit("/")
-  tab.set_frame_rate(10)
-  helpers.run_to_finish(tab)
+  tab = open_on_touch_screen(width, height)
+  run_to_finish(tab)
   tab.scroll_by(css("html"), 0, 400)
   wait(1s)
   tab.tap("Watch again")
@@ -146,7 +144,7 @@ test "the replay's mark keeps off the countdown, however narrow the picture" {
   for (width, height) in [(1280, 640), (1024, 640), (760, 600), (844, 390), (390, 664)] {
     tab.resize(width, height)
     for tick in [2000, 2700] {
-      helpers.go_to(tab, tick)
+      go_to(tab, tick)
       expect not tab.bounding_box(css(".replay-mark")).overlaps(tab.bounding_box(css(".countdown")))
     }
 

@@ -1,10 +1,10 @@
 import test_tabs { BrowserTab, css, role, wait }
 
-import ./helpers { drawn_on, give, in_heap, open_game, peg, waist_of }
+import ./helpers {
+  drawn_on, give, in_hand, in_heap, open_game, open_on_small_laptop, peg, waist_of,
+}
 
 with test_tabs
-
-const pressed = "[aria-pressed=true].piece"
 
 test "a piece goes from the heap to a runner, on to another, and back" {
   tab = open_game()
@@ -12,7 +12,7 @@ test "a piece goes from the heap to a runner, on to another, and back" {
   give(tab, 0, :umbrella)
   expect drawn_on(tab, 0) == "umbrella" and tab.texts(in_heap(:umbrella)) == ["×0"]
   tab.click("Ada’s prop: umbrella")
-  expect tab.count(css(pressed)) == 1
+  expect in_hand(tab) == "Ada’s prop: umbrella"
   tab.click("Bert’s suit: none")
   expect drawn_on(tab, 0) == "tuba" and drawn_on(tab, 1) == "umbrella"
   tab.click("Ada’s prop: tuba")
@@ -29,7 +29,7 @@ test "nothing is picked up from an empty pile or peg, and a second click puts a 
     tab.click(target)
   }
 
-  expect tab.count(css(pressed)) == 0 and drawn_on(tab, 0) == "" and drawn_on(tab, 1) == "tuba"
+  expect in_hand(tab) == "nothing" and drawn_on(tab, 0) == "" and drawn_on(tab, 1) == "tuba"
 }
 
 test "pieces can be dragged onto the picture, between runners and off again" {
@@ -39,7 +39,7 @@ test "pieces can be dragged onto the picture, between runners and off again" {
   tab.drag(css("#target-2"), css("#target-6"))
   expect drawn_on(tab, 2) == "" and drawn_on(tab, 6) == "cape"
   tab.drag(peg(4, :suit), css("#heap"))
-  expect drawn_on(tab, 4) == "balloons" and tab.count(css(pressed)) == 0
+  expect drawn_on(tab, 4) == "balloons" and in_hand(tab) == "nothing"
 }
 
 test "a drag that's dropped in the sky, or interrupted, changes nothing" {
@@ -53,7 +53,9 @@ test "a drag that's dropped in the sky, or interrupted, changes nothing" {
   tab.finger_move(css(".scene"), 300, -60)
   expect tab.count(css(".dragged")) == 1
   tab.cancel_touch()
-  expect drawn_on(tab, 1) == "tuba" and tab.count(css(".dragged, {pressed}")) == 0
+  expect drawn_on(tab, 1) == "tuba"
+    and tab.count(css(".dragged")) == 0
+    and in_hand(tab) == "nothing"
 }
 
 test "a finger can drag a piece from one runner in the picture to another" {
@@ -163,14 +165,13 @@ test "a tip covers no piece, and the first click on the piece above picks it up"
     ("/?boat=jumble", Piece.tuba, Piece.chicken),
   )
 
-  tab = open_game(address)
-  tab.resize(1280, 640)
+  tab = open_on_small_laptop(address)
   tab.click("Undress all")
   tab.hover(in_heap(rested_on))
   wait(1s)
   expect_advice_clear_of_pieces(tab, rested_on)
   tab.click(in_heap(clicked))
-  expect tab.attribute(css(pressed), "data-heaped") == clicked.name
+  expect in_hand(tab) == tab.name_of(in_heap(clicked))
 }
 
 // Reaching a piece may scroll it into view. A scroll hides a tip until the pointer comes again, and
@@ -209,8 +210,7 @@ test "in any window, each tip is in sight and clear of every piece, by pointer o
 
 test "a press goes through a tip to what's under it, and no tip covers a piece that's dragged" {
   set_time_limit(120s)
-  tab = open_game()
-  tab.resize(1280, 640)
+  tab = open_on_small_laptop()
   tab.press("shift")
   tab.focus(in_heap(:umbrella))
   wait(1s)

@@ -2,8 +2,8 @@ import random
 import test_tabs { BrowserTab, becomes_true, css, wait }
 
 import ./helpers {
-  click_at, drawn_on, in_hand, in_heap, in_picture, open_game, opening_team, paused_at, peg,
-  place_of, point_at, team_drawn, waist_of,
+  click_at, drawn_on, give, in_hand, in_heap, in_picture, open_game, open_on_small_laptop,
+  opening_team, paused_at, peg, place_of, point_at, rescue_link, team_drawn, waist_of,
 }
 import ./rules/vector { Vector }
 
@@ -180,12 +180,6 @@ test "a click that slips off the rim of the tuba is still a click on the tuba" {
   expect (in_hand(tab), drawn_on(tab, 1), drawn_on(tab, 2)) == (hand, worn, "cape")
 }
 
-fn open_on_small_laptop() -> BrowserTab {
-  tab = open_game()
-  tab.resize(1280, 640)
-  tab
-}
-
 // This is in the window's pixels, as are the points of a press.
 fn middle_of(tab: BrowserTab, target: Str) -> Vector {
   box = tab.bounding_box(target)
@@ -216,14 +210,12 @@ fn press_along(tab: BrowserTab, pointer: Pointer, start: Vector, offsets: [Vecto
   }
 }
 
-fn is_hand_empty(tab: BrowserTab) -> Bool { tab.count(css(".piece[aria-pressed=true]")) == 0 }
-
 test "a piece that's dragged away and back to where it was pressed isn't left in the hand" {
   set_time_limit(120s)
   target = each(css("[data-runner='1'] [data-piece=tuba]"), peg(1, :prop), in_heap(:umbrella))
   tab = open_on_small_laptop()
   press_along(tab, :mouse, middle_of(tab, target), [Vector(0, -200), Vector {}])
-  expect is_hand_empty(tab) and team_drawn(tab) == opening_team and tab.is_disabled("Undo")
+  expect in_hand(tab) == "nothing" and team_drawn(tab) == opening_team and tab.is_disabled("Undo")
   tab.click(peg(3, :suit))
   expect in_hand(tab) == "Dev’s suit: hedgehog suit"
 }
@@ -234,7 +226,7 @@ test "a click that slips on the team sheet gives the runner what's held" {
   tab = open_on_small_laptop()
   tab.click(in_heap(:umbrella))
   press_along(tab, pointer, middle_of(tab, peg(1, :prop)), [Vector(slip, 0)])
-  expect drawn_on(tab, 1) == "umbrella" and is_hand_empty(tab)
+  expect drawn_on(tab, 1) == "umbrella" and in_hand(tab) == "nothing"
   expect tab.is_visible("tuba, 1 in the heap")
 }
 
@@ -242,21 +234,22 @@ test "a click that slips on the heap puts what's held there" {
   tab = open_on_small_laptop()
   tab.click(peg(1, :prop))
   press_along(tab, :mouse, middle_of(tab, in_heap(:umbrella)), [Vector(10, 0)])
-  expect drawn_on(tab, 1) == "" and is_hand_empty(tab) and tab.is_visible("tuba, 1 in the heap")
+  expect drawn_on(tab, 1) == "" and in_hand(tab) == "nothing"
+  expect tab.is_visible("tuba, 1 in the heap")
 }
 
 test "a press that Undo has let go of picks nothing up when it's released" {
   set_time_limit(120s)
   slip = each(0.0, 10.0, 18.0)
   tab = open_on_small_laptop()
-  helpers.give(tab, 0, :umbrella)
+  give(tab, 0, :umbrella)
   start = middle_of(tab, peg(1, :prop))
   tab.point_at(css("main"), start.x, start.y)
   tab.pointer_down()
   tab.point_at(css("main"), start.x + slip, start.y)
   tab.press("u")
   tab.pointer_up()
-  expect is_hand_empty(tab) and team_drawn(tab) == opening_team
+  expect in_hand(tab) == "nothing" and team_drawn(tab) == opening_team
 }
 
 // What a press is on, and how far to either side of its middle it may begin.
@@ -269,9 +262,9 @@ table Surface | leeway: F64 {
 // The team and the hand after a click on Bert's tuba, or on the heap's umbrella.
 table after_click(surface: Surface, holds_cape: Bool) -> (Str, Str) {
   :in_heap | false => (opening_team, "umbrella, 1 in the heap")
-  :in_heap | true  => ("-tuba--hedgehog-balloons armor--", "")
+  :in_heap | true  => ("-tuba--hedgehog-balloons armor--", "nothing")
   _        | false => (opening_team, "Bert’s prop: tuba")
-  _        | true  => ("-tuba cape--hedgehog-balloons armor--", "")
+  _        | true  => ("-tuba cape--hedgehog-balloons armor--", "nothing")
 }
 
 fn any_offset(edit dice: random.Rng, distance: F64) -> Vector {
@@ -298,11 +291,11 @@ test "a press is a click just if it stays within 15 pixels, and any drag leaves 
       path = [any_offset(edit dice, min(furthest, 14.0)), any_offset(edit dice, furthest)]
       press_along(tab, pointer, start, if comes_back { path + [Vector {}] } else { path })
 
-      holding = if is_hand_empty(tab) { "" } else { tab.name_of(css(".piece[aria-pressed=true]")) }
+      holding = in_hand(tab)
       if furthest <= 15.0 {
         expect (team_drawn(tab)[..], holding[..]) == after_click(surface, holds_cape)
       } else {
-        expect holding == "" and drawn_on(tab, 2).ends_with("cape")
+        expect holding == "nothing" and drawn_on(tab, 2).ends_with("cape")
         if comes_back { expect team_drawn(tab) == opening_team }
       }
 
@@ -325,7 +318,7 @@ test "a second finger neither clicks nor ends the first one's drag" {
   expect in_hand(tab) == "Bert’s prop: tuba" and team_drawn(tab) == opening_team
   tab.finger_move(css("main"), gus.x, gus.y)
   tab.finger_up()
-  expect drawn_on(tab, 6) == "tuba" and is_hand_empty(tab)
+  expect drawn_on(tab, 6) == "tuba" and in_hand(tab) == "nothing"
 }
 
 test "a drag that a key or a call cuts short leaves the hand empty, wherever it's released" {
@@ -344,17 +337,22 @@ test "a drag that a key or a call cuts short leaves the hand empty, wherever it'
       tab.finger_up()
     }
 
-    expect is_hand_empty(tab) and tab.count(css(".dragged, .aimed")) == 0
+    expect in_hand(tab) == "nothing" and tab.count(css(".dragged, .aimed")) == 0
   }
 }
 
 test "a press on an empty square is a click unless it strays off the square" {
   set_time_limit(120s)
-  (from, to, worn) = each((18.0, 30.0, "umbrella"), (-12.0, 12.0, "umbrella"), (0.0, 45.0, ""))
+  (from, to, worn, hand) = each(
+    (18.0, 30.0, "umbrella", "nothing"),
+    (-12.0, 12.0, "umbrella", "nothing"),
+    (0.0, 45.0, "", "umbrella, 1 in the heap"),
+  )
+
   tab = open_on_small_laptop()
   tab.click(in_heap(:umbrella))
   press_along(tab, :mouse, middle_of(tab, peg(5, :prop)) + Vector(from, 0), [Vector(to - from, 0)])
-  expect (drawn_on(tab, 5), drawn_on(tab, 6)) == (worn, "") and is_hand_empty(tab) == (worn != "")
+  expect (drawn_on(tab, 5), drawn_on(tab, 6)) == (worn, "") and in_hand(tab) == hand
 }
 
 test "15 pixels are measured in a straight line, and exactly 15 is still a click" {
@@ -369,18 +367,18 @@ test "15 pixels are measured in a straight line, and exactly 15 is still a click
 test "the right button picks nothing up, and the space bar does" {
   tab = open_game()
   tab.right_click(peg(1, :prop))
-  expect is_hand_empty(tab)
+  expect in_hand(tab) == "nothing"
   tab.press_in(peg(1, :prop), "space")
   expect in_hand(tab) == "Bert’s prop: tuba"
 }
 
 test "a double click on Take over doesn't pick up the piece that takes its place on a phone" {
   set_time_limit(120s)
-  tab = open_game(helpers.rescue_link)
+  tab = open_game(rescue_link)
   tab.resize(390, 800)
   place = middle_of(tab, "Take over")
   tab.double_click("Take over")
-  expect tab.is_visible("Pause") and is_hand_empty(tab)
+  expect tab.is_visible("Pause") and in_hand(tab) == "nothing"
   wait(600ms)
   press_along(tab, :mouse, place, [])
   expect in_hand(tab) == "Edie’s prop: balloons"

@@ -1,6 +1,6 @@
 import test_tabs { css, wait }
 
-import ./helpers { drawn_on, in_heap, open_game, peg }
+import ./helpers { drawn_on, in_heap, open_game, open_on_small_laptop, peg }
 
 with test_tabs
 
@@ -62,8 +62,7 @@ test "every control is in sight when the keyboard reaches it, going either way" 
 }
 
 test "the guide gives a replay's keys, and fits a small laptop" {
-  tab = open_game()
-  tab.resize(1280, 640)
+  tab = open_on_small_laptop()
   tab.click("Guide")
   keys = tab.texts(css("dialog dl > div"))
   for key in [

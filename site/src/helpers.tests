@@ -18,6 +18,21 @@ pub fn open_game(address: Str = "/") -> BrowserTab {
   tab
 }
 
+pub fn open_on_small_laptop(address: Str = "/") -> BrowserTab {
+  tab = open_game(address)
+  tab.resize(1280, 640)
+  tab
+}
+
+pub fn open_on_touch_screen(width: Int, height: Int, address: Str = "/") -> BrowserTab {
+  tab = test_tabs.open_blank_tab()
+  tab.add_touch_screen()
+  tab.resize(width, height)
+  tab.visit(address)
+  tab.set_frame_rate(10)
+  tab
+}
+
 // Opens the page, pulls the lever, and pauses after this long.
 pub fn paused_at(address: Str, time: Duration) -> BrowserTab {
   tab = open_game(address)
@@ -75,7 +90,9 @@ pub fn team_drawn(tab: BrowserTab) -> Text {
   everyone.map(runner => drawn_on(tab, runner)).join("-")
 }
 
-pub fn choose(tab: BrowserTab, heat: Heat) { tab.click(css("[role=tab]", showing: heat.title)) }
+pub fn heat_tab(heat: Heat) -> Text { css("[role=tab]", showing: heat.title) }
+
+pub fn choose(tab: BrowserTab, heat: Heat) { tab.click(heat_tab(heat)) }
 
 pub fn in_heap(piece: Piece) -> Text { css("[data-heaped={piece.name}]") }
 pub fn peg(runner: Int, slot: Slot) -> Text { css("#hanger-{runner} [data-slot={slot.name}]") }
@@ -88,9 +105,9 @@ pub fn click_at(tab: BrowserTab, place: Vector) {
   tab.pointer_up()
 }
 
-// The peg of the piece that's in the hand, such as "Bert’s prop: tuba".
+// The piece that's held, such as "Bert’s prop: tuba" or "umbrella, 1 in the heap", or "nothing".
 pub fn in_hand(tab: BrowserTab) -> Text {
-  pressed = css(".peg[aria-pressed=true]")
+  pressed = css(".piece[aria-pressed=true]")
   if tab.count(pressed) == 0 { "nothing" } else { tab.name_of(pressed) }
 }
 
@@ -129,10 +146,10 @@ pub fn moment_shown(tab: BrowserTab) -> (Text, Text) {
   (time_shown(tab), tab.texts(css(".happenings")).join(""))
 }
 
-// Hurries a crossing that's paused to the finish line.
+// Hurries a crossing that's in midair to the finish line.
 pub fn go_on_to_finish(tab: BrowserTab) {
   tab.press("f")
-  expect becomes_true(20s, () => tab.count(css(".results")) == 1)
+  expect becomes_true(15s, () => tab.count(css(".results")) == 1)
 }
 
 pub fn put_in_heap(tab: BrowserTab, runner: Int, slot: Slot) {
@@ -153,12 +170,3 @@ pub fn rescued() -> BrowserTab {
 }
 
 pub fn pennants_listed(tab: BrowserTab) -> List<Text> { tab.texts(css(".results li")) }
-
-pub fn open_on_touch_screen(width: Int, height: Int, address: Str = "/") -> BrowserTab {
-  tab = test_tabs.open_blank_tab()
-  tab.add_touch_screen()
-  tab.resize(width, height)
-  tab.visit(address)
-  tab.set_frame_rate(10)
-  tab
-}

@@ -1,6 +1,8 @@
 import test_tabs { becomes_true, css, wait }
 
-import ./helpers { drawn_on, give, in_heap, open_game, run_to_finish }
+import ./helpers {
+  choose, drawn_on, give, heat_tab, in_hand, in_heap, open_game, pennants_listed, run_to_finish,
+}
 
 with test_tabs
 
@@ -11,12 +13,12 @@ test "only the pennants that were earned are won, and they outlast a reload" {
   for runner in 2..=4 { give(tab, runner, :balloons) }
 
   run_to_finish(tab)
-  expect tab.texts(css(".results li")) == ["Clear the boat"]
+  expect pennants_listed(tab) == ["Clear the boat"]
   tab.click("Next boat")
   expect tab.texts(css(".program h2")) == ["The Duchess"] and tab.count(css(".won")) == 0
   expect tab.texts(css("#heap button")) == ["×1", "×3", "×2", "×2", "×1"]
   tab.reload()
-  tab.click("The Puffin, 1 won")
+  choose(tab, :tug)
   expect tab.texts(css(".won")) == ["Clear the boat (won)"]
   expect tab.texts(css("[role=tab]"))[..2] == ["The Puffin, 1 won", "The Duchess, 0 won"]
 }
@@ -45,7 +47,7 @@ test "a pop that comes after the boat is through is neither listed nor saved as 
   give(tab, 0, :tuba)
   expect becomes_true(7s, () => tab.is_visible("Clean over!"))
   expect tab.has_text(css(".longest-chain"), "pops Dev’s balloons")
-  expect tab.texts(css(".results li")) == ["Clear the boat"]
+  expect pennants_listed(tab) == ["Clear the boat"]
   expect tab.texts(css(".won")) == ["Clear the boat (won)"]
 }
 
@@ -61,17 +63,18 @@ test "changing boats in midair lowers the bridge, empties the hand, and keeps ea
   tab.click("Pull the lever")
   wait(7s)
   tab.click(in_heap(:balloons))
-  tab.click("The Colossus, 0 won")
-  expect tab.is_visible("Pull the lever") and tab.count(css(".piece[aria-pressed=true]")) == 0
+  choose(tab, :liner)
+  expect tab.is_visible("Pull the lever") and in_hand(tab) == "nothing"
   expect drawn_on(tab, 0) == "" and tab.count(css(".clearance path")) == 3
-  tab.click("The Puffin, 0 won")
+  choose(tab, :tug)
   expect drawn_on(tab, 0) == "umbrella" and drawn_on(tab, 4) == "balloons armor"
 }
 
 test "every heat's tab opens that heat" {
   tab = open_game()
   for heat in Heat.all {
-    tab.click("{heat.title}, 0 won")
+    expect tab.name_of(heat_tab(heat)) == "{heat.title}, 0 won"
+    choose(tab, heat)
     expect tab.texts(css(".program h2")) == [heat.title] and tab.has_text(css(".goals"), heat.dare)
   }
 }

@@ -1,7 +1,10 @@
 import random
 import test_tabs { BrowserTab, becomes_true, css, open_blank_tab, wait }
 
-import ./helpers { choose, drawn_on, give, open_game, opening_team, peg, team_drawn, tuba_link }
+import ./helpers {
+  choose, drawn_on, give, hand_over, in_heap, open_game, opening_team, rescue_link, run_to_finish,
+  team_drawn, team_link, tuba_link,
+}
 import ./rules/wardrobe { Piece, Runner }
 
 with test_tabs
@@ -24,8 +27,7 @@ test "a reload keeps the boat and every boat's starting outfits, but no swap in 
   give(tab, 3, :balloons)
   tab.click("Pull the lever")
   wait(4s)
-  tab.click(peg(3, :prop))
-  tab.click(peg(6, :prop))
+  hand_over(tab, 3, 6, :prop)
   expect shown(tab).1 == "------balloons"
   tab.reload()
   expect shown(tab) == ("The Duchess", "---balloons---") and tab.is_visible("Pull the lever")
@@ -87,7 +89,7 @@ test "nonsense in place of the teams brings back the opening team, and costs no 
   tab.click("Undress all")
   for runner in 2..=4 { give(tab, runner, :balloons) }
 
-  helpers.run_to_finish(tab)
+  run_to_finish(tab)
   expect tab.stored_keys(:local).sorted() == ["boat", "pennants", "team/tug"]
   for key in ["boat", "team/tug"] { tab.store(:local, key, "\{nonsense") }
 
@@ -192,7 +194,7 @@ fn Model.go_to(edit self, heat: Heat) {
 fn take_step(tab: BrowserTab, edit model: Model, step: Step) {
   match step {
     :put_on(runner, piece) => {
-      tab.press_in(helpers.in_heap(piece), "enter")
+      tab.press_in(in_heap(piece), "enter")
       tab.press("{runner + 1}")
       var kit = copy model.kit
       kit.put_on(runner, piece)
@@ -270,8 +272,8 @@ test "however a team was opened, undoing every change leaves the saved one as it
   set_time_limit(240s)
   (address, undone_address) = each(
     ("/", "/"),
-    (helpers.team_link, helpers.team_link),
-    (helpers.rescue_link, helpers.team_link),
+    (team_link, team_link),
+    (rescue_link, team_link),
     ("/?boat=tug&team=umbrella------", "/?boat=tug&team=umbrella------"),
   )
 
@@ -287,7 +289,7 @@ test "however a team was opened, undoing every change leaves the saved one as it
 
     before = saved_team(tab, :tug)
     for _ in 0..=dice.below(3) {
-      tab.press_in(helpers.in_heap(:balloons), "enter")
+      tab.press_in(in_heap(:balloons), "enter")
       tab.press("{dice.below(4) + 1}")
       if dice.below(3) == 0 { tab.click("Undress all") }
     }

@@ -1,18 +1,15 @@
 import test_tabs { BrowserTab, becomes_true, css, wait }
 
 import ./helpers {
-  drawn_on, give, go_on_to_finish, go_to, moment_shown, open_game, rescue_link, rescued, team_link,
-  run_to_finish, time_shown,
+  drawn_on, give, go_on_to_finish, go_to, heat_tab, moment_shown, open_game, opening_team,
+  pennants_listed, rescue_link, rescued, run_to_finish, team_drawn, team_link, time_shown,
+  tuba_link,
 }
 import ./rules/recording { Recording }
-import ./rules/wardrobe { everyone }
 
 with test_tabs
 
-const opening_team = "-tuba-cape-hedgehog-balloons armor--"
 const unreadable = "The swaps in this link couldn’t be read, so here’s just its boat and team."
-
-fn team_shown(tab: BrowserTab) -> Text { everyone.map(runner => drawn_on(tab, runner)).join("-") }
 
 fn has_copied(tab: BrowserTab, link: Str) -> Bool {
   (tab.copied() else "").ends_with(link) and tab.address() == link
@@ -37,7 +34,7 @@ test "a friend's link brings the boat and the team, who win what they won for th
   expect drawn_on(tab, 0) == "tuba cape"
   run_to_finish(tab)
   expect tab.is_visible("All seven cleared the Duchess, and finish bone dry.")
-  expect tab.count(css(".results li")) == 3 and tab.is_visible("The Duchess, 3 won")
+  expect pennants_listed(tab).size == 3 and tab.is_visible("The Duchess, 3 won")
 }
 
 test "only those who were dunked drip" {
@@ -68,7 +65,7 @@ test "watching a link wins and saves nothing, but taking it over wins pennants" 
   set_time_limit(120s)
   tab = open_game(rescue_link)
   wait(1s)
-  expect tab.is_visible("Replay") and time_shown(tab) == "0.00" and team_shown(tab) == opening_team
+  expect tab.is_visible("Replay") and time_shown(tab) == "0.00" and team_drawn(tab) == opening_team
   tab.click("Play")
   tab.click("Full steam")
   expect becomes_true(9s, () => tab.is_visible("The crossing is over."))
@@ -95,10 +92,10 @@ test "a link whose swaps are cut short or impossible opens only its team, and sa
     )
   )
 
-  expect tab.is_visible("Pull the lever") and team_shown(tab) == opening_team
+  expect tab.is_visible("Pull the lever") and team_drawn(tab) == opening_team
   expect tab.is_visible(unreadable) and tab.stored_keys(:local) == []
-  tab.visit("/?boat=paddler&team=tuba------")
-  expect tab.is_visible("Pull the lever") and team_shown(tab) == "tuba------"
+  tab.visit(tuba_link)
+  expect tab.is_visible("Pull the lever") and team_drawn(tab) == "tuba------"
   expect not tab.is_visible(unreadable)
 }
 
@@ -111,10 +108,10 @@ test "a crossing's team replaces the saved one only once an outfit is changed on
   tab.click("Full steam")
   wait(3s)
   tab.click("Start over")
-  expect tab.is_visible("Pull the lever") and team_shown(tab) == opening_team
+  expect tab.is_visible("Pull the lever") and team_drawn(tab) == opening_team
   if is_changed { give(tab, 0, :umbrella) }
   tab.visit("/")
-  expect team_shown(tab) == saved
+  expect team_drawn(tab) == saved
 }
 
 test "taking over, or any way back to the closed bridge, takes the crossing out of the address" {
@@ -124,7 +121,7 @@ test "taking over, or any way back to the closed bridge, takes the crossing out 
     ("Start over", team_link, opening_team),
     ("Done;Try again", team_link, opening_team),
     ("Done;Next boat", "/", "------"),
-    ("The Colossus, 0 won", "/", "------"),
+    (heat_tab(:liner), "/", "------"),
   )
 
   tab = open_game()
@@ -138,7 +135,7 @@ test "taking over, or any way back to the closed bridge, takes the crossing out 
 
   expect tab.address() == address
   tab.reload()
-  expect tab.is_visible("Pull the lever") and team_shown(tab) == team
+  expect tab.is_visible("Pull the lever") and team_drawn(tab) == team
 }
 
 test "a crossing that's taken over from a link has the kept swaps and the new ones in its own" {

@@ -1,6 +1,9 @@
 import test_tabs { BrowserTab, becomes_true, css, wait }
 
-import ./helpers { drawn_on, go_to, in_picture, open_game, place_of, waist_of }
+import ./helpers {
+  choose, drawn_on, give, go_to, in_picture, open_game, opening_team, place_of, team_drawn,
+  team_link, waist_of,
+}
 import ./rules/crossing { Crossing }
 import ./rules/heats { Heat }
 import ./rules/team_code
@@ -39,8 +42,7 @@ test "the rope is drawn as one line through every waist" {
 
 test "the first team is drawn in what it's wearing" {
   tab = open_game()
-  expect List.filled_by(7, runner => drawn_on(tab, runner))
-    == ["", "tuba", "cape", "hedgehog", "balloons armor", "", ""]
+  expect team_drawn(tab) == opening_team
 }
 
 test "the boat grows to fill its dotted outline, and knocks the team into the river" {
@@ -60,7 +62,7 @@ test "the boat grows to fill its dotted outline, and knocks the team into the ri
 test "every heat's dotted funnels are where its boat will hit" {
   tab = open_game()
   for heat in Heat.all {
-    tab.click("{heat.title}, 0 won")
+    choose(tab, heat)
     funnels = heat.boat.parts().filter(part => part.kind == :funnel)
     expect tab.count(css(".clearance path")) == funnels.size
     for funnel in funnels {
@@ -97,7 +99,7 @@ fn quill_news(name: Str) -> List<Text> {
 
 test "a reaction is told again after a swap, in a replay and live" {
   set_time_limit(120s)
-  tab = open_game(helpers.team_link + "&swaps=1080.balloons.3-1440.balloons.5-2ad299b6")
+  tab = open_game(team_link + "&swaps=1080.balloons.3-1440.balloons.5-2ad299b6")
   go_to(tab, 1320)
   expect told(tab) == quill_news("Cleo")
   go_to(tab, 1620)
@@ -106,7 +108,7 @@ test "a reaction is told again after a swap, in a replay and live" {
   go_to(tab, 1079)
   tab.click("Take over")
   for (runner, name, until_told, until_next) in [(2, "Cleo", 2s, 1s), (4, "Edie", 1500ms, 0s)] {
-    helpers.give(tab, runner, :balloons)
+    give(tab, runner, :balloons)
     tab.press("p")
     wait(until_told)
     expect told(tab) == quill_news(name)

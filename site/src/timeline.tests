@@ -1,8 +1,8 @@
-import test_tabs { BrowserTab, becomes_true, css, wait }
+import test_tabs { BrowserTab, css, wait }
 
 import ./helpers {
-  click_at, drawn_on, give, go_to, in_hand, moment_shown, open_game, peg, time_shown, waist_of,
-  watching,
+  click_at, drawn_on, give, go_on_to_finish, go_to, in_hand, moment_shown, paused_at, peg,
+  time_shown, waist_of, watching,
 }
 import ./rules/vector { Vector }
 
@@ -117,11 +117,11 @@ fn sights(tab: BrowserTab) -> List<Text> {
 
 test "a swap is marked where it was made, and looks as it did, from before it or after" {
   set_time_limit(120s)
-  tab = helpers.paused_at("/", 5200ms)
+  tab = paused_at("/", 5200ms)
   give(tab, 0, :umbrella)
   seen = sights(tab)
-  tab.press("f")
-  expect becomes_true(15s, () => tab.is_visible("Dunked!"))
+  go_on_to_finish(tab)
+  expect tab.is_visible("Dunked!")
   tab.click("Watch again")
   for (tick, button) in [(605, "Next"), (650, "Back")] {
     go_to(tab, tick)

@@ -1,9 +1,9 @@
 import test_tabs { BrowserTab, becomes_true, css, wait }
 
 import ./helpers {
-  choose, drawn_on, give, go_on_to_finish, go_to, hand_over, moment_shown, paused_at,
-  pennants_listed, in_hand, in_heap, open_game, opening_team, peg, put_in_heap, team_drawn,
-  tuba_link,
+  choose, drawn_on, give, go_on_to_finish, go_to, hand_over, in_hand, in_heap, moment_shown,
+  open_game, open_on_small_laptop, open_on_touch_screen, opening_team, paused_at, peg,
+  pennants_listed, put_in_heap, rescue_link, team_drawn, team_link, tuba_link, watching,
 }
 import ./rules/heats { Heat }
 import ./rules/wardrobe { Piece }
@@ -112,7 +112,7 @@ test "another boat, a reload or a link forgets the changes, but the same boat do
   tab.reload()
   expect team_drawn(tab) == "------tuba" and tab.is_disabled("Undo")
   give(tab, 0, :cape)
-  tab.visit(helpers.team_link)
+  tab.visit(team_link)
   expect tab.is_disabled("Undo")
 }
 
@@ -238,7 +238,7 @@ test "Undo is disabled as soon as the boat hits or is through" {
 
 test "after taking over, only the swaps made since then can be undone" {
   set_time_limit(120s)
-  tab = open_game(helpers.rescue_link)
+  tab = open_game(rescue_link)
   go_to(tab, 900)
   expect tab.is_disabled("Undo")
   tab.click("Take over")
@@ -271,7 +271,7 @@ test "balloons that have burst don't come back, but the piece that they replaced
 
 test "an undo in midair is a swap, which a link replays, and which gives no pennant back" {
   set_time_limit(180s)
-  tab = helpers.watching("/?boat=jumble&team={List.filled(7, "umbrella.armor").join("-")}")
+  tab = watching("/?boat=jumble&team={List.filled(7, "umbrella.armor").join("-")}")
   go_to(tab, 1200)
   tab.press("t")
   put_in_heap(tab, 0, :prop)
@@ -287,8 +287,7 @@ test "an undo in midair is a swap, which a link replays, and which gives no penn
 
 test "on a small laptop, Undo is beside Undress all, and nothing has to be scrolled" {
   set_time_limit(120s)
-  tab = open_game()
-  tab.resize(1280, 640)
+  tab = open_on_small_laptop()
   tab.click("Mute")
   for heat in Heat.all {
     choose(tab, heat)
@@ -309,7 +308,7 @@ test "on a small laptop, Undo is beside Undress all, and nothing has to be scrol
 test "on a phone, a tap undoes, on the closed bridge and in midair" {
   set_time_limit(120s)
   (width, height) = each((390, 664), (320, 568))
-  tab = helpers.open_on_touch_screen(width, height)
+  tab = open_on_touch_screen(width, height)
   for target in [
     "Mute", "Undress all", "Undo", "Pull the lever", in_heap(:umbrella), peg(1, :prop),
   ] {
