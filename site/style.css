@@ -198,5 +198,5 @@ main:has(.dragged) .advice { display: none; }
 }
 
 @media (prefers-reduced-motion: reduce) {
-  .confetti { display: none; }
+  .confetti path { display: none; }
 }

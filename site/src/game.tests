@@ -1,6 +1,8 @@
 import test_tabs { BrowserTab, becomes_true, css, wait }
 
-import ./helpers { drawn_on, give, in_heap, open_game, peg, place_of, run_to_finish, waist_of }
+import ./helpers {
+  drawn_on, give, in_heap, open_game, open_on_small_laptop, peg, place_of, run_to_finish, waist_of,
+}
 
 with test_tabs
 
@@ -100,4 +102,17 @@ test "a double click on the lever doesn't press the button that takes its place"
   expect tab.bounding_box("Pull the lever").width > 200.0
   tab.double_click("Pull the lever")
   expect tab.attribute("Full steam", "aria-pressed") == "false"
+}
+
+test "holding a piece slows even full steam" {
+  set_time_limit(120s)
+  tab = open_on_small_laptop()
+  tab.press("l")
+  tab.press("f")
+  tab.click(in_heap(:umbrella))
+  wait(8s)
+  expect tab.is_visible("The Puffin is 20 seconds away")
+  tab.press("escape")
+  wait(2s)
+  expect tab.is_visible("The Puffin is 12 seconds away")
 }

@@ -383,3 +383,15 @@ test "a double click on Take over doesn't pick up the piece that takes its place
   press_along(tab, :mouse, place, [])
   expect in_hand(tab) == "Edie’s prop: balloons"
 }
+
+test "a click on a runner's name gives them nothing, but a drop there does" {
+  set_time_limit(120s)
+  tab = open_on_small_laptop()
+  name = css(".team-sheet small", text: "Ada")
+  tab.click(in_heap(:umbrella))
+  tab.click(name)
+  expect in_hand(tab) == "umbrella, 1 in the heap" and drawn_on(tab, 0) == ""
+  tab.press("escape")
+  tab.drag(in_heap(:umbrella), name)
+  expect in_hand(tab) == "nothing" and drawn_on(tab, 0) == "umbrella"
+}

@@ -1,9 +1,9 @@
 import test_tabs { BrowserTab, becomes_true, css, wait }
 
 import ./helpers {
-  drawn_on, give, go_on_to_finish, go_to, heat_tab, moment_shown, open_game, opening_team,
-  pennants_listed, rescue_link, rescued, run_to_finish, team_drawn, team_link, time_shown,
-  tuba_link,
+  drawn_on, give, go_on_to_finish, go_to, heat_tab, moment_shown, open_game, open_on_small_laptop,
+  opening_team, pennants_listed, rescue_link, rescued, run_to_finish, team_drawn, team_link,
+  time_shown, tuba_link,
 }
 import ./rules/recording { Recording }
 
@@ -25,6 +25,17 @@ test "a link has the starting outfits, even once the balloons have burst" {
   go_on_to_finish(tab)
   tab.click("Copy link")
   expect has_copied(tab, team_link + "&swaps=bc181753")
+}
+
+test "a link that's cut inside its team opens what can be read, with no warning" {
+  set_time_limit(120s)
+  tab = open_on_small_laptop()
+  tab.click("Copy link")
+  expect tab.is_visible("Copied a link to this team, in the outfits that it starts in.")
+  expect has_copied(tab, team_link) and tab.has_text(css(".toasts"), "link")
+  tab.visit("/?boat=tug&team=-tuba-cape-hedgehog-balloons.arm")
+  expect team_drawn(tab) == "-tuba-cape-hedgehog-balloons--"
+  expect tab.texts(css(".toasts")).join("") == "" and tab.stored_keys(:local) == []
 }
 
 test "a friend's link brings the boat and the team, who win what they won for the friend" {

@@ -1,8 +1,8 @@
-import test_tabs { BrowserTab, becomes_true, css, wait }
+import test_tabs { BrowserTab, becomes_true, css, open_blank_tab, wait }
 
 import ./helpers {
-  choose, drawn_on, give, go_to, in_picture, open_game, opening_team, place_of, team_drawn,
-  team_link, waist_of,
+  choose, drawn_on, give, go_on_to_finish, go_to, in_picture, open_game, opening_team, place_of,
+  team_drawn, team_link, waist_of,
 }
 import ./rules/crossing { Crossing }
 import ./rules/heats { Heat }
@@ -12,6 +12,13 @@ import ./rules/wardrobe { everyone }
 
 with test_tabs
 
+fn are_cleos_legs_going(tab: BrowserTab) -> Bool {
+  legs = css("[data-runner='2'] .legs path")
+  before = tab.attribute(legs, "d")
+  wait(200ms)
+  tab.attribute(legs, "d") != before
+}
+
 test "the team jogs on the spot until the lever is pulled, and then dangles with its legs going" {
   tab = open_game()
   wait(3s)
@@ -20,12 +27,23 @@ test "the team jogs on the spot until the lever is pulled, and then dangles with
   tab.click("Pull the lever")
   wait(4200ms)
   expect waist_of(tab, 0).y < -300.0 and waist_of(tab, 2).y > waist_of(tab, 0).y
-  expect tab.count(css(".grip")) == 2
+  expect tab.count(css(".grip")) == 2 and are_cleos_legs_going(tab)
+}
 
-  legs = css("[data-runner='2'] .legs path")
-  before = tab.attribute(legs, "d")
-  wait(200ms)
-  expect tab.attribute(legs, "d") != before
+test "with reduced motion, the team keeps still until the lever is pulled, and has no confetti" {
+  set_time_limit(120s)
+  is_reduced = each(true, false)
+  tab = open_blank_tab()
+  tab.set_reduced_motion(is_reduced)
+  tab.resize(1280, 640)
+  tab.visit("/")
+  tab.set_frame_rate(10)
+  wait(1s)
+  expect are_cleos_legs_going(tab) == not is_reduced
+  tab.click("Pull the lever")
+  expect are_cleos_legs_going(tab)
+  go_on_to_finish(tab)
+  expect tab.is_visible(css(".confetti path")) == not is_reduced
 }
 
 test "the rope is drawn as one line through every waist" {

@@ -1,0 +1,52 @@
+import test_tabs { css }
+
+import ./helpers { give, in_heap, open_on_small_laptop, peg, pennants_listed, run_to_finish }
+
+with test_tabs
+
+test "the README's way over the first boat wins one pennant, and plenty of confetti" {
+  set_time_limit(120s)
+  tab = open_on_small_laptop()
+  for runner in [2, 3] { give(tab, runner, :balloons) }
+
+  tab.click(peg(3, :suit))
+  tab.click(in_heap(:hedgehog))
+  run_to_finish(tab)
+  expect tab.is_visible("Clean over!")
+  expect tab.is_visible("All seven cleared the Puffin, and finish bone dry.")
+  expect pennants_listed(tab) == ["Clear the boat"] and tab.count(css(".confetti path")) == 90
+}
+
+test "the opening team finishes with less confetti" {
+  set_time_limit(120s)
+  tab = open_on_small_laptop()
+  run_to_finish(tab)
+  expect tab.count(css(".confetti path")) == 20
+}
+
+test "the finish line tells seven links of a chain at most, and offers the next boat if there's one" {
+  set_time_limit(120s)
+  (address, opening, sentences, ending, buttons) = each(
+    (
+      "/?boat=jumble&team=-balloons-tuba-cape-pepper-umbrella.cape-armor",
+      "A chain of 10: ",
+      8,
+      "The echo off Gus fills Finn’s cape. And so on.",
+      "Watch again, Try again",
+    ),
+    (
+      "/?boat=liner&team=-umbrella-tuba-cape-pepper-balloons-armor",
+      "A chain of 7: ",
+      7,
+      "The echo off Gus blows Finn’s balloons aside.",
+      "Watch again, Try again, Next boat",
+    ),
+  )
+
+  tab = open_on_small_laptop(address)
+  run_to_finish(tab)
+  chain = tab.texts(css(".longest-chain"))[0]
+  expect chain.starts_with(opening) and chain.ends_with(ending)
+  expect chain.bytes.count(byte => byte == '.') == sentences
+  expect tab.texts(css(".controls button")).join(", ") == buttons
+}
