@@ -224,8 +224,8 @@ Lengths are in the picture's own pixels, in which a runner is about 130 tall.
   the table of what sets off what, and heats.stet has the puzzles, whose answers are in heats.tests.
   snags.stet finds what a boat meets, and proofs/ there has the lemmas about rounding that it needs.
   recording.stet keeps a crossing's swaps, replay.stet finds any moment of it, moments.stet says what
-  happened there, and swaps_code.stet writes the swaps for a link. Undo goes by fittings.stet on the
-  closed bridge, and by undoable.stet in midair, whose lemmas are in proofs/ too.
+  happened there, and swaps_code.stet writes the swaps for a link. Undo goes by bridge_undo.stet on the
+  closed bridge, and by midair_undo.stet in midair, whose lemmas are in proofs/ too.
 - site/src/art has the drawings. Its brush turns lists of points into strokes, lettering included.
 - site/src has the state, mostly in game.stet and hand.stet, and the views. picture.stet finds what a
   pointer reaches, and saved_teams.stet keeps the teams. deck.stet and timeline.stet are a replay's

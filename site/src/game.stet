@@ -2,14 +2,14 @@
 import ./hand
 import ./help
 import ./pennants
-import ./rules/fittings { Fittings }
+import ./rules/bridge_undo { BridgeUndo }
 import ./rules/heats { Heat }
 import ./rules/kit { Change, Kit }
 import ./rules/moments
 import ./rules/recording { Recording }
 import ./rules/replay { Replay }
 import ./rules/ticks { ticks_per_second }
-import ./rules/undoable { Undoable }
+import ./rules/midair_undo { MidairUndo }
 import ./saved_teams
 import ./sharing
 import ./sound
@@ -27,9 +27,9 @@ pub var heat = saved_teams.last_heat()
 pub var recording = Recording(@heat.boat, saved_teams.kit_for(@heat))
 
 // What Undo goes back through, on the closed bridge and in midair.
-var fittings = Fittings(@recording.starting_kit)
-var undoable = Undoable()
-tested claim @fittings.worn() == @starting_kit
+var on_bridge = BridgeUndo(@recording.starting_kit)
+var in_midair = MidairUndo()
+tested claim @on_bridge.worn() == @starting_kit
 
 var began_with_link = false
 
@@ -53,9 +53,9 @@ pub live can_take_over = @crossing.outcome == :undecided and @is_watching
 pub live can_dress = @crossing.outcome == :undecided and not @is_watching
 
 pub live can_undo = if @phase == :dressing {
-  @fittings.can_undo()
+  @on_bridge.can_undo()
 } else {
-  @can_dress and @undoable.can_undo(@kit)
+  @can_dress and @in_midair.can_undo(@kit)
 }
 
 // For those who ask for less motion, the team stands still until the lever is pulled.
@@ -76,7 +76,7 @@ live speed = if @is_still {
 pub fn change(wanted: Change) {
   claim if old @phase != :dressing { saved_teams.keep_team never called }
 
-  if @phase == :hanging { @undoable.note(@kit, wanted) }
+  if @phase == :hanging { @in_midair.note(@kit, wanted) }
   @recording.change(wanted)
   if @phase == :dressing { wear(@kit) }
 }
@@ -87,7 +87,7 @@ pub fn undress() {
 }
 
 fn wear(take dressed: Kit) {
-  @fittings.wear(dressed, saved: saved_teams.kit_for(@heat))
+  @on_bridge.wear(dressed, saved: saved_teams.kit_for(@heat))
   redress()
 }
 
@@ -97,19 +97,19 @@ pub fn undo() {
   if not @can_undo { return }
   hand.let_go()
   if @phase == :dressing {
-    @fittings.undo()
+    @on_bridge.undo()
     redress()
-    if @began_with_link and not @fittings.can_undo() { sharing.link_to_team() }
+    if @began_with_link and not @on_bridge.can_undo() { sharing.link_to_team() }
   } else {
-    @recording.change(@undoable.take_back(@kit) else panic("there's no swap to take back"))
+    @recording.change(@in_midair.take_back(@kit) else panic("there's no swap to take back"))
   }
 }
 
 // Only a change is saved, since the team may be a link's, which mustn't replace the player's own.
 fn redress() {
-  dressed = @fittings.worn()
+  dressed = @on_bridge.worn()
   if dressed != @starting_kit {
-    saved_teams.keep_team(@heat, @fittings.to_save())
+    saved_teams.keep_team(@heat, @on_bridge.to_save())
     return_here_on_reload()
   }
 
@@ -134,7 +134,7 @@ pub fn show(shown: Heat, take dressed: Kit, is_from_link: Bool) {
   claim never uses Storage
 
   @heat = shown
-  @fittings = Fittings(dressed)
+  @on_bridge = BridgeUndo(dressed)
   @began_with_link = is_from_link
   line_up(dressed)
   begin(:dressing)
@@ -179,7 +179,7 @@ fn begin(take next: Phase) {
   @ticks_in_phase = 0
   @is_paused = false
   @pace = :normal
-  @undoable = Undoable()
+  @in_midair = MidairUndo()
   hand.let_go()
 }
 

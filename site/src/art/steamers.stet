@@ -16,7 +16,7 @@ const deck = -10.0
 pub const steamers = Boat.all.map(boat => steamer(boat))
 
 fn steamer(boat: Boat) -> Sketch {
-  var sketch = Sketch(fittings(boat))
+  var sketch = Sketch(trimmings(boat))
   for part in boat.parts() {
     match part.kind {
       :funnel => add_funnel(edit sketch, part)
@@ -29,7 +29,7 @@ fn steamer(boat: Boat) -> Sketch {
 }
 
 // These are all too low for a runner to hit.
-fn fittings(boat: Boat) -> Str {
+fn trimmings(boat: Boat) -> Str {
   match boat {
     :duchess => """
       shape 7 -140,112 -140,112 -140,-30 -190,-62 -242,-30 -246,112 -246,112

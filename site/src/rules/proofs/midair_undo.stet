@@ -1,5 +1,5 @@
 // What an undo in midair does to the team, whichever balloons have burst since the swap.
-part of undoable
+part of midair_undo
 
 // A claim can't call a method that edits.
 fn applied(take kit: Kit, change: Change) -> Kit {
@@ -21,19 +21,20 @@ spec fn lacks_only_balloons(earlier: Kit, now: Kit) -> Bool {
   }
 }
 
-spec fn is_latest(made: Made, now: Kit) -> Bool {
-  made.before.allows(made.change) and lacks_only_balloons(applied(made.before, made.change), now)
+spec fn is_latest(entry: UndoEntry, now: Kit) -> Bool {
+  entry.before.allows(entry.change)
+    and lacks_only_balloons(applied(entry.before, entry.change), now)
 }
 
 // Whether nothing but these swaps, and pops, has brought the team to how it's dressed now.
-spec fn leads_to(swaps: [Made], now: Kit) -> Bool {
-  (if swaps.last() is some(made) { is_latest(made, now) })
-    and every place in 1..swaps.size { is_latest(swaps[place - 1], swaps[place].before) }
+spec fn leads_to(entries: [UndoEntry], now: Kit) -> Bool {
+  (if entries.last() is some(entry) { is_latest(entry, now) })
+    and every place in 1..entries.size { is_latest(entries[place - 1], entries[place].before) }
 }
 
 // Whether there's no bunch left where a swap put some balloons.
-spec fn has_lost_balloons(made: Made, now: Kit) -> Bool {
-  match made.change {
+spec fn has_lost_balloons(entry: UndoEntry, now: Kit) -> Bool {
+  match entry.change {
     :swap(one, other, _) =>
       not now.outfits[one].has(:balloons) and not now.outfits[other].has(:balloons)
     :put_on(..) | :take_off(..) => now.in_heap(:balloons) == 0
@@ -41,15 +42,15 @@ spec fn has_lost_balloons(made: Made, now: Kit) -> Bool {
 }
 
 // Whether going from `now` to `undone` puts back what a swap moved, and moves nothing else.
-spec fn is_taken_back(made: Made, now: Kit, undone: Kit) -> Bool {
-  after = applied(made.before, made.change)
+spec fn is_taken_back(entry: UndoEntry, now: Kit, undone: Kit) -> Bool {
+  after = applied(entry.before, entry.change)
   undone.burst_bunches == now.burst_bunches and every runner: Runner {
     every slot: Slot {
-      was = made.before.outfits[runner].at(slot)
+      was = entry.before.outfits[runner].at(slot)
       undone.outfits[runner].at(slot)
         == if after.outfits[runner].at(slot) == was {
           now.outfits[runner].at(slot)
-        } else if was == :balloons and has_lost_balloons(made, now) {
+        } else if was == :balloons and has_lost_balloons(entry, now) {
           none
         } else {
           was
@@ -59,42 +60,42 @@ spec fn is_taken_back(made: Made, now: Kit, undone: Kit) -> Bool {
 }
 
 // A swap has no way back only if leaving the team alone does all that could be done.
-pub proof fn puts_back(made: Made, now: Kit) {
-  require is_latest(made, now)
+pub proof fn puts_back(entry: UndoEntry, now: Kit) {
+  require is_latest(entry, now)
 
-  spec undone = if made.way_back(now) is some(change) { applied(now, change) } else { now }
-  claim is_taken_back(made, now, undone)
-  claim lacks_only_balloons(made.before, undone)
+  spec undone = if entry.way_back(now) is some(change) { applied(now, change) } else { now }
+  claim is_taken_back(entry, now, undone)
+  claim lacks_only_balloons(entry.before, undone)
 
-  applies(made.before, made.change)
-  if made.way_back(now) is some(way) { applies(now, way) }
-  prove is_taken_back(made, now, undone) by { cases made.change }
-  prove lacks_only_balloons(made.before, undone) by { cases made.change }
+  applies(entry.before, entry.change)
+  if entry.way_back(now) is some(way) { applies(now, way) }
+  prove is_taken_back(entry, now, undone) by { cases entry.change }
+  prove lacks_only_balloons(entry.before, undone) by { cases entry.change }
 }
 
 // If nothing has burst, an undo leaves no trace of the swap in the outfits or the heap.
-pub proof fn leaves_no_trace(made: Made) {
-  require made.before.allows(made.change)
+pub proof fn leaves_no_trace(entry: UndoEntry) {
+  require entry.before.allows(entry.change)
 
-  spec now = applied(made.before, made.change)
-  claim made.way_back(now) is some(way) and applied(now, way) == made.before
+  spec now = applied(entry.before, entry.change)
+  claim entry.way_back(now) is some(way) and applied(now, way) == entry.before
 
-  applies(made.before, made.change)
-  prove made.way_back(now) is not none by { cases made.change }
-  if made.way_back(now) is some(back) {
+  applies(entry.before, entry.change)
+  prove entry.way_back(now) is not none by { cases entry.change }
+  if entry.way_back(now) is some(back) {
     applies(now, back)
     prove every runner: Runner {
-      applied(now, back).outfits[runner] == made.before.outfits[runner]
+      applied(now, back).outfits[runner] == entry.before.outfits[runner]
     } by {
-      cases made.change
+      cases entry.change
     }
   }
 }
 
 // Between swaps, a crossing's outfits change only by pops.
-pub proof fn outlasts_pops(swaps: [Made], kit: Kit, later: Kit) {
-  require leads_to(swaps, kit), has_only_popped(kit, later)
-  claim leads_to(swaps, later)
+pub proof fn outlasts_pops(entries: [UndoEntry], kit: Kit, later: Kit) {
+  require leads_to(entries, kit), has_only_popped(kit, later)
+  claim leads_to(entries, later)
 }
 
 spec fn worn_after(kit: Kit, change: Change, runner: Runner, slot: Slot) -> Piece? {
@@ -146,7 +147,7 @@ proof fn applies(kit: Kit, change: Change) {
   }
 }
 
-proof fn goes_on_leading(swaps: [Made], earlier: Kit, now: Kit) {
-  require leads_to(swaps, earlier), lacks_only_balloons(earlier, now)
-  claim leads_to(swaps, now)
+proof fn goes_on_leading(entries: [UndoEntry], earlier: Kit, now: Kit) {
+  require leads_to(entries, earlier), lacks_only_balloons(earlier, now)
+  claim leads_to(entries, now)
 }

@@ -1,10 +1,10 @@
-// Each team that the player has dressed on the closed bridge, so that Undo can go back through
-// them.
+// The half of Undo that's for the closed bridge, which keeps each team that the player has dressed
+// there. The other half is in midair_undo.stet.
 import ./kit { Kit }
 
 // The first is the team that they began with, and the last is the one that's worn. The team
 // that was saved before their first change may be neither, as when they began with a link's.
-pub type Fittings { pub readonly teams: List<Kit>, pub readonly saved_before: Kit }
+pub type BridgeUndo { pub readonly teams: List<Kit>, pub readonly saved_before: Kit }
   claim not @teams.is_empty()
   // No undo is wasted on a move that changed nothing.
   claim every place in 1..@teams.size { @teams[place] != @teams[place - 1] }
@@ -15,26 +15,26 @@ pub type Fittings { pub readonly teams: List<Kit>, pub readonly saved_before: Ki
     if old @teams.size > 1 { identical(@saved_before, old @saved_before) }
   }
 
-pub fn Fittings.new(take first: Kit) -> Fittings {
+pub fn BridgeUndo.new(take first: Kit) -> BridgeUndo {
   claim result.teams == [old first]
 
-  Fittings { teams: [first], saved_before: first }
+  BridgeUndo { teams: [first], saved_before: first }
 }
 
-pub fn Fittings.worn(self) -> Kit {
+pub fn BridgeUndo.worn(self) -> Kit {
   claim result == @teams.last()
 
   @teams[@teams.size - 1]
 }
 
-pub fn Fittings.can_undo(self) -> Bool {
+pub fn BridgeUndo.can_undo(self) -> Bool {
   // Undo stops only at the team that the player began with.
   claim result or @teams == [@worn()]
 
   @teams.size > 1
 }
 
-pub fn Fittings.to_save(self) -> Kit {
+pub fn BridgeUndo.to_save(self) -> Kit {
   // A change that stands replaces the player's own team, and with none left they have it back.
   claim result == if @teams.size > 1 { @worn() } else { @saved_before }
 
@@ -42,7 +42,7 @@ pub fn Fittings.to_save(self) -> Kit {
 }
 
 // `saved` is the team that's saved now, before this change.
-pub fn Fittings.wear(edit self, take dressed: Kit, saved: Kit) {
+pub fn BridgeUndo.wear(edit self, take dressed: Kit, saved: Kit) {
   claim @teams == if old dressed == old @worn() { old @teams } else { old @teams + [old dressed] }
   claim if not old @can_undo() { @saved_before == saved }
 
@@ -50,7 +50,7 @@ pub fn Fittings.wear(edit self, take dressed: Kit, saved: Kit) {
   if dressed != @worn() { @teams.push(dressed) }
 }
 
-pub fn Fittings.undo(edit self) {
+pub fn BridgeUndo.undo(edit self) {
   require @can_undo()
   claim @teams + [old @worn()] == old @teams
 

@@ -6,19 +6,19 @@ import ./wardrobe { Piece, everyone }
 
 type Step = swap(Change) | pop(Runner) | undo
 
-data Play { kit: Kit, undoable: Undoable = Undoable() }
+data Play { kit: Kit, history: MidairUndo = MidairUndo() }
 
 // Returns false for an undo that has nothing to take back.
 fn Play.take_step(edit self, step: Step) -> Bool {
   match step {
     :swap(change) => {
-      @undoable.note(@kit, change)
+      @history.note(@kit, change)
       if @kit.allows(change) { @kit.apply(change) }
     }
     :pop(runner) => @kit.burst_balloons(runner)
     :undo => {
-      if not @undoable.can_undo(@kit) { return false }
-      change = @undoable.take_back(@kit) else panic("it had nothing to take back")
+      if not @history.can_undo(@kit) { return false }
+      change = @history.take_back(@kit) else panic("it had nothing to take back")
       expect @kit.allows(change)
       @kit.apply(change)
     }
