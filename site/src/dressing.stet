@@ -6,9 +6,8 @@ import ./art/thumbnails { Bib, PiecePicture }
 import ./game
 import ./hand { Held }
 import ./picture
-import ./rules/commentary { names }
 import ./rules/vector { Vector }
-import ./rules/wardrobe { Piece, Runner, Slot, everyone }
+import ./rules/wardrobe { Piece, Runner, Slot, everyone, names }
 
 pub table advice_on(piece: Piece) -> Str {
   :balloons => "Balloons lift about three runners. Keep them away from hedgehogs."

@@ -96,7 +96,7 @@ pub fn click_by_key(spot: Spot, event: PointerEvent) {
 pub fn give_to(runner: Runner) {
   if @held is some(held) {
     game.change(match held.wearer {
-      some(wearer) => :swap(wearer, runner, held.piece.slot)
+      some(wearer) => :trade(wearer, runner, held.piece.slot)
       none => :put_on(runner, held.piece)
     })
   }

@@ -6,8 +6,7 @@ import ./art/thumbnails { Lettering, PiecePicture }
 import ./dressing { advice_on }
 import ./game
 import ./hand
-import ./rules/commentary { names }
-import ./rules/wardrobe { Piece, Runner, everyone }
+import ./rules/wardrobe { Piece, Runner, everyone, names }
 
 type Action =
   | lever

@@ -5,9 +5,8 @@ import test_tabs { BrowserTab, css }
 
 import ./art/helpers as art { encloses, outlines_of, sketches_of }
 import ./helpers { in_hand, in_heap, paused_at, point_at, transformed }
-import ./rules/commentary { names }
 import ./rules/vector { Vector }
-import ./rules/wardrobe { Piece, Runner, everyone }
+import ./rules/wardrobe { Piece, Runner, everyone, names }
 
 with test_tabs
 

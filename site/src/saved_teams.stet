@@ -20,7 +20,7 @@ pub fn kit_for(heat: Heat) -> Kit {
   claim result.stock == heat.stock()
 
   code = @unsaved.get(heat) else Storage.get(:local, team_key(heat)) else ""
-  team_code.read(heat.stock(), code) else heat.opening_kit()
+  team_code.read_exact(heat.stock(), code) else heat.opening_kit()
 }
 
 pub fn keep_heat(heat: Heat) { _ = Storage.set(:local, heat_key, heat.name) }

@@ -10,7 +10,7 @@ import ./rules/team_code
 
 task follow_link {
   heat = Heat.from_name(router.query("boat") else "") else return
-  kit = team_code.dress(heat.stock(), router.query("team") else "")
+  kit = team_code.read_forgiving(heat.stock(), router.query("team") else "")
   game.show(heat, kit, is_from_link: true)
   code = router.query("swaps") else return
   match swaps_code.read(heat, kit, code) {

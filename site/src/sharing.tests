@@ -166,7 +166,7 @@ test "a crossing that's taken over from a link has the kept swaps and the new on
 test "a link holds 200 swaps, and with one more it shares only the team and says so" {
   set_time_limit(120s)
   var recording = Recording(:puffin, Heat.tug.opening_kit())
-  for i in 0..200 { recording.change(:swap(2 - i % 2, 1 + i % 2, :suit)) }
+  for i in 0..200 { recording.change(:trade(2 - i % 2, 1 + i % 2, :suit)) }
 
   while not recording.crossing.is_over() { recording.step() }
 

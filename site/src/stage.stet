@@ -43,14 +43,14 @@ pub view Stage() {
 view Commentary() {
   live story = game.crossing.team.story
   live swaps = game.recording.swaps
-  live news = commentary.news(@story, @swaps)
+  live news_places = commentary.news(@story, @swaps)
 
   <div class="countdown">
     <strong role="timer">{commentary.countdown(game.crossing)}</strong>
     <p>{commentary.prospects(game.crossing)}</p>
   </div>
   <div class="news" role="log" aria-label="Commentary">
-    for line in commentary.on_show(@story, @news, game.recording.tick()) {
+    for line in commentary.on_show(@story, @news_places, game.recording.tick()) {
       <p class.fresh-pop={line.is_fresh_pop}>{line.text}</p>
     }
   </div>

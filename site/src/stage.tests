@@ -231,7 +231,7 @@ fn catch_up(tab: BrowserTab, edit crossing: Crossing) {
 test "balloons are drawn leaning toward the spines that pop them, just where the rules have them" {
   set_time_limit(120s)
   team = "--tuba-balloons.armor-hedgehog--"
-  var crossing = Crossing(:puffin, team_code.dress(Heat.tug.stock(), team))
+  var crossing = Crossing(:puffin, team_code.read_forgiving(Heat.tug.stock(), team))
   tab = open_game("/?boat=tug&team={team}")
   tab.click("Pull the lever")
   wait(4900ms)

@@ -72,7 +72,7 @@ test "whatever is worn or swapped, a team is hit just when a sole or the rope is
   var kit = dressed_in(pieces)
   for runner in lifted { kit.put_on(runner, :balloons) }
 
-  _ = watch_passing(boat, kit, change: (delay, :swap(swapped.0, swapped.1, :prop)))
+  _ = watch_passing(boat, kit, change: (delay, :trade(swapped.0, swapped.1, :prop)))
 }
 
 test "a rope that misses a funnel's corner by a pixel or two clears it" {
@@ -86,7 +86,7 @@ test "a rope that misses a funnel's corner by a pixel or two clears it" {
 
 test "a rope that only cuts a funnel's corner is caught" {
   kit = dressed("cape umbrella umbrella - - tuba+cape umbrella+armor")
-  crossing = watch_passing(:duchess, kit, change: (-64, :swap(2, 3, :prop)))
+  crossing = watch_passing(:duchess, kit, change: (-64, :trade(2, 3, :prop)))
   expect crossing.outcome is :snagged(_, :rope(..), _)
 }
 

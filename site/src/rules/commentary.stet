@@ -7,9 +7,7 @@ import ./recording { Swap }
 import ./snags { Snag }
 import ./story { Event, Story }
 import ./ticks { ticks_per_second }
-import ./wardrobe { Runner, Slot }
-
-pub const names: List<Text> = ["Ada", "Bert", "Cleo", "Dev", "Edie", "Finn", "Gus"]
+import ./wardrobe { Runner, Slot, names }
 
 pub fn list_names(runners: [Runner]) -> Text {
   last = runners.last() else return "Nobody"
@@ -20,16 +18,16 @@ pub fn list_names(runners: [Runner]) -> Text {
 // The places in the story of what's told. A tuba plays many times, but is only mentioned once
 // after the lever, and once after each swap.
 pub fn news(story: Story, swaps: [Swap]) -> List<Size> {
-  var places = List<Size>(), told = Set<Text>(), swaps_made = 0
+  var places = List<Size>(), said_since_swap = Set<Text>(), swaps_made = 0
   for place, event in story.events {
     while swaps.get(swaps_made) is some(swap) and swap.tick < event.tick {
       swaps_made += 1
-      told.clear()
+      said_since_swap.clear()
     }
 
     line = sentence(story, event)
-    if told.has(line) { continue }
-    told.add(line)
+    if said_since_swap.has(line) { continue }
+    said_since_swap.add(line)
     places.push(place)
   }
 
@@ -41,7 +39,7 @@ pub data Line { key place: Size, text: Text, is_fresh_pop: Bool }
 
 // What the commentary shows at a tick: the last two things that `news` found, and any pop that they
 // would crowd out before it could be read.
-pub fn on_show(story: Story, told: [Size], tick: Int) -> List<Line> {
+pub fn on_show(story: Story, news_places: [Size], tick: Int) -> List<Line> {
   // Every pop is told for at least a second, and names the runner whose balloons they were.
   claim every place, event in story.events {
     if event.reaction == :pop and event.tick <= tick <= event.tick + ticks_per_second {
@@ -53,7 +51,7 @@ pub fn on_show(story: Story, told: [Size], tick: Int) -> List<Line> {
     }
   }
 
-  latest = told[max(told.size - 2, 0)..]
+  latest = news_places[max(news_places.size - 2, 0)..]
   var lines = List<Line>()
   for place, event in story.events {
     is_fresh_pop = event.reaction == :pop and tick - event.tick <= ticks_per_second
@@ -111,7 +109,7 @@ pub fn swap_sentence(kit: Kit, change: Change) -> Text {
       none => "{names[runner]} takes the {piece.label} from the heap."
     }
     :take_off(runner, slot) => "{names[runner]} puts the {given(kit, runner, slot)} in the heap."
-    :swap(one, other, slot) => match kit.outfits[other].at(slot) {
+    :trade(one, other, slot) => match kit.outfits[other].at(slot) {
       some(worn) =>
         "{names[one]} trades the {given(kit, one, slot)} for {names[other]}’s {worn.label}."
       none => "{names[one]} hands the {given(kit, one, slot)} to {names[other]}."

@@ -50,12 +50,12 @@ fn is_repeat(story: Story, swaps: [Swap], place: Int) -> Bool {
 
 fn expect_news_of_firsts(whole: Recording) {
   story = whole.crossing.team.story
-  told = news(story, whole.swaps)
-  expect told == List
+  news_places = news(story, whole.swaps)
+  expect news_places == List
     .filled_by(story.events.size, place => Size(place))
     .filter(place => not is_repeat(story, whole.swaps, place))
   for place, event in story.events {
-    if event.reaction == :pop { expect told.has(place) }
+    if event.reaction == :pop { expect news_places.has(place) }
   }
 }
 

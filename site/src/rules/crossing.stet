@@ -32,7 +32,7 @@ pub type Crossing {
   pub readonly outcome: Outcome,
   // The tick at which each runner went into the river, if they did.
   pub readonly dunked_at: List<Int?>,
-  pub readonly swaps: Int,
+  pub readonly swap_count: Int,
   // This is true for as long as nothing has lain in the heap since the lever was pulled.
   pub readonly has_carried_all: Bool,
 }
@@ -72,7 +72,7 @@ pub type Crossing {
   }
   // Apart from pops, outfits only change by a swap, and every swap is counted.
   claim every method except [change] {
-    @swaps == old @swaps and has_only_popped(old @team.kit, @team.kit)
+    @swap_count == old @swap_count and has_only_popped(old @team.kit, @team.kit)
   }
 
 pub fn Crossing.new(boat: Boat, take kit: Kit) -> Crossing {
@@ -80,7 +80,7 @@ pub fn Crossing.new(boat: Boat, take kit: Kit) -> Crossing {
   claim never uses Random
   claim result.team.tick == 0 and result.outcome == :undecided
   claim result.boat == boat and result.team.kit == old kit and result.team.story.events.is_empty()
-  claim result.swaps == 0 and result.has_carried_all == result.team.kit.is_heap_empty()
+  claim result.swap_count == 0 and result.has_carried_all == result.team.kit.is_heap_empty()
   claim every runner: Runner {
     result.dunked_at[runner] is none or is_in_river(result.team.waist(runner))
   }
@@ -92,7 +92,7 @@ pub fn Crossing.new(boat: Boat, take kit: Kit) -> Crossing {
     dunked_at: with_dunkings(List.filled(team_size, none), team),
     team,
     outcome: :undecided,
-    swaps: 0,
+    swap_count: 0,
   }
 }
 
@@ -101,12 +101,12 @@ pub fn Crossing.change(edit self, change: Change) {
   claim @team.tick == old @team.tick and identical(@outcome, old @outcome)
   claim if old @outcome != :undecided { identical(self, old self) }
   claim @dunked_at == old @dunked_at
-  claim @swaps == old @swaps + (if @team.kit == old @team.kit { 0 } else { 1 })
+  claim @swap_count == old @swap_count + (if @team.kit == old @team.kit { 0 } else { 1 })
 
   if @outcome != :undecided { return }
   before = @team.kit
   @team.change(change)
-  if @team.kit != before { @swaps += 1 }
+  if @team.kit != before { @swap_count += 1 }
   if not @team.kit.is_heap_empty() { @has_carried_all = false }
 }
 

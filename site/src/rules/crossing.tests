@@ -1,8 +1,9 @@
 import ./bridge { Bridge, water_level }
-import ./commentary { countdown, headline, names }
+import ./commentary { countdown, headline }
 import ./helpers { decided, dressed, dressed_in, pieces_of, played, plenty, step_with }
 import ./reactions
 import ./story
+import ./wardrobe { names }
 
 test "a plain team is snagged in the middle, and everyone goes in" {
   crossing = played(:puffin, dressed("-"))
@@ -33,7 +34,7 @@ test "balloons that are handed out in midair save the day, but not after the bum
   while not crossing.is_over() { crossing.step() }
 
   expect (crossing.outcome is :cleared(_)) == is_saved
-  expect crossing.swaps == if is_saved { 3 } else { 0 }
+  expect crossing.swap_count == if is_saved { 3 } else { 0 }
 }
 
 test "only an umbrella that's over a funnel catches the steam" {
@@ -152,7 +153,7 @@ test "a reaction goes on from its cue until it's over or its piece comes off, an
     // Each swap is made twice, so that the pieces soon come back.
     if crossing.team.tick % 37 == 0 {
       (one, other, slot) = moves[crossing.team.tick / 74 % moves.size]
-      crossing.change(:swap(one, other, slot))
+      crossing.change(:trade(one, other, slot))
     }
 
     seen = crossing.team.story.events.size

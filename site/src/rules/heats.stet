@@ -69,7 +69,7 @@ pub fn Heat.is_won(self, goal: Goal, crossing: Crossing) -> Bool {
   claim if goal == :laden and crossing.outcome is :cleared(_) {
     result
       == if self == :jumble {
-        crossing.swaps == 0 and every outfit in crossing.team.kit.outfits {
+        crossing.swap_count == 0 and every outfit in crossing.team.kit.outfits {
           outfit.suit == :armor and outfit.prop != :balloons
         }
       } else {
@@ -84,7 +84,7 @@ pub fn Heat.is_won(self, goal: Goal, crossing: Crossing) -> Bool {
   if crossing.outcome is not :cleared(_) { return false }
   match goal {
     :clear => true
-    :laden if self == :jumble => crossing.swaps == 0
+    :laden if self == :jumble => crossing.swap_count == 0
       and crossing.team.kit.outfits.all(outfit => outfit.has(:armor) and not outfit.has(:balloons))
     :laden => crossing.has_carried_all
     :dare => @is_dare_done(crossing)

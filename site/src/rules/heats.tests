@@ -157,7 +157,7 @@ test "one chicken that flaps again and again isn't two, nor is one that has come
 
 test "a chicken that loses its suit in midflap isn't flying" {
   outfits = "balloons umbrella - balloons chicken armor magnet+chicken"
-  change = each(Change.take_off(4, :suit), Change.swap(6, 0, :suit))
+  change = each(Change.take_off(4, :suit), Change.trade(6, 0, :suit))
   expect wins(:riverboat, outfits) == [:clear, :dare]
   expect goals_won(:riverboat, played_with(:riverboat, outfits, [change])) == [:clear]
 }
@@ -182,7 +182,7 @@ test "the heap isn't carried if one piece is left in it, picked up late or dropp
 
 test "a piece that's passed from one runner to another is still carried" {
   outfits = "cape+umbrella tuba - balloons hedgehog armor+balloons balloons"
-  expect goals_won(:tug, played_with(:tug, outfits, [:swap(0, 2, :suit)])).has(:laden)
+  expect goals_won(:tug, played_with(:tug, outfits, [:trade(0, 2, :suit)])).has(:laden)
 }
 
 test "seven knights don't win with one fewer, with balloons, or with a swap that's undone" {
@@ -190,6 +190,6 @@ test "seven knights don't win with one fewer, with balloons, or with a swap that
   expect wins(:jumble, six + "armor") == [:clear, :laden]
   expect wins(:jumble, six + "umbrella") == [:clear]
   expect wins(:jumble, six + "armor+balloons") == [:clear]
-  undone = played_with(:jumble, six + "armor", [:swap(5, 6, :prop), :swap(5, 6, :prop)])
+  undone = played_with(:jumble, six + "armor", [:trade(5, 6, :prop), :trade(5, 6, :prop)])
   expect goals_won(:jumble, undone) == [:clear]
 }

@@ -56,7 +56,7 @@ pub fn Kit.take_off(edit self, runner: Runner, slot: Slot) {
   @outfits[runner] = @outfits[runner].changed(slot, none)
 }
 
-pub fn Kit.swap(edit self, one: Runner, other: Runner, slot: Slot) {
+pub fn Kit.trade(edit self, one: Runner, other: Runner, slot: Slot) {
   claim @outfits[one].at(slot) == (old @outfits)[other].at(slot)
   claim @outfits[other].at(slot) == (old @outfits)[one].at(slot)
   claim every piece: Piece { @in_heap(piece) == (old self).in_heap(piece) }
@@ -76,22 +76,22 @@ pub fn Kit.burst_balloons(edit self, runner: Runner) {
   @burst_bunches += 1
 }
 
-// Something that the player does with a piece.
+// Something that the player does with a piece. In midair, each of the three is called a swap.
 pub type Change =
   | put_on(runner: Runner, piece: Piece)
   | take_off(runner: Runner, slot: Slot)
-  | swap(one: Runner, other: Runner, slot: Slot)
+  | trade(one: Runner, other: Runner, slot: Slot)
 
 pub fn Kit.apply(edit self, change: Change) {
   // Just the allowed changes do anything, apart from a trade that's begun with an empty hand.
-  claim if change is not :swap(one, _, slot) or (old @outfits)[one].at(slot) is not none {
+  claim if change is not :trade(one, _, slot) or (old @outfits)[one].at(slot) is not none {
     (old self).allows(change) == (self != old self)
   }
 
   match change {
     :put_on(runner, piece) => @put_on(runner, piece)
     :take_off(runner, slot) => @take_off(runner, slot)
-    :swap(one, other, slot) => @swap(one, other, slot)
+    :trade(one, other, slot) => @trade(one, other, slot)
   }
 }
 
@@ -101,7 +101,7 @@ pub fn Kit.allows(self, change: Change) -> Bool {
   match change {
     :put_on(runner, piece) => @in_heap(piece) > 0 and not @outfits[runner].has(piece)
     :take_off(runner, slot) => @outfits[runner].at(slot) is not none
-    :swap(one, other, slot) =>
+    :trade(one, other, slot) =>
       @outfits[one].at(slot) is some(piece) and not @outfits[other].has(piece)
   }
 }

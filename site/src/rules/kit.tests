@@ -26,7 +26,7 @@ test "swapping props leaves the suits where they are" {
   kit.apply(:put_on(0, :tuba))
   kit.apply(:put_on(0, :cape))
   kit.apply(:put_on(6, :umbrella))
-  kit.apply(:swap(0, 6, :prop))
+  kit.apply(:trade(0, 6, :prop))
   expect kit.outfits[0] == Outfit { suit: :cape, prop: :umbrella }
   expect kit.outfits[6] == Outfit { prop: :tuba }
 }

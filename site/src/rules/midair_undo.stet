@@ -84,7 +84,7 @@ fn UndoEntry.way_back(self, kit: Kit) -> Change? {
   ways: List<Change> = match @change {
     :put_on(runner, piece) => @ways_to_restore(runner, piece.slot)
     :take_off(runner, slot) => @ways_to_restore(runner, slot)
-    :swap(one, other, slot) => [:swap(other, one, slot), :swap(one, other, slot)]
+    :trade(one, other, slot) => [:trade(other, one, slot), :trade(one, other, slot)]
   }
 
   ways.first_where(way => kit.allows(way))

@@ -41,22 +41,22 @@ fn undone(bunches: Size, steps: [Step]) -> List<Text> {
 test "each kind of swap is taken back, and one that changed nothing is none" {
   steps: List<Step> = [
     :swap(:put_on(0, :balloons)),
-    :swap(:swap(0, 1, :prop)),
+    :swap(:trade(0, 1, :prop)),
     :swap(:take_off(1, :prop)),
-    :swap(:swap(0, 1, :prop)),
+    :swap(:trade(0, 1, :prop)),
   ]
   expect undone(2, steps) == ["balloons-", "balloons-balloons", "tuba-balloons"]
 }
 
 test "a piece that was traded for balloons goes back after they burst, and no fresh bunch is used" {
   expect undone(3, [:swap(:put_on(0, :balloons)), :pop(0)]) == ["tuba-balloons"]
-  expect undone(3, [:swap(:swap(0, 1, :prop)), :pop(0)]) == ["tuba-"]
-  expect undone(3, [:swap(:swap(1, 0, :prop)), :pop(0)]) == ["tuba-"]
+  expect undone(3, [:swap(:trade(0, 1, :prop)), :pop(0)]) == ["tuba-"]
+  expect undone(3, [:swap(:trade(1, 0, :prop)), :pop(0)]) == ["tuba-"]
 }
 
 test "a swap whose only piece has burst is passed over" {
-  expect undone(3, [:swap(:put_on(2, :balloons)), :swap(:swap(2, 3, :prop)), :pop(3)]) == []
-  expect undone(3, [:swap(:put_on(0, :cape)), :swap(:swap(1, 2, :prop)), :pop(2)]) == ["tuba-"]
+  expect undone(3, [:swap(:put_on(2, :balloons)), :swap(:trade(2, 3, :prop)), :pop(3)]) == []
+  expect undone(3, [:swap(:put_on(0, :cape)), :swap(:trade(1, 2, :prop)), :pop(2)]) == ["tuba-"]
 }
 
 test "balloons that the swap didn't move stay burst" {
@@ -121,7 +121,7 @@ fn Model.take_step(edit self, step: Step) -> Bool {
   match step {
     :swap(:put_on(runner, wanted)) => @hand(@find(:heap, piece => piece == wanted), :on(runner))
     :swap(:take_off(runner, slot)) => @hand(@worn(runner, slot), :heap)
-    :swap(:swap(one, other, slot)) => @hand(@worn(one, slot), :on(other))
+    :swap(:trade(one, other, slot)) => @hand(@worn(one, slot), :on(other))
     :pop(runner) => {
       if @find(:on(runner), piece => piece == :balloons) is some(bunch) { @places[bunch] = :burst }
     }
@@ -142,7 +142,7 @@ fn any_step(edit dice: random.Rng) -> Step {
   match dice.below(10) {
     0..=2 => :swap(:put_on(one, piece))
     3 => :swap(:take_off(one, piece.slot))
-    4..=5 => :swap(:swap(one, other, piece.slot))
+    4..=5 => :swap(:trade(one, other, piece.slot))
     6 => :pop(one)
     else => :undo
   }

@@ -37,7 +37,7 @@ test "a moment tells of its reactions, even repeats, and then of its swaps in or
 }
 
 test "each swap is told from the outfits that the one before it left" {
-  swaps = swaps_at(0, [:swap(1, 0, :prop), :swap(0, 4, :prop), :put_on(4, :umbrella)])
+  swaps = swaps_at(0, [:trade(1, 0, :prop), :trade(0, 4, :prop), :put_on(4, :umbrella)])
   expect words_for(opening(swaps), 0) == [
     "The lever is pulled.",
     "Bert hands the tuba to Ada.",
@@ -71,5 +71,5 @@ test "going by Next tells of every reaction, every swap and the outcome, once ea
 
   // The other three are the lever, the outcome and the end.
   crossing = replay.whole.crossing
-  expect told == crossing.team.story.events.size + crossing.swaps + 3
+  expect told == crossing.team.story.events.size + crossing.swap_count + 3
 }

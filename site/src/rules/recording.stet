@@ -82,7 +82,7 @@ pub fn Recording.step(edit self) {
 pub fn Recording.change(edit self, change: Change) {
   claim if old @crossing.outcome == :undecided and old @crossing.team.kit.allows(change) {
     @swaps == old @swaps + [Swap { tick: old @tick(), change }]
-      and @crossing.swaps == old @crossing.swaps + 1
+      and @crossing.swap_count == old @crossing.swap_count + 1
   } else {
     identical(self, old self)
   }

@@ -3,13 +3,13 @@ import ./helpers { dressed, dressed_from }
 
 test "swaps are recorded at their own ticks, in the order that they were made" {
   var recording = Recording(:puffin, dressed("tuba"))
-  recording.change(:swap(0, 1, :prop))
+  recording.change(:trade(0, 1, :prop))
   for _ in 0..5 { recording.step() }
 
   recording.change(:put_on(2, :cape))
   recording.change(:take_off(1, :prop))
   expect recording.swaps == [
-    Swap { tick: 0, change: :swap(0, 1, :prop) },
+    Swap { tick: 0, change: :trade(0, 1, :prop) },
     Swap { tick: 5, change: :put_on(2, :cape) },
     Swap { tick: 5, change: :take_off(1, :prop) },
   ]
@@ -22,9 +22,9 @@ test "nothing is recorded for a piece that isn't there, or that's traded for its
     Change.put_on(2, :cape),
     Change.put_on(0, :tuba),
     Change.take_off(0, :suit),
-    Change.swap(0, 0, :prop),
-    Change.swap(0, 1, :prop),
-    Change.swap(2, 0, :prop),
+    Change.trade(0, 0, :prop),
+    Change.trade(0, 1, :prop),
+    Change.trade(2, 0, :prop),
   )
 
   before = Recording(:puffin, dressed_from([:tuba, :tuba, :tuba], "tuba tuba"))
@@ -39,5 +39,5 @@ test "a swap is recorded up to the tick before the hit, and no later" {
   for _ in 0..tick { recording.step() }
 
   recording.change(:put_on(0, :cape))
-  expect recording.swaps.size == count and recording.crossing.swaps == count
+  expect recording.swaps.size == count and recording.crossing.swap_count == count
 }

@@ -36,7 +36,7 @@ fn seen_live(boat: Boat, kit: Kit, swaps: [Swap]) -> List<Crossing> {
   loop {
     for swap in swaps.filter(swap => swap.tick == crossing.team.tick) {
       is_empty_handed =
-        swap.change is :swap(giver, _, slot) and crossing.team.kit.outfits[giver].at(slot) is none
+        swap.change is :trade(giver, _, slot) and crossing.team.kit.outfits[giver].at(slot) is none
       if not is_empty_handed { crossing.change(swap.change) }
     }
 

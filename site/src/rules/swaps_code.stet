@@ -28,7 +28,7 @@ fn write_swap(swap: Swap) -> Text {
   match swap.change {
     :put_on(runner, piece) => "{swap.tick}.{piece.name}.{runner + 1}"
     :take_off(runner, slot) => "{swap.tick}.{runner + 1}.{slot.name}"
-    :swap(one, other, slot) => "{swap.tick}.{one + 1}.{slot.name}.{other + 1}"
+    :trade(one, other, slot) => "{swap.tick}.{one + 1}.{slot.name}.{other + 1}"
   }
 }
 
@@ -68,7 +68,7 @@ fn read_swap(code: Str) -> Swap? {
   change: Change = match words[1..] {
     [piece, runner] if Piece.from_name(piece) is some(given) => :put_on(try numbered(runner), given)
     [runner, slot] => :take_off(try numbered(runner), try Slot.from_name(slot))
-    [one, slot, other] => :swap(try numbered(one), try numbered(other), try Slot.from_name(slot))
+    [one, slot, other] => :trade(try numbered(one), try numbered(other), try Slot.from_name(slot))
     else => return none
   }
 

@@ -20,7 +20,7 @@ test "any crossing reads back as it was played" (heat: Heat, changes: List<(u8, 
 
 // Links that have been shared have to go on working.
 test "the code of a crossing never changes" {
-  expect code_of(rescue + [Swap { tick: 900, change: :swap(1, 0, :prop) }])
+  expect code_of(rescue + [Swap { tick: 900, change: :trade(1, 0, :prop) }])
     == "840.4.suit-840.balloons.3-840.balloons.5-900.2.prop.1-b8c0024d"
   expect code_of([]) == "bc181753"
 }
@@ -74,7 +74,7 @@ test is_read {
 test "a link holds 200 swaps, and no more" {
   count = each(200, 201)
   swaps =
-    List.filled_by(count, i => Swap { tick: i * 10, change: :swap(2 - i % 2, 1 + i % 2, :suit) })
+    List.filled_by(count, i => Swap { tick: i * 10, change: :trade(2 - i % 2, 1 + i % 2, :suit) })
   recording = recorded(:puffin, opening, swaps)
   expect recording.swaps.size == count and (write(:tug, recording) is none) == (count > 200)
   expect is_read(swaps.map(write_swap).join(" ")) == (count <= 200)

@@ -1,5 +1,5 @@
-// A team's outfits as text for a link, such as "-tuba-cape--balloons.armor--". The same outfits
-// always play out alike, so that's all it takes to show someone a crossing.
+// A team's outfits as text for a link or a save, such as "-tuba-cape--balloons.armor--". A link to
+// a whole crossing has its swaps too, which are in swaps_code.stet.
 import ./kit { Kit }
 import ./wardrobe { Piece, Runner, Slot }
 
@@ -10,7 +10,7 @@ pub fn write(kit: Kit) -> Text {
 }
 
 // Anyone can edit a link, so this skips what it can't read, and what the stock doesn't have.
-pub fn dress(take stock: List<Piece>, code: Str) -> Kit {
+pub fn read_forgiving(take stock: List<Piece>, code: Str) -> Kit {
   var kit = Kit(stock)
   for place, outfit in code.split('-').list() {
     runner = Runner.of(place) else break
@@ -22,11 +22,11 @@ pub fn dress(take stock: List<Piece>, code: Str) -> Kit {
   kit
 }
 
-// Unlike `dress`, this skips nothing. It gives none unless the code is just what `write` gives for
-// a team that this stock can dress.
-pub fn read(take stock: List<Piece>, code: Str) -> Kit? {
+// A save is read in full or not at all. This gives none unless the code is just what `write` gives
+// for a team that this stock can dress.
+pub fn read_exact(take stock: List<Piece>, code: Str) -> Kit? {
   claim if result is some(kit) { kit.stock == old stock and write(kit) == code }
 
-  kit = dress(stock, code)
+  kit = read_forgiving(stock, code)
   if write(kit) == code { kit } else { none }
 }

@@ -5,13 +5,13 @@ test "any team reads back as it was written" (changes: List<Change>) {
   var kit = Kit(plenty())
   for change in changes { kit.apply(change) }
 
-  expect dress(plenty(), write(kit)) == kit
-  expect read(plenty(), write(kit)) == kit
+  expect read_forgiving(plenty(), write(kit)) == kit
+  expect read_exact(plenty(), write(kit)) == kit
 }
 
-expect write(dress([:tuba, :cape], "tuba.jetpack-tuba-balloons-----cape")) == "tuba------"
+expect write(read_forgiving([:tuba, :cape], "tuba.jetpack-tuba-balloons-----cape")) == "tuba------"
 
 test "a code that's damaged, or asks for more than there is, isn't read" {
   code = each("", "tuba", "tuba-------", "jetpack------", "tuba-tuba-----", "tuba.tuba------")
-  expect read([:tuba, :cape], code) is none
+  expect read_exact([:tuba, :cape], code) is none
 }

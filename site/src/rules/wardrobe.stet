@@ -1,4 +1,4 @@
-// The pieces that a runner can wear, and what each one weighs.
+// The runners, the pieces that they can wear, and what each one weighs.
 
 pub const team_size = 7
 
@@ -6,6 +6,7 @@ pub const team_size = 7
 pub type Runner = Int where 0 <= it < team_size
 
 pub const everyone: List<Runner> = [0, 1, 2, 3, 4, 5, 6]
+pub const names: List<Text> = ["Ada", "Bert", "Cleo", "Dev", "Edie", "Finn", "Gus"]
 
 // Everyone has room for one suit on their back, and one prop in their hand.
 pub type Slot = prop | suit

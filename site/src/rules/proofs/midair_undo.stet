@@ -35,7 +35,7 @@ spec fn leads_to(entries: [UndoEntry], now: Kit) -> Bool {
 // Whether there's no bunch left where a swap put some balloons.
 spec fn has_lost_balloons(entry: UndoEntry, now: Kit) -> Bool {
   match entry.change {
-    :swap(one, other, _) =>
+    :trade(one, other, _) =>
       not now.outfits[one].has(:balloons) and not now.outfits[other].has(:balloons)
     :put_on(..) | :take_off(..) => now.in_heap(:balloons) == 0
   }
@@ -102,8 +102,8 @@ spec fn worn_after(kit: Kit, change: Change, runner: Runner, slot: Slot) -> Piec
   match change {
     :put_on(wearer, piece) if wearer == runner and piece.slot == slot => piece
     :take_off(wearer, emptied) if wearer == runner and emptied == slot => none
-    :swap(one, other, traded) if one == runner and traded == slot => kit.outfits[other].at(slot)
-    :swap(one, other, traded) if other == runner and traded == slot => kit.outfits[one].at(slot)
+    :trade(one, other, traded) if one == runner and traded == slot => kit.outfits[other].at(slot)
+    :trade(one, other, traded) if other == runner and traded == slot => kit.outfits[one].at(slot)
     else => kit.outfits[runner].at(slot)
   }
 }
