@@ -4,6 +4,8 @@ import ./art/sketch { Sketch }
 import ./art/thumbnails { Lettering }
 import ./game
 import ./hand
+import ./pace
+import ./watching
 
 const swipe = Sketch(
   "dry 56 2,34 120,30 260,34 372,30; dry 54 338,32 200,35 80,31 -20,34; ink 40 30,32 180,32 330,32"
@@ -17,8 +19,8 @@ pub view Controls() {
     match game.phase {
       :dressing => <BigButton words="Pull the lever" has_lever on.click={game.pull_lever()}/>
       :hanging => {
-        <button aria-pressed={game.is_paused} on.click={game.toggle_pause()}>"Pause"</button>
-        <button aria-pressed={game.pace == :full_steam} on.click={game.toggle_hurry()}>
+        <button aria-pressed={pace.is_paused} on.click={pace.toggle_pause()}>"Pause"</button>
+        <button aria-pressed={pace.chosen == :full_steam} on.click={pace.toggle_hurry()}>
           "Full steam"
         </button>
         <button on.click={game.start_over()}>"Start over"</button>
@@ -26,7 +28,7 @@ pub view Controls() {
       :finishing => {
         next = if game.crossing.outcome is :cleared(_) { game.heat.next() } else { none }
         <div class="lesser">
-          <button on.click={game.watch_again()}>"Watch again"</button>
+          <button on.click={watching.watch_again()}>"Watch again"</button>
           if next is not none { <button on.click={game.start_over()}>"Try again"</button> }
         </div>
         if next is some(heat) {
@@ -37,10 +39,14 @@ pub view Controls() {
       }
       :watching(_) => {
         <div class="lesser">
-          <button on.click={game.finish_watching()}>"Done"</button>
+          <button on.click={watching.finish()}>"Done"</button>
           <button on.click={game.start_over()}>"Start over"</button>
         </div>
-        <BigButton words="Take over" disabled={not game.can_take_over} on.click={game.take_over()}/>
+        <BigButton
+          words="Take over"
+          disabled={not game.can_take_over}
+          on.click={watching.take_over()}
+        />
       }
     }
   </div>

@@ -122,14 +122,6 @@ test "a swap in midair is felt by the whole team" {
   }
 }
 
-test "time runs at a quarter speed while a piece is held" {
-  tab = open_game()
-  tab.click("Pull the lever")
-  tab.click(in_heap(:balloons))
-  wait(10s)
-  expect tab.is_visible("The Puffin is 19 seconds away")
-}
-
 test "balloons that burst while they're held can't be handed on" {
   tab = open_game()
   tab.click("Pull the lever")

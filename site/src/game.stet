@@ -1,24 +1,19 @@
-// The state of play, and the loop that moves it on.
+// The state of play, and what a tick does to it.
 import ./hand
-import ./help
+import ./pace
 import ./pennants
 import ./rules/bridge_undo { BridgeUndo }
 import ./rules/heats { Heat }
 import ./rules/kit { Change, Kit }
-import ./rules/moments
+import ./rules/midair_undo { MidairUndo }
 import ./rules/recording { Recording }
 import ./rules/replay { Replay }
-import ./rules/ticks { ticks_per_second }
-import ./rules/midair_undo { MidairUndo }
 import ./saved_teams
 import ./sharing
 import ./sound
-
-// A hidden tab gets no frames, so a long gap counts as a short one.
-const longest_frame_ms = 100.0
+import ./watching
 
 pub type Phase = dressing | hanging | finishing | watching(Replay)
-pub type Pace = normal | slow | full_steam
 
 pub var phase = Phase.dressing
 pub var heat = saved_teams.last_heat()
@@ -33,8 +28,6 @@ tested claim @on_bridge.worn() == @starting_kit
 
 var began_with_link = false
 
-pub var is_paused = false
-pub var pace = Pace.normal
 var ticks_in_phase = 0
 
 pub live is_watching = @phase is :watching(_)
@@ -56,21 +49,6 @@ pub live can_undo = if @phase == :dressing {
   @on_bridge.can_undo()
 } else {
   @can_dress and @in_midair.can_undo(@kit)
-}
-
-// For those who ask for less motion, the team stands still until the lever is pulled.
-var prefers_stillness = Window.matches_media("(prefers-reduced-motion: reduce)")
-live is_still = @is_paused or help.is_open or (@prefers_stillness and @phase == :dressing)
-
-// Time slows while a piece is being moved in midair.
-live speed = if @is_still {
-  0.0
-} else if @pace == :slow or (@phase == :hanging and hand.held is not none) {
-  0.25
-} else if @pace == :full_steam and (@can_dress or @is_watching) {
-  4.0
-} else {
-  1.0
 }
 
 pub fn change(wanted: Change) {
@@ -149,93 +127,38 @@ pub fn start_over() {
 // Every crossing is made afresh from its outfits, so nothing that came before can affect it.
 fn line_up(dressed: Kit) { @recording = Recording(@heat.boat, dressed) }
 
-pub fn toggle_pause() {
-  if @is_paused { go_on() } else { @is_paused = @is_in_midair }
-}
-
-pub fn toggle_hurry() {
-  if @is_in_midair { toggle_pace(:full_steam) }
-}
-
-pub fn toggle_slow() {
-  if @is_watching { toggle_pace(:slow) }
-}
-
-fn toggle_pace(wanted: Pace) {
-  @pace = if @pace == wanted { :normal } else { wanted }
-  if @pace != :normal { go_on() }
-}
-
-fn go_on() {
-  if @phase is :watching(replay) and @recording.tick() == replay.last_tick() { jump_to(0) }
-
-  // A link's replay never has its lever pulled.
-  sound.wake()
-  @is_paused = false
-}
-
 fn begin(take next: Phase) {
   @phase = next
   @ticks_in_phase = 0
-  @is_paused = false
-  @pace = :normal
   @in_midair = MidairUndo()
+  pace.reset()
   hand.let_go()
 }
 
 pub fn pull_lever() {
   if @phase != :dressing { return }
   sound.wake()
-  begin(:hanging)
+  go_live()
 }
 
-pub fn watch_again() {
-  if @phase != :finishing { return }
-  watch(@recording)
-  go_on()
-}
+// Plays on from what's shown, which is the closed bridge or a moment of a replay.
+pub fn go_live() { begin(:hanging) }
 
-// Opens a replay of a crossing in this heat, paused at its start.
-pub fn watch(take whole: Recording) {
-  claim never uses Storage
-
-  begin(:watching(Replay(whole)))
-  jump_to(0)
-}
-
-pub fn jump_to(tick: Int) {
-  claim never uses Storage
-  claim sound.accompany never called
-
-  :watching(replay) = @phase else return
-  @recording = replay.at(tick)
-  @is_paused = true
-}
-
-pub fn jump_back() {
-  if @phase is :watching(replay) { jump_to(moments.before(replay.whole, @recording.tick())) }
-}
-
-pub fn jump_on() {
-  if @phase is :watching(replay) { jump_to(moments.after(replay.whole, @recording.tick())) }
-}
-
-pub fn finish_watching() {
-  claim never uses Storage
-
-  :watching(replay) = @phase else return
-  @recording = replay.whole
+pub fn finish(take whole: Recording) {
+  @recording = whole
   begin(:finishing)
 }
 
-// The moment that's shown has only the swaps that were made by then, so it can just go on.
-pub fn take_over() {
-  claim never uses Storage
+pub fn begin_replay(take whole: Recording) {
+  replay = Replay(whole)
+  @recording = replay.at(0)
+  begin(:watching(replay))
+}
 
-  if not @can_take_over { return }
-  begin(:hanging)
-  @is_paused = true
-  sharing.leave_crossing()
+pub fn show_moment(take moment: Recording) {
+  proved require @phase is :watching(_)
+
+  @recording = moment
 }
 
 // The whole crossing, at the finish line or in its replay.
@@ -247,20 +170,7 @@ pub fn finished_recording() -> Recording? {
   }
 }
 
-task keep_time {
-  var last_frame = await Window.next_frame(), ticks_due = 0.0
-  loop {
-    now = await Window.next_frame()
-    ticks_due += min(now - last_frame, longest_frame_ms) / 1000.0 * F64(ticks_per_second) * @speed
-    last_frame = now
-    while ticks_due >= 1.0 {
-      ticks_due -= 1.0
-      tick()
-    }
-  }
-}
-
-fn tick() {
+pub fn tick() {
   match @phase {
     :hanging => play_tick()
     :watching(replay) => replay_tick(replay)
@@ -272,10 +182,10 @@ fn replay_tick(replay: Replay) {
   claim never uses Storage
 
   // The replay may have ended earlier in this frame.
-  if @is_paused { return }
+  if pace.is_paused { return }
   @recording.follow(replay.whole)
   sound.accompany(@crossing)
-  @is_paused = @recording.tick() == replay.last_tick()
+  if watching.is_at_end() { pace.pause() }
 }
 
 fn play_tick() {

@@ -6,7 +6,9 @@ import ./art/thumbnails { Lettering, PiecePicture }
 import ./dressing { advice_on }
 import ./game
 import ./hand
+import ./pace
 import ./rules/wardrobe { Piece, Runner, everyone, names }
+import ./watching
 
 type Action =
   | lever
@@ -58,20 +60,20 @@ pub fn hear_key(event: KeyEvent) {
   pressed = @listener.press(event, commands) else return
   match pressed {
     :lever => game.pull_lever()
-    :pause => game.toggle_pause()
-    :hurry => game.toggle_hurry()
+    :pause => pace.toggle_pause()
+    :hurry => pace.toggle_hurry()
     :start_over => game.start_over()
     :let_go => hand.let_go()
     :take_off => hand.put_in_heap()
     :give(runner) => hand.give_to(runner)
     :undo => game.undo()
     :open_guide => open()
-    :watch => game.watch_again()
-    :slow => game.toggle_slow()
-    :back => game.jump_back()
-    :next => game.jump_on()
-    :take_over => game.take_over()
-    :done => game.finish_watching()
+    :watch => watching.watch_again()
+    :slow => pace.toggle_slow()
+    :back => watching.jump_back()
+    :next => watching.jump_on()
+    :take_over => watching.take_over()
+    :done => watching.finish()
   }
 }
 

@@ -7,6 +7,7 @@ import ./game
 import ./rules/heats { Heat }
 import ./rules/swaps_code { most_swaps }
 import ./rules/team_code
+import ./watching
 
 task follow_link {
   heat = Heat.from_name(router.query("boat") else "") else return
@@ -14,7 +15,7 @@ task follow_link {
   game.show(heat, kit, is_from_link: true)
   code = router.query("swaps") else return
   match swaps_code.read(heat, kit, code) {
-    some(recording) => game.watch(recording)
+    some(recording) => watching.open(recording)
     none => toasts.show(
       "The swaps in this link couldn’t be read, so here’s just its boat and team.",
       duration: 10s,

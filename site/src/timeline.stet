@@ -5,6 +5,7 @@ import ./game
 import ./rules/moments { Kind }
 import ./rules/replay { Replay }
 import ./rules/ticks { share_of, ticks_per_second, written_in_seconds }
+import ./watching
 
 const arrow_ticks = ticks_per_second / 10
 
@@ -35,7 +36,7 @@ pub view Timeline(replay: Replay) {
     }
 
     event.prevent_default()
-    game.jump_to(wanted)
+    watching.jump_to(wanted)
   }
 
   <div class="timeline">
@@ -55,8 +56,8 @@ pub view Timeline(replay: Replay) {
       min="0"
       max={@last_tick}
       value={@now}
-      on.input={game.jump_to(value)}
-      on.pointerdown={game.jump_to(@now)}
+      on.input={watching.jump_to(value)}
+      on.pointerdown={watching.jump_to(@now)}
       on.keydown={hear_key(event)}
     />
   </div>

@@ -1,0 +1,60 @@
+// What a replay's controls do. Play, Slow and Full steam are in pace.stet.
+import ./game
+import ./pace
+import ./rules/moments
+import ./rules/recording { Recording }
+import ./sharing
+import ./sound
+
+pub fn watch_again() {
+  if game.phase != :finishing { return }
+  open(game.recording)
+  pace.go_on()
+}
+
+// Opens a replay of a crossing in this heat, paused at its start.
+pub fn open(take whole: Recording) {
+  claim never uses Storage
+
+  game.begin_replay(whole)
+  pace.pause()
+}
+
+pub fn is_at_end() -> Bool {
+  game.phase is :watching(replay) and game.recording.tick() == replay.last_tick()
+}
+
+pub fn jump_to(tick: Int) {
+  claim never uses Storage
+  claim sound.accompany never called
+
+  :watching(replay) = game.phase else return
+  game.show_moment(replay.at(tick))
+  pace.pause()
+}
+
+pub fn jump_back() {
+  :watching(replay) = game.phase else return
+  jump_to(moments.before(replay.whole, game.recording.tick()))
+}
+
+pub fn jump_on() {
+  :watching(replay) = game.phase else return
+  jump_to(moments.after(replay.whole, game.recording.tick()))
+}
+
+pub fn finish() {
+  claim never uses Storage
+
+  if game.phase is :watching(replay) { game.finish(replay.whole) }
+}
+
+// The moment that's shown has only the swaps that were made by then, so it can just go on.
+pub fn take_over() {
+  claim never uses Storage
+
+  if not game.can_take_over { return }
+  game.go_live()
+  pace.pause()
+  sharing.leave_crossing()
+}
