@@ -3,12 +3,14 @@ import widgets/toasts
 import widgets/tooltips
 
 import ./art/thumbnails { Lettering }
+import ./changes
 import ./controls { Controls }
 import ./deck { Deck }
 import ./dressing
 import ./game
 import ./hand
 import ./help
+import ./lineup
 import ./pennants
 import ./program { Program }
 import ./sharing
@@ -22,7 +24,11 @@ view Page() {
   <main class="light" on.keydown={help.hear_key(event)} on.pointerup={hand.hear_pointer_up(event)}>
     <div class="stage">
       <Stage/>
-      <hgroup class="title" class.compact={game.heat != :tug} class.faded={game.phase != :dressing}>
+      <hgroup
+        class="title"
+        class.compact={lineup.heat != :tug}
+        class.faded={game.phase != :dressing}
+      >
         <h1><Lettering words="Runners strung "/><Lettering words="like bunting"/></h1>
         <p>"Dress the team, pull the lever, and arch them over the steamboat."</p>
       </hgroup>
@@ -36,10 +42,12 @@ view Page() {
       <Controls/>
       <footer>
         <button class="link" on.click={help.open()}>"Guide"</button>
-        <button class="link" disabled={game.phase != :dressing} on.click={game.undress()}>
+        <button class="link" disabled={game.phase != :dressing} on.click={lineup.undress()}>
           "Undress all"
         </button>
-        <button class="link" disabled={not game.can_undo} on.click={game.undo()}>"Undo"</button>
+        <button class="link" disabled={not changes.can_undo} on.click={changes.undo()}>
+          "Undo"
+        </button>
         <button class="link" on.click={sharing.copy_link()}>"Copy link"</button>
         <button class="link" on.click={sound.toggle()}>
           if sound.is_muted { "Unmute" } else { "Mute" }

@@ -4,6 +4,7 @@ import ./art/sketch { Sketch }
 import ./art/thumbnails { Lettering }
 import ./game
 import ./hand
+import ./lineup
 import ./pace
 import ./watching
 
@@ -23,24 +24,26 @@ pub view Controls() {
         <button aria-pressed={pace.chosen == :full_steam} on.click={pace.toggle_hurry()}>
           "Full steam"
         </button>
-        <button on.click={game.start_over()}>"Start over"</button>
+        <button on.click={lineup.start_over()}>"Start over"</button>
       }
       :finishing => {
-        next = if game.crossing.outcome is :cleared(_) { game.heat.next() } else { none }
+        next = if game.crossing.outcome is :cleared(_) { lineup.heat.next() } else { none }
         <div class="lesser">
           <button on.click={watching.watch_again()}>"Watch again"</button>
-          if next is not none { <button on.click={game.start_over()}>"Try again"</button> }
+          if next is not none {
+            <button on.click={lineup.start_over()}>"Try again"</button>
+          }
         </div>
         if next is some(heat) {
-          <BigButton words="Next boat" on.click={game.choose(heat)}/>
+          <BigButton words="Next boat" on.click={lineup.choose(heat)}/>
         } else {
-          <BigButton words="Try again" on.click={game.start_over()}/>
+          <BigButton words="Try again" on.click={lineup.start_over()}/>
         }
       }
       :watching(_) => {
         <div class="lesser">
           <button on.click={watching.finish()}>"Done"</button>
-          <button on.click={game.start_over()}>"Start over"</button>
+          <button on.click={lineup.start_over()}>"Start over"</button>
         </div>
         <BigButton
           words="Take over"

@@ -8,7 +8,7 @@ import ./timeline { Legend, Timeline }
 import ./watching
 
 pub view Deck(replay: Replay) {
-  live now = game.recording.tick()
+  live now = game.now
   live happenings = if pace.is_paused { moments.words_for(replay, @now).join(" ") } else { "" }
 
   <section class="deck" aria-label="Replay controls">

@@ -3,6 +3,7 @@
 import page
 import extra/sortable/dragging { Point }
 
+import ./changes
 import ./game
 import ./picture { Reach }
 import ./rules/vector { Vector }
@@ -95,7 +96,7 @@ pub fn click_by_key(spot: Spot, event: PointerEvent) {
 
 pub fn give_to(runner: Runner) {
   if @held is some(held) {
-    game.change(match held.wearer {
+    changes.make(match held.wearer {
       some(wearer) => :trade(wearer, runner, held.piece.slot)
       none => :put_on(runner, held.piece)
     })
@@ -106,7 +107,7 @@ pub fn give_to(runner: Runner) {
 
 pub fn put_in_heap() {
   if @held is some(held) and held.wearer is some(wearer) {
-    game.change(:take_off(wearer, held.piece.slot))
+    changes.make(:take_off(wearer, held.piece.slot))
   }
 
   let_go()

@@ -3,9 +3,11 @@ import widgets/dialog
 import widgets/shortcuts { Command }
 
 import ./art/thumbnails { Lettering, PiecePicture }
+import ./changes
 import ./dressing { advice_on }
 import ./game
 import ./hand
+import ./lineup
 import ./pace
 import ./rules/wardrobe { Piece, Runner, everyone, names }
 import ./watching
@@ -62,11 +64,11 @@ pub fn hear_key(event: KeyEvent) {
     :lever => game.pull_lever()
     :pause => pace.toggle_pause()
     :hurry => pace.toggle_hurry()
-    :start_over => game.start_over()
+    :start_over => lineup.start_over()
     :let_go => hand.let_go()
     :take_off => hand.put_in_heap()
     :give(runner) => hand.give_to(runner)
-    :undo => game.undo()
+    :undo => changes.undo()
     :open_guide => open()
     :watch => watching.watch_again()
     :slow => pace.toggle_slow()

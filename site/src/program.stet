@@ -2,7 +2,7 @@
 import widgets/tabs
 
 import ./art/thumbnails { BoatPicture, Lettering, Pennant, PiecePicture }
-import ./game
+import ./lineup
 import ./pennants
 import ./rules/heats { Goal, Heat }
 
@@ -12,20 +12,20 @@ pub view Program() {
       id="heats"
       aria-label="Boats"
       items={Heat.all}
-      selected={game.heat}
-      on.select={game.choose(value)}
+      selected={lineup.heat}
+      on.select={lineup.choose(value)}
     >
       view label(heat) { <HeatTab heat={heat}/> }
     </tabs.Tabs>
     <tabs.Panel id="heats">
-      <h2><Lettering words={game.heat.title}/></h2>
-      <p class="description">{game.heat.description()}</p>
+      <h2><Lettering words={lineup.heat.title}/></h2>
+      <p class="description">{lineup.heat.description()}</p>
       <ul class="goals">
         for goal in Goal.all {
-          is_won = pennants.has(game.heat, goal)
+          is_won = pennants.has(lineup.heat, goal)
           <li class.won={is_won}>
             <Pennant is_won={is_won}/>
-            {game.heat.wording(goal)}
+            {lineup.heat.wording(goal)}
             if is_won { <span class="sr-only">" (won)"</span> }
           </li>
         }

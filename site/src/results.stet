@@ -1,6 +1,7 @@
 // The card that sums up a crossing, over the finish line.
 import ./art/thumbnails { Lettering, Pennant }
 import ./game
+import ./lineup
 import ./rules/commentary
 import ./rules/heats { Goal }
 
@@ -15,8 +16,8 @@ pub view Results() {
     <h2><Lettering words={commentary.headline(game.crossing)}/></h2>
     <p role="status">{commentary.verdict(game.crossing)}</p>
     <ul class="goals" aria-label="Pennants from this crossing">
-      for goal in Goal.all.filter(goal => game.heat.is_won(goal, game.crossing)) {
-        <li><Pennant is_won={true}/>{game.heat.wording(goal)}</li>
+      for goal in Goal.all.filter(goal => lineup.heat.is_won(goal, game.crossing)) {
+        <li><Pennant is_won={true}/>{lineup.heat.wording(goal)}</li>
       }
     </ul>
     if @chain.size > 1 {

@@ -4,6 +4,7 @@ import router
 import widgets/toasts
 
 import ./game
+import ./lineup
 import ./rules/heats { Heat }
 import ./rules/swaps_code { most_swaps }
 import ./rules/team_code
@@ -12,7 +13,7 @@ import ./watching
 task follow_link {
   heat = Heat.from_name(router.query("boat") else "") else return
   kit = team_code.read_forgiving(heat.stock(), router.query("team") else "")
-  game.show(heat, kit, is_from_link: true)
+  lineup.show(heat, kit, is_from_link: true)
   code = router.query("swaps") else return
   match swaps_code.read(heat, kit, code) {
     some(recording) => watching.open(recording)
@@ -36,7 +37,7 @@ pub fn leave_crossing() {
 pub fn link_to_team() { put_in_address(none) }
 
 fn put_in_address(swaps: Text?) {
-  (boat, team) = (game.heat.name, team_code.write(game.starting_kit))
+  (boat, team) = (lineup.heat.name, team_code.write(lineup.kit))
   match swaps {
     some(code) => router.replace("?boat={boat}&team={team}&swaps={code}")
     none => router.replace("?boat={boat}&team={team}")
@@ -47,7 +48,7 @@ pub action copy_link() {
   skip if running
 
   whole = game.finished_recording()
-  swaps = if whole is some(recording) { swaps_code.write(game.heat, recording) } else { none }
+  swaps = if whole is some(recording) { swaps_code.write(lineup.heat, recording) } else { none }
   is_too_long = whole is not none and swaps is none
   put_in_address(swaps)
   news = if not await Clipboard.write(window.location.href) {

@@ -42,38 +42,36 @@ pub view Stage() {
 
 view Commentary() {
   live story = game.crossing.team.story
-  live swaps = game.recording.swaps
-  live news_places = commentary.news(@story, @swaps)
+  live news_places = commentary.news(@story, game.swaps)
 
   <div class="countdown">
     <strong role="timer">{commentary.countdown(game.crossing)}</strong>
     <p>{commentary.prospects(game.crossing)}</p>
   </div>
   <div class="news" role="log" aria-label="Commentary">
-    for line in commentary.on_show(@story, @news_places, game.recording.tick()) {
+    for line in commentary.on_show(@story, @news_places, game.now) {
       <p class.fresh-pop={line.is_fresh_pop}>{line.text}</p>
     }
   </div>
 }
 
 view Scene() {
-  live tick = game.crossing.team.tick
   live is_through = game.crossing.outcome is :cleared(_)
 
   <svg
     class="scene"
-    viewBox={view_box(@tick)}
+    viewBox={view_box(game.now)}
     preserveAspectRatio="xMidYMax meet"
     role="img"
     aria-label="Seven runners, roped together on a drawbridge"
   >
     <scenery.Backdrop/>
     if game.crossing.outcome == :undecided {
-      <Clearance boat={game.crossing.boat} is_labeled={@tick == 0}/>
+      <Clearance boat={game.crossing.boat} is_labeled={game.now == 0}/>
     }
-    if game.crossing.has_plumes() { <Steam boat={game.crossing.boat} tick={@tick}/> }
+    if game.crossing.has_plumes() { <Steam boat={game.crossing.boat} tick={game.now}/> }
     if not @is_through { <Steamer crossing={game.crossing} clock={game.clock}/> }
-    <scenery.Drawbridge degrees={Bridge(@tick).degrees}/>
+    <scenery.Drawbridge degrees={Bridge(game.now).degrees}/>
     <RopedTeam poses={poses_in(game.crossing, game.clock)}/>
     <Antics team={game.crossing.team}/>
     <scenery.River/>

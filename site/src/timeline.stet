@@ -23,7 +23,7 @@ const signs = Kind.all.map(kind => Sketch(shorthand_for(kind)))
 pub view Timeline(replay: Replay) {
   live last_tick = replay.last_tick()
   live marks = Set.of(moments.marks(replay.whole))
-  live now = game.recording.tick()
+  live now = game.now
 
   // Left to itself, an arrow key would move it by less than the time shows.
   fn hear_key(event: KeyEvent) {

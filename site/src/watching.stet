@@ -8,7 +8,7 @@ import ./sound
 
 pub fn watch_again() {
   if game.phase != :finishing { return }
-  open(game.recording)
+  open(game.finished_recording() else panic("the finish line has no crossing"))
   pace.go_on()
 }
 
@@ -21,7 +21,7 @@ pub fn open(take whole: Recording) {
 }
 
 pub fn is_at_end() -> Bool {
-  game.phase is :watching(replay) and game.recording.tick() == replay.last_tick()
+  game.phase is :watching(replay) and game.now == replay.last_tick()
 }
 
 pub fn jump_to(tick: Int) {
@@ -35,12 +35,12 @@ pub fn jump_to(tick: Int) {
 
 pub fn jump_back() {
   :watching(replay) = game.phase else return
-  jump_to(moments.before(replay.whole, game.recording.tick()))
+  jump_to(moments.before(replay.whole, game.now))
 }
 
 pub fn jump_on() {
   :watching(replay) = game.phase else return
-  jump_to(moments.after(replay.whole, game.recording.tick()))
+  jump_to(moments.after(replay.whole, game.now))
 }
 
 pub fn finish() {
@@ -49,7 +49,6 @@ pub fn finish() {
   if game.phase is :watching(replay) { game.finish(replay.whole) }
 }
 
-// The moment that's shown has only the swaps that were made by then, so it can just go on.
 pub fn take_over() {
   claim never uses Storage
 

@@ -4,7 +4,12 @@ import ./kit { Kit }
 
 // The first is the team that they began with, and the last is the one that's worn. The team
 // that was saved before their first change may be neither, as when they began with a link's.
-pub type BridgeUndo { pub readonly teams: List<Kit>, pub readonly saved_before: Kit }
+pub type BridgeUndo {
+  pub readonly teams: List<Kit>,
+  pub readonly saved_before: Kit,
+  // Whether the first team came from a link.
+  is_from_link: Bool,
+}
   claim not @teams.is_empty()
   // No undo is wasted on a move that changed nothing.
   claim every place in 1..@teams.size { @teams[place] != @teams[place - 1] }
@@ -15,10 +20,10 @@ pub type BridgeUndo { pub readonly teams: List<Kit>, pub readonly saved_before: 
     if old @teams.size > 1 { identical(@saved_before, old @saved_before) }
   }
 
-pub fn BridgeUndo.new(take first: Kit) -> BridgeUndo {
+pub fn BridgeUndo.new(take first: Kit, is_from_link: Bool = false) -> BridgeUndo {
   claim result.teams == [old first]
 
-  BridgeUndo { teams: [first], saved_before: first }
+  BridgeUndo { teams: [first], saved_before: first, is_from_link }
 }
 
 pub fn BridgeUndo.worn(self) -> Kit {
@@ -33,6 +38,9 @@ pub fn BridgeUndo.can_undo(self) -> Bool {
 
   @teams.size > 1
 }
+
+// Whether the player began with a link's team, and no change to it stands.
+pub fn BridgeUndo.is_at_links_team(self) -> Bool { @is_from_link and not @can_undo() }
 
 pub fn BridgeUndo.to_save(self) -> Kit {
   // A change that stands replaces the player's own team, and with none left they have it back.
