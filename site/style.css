@@ -109,7 +109,7 @@ button:not(.plain, .link, [role="tab"]) {
 main:has(.dragged) .advice { display: none; }
 
 #heap { anchor-name: --heap; }
-#hanger-3 [data-slot="suit"] { anchor-name: --squares; }
+#square-3-suit { anchor-name: --squares; }
 .stage { anchor-name: --picture; }
 
 @position-try --under-squares { position-anchor: --squares; position-area: bottom; }

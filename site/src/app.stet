@@ -12,6 +12,7 @@ import ./hand
 import ./help
 import ./lineup
 import ./pennants
+import ./pointing
 import ./program { Program }
 import ./sharing
 import ./sound
@@ -22,7 +23,7 @@ claim never uses pennants.award except [game.play_tick]
 
 view Page() {
   <main class="light" on.keydown={help.hear_key(event)} on.pointerup={hand.hear_pointer_up(event)}>
-    <div class="stage">
+    <div id={pointing.id_of(:picture)} class="stage">
       <Stage/>
       <hgroup
         class="title"

@@ -2,7 +2,7 @@ import test_tabs { BrowserTab, css, wait }
 
 import ./helpers {
   drawn_on, give, go_on_to_finish, go_to, heat_tab, open_game, open_on_small_laptop,
-  open_on_touch_screen, peg, run_to_finish, time_shown, watching,
+  open_on_touch_screen, run_to_finish, square, time_shown, watching,
 }
 
 with test_tabs
@@ -58,7 +58,7 @@ test "a replay makes a swap at its own moment, and Done goes to the same finish 
   expect drawn_on(tab, 0) == "" and tab.is_visible("umbrella, 1 in the heap")
   wait(600ms)
   expect drawn_on(tab, 0) == "umbrella" and tab.is_visible("umbrella, 0 in the heap")
-  expect tab.is_disabled(peg(0, :prop)) and tab.is_disabled("Undress all")
+  expect tab.is_disabled(square(0, :prop)) and tab.is_disabled("Undress all")
   tab.click("Done")
   expect tab.texts(css(".results")) == results and not tab.is_visible("Replay")
 }

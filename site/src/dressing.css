@@ -3,7 +3,7 @@
 .piece[aria-pressed="true"] { background: var(--wash); box-shadow: 0 0 0 2.5px var(--ink); }
 
 /* The rows fill from the bottom, so that the pieces pile up. */
-#heap {
+.heap {
   display: flex;
   flex-wrap: wrap-reverse;
   justify-content: center;
@@ -13,14 +13,14 @@
   border-radius: 40% 40% 30% 8% / 90% 90% 4% 3%;
 }
 
-#heap:not(:has(> :nth-child(8))) { padding-inline: 8%; }
-#heap.inviting { background: var(--wash); }
-#heap .piece { width: var(--heaped-width, 4.05rem); rotate: -7deg; transition: scale 0.12s; }
-#heap .piece:nth-child(even) { rotate: 8deg; }
-#heap .piece:not(.gone, :disabled):hover { scale: 1.1; }
-#heap .gone { opacity: 0.28; }
+.heap:not(:has(> :nth-child(8))) { padding-inline: 8%; }
+.heap.inviting { background: var(--wash); }
+.heap .piece { width: var(--heaped-width, 4.05rem); rotate: -7deg; transition: scale 0.12s; }
+.heap .piece:nth-child(even) { rotate: 8deg; }
+.heap .piece:not(.gone, :disabled):hover { scale: 1.1; }
+.heap .gone { opacity: 0.28; }
 
-#heap span {
+.heap span {
   position: absolute;
   right: 0;
   bottom: 0;
@@ -37,8 +37,8 @@
 .team-sheet .aimed { background: var(--wash); }
 .team-sheet small { margin-top: -3px; color: var(--ink); font-size: 0.85rem; line-height: 1; }
 
-.peg { width: 100%; min-height: 0; aspect-ratio: 1; border: 1.5px dotted #9b9793; }
-.peg.fitting { border: 1.5px solid var(--ink); }
+.square { width: 100%; min-height: 0; aspect-ratio: 1; border: 1.5px dotted #9b9793; }
+.square.inviting { border: 1.5px solid var(--ink); }
 
 .glass, .target { fill: transparent; }
 .grabbable { cursor: grab; }

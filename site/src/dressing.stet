@@ -5,7 +5,7 @@ import ./art/drawing { placed }
 import ./art/thumbnails { Bib, PiecePicture }
 import ./game
 import ./hand { Held }
-import ./picture
+import ./pointing { id_of }
 import ./rules/vector { Vector }
 import ./rules/wardrobe { Piece, Runner, Slot, everyone, names }
 
@@ -24,15 +24,21 @@ pub table advice_on(piece: Piece) -> Str {
 pub view Heap() {
   live stock = game.kit.stock
 
-  <div id="heap" role="group" aria-label="The heap" class.inviting={hand.held?.wearer is not none}>
+  <div
+    id={id_of(:heap)}
+    class="heap"
+    role="group"
+    aria-label="The heap"
+    class.inviting={hand.held?.wearer is not none}
+  >
     for piece in Piece.all.filter(piece => @stock.has(piece)) {
       left = game.kit.in_heap(piece)
       <button
+        id={id_of(:pile(piece))}
         class="plain piece"
         class.gone={left == 0}
         aria-label="{piece.label}, {left} in the heap"
         aria-pressed={hand.held == Held { piece }}
-        data-heaped={piece.name}
         data-tip={advice_on(piece)}
         data-tip-side="top"
         disabled={not game.can_dress}
@@ -50,8 +56,8 @@ pub view Heap() {
 pub view TeamSheet() {
   <div class="team-sheet" role="group" aria-label="The team">
     for runner in everyone {
-      <div id="hanger-{runner}" class.aimed={hand.aimed_at == runner}>
-        for slot in Slot.all { <Peg runner={runner} slot={slot}/> }
+      <div id={id_of(:column(runner))} class.aimed={hand.aimed_at == runner}>
+        for slot in Slot.all { <Square runner={runner} slot={slot}/> }
         <Bib runner={runner}/>
         <small>{names[runner]}</small>
       </div>
@@ -59,18 +65,18 @@ pub view TeamSheet() {
   </div>
 }
 
-view Peg(runner: Runner, slot: Slot) {
+view Square(runner: Runner, slot: Slot) {
   live worn = game.kit.outfits[runner].at(slot)
 
   <button
-    class="plain piece peg"
-    class.fitting={hand.held?.piece.slot == slot}
+    id={id_of(:square(runner, slot))}
+    class="plain piece square"
+    class.inviting={hand.held?.piece.slot == slot}
     aria-label="{names[runner]}’s {slot.name}: {@worn?.label else "none"}"
     aria-pressed={hand.held?.wearer == runner and hand.held?.piece == @worn}
-    data-slot={slot.name}
     disabled={not game.can_dress}
-    on.pointerdown={hand.begin_press(:peg(runner, slot), event)}
-    on.click={hand.click_by_key(:peg(runner, slot), event)}
+    on.pointerdown={hand.begin_press(:square(runner, slot), event)}
+    on.click={hand.click_by_key(:square(runner, slot), event)}
   >
     if @worn is some(piece) { <PiecePicture piece={piece}/> }
   </button>
@@ -84,7 +90,7 @@ pub view Targets() {
 
   fn hover(point: Point?) {
     @pointer = point
-    @hovered = if point is some(at) { picture.reach_at(at)?.runner } else { none }
+    @hovered = if point is some(at) { pointing.reach_at(at)?.runner } else { none }
   }
 
   // The team moves under a pointer that's still.
@@ -92,15 +98,15 @@ pub view Targets() {
     run while @pointer is not none
 
     loop {
-      await picture.wait_to_look_again()
+      await pointing.wait_to_look_again()
       hover(@pointer)
     }
   }
 
   // These are two elements, since one that heard both presses and moves would capture the pointer.
   <g
-    on.pointerenter={hover(picture.point_of(event))}
-    on.pointermove={hover(picture.point_of(event))}
+    on.pointerenter={hover(pointing.point_of(event))}
+    on.pointermove={hover(pointing.point_of(event))}
     on.pointerleave={hover(none)}
   >
     <g
@@ -123,7 +129,7 @@ pub view Targets() {
 // What counts as near a runner. Their prop is above and in front, and the rest is their suit.
 view Target(runner: Runner, waist: Vector, is_hovered: Bool) {
   <g
-    id="target-{runner}"
+    id={id_of(:target(runner))}
     class="target"
     class.aimed={hand.aimed_at == runner or hand.held?.wearer == runner}
     class.hovered={is_hovered}

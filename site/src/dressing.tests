@@ -2,7 +2,7 @@ import test_tabs { BrowserTab, css, role, wait }
 
 import ./helpers {
   drawn_on, give, go_on_to_finish, go_to, in_hand, in_heap, open_game, open_on_small_laptop,
-  opening_team, peg, team_drawn, time_shown, waist_of,
+  opening_team, square, team_drawn, time_shown, waist_of,
 }
 
 with test_tabs
@@ -21,11 +21,11 @@ test "a piece goes from the heap to a runner, on to another, and back" {
   expect drawn_on(tab, 0) == "" and tab.is_visible("tuba, 1 in the heap")
 }
 
-test "nothing is picked up from an empty pile or peg, and a second click puts a piece down" {
+test "nothing is picked up from an empty pile or square, and a second click puts a piece down" {
   tab = open_game()
   for target in [
-    in_heap(:tuba), peg(0, :prop), in_heap(:balloons), in_heap(:balloons), peg(1, :prop),
-    peg(1, :prop), peg(0, :prop),
+    in_heap(:tuba), square(0, :prop), in_heap(:balloons), in_heap(:balloons), square(1, :prop),
+    square(1, :prop), square(0, :prop),
   ] {
     tab.click(target)
   }
@@ -39,18 +39,18 @@ test "pieces can be dragged onto the picture, between runners and off again" {
   expect drawn_on(tab, 5) == "umbrella"
   tab.drag(css("#target-2"), css("#target-6"))
   expect drawn_on(tab, 2) == "" and drawn_on(tab, 6) == "cape"
-  tab.drag(peg(4, :suit), css("#heap"))
+  tab.drag(square(4, :suit), css("#heap"))
   expect drawn_on(tab, 4) == "balloons" and in_hand(tab) == "nothing"
 }
 
 test "a drag that's dropped in the sky, or interrupted, changes nothing" {
   tab = open_game()
-  tab.hover(peg(1, :prop))
+  tab.hover(square(1, :prop))
   tab.pointer_down()
   tab.point_at(css(".scene"), 0, -400)
   expect tab.count(css(".dragged")) == 1
   tab.pointer_up()
-  tab.finger_down(peg(1, :prop), 10, 10)
+  tab.finger_down(square(1, :prop), 10, 10)
   tab.finger_move(css(".scene"), 300, -60)
   expect tab.count(css(".dragged")) == 1
   tab.cancel_touch()
@@ -80,7 +80,7 @@ fn open_scrolled_phone() -> BrowserTab {
   tab
 }
 
-test "a cape isn't dropped into a heap, or onto a peg, that's hidden behind the picture" {
+test "a cape isn't dropped into a heap, or onto a square, that's hidden behind the picture" {
   // The first place is in the sky, and the second is on Gus's back.
   (x, y, wearer) = each((0.0, -450.0, 2), (265.0, -70.0, 6))
   tab = open_scrolled_phone()
@@ -101,7 +101,7 @@ test "across a scrolled picture, a drop goes to the runner who's seen there, or 
       tab.finger_move(css(".scene"), waist_of(tab, runner).x - 35.0, y)
       tab.finger_up()
       if is_on_runner { wearer = runner }
-      expect tab.name_of(peg(wearer, :suit)).ends_with("cape")
+      expect tab.name_of(square(wearer, :suit)).ends_with("cape")
     }
   }
 }
@@ -109,7 +109,7 @@ test "across a scrolled picture, a drop goes to the runner who's seen there, or 
 test "a swap in midair is felt by the whole team" {
   set_time_limit(120s)
   tab = open_game()
-  tab.click(peg(1, :prop))
+  tab.click(square(1, :prop))
   tab.click(in_heap(:tuba))
   tab.click("Pull the lever")
   wait(12s)
@@ -128,7 +128,7 @@ test "balloons that burst while they're held can't be handed on" {
   wait(5s)
   tab.click("Edie’s prop: balloons")
   wait(4s)
-  tab.click(peg(6, :prop))
+  tab.click(square(6, :prop))
   expect drawn_on(tab, 4) == "armor"
     and drawn_on(tab, 6) == ""
     and tab.texts(in_heap(:balloons)) == ["×2"]
@@ -213,7 +213,7 @@ test "a press goes through a tip to what's under it, and no tip covers a piece t
   expect tip.overlaps(goals)
   tab.point_at(css(".goals"), tip.x + tip.width / 2.0 - goals.x, tip.y + 2.0 - goals.y)
 
-  tab.hover(peg(1, :prop))
+  tab.hover(square(1, :prop))
   tab.pointer_down()
   tab.hover(in_heap(:cape))
   wait(1s)
@@ -232,7 +232,7 @@ test "the hint follows what's held, and one pile's piece takes the place of anot
   expect in_hand(tab) == "balloons, 2 in the heap"
   tab.click(in_heap(:tuba))
   expect in_hand(tab) == "nothing"
-  tab.click(peg(1, :prop))
+  tab.click(square(1, :prop))
   expect hint(tab).starts_with("To a runner, or the heap?")
   expect team_drawn(tab) == opening_team and tab.is_disabled("Undo")
 }

@@ -1,6 +1,6 @@
 import test_tabs { becomes_true, css, wait }
 
-import ./helpers { drawn_on, give, in_heap, open_game, peg, place_of, run_to_finish, waist_of }
+import ./helpers { drawn_on, give, in_heap, open_game, place_of, run_to_finish, square, waist_of }
 
 with test_tabs
 
@@ -42,7 +42,7 @@ test "a team that's rescued in midair finishes dry, and tries again in what it s
   give(tab, 3, :umbrella)
   wait(17s)
   expect tab.is_visible("All seven cleared the Puffin, and finish bone dry.")
-  expect tab.count(css(".dripping")) == 0 and tab.is_disabled(peg(1, :prop))
+  expect tab.count(css(".dripping")) == 0 and tab.is_disabled(square(1, :prop))
   tab.click("Try again")
   expect [1, 3, 4].map(runner => drawn_on(tab, runner)) == ["tuba", "hedgehog", "balloons armor"]
   expect tab.texts(in_heap(:balloons)) == ["×2"]

@@ -1,13 +1,12 @@
 // The piece that the player has picked up, by a click or a drag. It stays where it was until it's
 // put down, so a gesture that's interrupted changes nothing.
-import page
 import extra/sortable/dragging { Point }
 
 import ./changes
 import ./game
-import ./picture { Reach }
+import ./pointing { Reach, Spot }
 import ./rules/vector { Vector }
-import ./rules/wardrobe { Piece, Runner, Slot, everyone }
+import ./rules/wardrobe { Piece, Runner }
 
 // A pointer can slip this many pixels in a click.
 const click_slip = 15.0
@@ -23,9 +22,6 @@ var picked: Held? = none
 
 // Balloons can burst while they're being moved, and the boat can arrive.
 pub live held: Held? = if @picked is some(picked) and is_there(picked) { picked } else { none }
-
-// What was pressed, which still counts if it has swung away since.
-pub type Spot = picture(Reach) | peg(Runner, Slot) | pile(Piece)
 
 // A press is a click until it strays from its start. Then it's a drag, if it began on a piece.
 data Press { spot: Spot, piece: Held?, pointer_id: Int, start: Point, has_strayed: Bool = false }
@@ -55,7 +51,7 @@ fn Press.is_near(self, point: Point) -> Bool { distance(@start, point) <= click_
 fn piece_at(spot: Spot) -> Held? {
   found = match spot {
     :picture(reach) => Held { piece: try reach.piece, wearer: reach.runner }
-    :peg(runner, slot) => Held { piece: try game.kit.outfits[runner].at(slot), wearer: runner }
+    :square(runner, slot) => Held { piece: try game.kit.outfits[runner].at(slot), wearer: runner }
     :pile(piece) => Held { piece }
   }
 
@@ -82,7 +78,7 @@ fn end_press() {
 // Puts down what's held, or else picks up the piece that was clicked.
 fn click(spot: Spot) {
   match spot {
-    :picture(Reach { runner, .. }) | :peg(runner, _) if @held is not none => give_to(runner)
+    :picture(Reach { runner, .. }) | :square(runner, _) if @held is not none => give_to(runner)
     :pile(piece) if @held?.wearer is not none or @held?.piece == piece => put_in_heap()
     else => @picked = piece_at(spot)
   }
@@ -114,7 +110,7 @@ pub fn put_in_heap() {
 }
 
 pub fn note_button_press(event: PointerEvent) {
-  @button_press = (picture.point_of(event), event.time_stamp)
+  @button_press = (pointing.point_of(event), event.time_stamp)
 }
 
 // On a phone, those buttons can bring a piece to where they were. Stet drops the second click of a
@@ -122,7 +118,7 @@ pub fn note_button_press(event: PointerEvent) {
 fn is_double_tap(event: PointerEvent) -> Bool {
   (point, time) = @button_press else return false
   event.time_stamp - time < double_tap_ms
-    and distance(point, picture.point_of(event)) <= double_tap_slip
+    and distance(point, pointing.point_of(event)) <= double_tap_slip
 }
 
 pub fn begin_press(spot: Spot, event: PointerEvent) {
@@ -131,13 +127,13 @@ pub fn begin_press(spot: Spot, event: PointerEvent) {
       spot,
       piece: piece_at(spot),
       pointer_id: event.id,
-      start: picture.point_of(event),
+      start: pointing.point_of(event),
     }
   }
 }
 
 pub fn press_picture(event: PointerEvent) {
-  if picture.reach_at(picture.point_of(event)) is some(reach) {
+  if pointing.reach_at(pointing.point_of(event)) is some(reach) {
     begin_press(:picture(reach), event)
   }
 }
@@ -158,7 +154,7 @@ pub fn hear_pointer_up(event: PointerEvent) {
   if pressed.pointer_id != event.id or @drag.is_lifted { return }
 
   // If this is far from it, the press was interrupted, and this is the end of a later one.
-  if pressed.is_near(picture.point_of(event)) { release() } else { end_press() }
+  if pressed.is_near(pointing.point_of(event)) { release() } else { end_press() }
 }
 
 fn release() {
@@ -172,7 +168,8 @@ fn release() {
   end_press()
   if pressed.has_strayed and pressed.piece is not none {
     drop()
-  } else if not pressed.has_strayed or is_over(pressed.spot) {
+  } else if not pressed.has_strayed or pointing.is_over(pressed.spot, @drag.pointer) {
+    // With nothing to drag, a press is called off only by leaving what it began on.
     click(pressed.spot)
   }
 }
@@ -183,64 +180,25 @@ fn interrupt() {
   if @is_dragging { let_go() } else { end_press() }
 }
 
-// With nothing to drag, a press is called off only by leaving what it began on.
-fn is_over(spot: Spot) -> Bool {
-  match spot {
-    :picture(reach) => picture.reach_at(@drag.pointer)?.runner == reach.runner
-    :peg(runner, slot) => is_over_control("#hanger-{runner} [data-slot={slot.name}]")
-    :pile(piece) => is_over_control("[data-heaped={piece.name}]")
-  }
-}
-
 // The team moves under a drag that's still.
 task follow_team {
   run while @is_dragging
 
   loop {
-    await picture.wait_to_look_again()
+    await pointing.wait_to_look_again()
     aim()
   }
 }
 
-fn aim() {
-  @aimed_at = picture.runner_drawn_at(@drag.pointer) else nearest_runner()
-}
-
-fn nearest_runner() -> Runner? {
-  everyone
-    .filter(runner => distance_to(runner) is not none)
-    .min_by(runner => distance_to(runner) else 0.0)
-}
+fn aim() { @aimed_at = pointing.runner_to_drop_on(@drag.pointer) }
 
 fn drop() {
   aim()
   if @aimed_at is some(runner) {
     give_to(runner)
-  } else if is_over_control("#heap") {
+  } else if pointing.is_over_heap(@drag.pointer) {
     put_in_heap()
   } else {
     let_go()
-  }
-}
-
-fn distance_to(runner: Runner) -> F64? {
-  distance_within(if is_over_picture() { "#target-{runner}" } else { "#hanger-{runner}" })
-}
-
-// On a phone, the heap and the team sheet can be scrolled out of sight beneath the picture.
-fn is_over_picture() -> Bool { distance_within(".stage") is not none }
-
-fn is_over_control(selector: Str) -> Bool {
-  not is_over_picture() and distance_within(selector) is not none
-}
-
-// How far across the pointer is from the middle of an element, or none if it's outside.
-fn distance_within(selector: Str) -> F64? {
-  box = try page.rect(selector)
-  across = (@drag.pointer.x - box.x - box.width / 2.0).abs()
-  if across <= box.width / 2.0 and box.y <= @drag.pointer.y <= box.y + box.height {
-    across
-  } else {
-    none
   }
 }

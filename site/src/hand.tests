@@ -3,7 +3,7 @@ import test_tabs { BrowserTab, becomes_true, css, wait }
 
 import ./helpers {
   click_at, drawn_on, give, in_hand, in_heap, in_picture, open_game, open_on_small_laptop,
-  opening_team, paused_at, peg, place_of, point_at, rescue_link, team_drawn, waist_of,
+  opening_team, paused_at, place_of, point_at, rescue_link, square, team_drawn, waist_of,
 }
 import ./rules/vector { Vector }
 
@@ -212,11 +212,11 @@ fn press_along(tab: BrowserTab, pointer: Pointer, start: Vector, offsets: [Vecto
 
 test "a piece that's dragged away and back to where it was pressed isn't left in the hand" {
   set_time_limit(120s)
-  target = each(css("[data-runner='1'] [data-piece=tuba]"), peg(1, :prop), in_heap(:umbrella))
+  target = each(css("[data-runner='1'] [data-piece=tuba]"), square(1, :prop), in_heap(:umbrella))
   tab = open_on_small_laptop()
   press_along(tab, :mouse, middle_of(tab, target), [Vector(0, -200), Vector {}])
   expect in_hand(tab) == "nothing" and team_drawn(tab) == opening_team and tab.is_disabled("Undo")
-  tab.click(peg(3, :suit))
+  tab.click(square(3, :suit))
   expect in_hand(tab) == "Dev’s suit: hedgehog suit"
 }
 
@@ -225,14 +225,14 @@ test "a click that slips on the team sheet gives the runner what's held" {
   (pointer, slip) = (each(Pointer.mouse, Pointer.finger), each(5.0, 14.0))
   tab = open_on_small_laptop()
   tab.click(in_heap(:umbrella))
-  press_along(tab, pointer, middle_of(tab, peg(1, :prop)), [Vector(slip, 0)])
+  press_along(tab, pointer, middle_of(tab, square(1, :prop)), [Vector(slip, 0)])
   expect drawn_on(tab, 1) == "umbrella" and in_hand(tab) == "nothing"
   expect tab.is_visible("tuba, 1 in the heap")
 }
 
 test "a click that slips on the heap puts what's held there" {
   tab = open_on_small_laptop()
-  tab.click(peg(1, :prop))
+  tab.click(square(1, :prop))
   press_along(tab, :mouse, middle_of(tab, in_heap(:umbrella)), [Vector(10, 0)])
   expect drawn_on(tab, 1) == "" and in_hand(tab) == "nothing"
   expect tab.is_visible("tuba, 1 in the heap")
@@ -243,7 +243,7 @@ test "a press that Undo has let go of picks nothing up when it's released" {
   slip = each(0.0, 10.0, 18.0)
   tab = open_on_small_laptop()
   give(tab, 0, :umbrella)
-  start = middle_of(tab, peg(1, :prop))
+  start = middle_of(tab, square(1, :prop))
   tab.point_at(css("main"), start.x, start.y)
   tab.pointer_down()
   tab.point_at(css("main"), start.x + slip, start.y)
@@ -278,10 +278,10 @@ test "a press is a click just if it stays within 15 pixels, and any drag leaves 
   tab = open_on_small_laptop()
   for holds_cape in [false, true] {
     for furthest in [0.0, 3.0, 9.0, 14.9, 15.5, 19.0, 60.0] {
-      if holds_cape { tab.click(peg(2, :suit)) }
+      if holds_cape { tab.click(square(2, :suit)) }
       middle = middle_of(tab, match surface {
         :in_picture => css("[data-runner='1'] [data-piece=tuba]")
-        :on_sheet => peg(1, :prop)
+        :on_sheet => square(1, :prop)
         :in_heap => in_heap(:umbrella)
       })
 
@@ -310,10 +310,10 @@ test "a press is a click just if it stays within 15 pixels, and any drag leaves 
 test "a second finger neither clicks nor ends the first one's drag" {
   set_time_limit(120s)
   tab = open_on_small_laptop()
-  (tuba, gus) = (middle_of(tab, peg(1, :prop)), middle_of(tab, peg(6, :prop)))
+  (tuba, gus) = (middle_of(tab, square(1, :prop)), middle_of(tab, square(6, :prop)))
   tab.finger_down(css("main"), tuba.x, tuba.y)
   tab.finger_move(css("main"), tuba.x - 200.0, tuba.y)
-  tab.finger_down(peg(3, :suit), 20, 20, finger: 2)
+  tab.finger_down(square(3, :suit), 20, 20, finger: 2)
   tab.finger_up(finger: 2)
   expect in_hand(tab) == "Bert’s prop: tuba" and team_drawn(tab) == opening_team
   tab.finger_move(css("main"), gus.x, gus.y)
@@ -351,7 +351,9 @@ test "a press on an empty square is a click unless it strays off the square" {
 
   tab = open_on_small_laptop()
   tab.click(in_heap(:umbrella))
-  press_along(tab, :mouse, middle_of(tab, peg(5, :prop)) + Vector(from, 0), [Vector(to - from, 0)])
+  press_along(tab, :mouse, middle_of(tab, square(5, :prop)) + Vector(from, 0), [
+    Vector(to - from, 0),
+  ])
   expect (drawn_on(tab, 5), drawn_on(tab, 6)) == (worn, "") and in_hand(tab) == hand
 }
 
@@ -359,16 +361,16 @@ test "15 pixels are measured in a straight line, and exactly 15 is still a click
   set_time_limit(120s)
   (x, y, hand) = each((9.0, 12.0, "Bert’s prop: tuba"), (11.0, 11.0, "nothing"))
   tab = open_on_small_laptop()
-  middle = middle_of(tab, peg(1, :prop))
+  middle = middle_of(tab, square(1, :prop))
   press_along(tab, :mouse, Vector(middle.x.round(), middle.y.round()), [Vector(x, y)])
   expect in_hand(tab) == hand
 }
 
 test "the right button picks nothing up, and the space bar does" {
   tab = open_game()
-  tab.right_click(peg(1, :prop))
+  tab.right_click(square(1, :prop))
   expect in_hand(tab) == "nothing"
-  tab.press_in(peg(1, :prop), "space")
+  tab.press_in(square(1, :prop), "space")
   expect in_hand(tab) == "Bert’s prop: tuba"
 }
 

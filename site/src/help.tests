@@ -1,6 +1,6 @@
 import test_tabs { css, wait }
 
-import ./helpers { drawn_on, in_heap, open_game, open_on_small_laptop, peg }
+import ./helpers { drawn_on, in_heap, open_game, open_on_small_laptop, square }
 
 with test_tabs
 
@@ -8,9 +8,9 @@ test "the game can be played from the keyboard" {
   tab = open_game()
   tab.press_in(in_heap(:balloons), "enter")
   tab.press("7")
-  tab.press_in(peg(2, :suit), "enter")
+  tab.press_in(square(2, :suit), "enter")
   tab.press("h")
-  tab.press_in(peg(1, :prop), "enter")
+  tab.press_in(square(1, :prop), "enter")
   tab.press("escape")
   tab.press("1")
   expect [0, 1, 2, 6].map(runner => drawn_on(tab, runner)) == ["", "tuba", "", "balloons"]
@@ -36,14 +36,14 @@ test "the boat waits while the guide is open" {
   expect tab.is_visible("The Puffin is 19 seconds away")
 }
 
-test "in a narrow window, the peg that has the focus isn't hidden behind the picture" {
+test "in a narrow window, the square that has the focus isn't hidden behind the picture" {
   tab = open_game()
   tab.resize(390, 664)
   tab.focus("Mute")
   tab.focus("Pull the lever")
   tab.press("shift+tab")
-  expect tab.is_focused(peg(6, :suit))
-  expect not tab.bounding_box(peg(6, :suit)).overlaps(tab.bounding_box(css(".stage")))
+  expect tab.is_focused(square(6, :suit))
+  expect not tab.bounding_box(square(6, :suit)).overlaps(tab.bounding_box(css(".stage")))
 }
 
 test "every control is in sight when the keyboard reaches it, going either way" {

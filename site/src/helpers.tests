@@ -94,8 +94,8 @@ pub fn heat_tab(heat: Heat) -> Text { css("[role=tab]", showing: heat.title) }
 
 pub fn choose(tab: BrowserTab, heat: Heat) { tab.click(heat_tab(heat)) }
 
-pub fn in_heap(piece: Piece) -> Text { css("[data-heaped={piece.name}]") }
-pub fn peg(runner: Int, slot: Slot) -> Text { css("#hanger-{runner} [data-slot={slot.name}]") }
+pub fn in_heap(piece: Piece) -> Text { css("#pile-{piece.name}") }
+pub fn square(runner: Int, slot: Slot) -> Text { css("#square-{runner}-{slot.name}") }
 
 pub fn point_at(tab: BrowserTab, place: Vector) { tab.point_at(css(".scene"), place.x, place.y) }
 
@@ -113,12 +113,12 @@ pub fn in_hand(tab: BrowserTab) -> Text {
 
 pub fn give(tab: BrowserTab, runner: Int, piece: Piece) {
   tab.click(in_heap(piece))
-  tab.click(peg(runner, piece.slot))
+  tab.click(square(runner, piece.slot))
 }
 
 pub fn hand_over(tab: BrowserTab, from: Int, to: Int, slot: Slot) {
-  tab.click(peg(from, slot))
-  tab.click(peg(to, slot))
+  tab.click(square(from, slot))
+  tab.click(square(to, slot))
 }
 
 pub fn run_to_finish(tab: BrowserTab) {
@@ -153,7 +153,7 @@ pub fn go_on_to_finish(tab: BrowserTab) {
 }
 
 pub fn put_in_heap(tab: BrowserTab, runner: Int, slot: Slot) {
-  tab.click(peg(runner, slot))
+  tab.click(square(runner, slot))
   tab.press("h")
 }
 

@@ -1,6 +1,6 @@
 import test_tabs { css }
 
-import ./helpers { give, in_heap, open_on_small_laptop, peg, pennants_listed, run_to_finish }
+import ./helpers { give, in_heap, open_on_small_laptop, pennants_listed, run_to_finish, square }
 
 with test_tabs
 
@@ -9,7 +9,7 @@ test "the README's way over the first boat wins one pennant, and plenty of confe
   tab = open_on_small_laptop()
   for runner in [2, 3] { give(tab, runner, :balloons) }
 
-  tab.click(peg(3, :suit))
+  tab.click(square(3, :suit))
   tab.click(in_heap(:hedgehog))
   run_to_finish(tab)
   expect tab.is_visible("Clean over!")

@@ -1,7 +1,7 @@
 import test_tabs { BrowserTab, css, wait }
 
 import ./helpers {
-  click_at, drawn_on, give, go_on_to_finish, go_to, in_hand, moment_shown, paused_at, peg,
+  click_at, drawn_on, give, go_on_to_finish, go_to, in_hand, moment_shown, paused_at, square,
   time_shown, waist_of, watching,
 }
 import ./rules/vector { Vector }
@@ -32,7 +32,8 @@ test "Next goes through the opening chain, and Back shows nothing that came late
   tab.click("Back")
   expect time_shown(tab) == "5.04" and not tab.has_text(css(".news"), "pops")
   expect drawn_on(tab, 4) == "balloons armor"
-  expect tab.name_of(peg(4, :prop)) == "Edie’s prop: balloons" and tab.is_disabled(peg(4, :prop))
+  expect tab.name_of(square(4, :prop)) == "Edie’s prop: balloons"
+    and tab.is_disabled(square(4, :prop))
   click_at(tab, waist_of(tab, 4) + Vector(20, -138))
   tab.press("1")
   expect in_hand(tab) == "nothing" and drawn_on(tab, 0) == ""
@@ -112,7 +113,7 @@ fn sights(tab: BrowserTab) -> List<Text> {
   tab.texts(css(".countdown, .news, #heap"))
     + drawings.map(drawing => tab.attribute(css(drawing), "d") else "")
     + [tab.attribute(css(".boat > :first-child"), "transform") else ""]
-    + List.filled_by(7, runner => "{drawn_on(tab, runner)} {tab.name_of(peg(runner, :prop))}")
+    + List.filled_by(7, runner => "{drawn_on(tab, runner)} {tab.name_of(square(runner, :prop))}")
 }
 
 test "a swap is marked where it was made, and looks as it did, from before it or after" {

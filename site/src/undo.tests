@@ -2,8 +2,8 @@ import test_tabs { BrowserTab, becomes_true, css, wait }
 
 import ./helpers {
   choose, drawn_on, give, go_on_to_finish, go_to, hand_over, in_hand, in_heap, moment_shown,
-  open_game, open_on_small_laptop, open_on_touch_screen, opening_team, paused_at, peg,
-  pennants_listed, put_in_heap, rescue_link, team_drawn, team_link, tuba_link, watching,
+  open_game, open_on_small_laptop, open_on_touch_screen, opening_team, paused_at, pennants_listed,
+  put_in_heap, rescue_link, square, team_drawn, team_link, tuba_link, watching,
 }
 import ./rules/heats { Heat }
 import ./rules/wardrobe { Piece }
@@ -54,11 +54,11 @@ test "Undo skips a move that changed nothing, and lets go of a piece unless it's
   tab = open_game()
   give(tab, 0, :balloons)
   give(tab, 0, :balloons)
-  tab.click(peg(1, :prop))
+  tab.click(square(1, :prop))
   tab.press("u")
   expect in_hand(tab) == "nothing" and team_drawn(tab) == opening_team
   expect left_in_heap(tab, [:balloons]) == "×2" and tab.is_disabled("Undo")
-  tab.click(peg(1, :prop))
+  tab.click(square(1, :prop))
   tab.press("u")
   tab.press("ctrl+z")
   expect in_hand(tab) == "Bert’s prop: tuba"
@@ -69,12 +69,12 @@ test "Undo ends a drag, or a press that would have become one" {
   is_lifted = each(true, false)
   tab = open_game()
   give(tab, 0, :umbrella)
-  tab.hover(peg(1, :prop))
+  tab.hover(square(1, :prop))
   tab.pointer_down()
-  if is_lifted { tab.hover(peg(5, :prop)) }
+  if is_lifted { tab.hover(square(5, :prop)) }
   expect tab.count(css(".dragged")) == (if is_lifted { 1 } else { 0 })
   tab.press("u")
-  tab.hover(peg(6, :prop))
+  tab.hover(square(6, :prop))
   expect tab.count(css(".dragged, .aimed")) == 0
   tab.pointer_up()
   expect team_drawn(tab) == opening_team and in_hand(tab) == "nothing"
@@ -195,7 +195,7 @@ test "the boat keeps coming at full steam through an undo, which lets go of a pi
   tab = paused_at(tuba_link, 2s)
   give(tab, 3, :cape)
   tab.press("f")
-  tab.click(peg(0, :prop))
+  tab.click(square(0, :prop))
   tab.press("u")
   expect in_hand(tab) == "nothing" and team_drawn(tab) == "tuba------"
   expect becomes_true(3s, () => tab.is_visible("The Duchess is 10 seconds away"))
@@ -310,7 +310,7 @@ test "on a phone, a tap undoes, on the closed bridge and in midair" {
   (width, height) = each((390, 664), (320, 568))
   tab = open_on_touch_screen(width, height)
   for target in [
-    "Mute", "Undress all", "Undo", "Pull the lever", in_heap(:umbrella), peg(1, :prop),
+    "Mute", "Undress all", "Undo", "Pull the lever", in_heap(:umbrella), square(1, :prop),
   ] {
     tab.tap(target)
 

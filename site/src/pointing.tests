@@ -101,7 +101,7 @@ test "a hover, a press or a drop reaches whatever is drawn on top there" {
     tab.pointer_up()
     if seen.piece is some(piece) {
       expect in_hand(tab) == "{names[seen.runner]}’s {piece.slot.name}: {piece.label}"
-    } else if tab.count(css("#hanger-{seen.runner} .peg svg")) == 0 {
+    } else if tab.count(css("#column-{seen.runner} .square svg")) == 0 {
       expect in_hand(tab) == "nothing"
     } else {
       expect in_hand(tab).starts_with(names[seen.runner])
