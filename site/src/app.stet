@@ -8,11 +8,11 @@ import ./controls { Controls }
 import ./deck { Deck }
 import ./dressing
 import ./game
-import ./hand
 import ./help
 import ./lineup
 import ./pennants
 import ./pointing
+import ./presses
 import ./program { Program }
 import ./sharing
 import ./sound
@@ -22,7 +22,11 @@ import ./stage { Stage }
 claim never uses pennants.award except [game.play_tick]
 
 view Page() {
-  <main class="light" on.keydown={help.hear_key(event)} on.pointerup={hand.hear_pointer_up(event)}>
+  <main
+    class="light"
+    on.keydown={help.hear_key(event)}
+    on.pointerup={presses.hear_pointer_up(event)}
+  >
     <div id={pointing.id_of(:picture)} class="stage">
       <Stage/>
       <hgroup

@@ -2,8 +2,8 @@
 import ./art/drawing { Drawing }
 import ./art/sketch { Sketch }
 import ./art/thumbnails { Lettering }
+import ./double_taps
 import ./game
-import ./hand
 import ./lineup
 import ./pace
 import ./watching
@@ -16,7 +16,7 @@ const lever_base = Sketch("white 5 22,54 26,43 38,38 50,43 54,54; white 4 14,54 
 const lever_arm = Sketch("white 6 38,50 38,14; ring 0 38,16 7,7")
 
 pub view Controls() {
-  <div class="controls" tabindex="-1" on.pointerup={hand.note_button_press(event)}>
+  <div class="controls" tabindex="-1" on.pointerup={double_taps.note_first(event)}>
     match game.phase {
       :dressing => <BigButton words="Pull the lever" has_lever on.click={game.pull_lever()}/>
       :hanging => {

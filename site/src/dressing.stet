@@ -6,6 +6,7 @@ import ./art/thumbnails { Bib, PiecePicture }
 import ./game
 import ./hand { Held }
 import ./pointing { id_of }
+import ./presses
 import ./rules/vector { Vector }
 import ./rules/wardrobe { Piece, Runner, Slot, everyone, names }
 
@@ -42,8 +43,8 @@ pub view Heap() {
         data-tip={advice_on(piece)}
         data-tip-side="top"
         disabled={not game.can_dress}
-        on.pointerdown={hand.begin_press(:pile(piece), event)}
-        on.click={hand.click_by_key(:pile(piece), event)}
+        on.pointerdown={presses.begin(:pile(piece), event)}
+        on.click={presses.click_by_key(:pile(piece), event)}
       >
         <PiecePicture piece={piece}/>
         <span>"×{left}"</span>
@@ -56,7 +57,7 @@ pub view Heap() {
 pub view TeamSheet() {
   <div class="team-sheet" role="group" aria-label="The team">
     for runner in everyone {
-      <div id={id_of(:column(runner))} class.aimed={hand.aimed_at == runner}>
+      <div id={id_of(:column(runner))} class.aimed={presses.aimed_at == runner}>
         for slot in Slot.all { <Square runner={runner} slot={slot}/> }
         <Bib runner={runner}/>
         <small>{names[runner]}</small>
@@ -75,8 +76,8 @@ view Square(runner: Runner, slot: Slot) {
     aria-label="{names[runner]}’s {slot.name}: {@worn?.label else "none"}"
     aria-pressed={hand.held?.wearer == runner and hand.held?.piece == @worn}
     disabled={not game.can_dress}
-    on.pointerdown={hand.begin_press(:square(runner, slot), event)}
-    on.click={hand.click_by_key(:square(runner, slot), event)}
+    on.pointerdown={presses.begin(:square(runner, slot), event)}
+    on.click={presses.click_by_key(:square(runner, slot), event)}
   >
     if @worn is some(piece) { <PiecePicture piece={piece}/> }
   </button>
@@ -112,14 +113,14 @@ pub view Targets() {
     <g
       role="presentation"
       class.grabbable={@hovered is not none}
-      on.pointerdown={hand.press_picture(event)}
+      on.pointerdown={presses.begin_in_picture(event)}
     >
       <rect class="glass" x="-5000" y="-5000" width="10000" height="10000"/>
       for runner in everyone {
         <Target
           runner={runner}
           waist={game.crossing.team.waist(runner)}
-          is_hovered={@hovered == runner and not hand.is_dragging}
+          is_hovered={@hovered == runner and not presses.is_dragging}
         />
       }
     </g>
@@ -131,7 +132,7 @@ view Target(runner: Runner, waist: Vector, is_hovered: Bool) {
   <g
     id={id_of(:target(runner))}
     class="target"
-    class.aimed={hand.aimed_at == runner or hand.held?.wearer == runner}
+    class.aimed={presses.aimed_at == runner or hand.held?.wearer == runner}
     class.hovered={is_hovered}
     data-owner={runner}
     transform={placed(waist)}
@@ -163,8 +164,8 @@ pub view Hint() {
 }
 
 pub view DraggedPiece() {
-  if hand.is_dragging and hand.held is some(held) {
-    <div class="dragged" style.left="{hand.drag.pointer.x}px" style.top="{hand.drag.pointer.y}px">
+  if presses.is_dragging and hand.held is some(held) {
+    <div class="dragged" style.left="{presses.pointer.x}px" style.top="{presses.pointer.y}px">
       <PiecePicture piece={held.piece}/>
     </div>
   }

@@ -5,6 +5,7 @@ import page
 import extra/sortable/dragging { Point }
 
 import ./game
+import ./rules/vector { Vector }
 import ./rules/wardrobe { Piece, Runner, Slot, everyone }
 
 // A runner, and the piece that a press there picks up, if they have any.
@@ -41,6 +42,10 @@ type Surface = paint | gap | box(Slot)
 data Shape { runner: Runner, piece: Piece?, surface: Surface }
 
 pub fn point_of(event: PointerEvent) -> Point { Point { x: event.client_x, y: event.client_y } }
+
+pub fn distance(one: Point, other: Point) -> F64 {
+  Vector(one.x - other.x, one.y - other.y).length()
+}
 
 // A timer fires between frames. Looking during one would have the browser lay out the picture
 // twice.
