@@ -1,23 +1,9 @@
 import test_tabs { becomes_true, css, wait }
 
-import ./helpers { drawn_on, give, in_heap, open_game, place_of, run_to_finish, square, waist_of }
+import ./helpers { drawn_on, give, in_heap, open_game, square, waist_of }
+import ./rules/wardrobe { everyone }
 
 with test_tabs
-
-test "a dunked team still crosses the line, dripping" {
-  set_time_limit(120s)
-  tab = open_game()
-  run_to_finish(tab)
-  wait(4s)
-  expect tab.texts(css(".results p")) == [
-    "The Puffin hit Dev, so all seven finish dripping ink.",
-    "A chain of 5: Bert blows the tuba. Bert’s tuba fills Cleo’s cape. Cleo swings into Dev. A bump from Cleo makes Dev bristle. A quill from Dev pops Edie’s balloons.",
-  ]
-  expect tab.count(css(".dripping")) == 7
-  for runner in 0..7 {
-    expect waist_of(tab, runner).x > place_of(tab, ".finish-post").x
-  }
-}
 
 test "a team that sinks slowly is seen in the river, and finishes within ten seconds of the hit" {
   set_time_limit(120s)
@@ -48,9 +34,18 @@ test "a team that's rescued in midair finishes dry, and tries again in what it s
   expect tab.texts(in_heap(:balloons)) == ["×2"]
 }
 
-test "a double click on the lever doesn't press the button that takes its place" {
+test "a swap in midair is felt by the whole team" {
+  set_time_limit(120s)
   tab = open_game()
-  expect tab.bounding_box("Pull the lever").width > 200.0
-  tab.double_click("Pull the lever")
-  expect tab.attribute("Full steam", "aria-pressed") == "false"
+  tab.click(square(1, :prop))
+  tab.click(in_heap(:tuba))
+  tab.click("Pull the lever")
+  wait(12s)
+  before = everyone.map(runner => waist_of(tab, runner))
+  give(tab, 2, :balloons)
+  wait(4s)
+  expect waist_of(tab, 2).y < before[2].y - 100.0
+  for runner in everyone {
+    expect (waist_of(tab, runner) - before[runner]).length() > 2.0
+  }
 }

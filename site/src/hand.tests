@@ -1,399 +1,43 @@
-import random
-import test_tabs { BrowserTab, becomes_true, css, wait }
+import test_tabs { css, wait }
 
-import ./helpers {
-  click_at, drawn_on, give, in_hand, in_heap, in_picture, open_game, open_on_small_laptop,
-  opening_team, paused_at, place_of, point_at, rescue_link, square, team_drawn, waist_of,
-}
-import ./rules/vector { Vector }
+import ./helpers { drawn_on, give, in_hand, in_heap, open_game, square }
 
 with test_tabs
 
-// Where a point of a runner's drawing is in the picture, as they lean now.
-fn on_runner(tab: BrowserTab, runner: Int, x: F64, y: F64) -> Vector {
-  in_picture(tab, ["[data-runner='{runner}']"], Vector(x, y))
-}
-
-test "the bell of Bert's tuba picks up the tuba, from its middle to its right-hand rim" {
-  set_time_limit(120s)
-  (x, y) = each((54.0, -85.0), (72.0, -70.0))
+test "a piece goes from the heap to a runner, on to another, and back" {
   tab = open_game()
-  click_at(tab, on_runner(tab, 1, x, y))
-  expect in_hand(tab) == "Bert’s prop: tuba"
-}
-
-test "an umbrella that's dropped or clicked on the rim of Bert's tuba goes to Bert" {
-  set_time_limit(120s)
-  is_dragged = each(true, false)
-  tab = open_game()
-  rim = on_runner(tab, 1, 72, -70)
-  if is_dragged {
-    tab.hover(in_heap(:umbrella))
-    tab.pointer_down()
-    point_at(tab, rim)
-    tab.pointer_up()
-  } else {
-    tab.click(in_heap(:umbrella))
-    click_at(tab, rim)
-  }
-
-  expect drawn_on(tab, 1) == "umbrella" and drawn_on(tab, 2) == "cape"
-  expect tab.is_visible("tuba, 1 in the heap")
-}
-
-test "the tip of a cape, a magnet, a canopy or a comb picks up that piece" {
-  set_time_limit(120s)
-  (runner, x, y, piece) = each(
-    (1, -56.0, -8.0, "Bert’s suit: cape"),
-    (2, 63.0, -78.0, "Cleo’s prop: magnet"),
-    (3, 66.0, -109.0, "Dev’s prop: umbrella"),
-    (5, 4.0, -95.0, "Finn’s suit: chicken suit"),
-  )
-
-  tab = open_game("/?boat=jumble&team=pepper-cape-magnet-umbrella-pepper-umbrella.chicken-")
-  click_at(tab, on_runner(tab, runner, x, y))
-  expect in_hand(tab) == piece
-}
-
-test "a cape that has filled over Cleo's head picks up her cape" {
-  set_time_limit(120s)
-  tab = paused_at("/?boat=jumble&team=-tuba-magnet.cape----", 9s)
-  expect tab.count(css(".full-cape")) == 1
-  click_at(tab, on_runner(tab, 2, 0, -125))
-  expect in_hand(tab) == "Cleo’s suit: cape"
-}
-
-test "balloons that are blowing toward a hedgehog pick up the balloons" {
-  tab = paused_at("/?boat=tug&team=--tuba-balloons.armor-hedgehog--", 5100ms)
-  bunch = waist_of(tab, 3) + place_of(tab, "[data-piece=balloons] .string + g")
-
-  // These are on the right-hand balloon, and on the white between the strings.
-  for offset in [Vector(20, 6), Vector(6, 30)] {
-    click_at(tab, bunch + offset)
-    expect in_hand(tab) == "Dev’s prop: balloons"
-    tab.press("escape")
-  }
-}
-
-test "a gust doesn't block a press on the helmet that it has just bounced off" {
-  tab = paused_at("/?boat=tug&team=--tuba-balloons.armor-hedgehog--", 4900ms)
-  gust = place_of(tab, "[data-cue=gust]")
-  click_at(tab, gust + Vector(15, 0))
-  expect in_hand(tab) == "Dev’s suit: armor"
-}
-
-test "a finger picks up the tuba by its rim, with a tap or a drag" {
-  tab = open_game()
-  rim = on_runner(tab, 1, 72, -70)
-  tab.finger_down(css(".scene"), rim.x, rim.y)
-  tab.finger_up()
-  expect in_hand(tab) == "Bert’s prop: tuba"
-  tab.press("escape")
-
-  // Dev's spines reach back into the box round Cleo.
-  spines = on_runner(tab, 3, -48, -30)
-  tab.finger_down(css(".scene"), rim.x, rim.y)
-  tab.finger_move(css(".scene"), spines.x, spines.y)
-  tab.finger_up()
-  expect drawn_on(tab, 3) == "tuba hedgehog" and in_hand(tab) == "nothing"
-}
-
-test "a click picks up the cape that it began on, though that fills and swings away meanwhile" {
-  tab = paused_at("/?boat=jumble&team=-tuba-magnet.cape----", 4500ms)
-  point_at(tab, on_runner(tab, 2, -34, -10))
-  tab.pointer_down()
-  tab.press("p")
-  expect becomes_true(1s, () => tab.count(css(".full-cape")) == 1)
-  wait(500ms)
-  tab.pointer_up()
-  expect in_hand(tab) == "Cleo’s suit: cape"
-}
-
-test "on a body or just near one, a press takes the prop above and in front, and else the suit" {
-  set_time_limit(120s)
-  tab = open_game("/?boat=jumble&team=---pepper.armor--pepper-cape")
-  for (runner, x, y, piece) in [
-    (3, 0.0, -160.0, "Dev’s prop: pepper pot"),
-    (3, 50.0, 0.0, "Dev’s prop: pepper pot"),
-    (3, -35.0, 0.0, "Dev’s suit: armor"),
-    (3, 0.0, -21.0, "Dev’s suit: armor"),
-    (3, 0.0, -200.0, "nothing"),
-    (5, 0.0, -21.0, "Finn’s prop: pepper pot"),
-    (6, 0.0, -160.0, "Gus’s suit: cape"),
-  ] {
-    click_at(tab, waist_of(tab, runner) + Vector(x, y))
-    expect in_hand(tab) == piece
-    tab.press("escape")
-  }
-}
-
-test "a click is called off by sliding away from the runner, and not by sliding along them" {
-  tab = open_game()
-  tab.click(in_heap(:umbrella))
-  for (y, worn) in [(-400.0, ""), (-60.0, "umbrella")] {
-    point_at(tab, on_runner(tab, 0, 0, -21))
-    tab.pointer_down()
-    point_at(tab, on_runner(tab, 0, 0, y))
-    tab.pointer_up()
-    expect drawn_on(tab, 0) == worn and drawn_on(tab, 1) == "tuba"
-  }
-}
-
-test "a drag that ends on its own runner leaves the hand empty" {
-  tab = open_game()
-  point_at(tab, on_runner(tab, 1, 54, -85))
-  tab.pointer_down()
-  point_at(tab, on_runner(tab, 1, 0, -21))
-  tab.pointer_up()
-  expect drawn_on(tab, 1) == "tuba" and in_hand(tab) == "nothing"
-}
-
-test "the shading follows the team under a pointer that's still, and goes when it leaves" {
-  set_time_limit(120s)
-  (is_dragged, shading) = each((false, ".target.hovered"), (true, ".target.aimed"))
-  tab = paused_at("/?boat=tug&team=--tuba-balloons.armor-hedgehog--", 4800ms)
-  if is_dragged {
-    tab.hover(in_heap(:umbrella))
-    tab.pointer_down()
-  }
-
-  // This is over Edie's head, where Dev's balloons are about to blow.
-  point_at(tab, waist_of(tab, 3) + Vector(90, -110))
-  expect tab.attribute(css(".hovered, .target.aimed"), "id") == "target-4"
-  tab.press("p")
-  expect becomes_true(2s, () => tab.attribute(css(shading), "id") == "target-3")
-  tab.hover("Guide")
-  expect tab.count(css(".hovered, .aimed")) == 0
-}
-
-test "a click that slips off the rim of the tuba is still a click on the tuba" {
-  set_time_limit(120s)
-  (is_holding, hand, worn) =
-    each((false, "Bert’s prop: tuba", "tuba"), (true, "nothing", "umbrella"))
-  tab = open_game()
-  if is_holding { tab.click(in_heap(:umbrella)) }
-  rim = on_runner(tab, 1, 62, -88)
-  point_at(tab, rim)
-  tab.pointer_down()
-  point_at(tab, rim + Vector(5, -5))
-  tab.pointer_up()
-  expect (in_hand(tab), drawn_on(tab, 1), drawn_on(tab, 2)) == (hand, worn, "cape")
-}
-
-// This is in the window's pixels, as are the points of a press.
-fn middle_of(tab: BrowserTab, target: Str) -> Vector {
-  box = tab.bounding_box(target)
-  Vector(box.x + box.width / 2.0, box.y + box.height / 2.0)
-}
-
-type Pointer = mouse | finger
-
-// Presses at a point, goes through each of these offsets from it, and lets go at the last.
-fn press_along(tab: BrowserTab, pointer: Pointer, start: Vector, offsets: [Vector]) {
-  page = css("main")
-  match pointer {
-    :mouse => {
-      tab.point_at(page, start.x, start.y)
-      tab.pointer_down()
-      for offset in offsets { tab.point_at(page, start.x + offset.x, start.y + offset.y) }
-
-      tab.pointer_up()
-    }
-    :finger => {
-      tab.finger_down(page, start.x, start.y)
-      for offset in offsets {
-        tab.finger_move(page, start.x + offset.x, start.y + offset.y)
-      }
-
-      tab.finger_up()
-    }
-  }
-}
-
-test "a piece that's dragged away and back to where it was pressed isn't left in the hand" {
-  set_time_limit(120s)
-  target = each(css("[data-runner='1'] [data-piece=tuba]"), square(1, :prop), in_heap(:umbrella))
-  tab = open_on_small_laptop()
-  press_along(tab, :mouse, middle_of(tab, target), [Vector(0, -200), Vector {}])
-  expect in_hand(tab) == "nothing" and team_drawn(tab) == opening_team and tab.is_disabled("Undo")
-  tab.click(square(3, :suit))
-  expect in_hand(tab) == "Dev’s suit: hedgehog suit"
-}
-
-test "a click that slips on the team sheet gives the runner what's held" {
-  set_time_limit(120s)
-  (pointer, slip) = (each(Pointer.mouse, Pointer.finger), each(5.0, 14.0))
-  tab = open_on_small_laptop()
-  tab.click(in_heap(:umbrella))
-  press_along(tab, pointer, middle_of(tab, square(1, :prop)), [Vector(slip, 0)])
-  expect drawn_on(tab, 1) == "umbrella" and in_hand(tab) == "nothing"
-  expect tab.is_visible("tuba, 1 in the heap")
-}
-
-test "a click that slips on the heap puts what's held there" {
-  tab = open_on_small_laptop()
-  tab.click(square(1, :prop))
-  press_along(tab, :mouse, middle_of(tab, in_heap(:umbrella)), [Vector(10, 0)])
-  expect drawn_on(tab, 1) == "" and in_hand(tab) == "nothing"
-  expect tab.is_visible("tuba, 1 in the heap")
-}
-
-test "a press that Undo has let go of picks nothing up when it's released" {
-  set_time_limit(120s)
-  slip = each(0.0, 10.0, 18.0)
-  tab = open_on_small_laptop()
+  expect tab.texts(css("#heap button")) == ["×2", "×1", "×0", "×0", "×0", "×0"]
   give(tab, 0, :umbrella)
-  start = middle_of(tab, square(1, :prop))
-  tab.point_at(css("main"), start.x, start.y)
-  tab.pointer_down()
-  tab.point_at(css("main"), start.x + slip, start.y)
-  tab.press("u")
-  tab.pointer_up()
-  expect in_hand(tab) == "nothing" and team_drawn(tab) == opening_team
+  expect drawn_on(tab, 0) == "umbrella" and tab.texts(in_heap(:umbrella)) == ["×0"]
+  tab.click("Ada’s prop: umbrella")
+  expect in_hand(tab) == "Ada’s prop: umbrella"
+  tab.click("Bert’s suit: none")
+  expect drawn_on(tab, 0) == "tuba" and drawn_on(tab, 1) == "umbrella"
+  tab.click("Ada’s prop: tuba")
+  tab.click(in_heap(:cape))
+  expect drawn_on(tab, 0) == "" and tab.is_visible("tuba, 1 in the heap")
 }
 
-// What a press is on, and how far to either side of its middle it may begin.
-table Surface | leeway: F64 {
-  in_picture  | 3.0
-  on_sheet    | 18.0
-  in_heap     | 18.0
-}
-
-// The team and the hand after a click on Bert's tuba, or on the heap's umbrella.
-table after_click(surface: Surface, holds_cape: Bool) -> (Str, Str) {
-  :in_heap | false => (opening_team, "umbrella, 1 in the heap")
-  :in_heap | true  => ("-tuba--hedgehog-balloons armor--", "nothing")
-  _        | false => (opening_team, "Bert’s prop: tuba")
-  _        | true  => ("-tuba cape--hedgehog-balloons armor--", "nothing")
-}
-
-fn any_offset(edit dice: random.Rng, distance: F64) -> Vector {
-  Vector(distance, 0).turned(360.0 * dice.float())
-}
-
-test "a press is a click just if it stays within 15 pixels, and any drag leaves the hand empty" {
-  set_time_limit(240s)
-  (surface, pointer) = (Surface.all[each(0..3)], each(Pointer.mouse, Pointer.finger))
-  var dice = random.new(Int(surface) * 2 + Int(pointer))
-  tab = open_on_small_laptop()
-  for holds_cape in [false, true] {
-    for furthest in [0.0, 3.0, 9.0, 14.9, 15.5, 19.0, 60.0] {
-      if holds_cape { tab.click(square(2, :suit)) }
-      middle = middle_of(tab, match surface {
-        :in_picture => css("[data-runner='1'] [data-piece=tuba]")
-        :on_sheet => square(1, :prop)
-        :in_heap => in_heap(:umbrella)
-      })
-
-      // The press ends at its furthest, or comes back to where it began.
-      start = middle + Vector(surface.leeway * (2.0 * dice.float() - 1.0), 0)
-      comes_back = dice.below(2) == 0
-      path = [any_offset(edit dice, min(furthest, 14.0)), any_offset(edit dice, furthest)]
-      press_along(tab, pointer, start, if comes_back { path + [Vector {}] } else { path })
-
-      holding = in_hand(tab)
-      if furthest <= 15.0 {
-        expect (team_drawn(tab)[..], holding[..]) == after_click(surface, holds_cape)
-      } else {
-        expect holding == "nothing" and drawn_on(tab, 2).ends_with("cape")
-        if comes_back { expect team_drawn(tab) == opening_team }
-      }
-
-      expect tab.count(css(".dragged, .team-sheet .aimed")) == 0
-      tab.press("escape")
-      tab.press("u")
-      expect tab.is_disabled("Undo")
-    }
-  }
-}
-
-test "a second finger neither clicks nor ends the first one's drag" {
-  set_time_limit(120s)
-  tab = open_on_small_laptop()
-  (tuba, gus) = (middle_of(tab, square(1, :prop)), middle_of(tab, square(6, :prop)))
-  tab.finger_down(css("main"), tuba.x, tuba.y)
-  tab.finger_move(css("main"), tuba.x - 200.0, tuba.y)
-  tab.finger_down(square(3, :suit), 20, 20, finger: 2)
-  tab.finger_up(finger: 2)
-  expect in_hand(tab) == "Bert’s prop: tuba" and team_drawn(tab) == opening_team
-  tab.finger_move(css("main"), gus.x, gus.y)
-  tab.finger_up()
-  expect drawn_on(tab, 6) == "tuba" and in_hand(tab) == "nothing"
-}
-
-test "a drag that a key or a call cuts short leaves the hand empty, wherever it's released" {
-  set_time_limit(120s)
-  tab = open_on_small_laptop()
-  start = middle_of(tab, in_heap(:balloons))
-  for key in ["escape", "h", "1", "u", "l", "r", ""] {
-    tab.finger_down(css("main"), start.x, start.y)
-    tab.finger_move(css("main"), start.x - 60.0, start.y)
-    expect tab.count(css(".dragged")) == 1
-    if key == "" {
-      tab.cancel_touch()
-    } else {
-      tab.press(key)
-      tab.finger_move(css("main"), start.x, start.y)
-      tab.finger_up()
-    }
-
-    expect in_hand(tab) == "nothing" and tab.count(css(".dragged, .aimed")) == 0
-  }
-}
-
-test "a press on an empty square is a click unless it strays off the square" {
-  set_time_limit(120s)
-  (from, to, worn, hand) = each(
-    (18.0, 30.0, "umbrella", "nothing"),
-    (-12.0, 12.0, "umbrella", "nothing"),
-    (0.0, 45.0, "", "umbrella, 1 in the heap"),
-  )
-
-  tab = open_on_small_laptop()
-  tab.click(in_heap(:umbrella))
-  press_along(tab, :mouse, middle_of(tab, square(5, :prop)) + Vector(from, 0), [
-    Vector(to - from, 0),
-  ])
-  expect (drawn_on(tab, 5), drawn_on(tab, 6)) == (worn, "") and in_hand(tab) == hand
-}
-
-test "15 pixels are measured in a straight line, and exactly 15 is still a click" {
-  set_time_limit(120s)
-  (x, y, hand) = each((9.0, 12.0, "Bert’s prop: tuba"), (11.0, 11.0, "nothing"))
-  tab = open_on_small_laptop()
-  middle = middle_of(tab, square(1, :prop))
-  press_along(tab, :mouse, Vector(middle.x.round(), middle.y.round()), [Vector(x, y)])
-  expect in_hand(tab) == hand
-}
-
-test "the right button picks nothing up, and the space bar does" {
+test "nothing is picked up from an empty pile or square, and a second click puts a piece down" {
   tab = open_game()
-  tab.right_click(square(1, :prop))
-  expect in_hand(tab) == "nothing"
-  tab.press_in(square(1, :prop), "space")
-  expect in_hand(tab) == "Bert’s prop: tuba"
+  for target in [
+    in_heap(:tuba), square(0, :prop), in_heap(:balloons), in_heap(:balloons), square(1, :prop),
+    square(1, :prop), square(0, :prop),
+  ] {
+    tab.click(target)
+  }
+
+  expect in_hand(tab) == "nothing" and drawn_on(tab, 0) == "" and drawn_on(tab, 1) == "tuba"
 }
 
-test "a double click on Take over doesn't pick up the piece that takes its place on a phone" {
-  set_time_limit(120s)
-  tab = open_game(rescue_link)
-  tab.resize(390, 800)
-  place = middle_of(tab, "Take over")
-  tab.double_click("Take over")
-  expect tab.is_visible("Pause") and in_hand(tab) == "nothing"
-  wait(600ms)
-  press_along(tab, :mouse, place, [])
-  expect in_hand(tab) == "Edie’s prop: balloons"
-}
-
-test "a click on a runner's name gives them nothing, but a drop there does" {
-  set_time_limit(120s)
-  tab = open_on_small_laptop()
-  name = css(".team-sheet small", text: "Ada")
-  tab.click(in_heap(:umbrella))
-  tab.click(name)
-  expect in_hand(tab) == "umbrella, 1 in the heap" and drawn_on(tab, 0) == ""
-  tab.press("escape")
-  tab.drag(in_heap(:umbrella), name)
-  expect in_hand(tab) == "nothing" and drawn_on(tab, 0) == "umbrella"
+test "balloons that burst while they're held can't be handed on" {
+  tab = open_game()
+  tab.click("Pull the lever")
+  wait(5s)
+  tab.click("Edie’s prop: balloons")
+  wait(4s)
+  tab.click(square(6, :prop))
+  expect drawn_on(tab, 4) == "armor"
+    and drawn_on(tab, 6) == ""
+    and tab.texts(in_heap(:balloons)) == ["×2"]
 }

@@ -78,6 +78,11 @@ pub fn waist_of(tab: BrowserTab, runner: Int) -> Vector {
   place_of(tab, ".runner[data-runner='{runner}']")
 }
 
+// Where a point of a runner's drawing is in the picture, as they lean now.
+pub fn on_runner(tab: BrowserTab, runner: Int, x: F64, y: F64) -> Vector {
+  in_picture(tab, ["[data-runner='{runner}']"], Vector(x, y))
+}
+
 // The pieces that are drawn on a runner in the picture.
 pub fn drawn_on(tab: BrowserTab, runner: Int) -> Text {
   Piece.all

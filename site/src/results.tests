@@ -1,6 +1,9 @@
-import test_tabs { css }
+import test_tabs { css, wait }
 
-import ./helpers { give, in_heap, open_on_small_laptop, pennants_listed, run_to_finish, square }
+import ./helpers {
+  give, in_heap, open_game, open_on_small_laptop, pennants_listed, place_of, run_to_finish, square,
+  waist_of,
+}
 
 with test_tabs
 
@@ -49,4 +52,26 @@ test "the finish line tells seven links of a chain at most, and offers the next 
   expect chain.starts_with(opening) and chain.ends_with(ending)
   expect chain.bytes.count(byte => byte == '.') == sentences
   expect tab.texts(css(".controls button")).join(", ") == buttons
+}
+
+test "a dunked team still crosses the line, dripping" {
+  set_time_limit(120s)
+  tab = open_game()
+  run_to_finish(tab)
+  wait(4s)
+  expect tab.texts(css(".results p")) == [
+    "The Puffin hit Dev, so all seven finish dripping ink.",
+    "A chain of 5: Bert blows the tuba. Bert’s tuba fills Cleo’s cape. Cleo swings into Dev. A bump from Cleo makes Dev bristle. A quill from Dev pops Edie’s balloons.",
+  ]
+  expect tab.count(css(".dripping")) == 7
+  for runner in 0..7 {
+    expect waist_of(tab, runner).x > place_of(tab, ".finish-post").x
+  }
+}
+
+test "only those who were dunked drip" {
+  tab = open_game("/?boat=liner&team=balloons-balloons-----armor")
+  run_to_finish(tab)
+  expect tab.has_text(css(".results"), "so Gus finishes dripping ink.")
+  expect tab.count(css(".dripping")) == 1 and tab.count(css("[data-runner='6'] .dripping")) == 1
 }

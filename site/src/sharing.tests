@@ -48,13 +48,6 @@ test "a friend's link brings the boat and the team, who win what they won for th
   expect pennants_listed(tab).size == 3 and tab.is_visible("The Duchess, 3 won")
 }
 
-test "only those who were dunked drip" {
-  tab = open_game("/?boat=liner&team=balloons-balloons-----armor")
-  run_to_finish(tab)
-  expect tab.has_text(css(".results"), "so Gus finishes dripping ink.")
-  expect tab.count(css(".dripping")) == 1 and tab.count(css("[data-runner='6'] .dripping")) == 1
-}
-
 test "a link to no boat opens the usual first screen" {
   tab = open_game("/?boat=ark&team=armor")
   expect drawn_on(tab, 0) == "" and drawn_on(tab, 1) == "tuba"
