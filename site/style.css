@@ -45,21 +45,11 @@ main {
 .clearance text { fill: var(--faint); stroke: none; font-size: 17px; font-style: italic; text-anchor: middle; }
 .word { fill: var(--ink); stroke: var(--paper); stroke-width: 7; stroke-linejoin: round; paint-order: stroke; }
 
-.countdown, .news { position: absolute; pointer-events: none; }
-.countdown { top: 1rem; left: 1.4rem; line-height: 1.25; }
-.countdown strong { font-size: 1.45rem; font-variant-numeric: tabular-nums; }
-.countdown p { font-style: italic; }
-
 .replay-mark { --letter-height: 2.8rem; position: absolute; top: 0.9rem; right: 1.2rem; margin: 0; rotate: 4deg; }
-
-/* The commentary is written in white on the river. */
-.news { inset: auto 0 1.2%; display: grid; justify-items: center; color: var(--paper); line-height: 1.3; }
-.news p { background: var(--ink); padding: 0 0.7rem; border-radius: 1rem; font-style: italic; }
-.news p:not(:last-child) { color: #b9b5b0; }
 
 .lettering { display: block; height: var(--letter-height); width: auto; max-width: 100%; margin-inline: auto; fill: currentColor; }
 
-.title, .results { position: absolute; inset: 3.5% 1rem auto; text-align: center; }
+.title { position: absolute; inset: 3.5% 1rem auto; text-align: center; }
 
 /* Two lines of letters and the sentence have to fit above the Puffin's funnel, which is 25vh down. */
 .title { --letter-height: min(8.6vh, 6vw, 10.5vh - 1.35rem); pointer-events: none; transition: opacity 0.4s; }
@@ -72,11 +62,6 @@ main {
 .title.compact h1 { display: flex; justify-content: center; gap: 0.3rem; rotate: none; }
 .title.compact .lettering { margin: 0; }
 .title.compact p { display: none; }
-
-.results { --letter-height: min(11vh, 8vw); display: grid; gap: 0.5rem; max-width: 40rem; margin-inline: auto; }
-.results { background: var(--paper); border-radius: 2rem; box-shadow: 0 0 1rem 0.6rem var(--paper); }
-.results p { font-size: 1.25rem; line-height: 1.3; text-wrap: balance; }
-.results .longest-chain { font-size: 1rem; font-style: italic; }
 
 /* The panel */
 
@@ -103,52 +88,20 @@ button:not(.plain, .link, [role="tab"]) {
 
 .toasts { --toasts-inset: 1rem 1rem auto auto; }
 
-/* A tip that's beside its own piece would cover another. So it goes above the whole heap, or else
-   under the team sheet's squares, or else on the river. The widget sets its own place inline. */
-.advice { pointer-events: none; }
-main:has(.dragged) .advice { display: none; }
-
-#heap { anchor-name: --heap; }
-#square-3-suit { anchor-name: --squares; }
-.stage { anchor-name: --picture; }
-
-@position-try --under-squares { position-anchor: --squares; position-area: bottom; }
-@position-try --on-river { position-anchor: --picture; position-area: center; align-self: end; }
-
-@supports (position-area: top) {
-  .advice {
-    inset: 0 !important;
-    margin-block: 0.5rem !important;
-    position-anchor: --heap;
-    position-area: top;
-    position-try-fallbacks: --under-squares, --on-river;
-    position-visibility: always;
-  }
-}
-
 .panel > footer { display: flex; justify-content: space-between; gap: 0.5rem; }
 .panel > footer button { color: var(--ink); font-size: 0.9rem; text-decoration: underline; }
 
-.program { --letter-height: 1.9rem; }
-.program [role="tablist"] { display: grid; grid-template-columns: repeat(6, minmax(0, 1fr)); gap: 2px; border: 0; box-shadow: none; overflow: visible; }
-.program [role="tab"] { position: relative; display: grid; gap: 1px; height: auto; padding: 0.25rem 0.35rem; border: 0; border-radius: var(--blob); box-shadow: none; opacity: 0.6; }
-.program [role="tab"]:is(:hover, [aria-selected="true"]) { background: var(--wash); opacity: 1; }
-.program [role="tabpanel"] { margin: 0; padding: 0.5rem 0 0; }
-.description { font-size: 0.95rem; font-style: italic; text-align: center; }
-
-.bunting { display: flex; justify-content: center; }
 .pennant { flex: none; width: 0.7rem; }
-.goals { margin: 0.3rem 0 0; padding: 0; list-style: none; font-size: 0.98rem; line-height: 1.35; }
+.goals { margin: 0.3rem 0 0; padding: 0; list-style: none; font-size: var(--goals-size, 0.98rem); line-height: 1.35; }
 .goals li { position: relative; display: flex; align-items: center; gap: 0.5rem; margin: 0; }
 .goals .pennant { width: 0.9rem; }
-.results .goals { display: flex; flex-wrap: wrap; justify-content: center; gap: 0 1.2rem; font-weight: bold; }
-.results .goals:empty { display: none; }
 
 /* On a small laptop the panel closes up, to keep the lever in view. */
 @media (max-height: 46rem) and (width > 46rem) {
-  .panel { --heaped-width: 3.4rem; gap: 0.25rem; padding-block: 0.4rem; }
-  .program { --letter-height: 1.6rem; }
-  .program .goals { font-size: 0.88rem; }
+  .panel { --heaped-width: 3.4rem; --program-letter-height: 1.6rem; --goals-size: 0.88rem; gap: 0.25rem; padding-block: 0.4rem; }
+
+  /* A replay's river is shallower, and the commentary has to stay below the swimmers. */
+  main:has(.deck) { --news-size: 0.88rem; }
 }
 
 /* In a narrower picture the countdown needs the whole top. */
@@ -156,19 +109,9 @@ main:has(.dragged) .advice { display: none; }
   .replay-mark { --letter-height: 1.6rem; top: 5rem; }
 }
 
-/* A replay's river is shallower, and the commentary has to stay below the swimmers. */
-@media (max-height: 46rem) and (width > 46rem) {
-  main:has(.deck) .news { font-size: 0.88rem; }
-}
-
 /* A phone on its side has little picture left above a replay's controls. */
 @media (max-height: 30rem) {
-  main:has(.deck) {
-    .countdown { top: 0.3rem; left: 0.6rem; }
-    .countdown, .countdown strong, .news { font-size: 0.8rem; }
-    .news p:not(:last-child, .fresh-pop) { display: none; }
-    .replay-mark { top: 3.2rem; }
-  }
+  .replay-mark { top: 3.2rem; }
 }
 
 /* On a phone the picture stays at the top, and the panel scrolls beneath it. */
@@ -179,22 +122,14 @@ main:has(.dragged) .advice { display: none; }
   .stage { position: sticky; top: 0; z-index: 2; background: var(--paper); }
   .scene { height: var(--scene-height); }
   .stage:has(.results) { position: relative; }
-  .results { position: static; margin: 0.5rem 1rem; box-shadow: none; }
-  .results p { font-size: 1.05rem; }
   main:has(.results) :is(#heap, .team-sheet) { display: none; }
   .title { --letter-height: min(6.4vw, 4.2dvh); top: 2%; }
   .title p { margin-top: 0.1rem; font-size: 0.8rem; }
-  .countdown { top: 0.3rem; left: 0.6rem; font-size: 0.8rem; }
-  .countdown strong { font-size: 0.95rem; }
   .replay-mark { top: 3.2rem; right: 0.5rem; }
-  .news { font-size: 0.8rem; }
-  .news p:not(:last-child, .fresh-pop) { display: none; }
   .panel { max-width: 30rem; margin-inline: auto; overflow: visible; }
   .program, .panel > footer { order: 1; }
   .panel > footer button { min-height: 2.75rem; }
   main:has(.deck) .controls { order: -1; }
-  .advice { position-anchor: --squares; position-area: bottom; position-try-fallbacks: --on-river; }
-  .advice [role="tooltip"] { max-width: none; font-size: 0.85rem; }
 }
 
 @media (prefers-reduced-motion: reduce) {

@@ -1,6 +1,5 @@
 // Runners Strung Like Bunting. The rules are in rules/, and the drawings are in art/.
 import widgets/toasts
-import widgets/tooltips
 
 import ./art/thumbnails { Lettering }
 import ./changes
@@ -17,6 +16,7 @@ import ./program { Program }
 import ./sharing
 import ./sound
 import ./stage { Stage }
+import ./tips { Tips }
 
 // Pennants come only from the tick of a live crossing, whatever else is added to the page.
 claim never uses pennants.award except [game.play_tick]
@@ -61,7 +61,7 @@ view Page() {
     </div>
     <dressing.DraggedPiece/>
     <help.Guide/>
-    <tooltips.Tooltips popup_class="advice"/>
+    <Tips/>
     <toasts.ToastList/>
   </main>
 }

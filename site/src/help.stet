@@ -4,12 +4,12 @@ import widgets/shortcuts { Command }
 
 import ./art/thumbnails { Lettering, PiecePicture }
 import ./changes
-import ./dressing { advice_on }
 import ./game
 import ./hand
 import ./lineup
 import ./pace
 import ./rules/wardrobe { Piece, Runner, everyone, names }
+import ./tips { advice_on }
 import ./watching
 
 type Action =

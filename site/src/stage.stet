@@ -6,11 +6,11 @@ import ./art/pose { poses_in }
 import ./art/scenery
 import ./art/steamers { Clearance, Steam, Steamer }
 import ./art/thumbnails { Lettering }
+import ./captions { Captions }
 import ./dressing { Targets }
 import ./game
 import ./results { Results }
 import ./rules/bridge { Bridge, raising_ticks }
-import ./rules/commentary
 import ./rules/ticks { eased, share_of }
 
 // The view starts close to the team, and draws back as the bridge rises.
@@ -37,22 +37,7 @@ pub view Stage() {
   } else {
     <Scene/>
   }
-  if game.is_in_midair { <Commentary/> }
-}
-
-view Commentary() {
-  live story = game.crossing.team.story
-  live news_places = commentary.news(@story, game.swaps)
-
-  <div class="countdown">
-    <strong role="timer">{commentary.countdown(game.crossing)}</strong>
-    <p>{commentary.prospects(game.crossing)}</p>
-  </div>
-  <div class="news" role="log" aria-label="Commentary">
-    for line in commentary.on_show(@story, @news_places, game.now) {
-      <p class.fresh-pop={line.is_fresh_pop}>{line.text}</p>
-    }
-  </div>
+  if game.is_in_midair { <Captions/> }
 }
 
 view Scene() {

@@ -1,8 +1,8 @@
 import test_tabs { BrowserTab, becomes_true, css, open_blank_tab, wait }
 
 import ./helpers {
-  choose, drawn_on, give, go_on_to_finish, go_to, in_picture, open_game, opening_team, place_of,
-  team_drawn, team_link, waist_of,
+  choose, drawn_on, go_on_to_finish, in_picture, open_game, opening_team, place_of, team_drawn,
+  waist_of,
 }
 import ./rules/crossing { Crossing }
 import ./rules/heats { Heat }
@@ -109,60 +109,6 @@ test "each cause is seen before its effect, all the way from the tuba to the pop
     == ["A bump from Cleo makes Dev bristle.", "A quill from Dev pops Edie’s balloons."]
 }
 
-fn told(tab: BrowserTab) -> List<Text> { tab.texts(css(".news p")) }
-
-fn quill_news(name: Str) -> List<Text> {
-  ["A bump from Cleo makes Dev bristle.", "A quill from Dev pops {name}’s balloons."]
-}
-
-test "a reaction is told again after a swap, in a replay and live" {
-  set_time_limit(120s)
-  tab = open_game(team_link + "&swaps=1080.balloons.3-1440.balloons.5-2ad299b6")
-  go_to(tab, 1320)
-  expect told(tab) == quill_news("Cleo")
-  go_to(tab, 1620)
-  expect told(tab) == quill_news("Edie")
-
-  go_to(tab, 1079)
-  tab.click("Take over")
-  for (runner, name, until_told, until_next) in [(2, "Cleo", 2s, 1s), (4, "Edie", 1500ms, 0s)] {
-    give(tab, runner, :balloons)
-    tab.press("p")
-    wait(until_told)
-    expect told(tab) == quill_news(name)
-    wait(until_next)
-    tab.press("p")
-  }
-}
-
-test "with no swap, repeats stay untold" {
-  set_time_limit(120s)
-  tab = open_game()
-  tab.click("Pull the lever")
-  wait(7s)
-  for _ in 7..=15 {
-    expect told(tab) == quill_news("Edie")
-    wait(1s)
-  }
-}
-
-test "a pop is told even if other news comes at the same moment, on a laptop and on a phone" {
-  set_time_limit(120s)
-  (width, height) = each((1280, 640), (390, 664))
-  tab = open_game("/?boat=jumble&team=-tuba-cape-balloons.hedgehog-balloons.chicken--")
-  tab.resize(width, height)
-  tab.click("Pull the lever")
-  expect becomes_true(7s, () => drawn_on(tab, 3) == "hedgehog")
-  expect told(tab) == [
-    "A quill from Dev pops Dev’s balloons.",
-    "A quill from Dev pops Edie’s balloons.",
-    "A quill from Dev sends Edie into a flap.",
-  ]
-  wait(1500ms)
-  expect told(tab).last() == "A quill from Dev sends Edie into a flap."
-  expect told(tab).size == if width == 390 { 1 } else { 2 }
-}
-
 test "a gust is drawn on its way from the tuba to the cape" {
   tab = open_game()
   tab.click("Pull the lever")
@@ -170,19 +116,6 @@ test "a gust is drawn on its way from the tuba to the cape" {
   first = place_of(tab, "[data-cue=gust]").x
   wait(200ms)
   expect waist_of(tab, 1).x < first < place_of(tab, "[data-cue=gust]").x < waist_of(tab, 2).x
-}
-
-test "the countdown says who's in the way, and then who was hit" {
-  set_time_limit(120s)
-  tab = open_game()
-  tab.click("Pull the lever")
-  wait(18800ms)
-
-  // Edie hangs beside the funnel, but her half of the rope to Dev crosses it.
-  expect tab.texts(css(".countdown > *"))
-    == ["The Puffin is 3 seconds away", "Dev and Edie are in her way."]
-  wait(3s)
-  expect tab.is_visible("The Puffin has hit Dev!")
 }
 
 test "the impact is drawn on the funnel that hit a runner, or that caught the rope" {
