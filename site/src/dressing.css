@@ -2,6 +2,9 @@
 .piece:disabled { cursor: default; }
 .piece[aria-pressed="true"] { background: var(--wash); box-shadow: 0 0 0 2.5px var(--ink); }
 
+/* Nothing can be picked up in a replay, but the pieces are as plain to see as they were. */
+:global(:where(main:has(.deck))) .piece:disabled { opacity: 1; }
+
 /* The rows fill from the bottom, so that the pieces pile up. */
 .heap {
   display: flex;
